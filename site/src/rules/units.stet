@@ -1,0 +1,77 @@
+// Numbers with units. They're compared exactly, and only rounded to be shown.
+import json { Json }
+import unicode
+
+pub type Amount = Decimal(6)
+
+pub type Dimension = count | length | weight | volume | power | light | time
+
+// `steps` is the unit's size, in steps so small that each unit of its dimension is a whole number
+// of them.
+pub table Unit | symbol: Str | dimension: Dimension | steps: Int        | spellings: Str {
+  plain        | ""          | :count               | 1                 | ""
+  millimeter   | "mm"        | :length              | 10                | "millimeter,millimetre"
+  centimeter   | "cm"        | :length              | 100               | "centimeter,centimetre"
+  meter        | "m"         | :length              | 10_000            | "meter,metre"
+  inch         | "in"        | :length              | 254               | "inch,inches,\",\u{2033}"
+  foot         | "ft"        | :length              | 3_048             | "foot,feet,',′"
+  gram         | "g"         | :weight              | 1_000_000_000     | "gram"
+  kilogram     | "kg"        | :weight              | 1_000_000_000_000 | "kilogram,kilo"
+  ounce        | "oz"        | :weight              | 28_349_523_125    | "ounce"
+  pound        | "lb"        | :weight              | 453_592_370_000   | "pound,lbs"
+  milliliter   | "ml"        | :volume              | 1                 | "milliliter,millilitre"
+  liter        | "L"         | :volume              | 1_000             | "liter,litre"
+  watt         | "W"         | :power               | 1                 | "watt"
+  kilowatt     | "kW"        | :power               | 1_000             | "kilowatt"
+  lumen        | "lm"        | :light               | 1                 | "lumen"
+  month        | "mo"        | :time                | 1                 | "month"
+  year         | "yr"        | :time                | 12                | "year,yrs"
+}
+
+pub data Quantity { amount: Amount, unit: Unit }
+pub Quantity is Json
+
+// Blank text is the unit of a plain number.
+pub fn Unit.read(text: Str) -> Unit? {
+  word = unicode.trim(text).lower_ascii()
+  if Unit.all.first_where(it => it.symbol.equals_no_case_ascii(word)) is some(unit) { return unit }
+
+  singular = word.strip_suffix("s") else word
+  if singular.is_empty() { return none }
+  Unit.all.first_where(unit => unit.spellings.split(',').any(it => it == word or it == singular))
+}
+
+// Reads text such as "120 cm", "1,5kg" or "4".
+pub fn Quantity.read(text: Str) -> Quantity? {
+  numeric = ascii_set("0123456789.,-")
+  digits = text.first_bytes(text.bytes.skip(0, numeric))
+  Quantity { amount: try read_amount(digits), unit: try Unit.read(try text.strip_prefix(digits)) }
+}
+
+fn read_amount(digits: Str) -> Amount? {
+  // "1,250" is a thousand times more in some countries than in others, so it isn't guessed at.
+  if digits.cut(',') is (whole, some(fraction)) and fraction.size == 3 and whole != "0" {
+    return none
+  }
+
+  Amount.read(digits.replace(",", "."))
+}
+
+// Two quantities of one dimension compare as their magnitudes do.
+pub fn Quantity.magnitude(self) -> i128 { i128(@amount.units) * i128(@unit.steps) }
+
+pub fn Quantity.text(self) -> Text {
+  var number = @amount.text()
+  while number.ends_with("0") { number.truncate(number.size - 1) }
+  "{number.strip_suffix(".") else number} {@unit.symbol}".trim()
+}
+
+// The result is exact if six decimal places allow it. Otherwise it has two, or six if it's below 1.
+// It's none for a unit of another dimension, or an amount that's too large to hold.
+pub fn Quantity.converted(self, unit: Unit) -> Quantity? {
+  if unit.dimension != @unit.dimension { return none }
+  amount = try @amount.mul_div(@unit.steps, unit.steps, :half_up)
+  precise = Quantity { amount, unit }
+  if precise.magnitude() == @magnitude() or -1 < amount < 1 { return precise }
+  Quantity { amount: try amount.round(2, :half_up), unit }
+}

@@ -1,0 +1,45 @@
+fn convert(text: Str, unit: Unit) -> Text? {
+  (try (try Quantity.read(text)).converted(unit)).text()
+}
+
+test "quantities are read as people write them" {
+  expect Quantity.read("120 cm")?.text() == "120 cm"
+  expect Quantity.read("1,5KG")?.text() == "1.5 kg"
+  expect Quantity.read("0,125 litres")?.text() == "0.125 L"
+  expect Quantity.read("18\"")?.text() == "18 in"
+  expect Quantity.read("2 Years")?.text() == "2 yr"
+  expect Quantity.read("100")?.text() == "100"
+  expect Quantity.read("0")?.text() == "0"
+}
+
+test "what isn't plainly one quantity isn't guessed at" {
+  text = each("", "cm", "wide", "1,250 mm", "10-12 cm", "3 cubits", "5 s", "1.2.3", "5 ft 2 in")
+  expect Quantity.read(text) is none
+}
+
+test "conversions are exact where they can be" {
+  expect convert("1.2 m", :millimeter) == "1200 mm"
+  expect convert("18 in", :centimeter) == "45.72 cm"
+  expect convert("3 ft", :inch) == "36 in"
+  expect convert("2 lb", :ounce) == "32 oz"
+  expect convert("1 lb", :gram) == "453.59237 g"
+  expect convert("750 ml", :liter) == "0.75 L"
+  expect convert("1.5 kW", :watt) == "1500 W"
+  expect convert("18 months", :year) == "1.5 yr"
+}
+
+test "other conversions are rounded" {
+  expect convert("100 cm", :inch) == "39.37 in"
+  expect convert("1 kg", :pound) == "2.2 lb"
+  expect convert("1 g", :pound) == "0.002205 lb"
+}
+
+test "nothing converts across dimensions, or past what a number holds" {
+  expect convert("2 kg", :meter) is none
+  expect convert("2", :meter) is none
+  expect convert("9000000000000 m", :millimeter) is none
+}
+
+test "a quantity reads back from its text" (quantity: Quantity) {
+  expect Quantity.read(quantity.text()) == quantity
+}
