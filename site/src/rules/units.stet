@@ -8,24 +8,24 @@ pub type Dimension = count | length | weight | volume | power | light | time
 
 // `steps` is the unit's size, in steps so small that each unit of its dimension is a whole number
 // of them.
-pub table Unit | symbol: Str | dimension: Dimension | steps: Int        | spellings: Str {
-  plain        | ""          | :count               | 1                 | ""
-  millimeter   | "mm"        | :length              | 10                | "millimeter,millimetre"
-  centimeter   | "cm"        | :length              | 100               | "centimeter,centimetre"
-  meter        | "m"         | :length              | 10_000            | "meter,metre"
-  inch         | "in"        | :length              | 254               | "inch,inches,\",\u{2033}"
-  foot         | "ft"        | :length              | 3_048             | "foot,feet,',′"
-  gram         | "g"         | :weight              | 1_000_000_000     | "gram"
-  kilogram     | "kg"        | :weight              | 1_000_000_000_000 | "kilogram,kilo"
-  ounce        | "oz"        | :weight              | 28_349_523_125    | "ounce"
-  pound        | "lb"        | :weight              | 453_592_370_000   | "pound,lbs"
-  milliliter   | "ml"        | :volume              | 1                 | "milliliter,millilitre"
-  liter        | "L"         | :volume              | 1_000             | "liter,litre"
-  watt         | "W"         | :power               | 1                 | "watt"
-  kilowatt     | "kW"        | :power               | 1_000             | "kilowatt"
-  lumen        | "lm"        | :light               | 1                 | "lumen"
-  month        | "mo"        | :time                | 1                 | "month"
-  year         | "yr"        | :time                | 12                | "year,yrs"
+pub table Unit | label: Str    | symbol: Str | dimension: Dimension | steps: Int        | spellings: Str {
+  plain        | "no unit"     | ""          | :count               | 1                 | ""
+  millimeter   | "millimeters" | "mm"        | :length              | 10                | "millimeter,millimetre"
+  centimeter   | "centimeters" | "cm"        | :length              | 100               | "centimeter,centimetre"
+  meter        | "meters"      | "m"         | :length              | 10_000            | "meter,metre"
+  inch         | "inches"      | "in"        | :length              | 254               | "inch,inches,\",\u{2033}"
+  foot         | "feet"        | "ft"        | :length              | 3_048             | "foot,feet,',′"
+  gram         | "grams"       | "g"         | :weight              | 1_000_000_000     | "gram"
+  kilogram     | "kilograms"   | "kg"        | :weight              | 1_000_000_000_000 | "kilogram,kilo"
+  ounce        | "ounces"      | "oz"        | :weight              | 28_349_523_125    | "ounce"
+  pound        | "pounds"      | "lb"        | :weight              | 453_592_370_000   | "pound,lbs"
+  milliliter   | "milliliters" | "ml"        | :volume              | 1                 | "milliliter,millilitre"
+  liter        | "liters"      | "L"         | :volume              | 1_000             | "liter,litre"
+  watt         | "watts"       | "W"         | :power               | 1                 | "watt"
+  kilowatt     | "kilowatts"   | "kW"        | :power               | 1_000             | "kilowatt"
+  lumen        | "lumens"      | "lm"        | :light               | 1                 | "lumen"
+  month        | "months"      | "mo"        | :time                | 1                 | "month"
+  year         | "years"       | "yr"        | :time                | 12                | "year,yrs"
 }
 
 pub data Quantity { amount: Amount, unit: Unit }

@@ -1,0 +1,136 @@
+// A field, the values that it allows, and how a category narrows one that it inherits.
+import json { Json }
+import unicode
+import ./units { Quantity, Unit }
+
+// A name with its case and outer spaces ignored. Fields with the same key are the same field,
+// wherever in the tree they're attached.
+pub type Key = Text
+
+pub fn key_of(name: Str) -> Key { unicode.name_key(name) }
+
+// Values are shown in `unit`. Each limit keeps its own unit, so inheriting one never rounds it.
+pub data Range { unit: Unit, least: Quantity? = none, most: Quantity? = none }
+
+pub type Allowed = any_text | choices(List<Text>) | numbers(Range)
+
+pub data Field { name: Text, allowed: Allowed = :any_text, is_required: Bool = true }
+pub Field is Json
+
+pub type Fields = Map<Key, Field>
+
+pub fn is_listed(choices: [Text], value: Str) -> Bool {
+  wanted = key_of(value)
+  choices.any(choice => key_of(choice) == wanted)
+}
+
+pub fn Range.admits(self, quantity: Quantity) -> Bool {
+  if quantity.unit.dimension != @unit.dimension { return false }
+  if @least is some(least) and quantity.magnitude() < least.magnitude() { return false }
+  if @most is some(most) and quantity.magnitude() > most.magnitude() { return false }
+  true
+}
+
+pub fn Allowed.admits(self, value: Str) -> Bool {
+  match self {
+    :any_text => true
+    :choices(choices) => is_listed(choices, value)
+    :numbers(range) => Quantity.read(value) is some(quantity) and range.admits(quantity)
+  }
+}
+
+pub fn Range.is_empty(self) -> Bool {
+  @least is some(least) and @most is some(most) and least.magnitude() > most.magnitude()
+}
+
+fn higher(a: Quantity?, b: Quantity?) -> Quantity? {
+  first = a else return b
+  second = b else return a
+  if first.magnitude() > second.magnitude() { a } else { b }
+}
+
+fn lower(a: Quantity?, b: Quantity?) -> Quantity? {
+  first = a else return b
+  second = b else return a
+  if first.magnitude() < second.magnitude() { a } else { b }
+}
+
+// The values that both allow. It's none if they clash, by being of different kinds or by having no
+// value in common.
+pub fn Allowed.narrowed_by(self, own: Allowed) -> Allowed? {
+  claim if result is some(both) {
+    every value: Text { both.admits(value) == (@admits(value) and own.admits(value)) }
+  }
+
+  match (self, own) {
+    (:any_text, _) => own
+    (_, :any_text) => self
+    (:choices(outer), :choices(inner)) => {
+      shared = outer.filter(choice => is_listed(inner, choice))
+      if shared.is_empty() { none } else { Allowed.choices(shared) }
+    }
+    (:numbers(outer), :numbers(inner)) if outer.unit.dimension == inner.unit.dimension => {
+      shared = Range {
+        unit: inner.unit,
+        least: higher(outer.least, inner.least),
+        most: lower(outer.most, inner.most),
+      }
+
+      if shared.is_empty() { none } else { Allowed.numbers(shared) }
+    }
+    else => none
+  }
+}
+
+// The field that applies where this one is inherited and `own` is attached. A move can put any two
+// together, and where they clash, the parent's values stand.
+pub fn Field.narrowed_by(self, own: Field) -> Field {
+  claim if @is_required { result.is_required }
+  claim every value: Text {
+    if result.allowed.admits(value) { @allowed.admits(value) }
+  }
+
+  Field {
+    name: @name,
+    allowed: @allowed.narrowed_by(own.allowed) else @allowed,
+    is_required: @is_required or own.is_required,
+  }
+}
+
+// Something that a category's own field asks for, and that its parent doesn't allow.
+pub type Widening = optional | other_kind | choices(List<Text>) | range
+
+pub fn Field.widening(self, parent: Field) -> Widening? {
+  match (parent.allowed, @allowed) {
+    (:any_text, _) => {}
+    (:choices(outer), :choices(inner)) => {
+      extra = inner.filter(choice => not is_listed(outer, choice))
+      if not extra.is_empty() { return :choices(extra) }
+    }
+    (:numbers(outer), :numbers(inner)) if outer.unit.dimension == inner.unit.dimension => {
+      if inner.least is some(least) and not outer.admits(least) { return :range }
+      if inner.most is some(most) and not outer.admits(most) { return :range }
+    }
+    else => return :other_kind
+  }
+
+  if parent.is_required and not @is_required { :optional } else { none }
+}
+
+pub fn Allowed.text(self) -> Text {
+  match self {
+    :any_text => "any text"
+    :choices(choices) => choices.join(", ")
+    :numbers(range) => range.text()
+  }
+}
+
+pub fn Range.text(self) -> Text {
+  kind = if @unit == :plain { "a number" } else { @unit.label }
+  match (@least, @most) {
+    (some(least), some(most)) => "{kind}, from {least.text()} to {most.text()}"
+    (some(least), none) => "{kind}, at least {least.text()}"
+    (none, some(most)) => "{kind}, at most {most.text()}"
+    (none, none) => kind
+  }
+}
