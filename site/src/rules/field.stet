@@ -97,6 +97,34 @@ pub fn Field.narrowed_by(self, own: Field) -> Field {
   }
 }
 
+// The fields of a category that inherits some, and has its own attached.
+pub fn inherit(inherited: Fields, own: Fields) -> Fields {
+  claim every key, outer in inherited {
+    if own.get(key) is some(field) {
+      outer.narrowed_by(field) returns _
+        and identical(result.get(key), some(outer.narrowed_by(field)))
+    } else {
+      identical(result.get(key), some(outer))
+    }
+  }
+
+  var fields = inherited
+  for key, field in own {
+    invariant every other, outer in inherited {
+      if own.get(other) is some(done) and not _rest.has(other) {
+        outer.narrowed_by(done) returns _
+          and identical(fields.get(other), some(outer.narrowed_by(done)))
+      } else {
+        identical(fields.get(other), some(outer))
+      }
+    }
+
+    fields[key] = inherited.get(key)?.narrowed_by(field) else field
+  }
+
+  fields
+}
+
 // Something that a category's own field asks for, and that its parent doesn't allow.
 pub type Widening = optional | other_kind | choices(List<Text>) | range
 

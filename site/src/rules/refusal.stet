@@ -1,0 +1,36 @@
+import ./field { Field, Widening }
+
+// Why a change to the catalog can't be made.
+pub type Refusal =
+  | gone
+  | root
+  | inside_itself
+  | already_there
+  | blank_name
+  | separator_in_name
+  | name_taken(Text)
+  | widens(Widening, inherited: Field)
+
+pub fn Refusal.message(self) -> Text {
+  match self {
+    :gone => "That's no longer in the catalog."
+    :root => "The top category stays where it is."
+    :inside_itself => "A category can't go inside itself or one of its own subcategories."
+    :already_there => "It's already there."
+    :blank_name => "Give it a name."
+    :separator_in_name =>
+      "A category's name can't have “>” in it, since that separates the levels of a path."
+    :name_taken(name) =>
+      "There's already a category called “{name}” there. Rename one, or merge the two."
+    :widens(widening, inherited) => explain(widening, inherited)
+  }
+}
+
+fn explain(widening: Widening, inherited: Field) -> Text {
+  limit = "A subcategory can only narrow its parent's {inherited.name}: {inherited.allowed.text()}."
+  match widening {
+    :optional => "The parent category requires {inherited.name}, so it can't be optional here."
+    :choices(extra) => "The parent category doesn't allow {extra.join(", ")}. {limit}"
+    :other_kind | :range => limit
+  }
+}

@@ -1,0 +1,151 @@
+// The tree of categories, and the fields that each one passes down.
+import json { Json }
+import unicode
+import ./field { Field, Fields, Key, key_of }
+import ./refusal { Refusal }
+
+pub type CategoryId = Int
+
+pub const root: CategoryId = 0
+
+// `fields` has only those that are attached here, and not those that are inherited.
+pub data Category { name: Text, parent: CategoryId?, depth: Size, fields: Fields = Map() }
+
+pub type Taxonomy { pub readonly categories: Map<CategoryId, Category> }
+  claim @categories.get(root) is some(top) and top.parent is none and top.depth == 0
+  // Each other category is one level below its parent, so there are no orphans and no loops.
+  claim every id, category in @categories {
+    id == root
+      or (category.parent is some(parent)
+        and @categories.get(parent) is some(above)
+        and category.depth == above.depth + 1)
+  }
+
+pub Taxonomy is Json
+
+pub fn Taxonomy.new() -> Taxonomy {
+  var categories = Map<CategoryId, Category>()
+  categories[root] = Category { name: "All products", parent: none, depth: 0 }
+  Taxonomy { categories }
+}
+
+pub fn Taxonomy.has(self, id: CategoryId) -> Bool { @categories.has(id) }
+
+pub fn Taxonomy.name(self, id: CategoryId) -> Str { @categories[id].name }
+
+pub fn Taxonomy.parent(self, id: CategoryId) -> CategoryId? { (try @categories.get(id)).parent }
+
+// In order of their names.
+pub fn Taxonomy.children(self, id: CategoryId) -> List<CategoryId> {
+  @categories.keys().filter(other => @parent(other) == id).sorted_by(child => key_of(@name(child)))
+}
+
+pub fn Taxonomy.child_named(self, parent: CategoryId, name: Str) -> CategoryId? {
+  @categories.keys().first_where(id => @parent(id) == parent and key_of(@name(id)) == key_of(name))
+}
+
+// A category and all that's below it, with each parent before its children.
+pub fn Taxonomy.branch(self, id: CategoryId) -> List<CategoryId> {
+  [id] + @children(id).flat_map(child => @branch(child))
+}
+
+// From the root down to the category itself.
+pub fn Taxonomy.lineage(self, id: CategoryId) -> List<CategoryId> {
+  parent = @parent(id) else return [id]
+  @lineage(parent) + [id]
+}
+
+// As in "Furniture > Seating". The root's name only appears in its own path.
+pub fn Taxonomy.path(self, id: CategoryId) -> Text {
+  if id == root { return @name(id) }
+  @lineage(id)[1..].map(step => Text(@name(step))).join(" > ")
+}
+
+// Whether `id` is `top`, or is anywhere below it.
+pub fn Taxonomy.is_within(self, id: CategoryId, top: CategoryId) -> Bool {
+  require @has(id)
+  decreases @categories[id].depth
+  claim terminates
+
+  id == top or (@parent(id) is some(parent) and @is_within(parent, top))
+}
+
+// All the fields that apply to a category's products, with those from higher up first.
+pub fn Taxonomy.fields(self, id: CategoryId) -> Fields {
+  require @has(id)
+  decreases @categories[id].depth
+  claim terminates
+
+  category = @categories[id]
+  parent = category.parent else return category.fields
+  field.inherit(@fields(parent), category.fields)
+}
+
+// In any tree, however it came about, a child has each of its parent's fields. It's required if the
+// parent's is, and allows no value that the parent's doesn't.
+pub proof fn a_child_never_widens(
+  tree: Taxonomy,
+  child: CategoryId,
+  parent: CategoryId,
+  key: Key,
+  value: Text,
+) {
+  require tree.has(child) and tree.parent(child) == parent
+
+  claim if tree.fields(child) returns below
+      and tree.fields(parent) returns above
+      and above.get(key) is some(outer) {
+    below.get(key) is some(inner)
+      and (inner.is_required or not outer.is_required)
+      and (outer.allowed.admits(value) or not inner.allowed.admits(value))
+  }
+}
+
+pub fn Taxonomy.inherited_field(self, id: CategoryId, key: Key) -> Field? {
+  @fields(try @parent(id)).get(key)
+}
+
+// Returns the name as it's to be stored. `id` is the category that will have it, if that exists.
+fn Taxonomy.checked_name(self, name: Str, parent: CategoryId?, id: CategoryId?) -> Text {
+  trimmed = unicode.trim(name)
+  if trimmed.is_empty() { fail Refusal.blank_name }
+  if trimmed.has('>') { fail Refusal.separator_in_name }
+  if parent is some(above) and @child_named(above, name) is some(twin) and twin != id {
+    fail Refusal.name_taken(@name(twin))
+  }
+
+  trimmed
+}
+
+pub fn Taxonomy.add(edit self, parent: CategoryId, name: Str) -> CategoryId {
+  depth = (@categories.get(parent) else fail Refusal.gone).depth + 1
+  category = Category { name: @checked_name(name, parent, none), parent, depth }
+  var id = @categories.size
+  while @has(id) { id += 1 }
+
+  @categories[id] = category
+  id
+}
+
+pub fn Taxonomy.rename(edit self, id: CategoryId, name: Str) {
+  if not @has(id) { fail Refusal.gone }
+  @categories[id].name = @checked_name(name, @parent(id), id)
+}
+
+// Attaches a field, or replaces the one of that name. It's refused if it asks for more than the
+// parent allows.
+pub fn Taxonomy.attach(edit self, id: CategoryId, own: Field) {
+  if not @has(id) { fail Refusal.gone }
+  key = key_of(own.name)
+  if key.is_empty() { fail Refusal.blank_name }
+  if @inherited_field(id, key) is some(inherited) and own.widening(inherited) is some(widening) {
+    fail Refusal.widens(widening, inherited)
+  }
+
+  @categories[id].fields[key] = own
+}
+
+pub fn Taxonomy.detach(edit self, id: CategoryId, key: Key) {
+  if not @has(id) { fail Refusal.gone }
+  @categories[id].fields.retain((other, _) => other != key)
+}
