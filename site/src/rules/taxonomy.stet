@@ -149,3 +149,74 @@ pub fn Taxonomy.detach(edit self, id: CategoryId, key: Key) {
   if not @has(id) { fail Refusal.gone }
   @categories[id].fields.retain((other, _) => other != key)
 }
+
+// Moves a category, with all that's below it. Its own fields aren't rewritten to suit the new
+// parent, so moving it back brings them all into force again.
+pub fn Taxonomy.move(edit self, id: CategoryId, parent: CategoryId) {
+  claim if fails { identical(self, old self) } else { @is_move_of(old self, id, parent) }
+
+  @check_destination(id, parent)
+  if @parent(id) == parent { fail Refusal.already_there }
+  _ = @checked_name(@name(id), parent, id)
+  @graft(id, parent)
+}
+
+// Removes a category, and gives its children to `heir`.
+pub fn Taxonomy.dissolve(edit self, id: CategoryId, heir: CategoryId) {
+  claim every other: CategoryId {
+    @has(other) == ((old self).has(other) and (fails or other != id))
+  }
+
+  claim if succeeds { @has(heir) }
+
+  @check_destination(id, heir)
+  while @categories.keys().first_where(other => @parent(other) == id) is some(child) {
+    invariant every other: CategoryId { @has(other) == (old self).has(other) }
+
+    @graft(child, heir)
+  }
+
+  @categories.swap_remove(id)
+}
+
+fn Taxonomy.check_destination(self, id: CategoryId, destination: CategoryId) {
+  if not @has(id) or not @has(destination) { fail Refusal.gone }
+  if id == root { fail Refusal.root }
+  if @is_within(destination, id) { fail Refusal.inside_itself }
+}
+
+fn Taxonomy.graft(edit self, id: CategoryId, parent: CategoryId) {
+  claim if fails { identical(self, old self) } else { @is_move_of(old self, id, parent) }
+
+  @check_destination(id, parent)
+  shift = @categories[parent].depth + 1 - @categories[id].depth
+  var grafted = @categories
+  for other, category in @categories {
+    invariant every any_id: CategoryId { grafted.has(any_id) == @has(any_id) }
+    invariant every done, was in @categories {
+      identical(grafted[done], Category { ..was, depth: grafted[done].depth })
+        and grafted[done].depth
+          == was.depth + (if not _rest.has(done) and @is_within(done, id) { shift } else { 0 })
+    }
+
+    if @is_within(other, id) { grafted[other].depth = category.depth + shift }
+  }
+
+  grafted[id].parent = parent
+  @categories = grafted
+}
+
+// The same categories, with the same names and own fields, of which only `id` has a new parent.
+pub spec fn Taxonomy.is_move_of(
+  self,
+  before: Taxonomy,
+  id: CategoryId,
+  parent: CategoryId,
+) -> Bool {
+  (every other: CategoryId { @has(other) == before.has(other) })
+    and every other, was in before.categories {
+      @categories[other].name == was.name
+        and identical(@categories[other].fields, was.fields)
+        and @categories[other].parent == (if other == id { some(parent) } else { was.parent })
+    }
+}

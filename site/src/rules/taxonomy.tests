@@ -55,3 +55,31 @@ test "each category has a path of its own" {
   tree.rename(garden, "GARDEN ")
   expect tree.name(garden) == "GARDEN"
 }
+
+test "a moved branch takes its new parent's fields, and gets its own back when it returns" {
+  var tree = shop()
+  tree.move(lamps, garden)
+  expect tree.path(desk_lamps) == "Garden > Lamps > Desk lamps"
+  expect tree.fields(desk_lamps).values() == [choice("Bulb", ["GU10"])]
+  tree.move(lamps, root)
+  tree.move(lamps, furniture)
+  expect tree == shop()
+}
+
+test "a move that would break the tree is refused" {
+  var tree = shop()
+  _ = tree.add(garden, "lamps")
+  expect tree.move(lamps, lamps) fails Refusal.inside_itself
+  expect tree.move(furniture, desk_lamps) fails Refusal.inside_itself
+  expect tree.move(root, garden) fails Refusal.root
+  expect tree.move(lamps, furniture) fails Refusal.already_there
+  expect tree.move(lamps, garden) fails Refusal.name_taken("lamps")
+  expect tree.move(lamps, 99) fails Refusal.gone
+}
+
+test "a dissolved category's children go to its heir" {
+  var tree = shop()
+  expect tree.dissolve(lamps, desk_lamps) fails Refusal.inside_itself
+  tree.dissolve(lamps, garden)
+  expect not tree.has(lamps) and tree.path(desk_lamps) == "Garden > Desk lamps"
+}
