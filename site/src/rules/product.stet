@@ -1,0 +1,100 @@
+// A product's values are kept as they were entered, wherever it goes. Whether each is in use, and
+// how it's shown, is worked out from the fields that apply. So nothing has to be put back when a
+// move is reversed.
+import json { Json }
+import unicode
+import ./field { Field, Fields, Key, key_of }
+import ./taxonomy { CategoryId }
+import ./units { Quantity }
+
+pub type Sku = Text
+
+// `label` names the value while no field does.
+pub data Value { label: Text, text: Text }
+
+pub data Product { name: Text, category: CategoryId, values: Map<Key, Value> = Map() }
+pub Product is Json
+
+// A value is in use if a field applies to it and allows it. Any other is set aside.
+pub fn Product.uses(self, key: Key, fields: Fields) -> Bool {
+  fields.get(key) is some(applied)
+    and @values.get(key) is some(value)
+    and applied.allowed.admits(value.text)
+}
+
+// The required fields that have no value in use.
+pub fn Product.gaps(self, fields: Fields) -> List<Key> {
+  claim every key: Key {
+    result.has(key) == (fields.has(key) and fields[key].is_required and not @uses(key, fields))
+  }
+
+  fields.keys().filter(key => fields[key].is_required and not @uses(key, fields))
+}
+
+pub fn Product.is_complete(self, fields: Fields) -> Bool { @gaps(fields).is_empty() }
+
+pub fn Product.set_aside(self, fields: Fields) -> List<Key> {
+  claim every key: Key {
+    result.has(key) == (@values.has(key) and not @uses(key, fields))
+  }
+
+  @values.keys().filter(key => not @uses(key, fields))
+}
+
+// A value that's in use, in its field's unit or spelling.
+pub fn Product.shown(self, key: Key, fields: Fields) -> Text? {
+  if not @uses(key, fields) { return none }
+  text = @values[key].text
+  match fields[key].allowed {
+    :any_text => text
+    :choices(choices) => choices.first_where(choice => key_of(choice) == key_of(text))
+    :numbers(range) => Quantity.read(text)?.converted(range.unit)?.text() else text
+  }
+}
+
+// Blank text clears the value.
+pub fn Product.enter(edit self, label: Str, typed: Str, fields: Fields) {
+  key = key_of(label)
+  text = unicode.trim(typed)
+  if text.is_empty() {
+    @values.retain((other, _) => other != key)
+    return
+  }
+
+  // A conversion may be rounded, so entering it again mustn't replace the exact original.
+  full = if fields.get(key) is some(applied) { with_unit(text, applied) } else { Text(text) }
+  if @shown(key, fields) != full { @values[key] = Value { label, text: full } }
+}
+
+// Writes the field's unit after a bare number. Otherwise a move could turn 120 cm into 120 mm.
+pub fn with_unit(text: Str, applied: Field) -> Text {
+  if applied.allowed is :numbers(range)
+      and range.unit != :plain
+      and Quantity.read(text) is some(bare)
+      and bare.unit == :plain {
+    return Quantity { amount: bare.amount, unit: range.unit }.text()
+  }
+
+  text
+}
+
+// Says why a field doesn't allow a value, in words that can follow that value.
+pub fn objection(text: Str, applied: Field) -> Text? {
+  if applied.allowed.admits(text) { return none }
+  :numbers(range) = applied.allowed else return "isn't one of {applied.allowed.text()}"
+  quantity = Quantity.read(text) else return "can't be read as a number"
+  if quantity.unit.dimension != range.unit.dimension {
+    if range.unit == :plain { return "should have no unit" }
+    return if quantity.unit == :plain {
+      "has no unit"
+    } else {
+      "can't be converted to {range.unit.label}"
+    }
+  }
+
+  if range.least is some(least) and quantity.magnitude() < least.magnitude() {
+    return "is less than {least.text()}"
+  }
+
+  range.most.map(most => "is more than {most.text()}")
+}
