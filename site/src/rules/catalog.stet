@@ -1,5 +1,6 @@
 import json { Json }
-import ./field { Fields }
+import ./field { Field, Fields, Key }
+import ./refusal { Refusal }
 import ./product { Product, Sku }
 import ./taxonomy { CategoryId, Taxonomy }
 
@@ -13,16 +14,16 @@ pub fn Catalog.new() -> Catalog { Catalog { tree: Taxonomy(), products: Map() } 
 
 // The products that are in the category itself.
 pub fn Catalog.skus_in(self, id: CategoryId) -> List<Sku> {
-  @products.filter_map((sku, listed) => if listed.category == id { some(sku) } else { none })
+  claim every sku: Sku {
+    result.has(sku) == (@products.has(sku) and @products[sku].category == id)
+  }
+
+  @products.keys().filter(sku => @products[sku].category == id)
 }
 
 // The products that are in the category, or anywhere below it.
 pub fn Catalog.skus_within(self, id: CategoryId) -> List<Sku> {
-  @products.filter_map((sku, listed) => if @tree.is_within(listed.category, id) {
-    some(sku)
-  } else {
-    none
-  })
+  @products.keys().filter(sku => @tree.is_within(@products[sku].category, id))
 }
 
 // Every category's fields, worked out once for a pass over many products.
@@ -36,4 +37,75 @@ pub fn Catalog.schema(self) -> Schema {
   var schema = Schema()
   for id, _ in @tree.categories { schema[id] = @tree.fields(id) }
   schema
+}
+
+pub fn Catalog.add_category(edit self, parent: CategoryId, name: Str) -> CategoryId {
+  claim identical(@products, old @products)
+
+  @tree.add(parent, name)
+}
+
+pub fn Catalog.rename_category(edit self, id: CategoryId, name: Str) { @tree.rename(id, name) }
+
+pub fn Catalog.attach(edit self, id: CategoryId, own: Field) { @tree.attach(id, own) }
+
+pub fn Catalog.detach(edit self, id: CategoryId, key: Key) { @tree.detach(id, key) }
+
+pub fn Catalog.move_category(edit self, id: CategoryId, parent: CategoryId) {
+  claim identical(@products, old @products)
+
+  @tree.move(id, parent)
+}
+
+// Removes a category, and gives its products and its children to `heir`.
+pub fn Catalog.dissolve(edit self, id: CategoryId, heir: CategoryId) {
+  claim @keeps_products_of(old self)
+  claim if succeeds {
+    every sku, was in old @products {
+      @products[sku].category == (if was.category == id { heir } else { was.category })
+    }
+  }
+
+  var smaller = @tree
+  smaller.dissolve(id, heir)
+  @move_products(@skus_in(id), heir)
+  @tree = smaller
+}
+
+pub fn Catalog.move_products(edit self, skus: [Sku], to: CategoryId) {
+  claim @keeps_products_of(old self) and identical(@tree, old @tree)
+  claim if succeeds {
+    every sku, was in old @products {
+      @products[sku].category == (if skus.has(sku) { to } else { was.category })
+    }
+  }
+
+  if not @tree.has(to) { fail Refusal.gone }
+  for at, moved in skus {
+    invariant @keeps_products_of(old self)
+    invariant every sku, was in old @products {
+      @products[sku].category == (if skus[..at].has(sku) { to } else { was.category })
+    }
+
+    if edit @products.get(moved) is some(listed) { listed.category = to }
+  }
+}
+
+// Adds a product, or replaces the one that has this SKU.
+pub fn Catalog.put(edit self, sku: Sku, take listed: Product) {
+  if not @tree.has(listed.category) { fail Refusal.gone }
+  @products[sku] = listed
+}
+
+pub fn Catalog.remove_products(edit self, skus: [Sku]) {
+  removed = Set.of(skus)
+  @products.retain((sku, _) => not removed.has(sku))
+}
+
+// No product has come or gone, and each has the name and all the values that it had.
+pub spec fn Catalog.keeps_products_of(self, before: Catalog) -> Bool {
+  (every sku: Sku { @products.has(sku) == before.products.has(sku) })
+    and every sku, was in before.products {
+      @products[sku].name == was.name and identical(@products[sku].values, was.values)
+    }
 }

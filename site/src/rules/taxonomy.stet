@@ -105,6 +105,12 @@ pub fn Taxonomy.inherited_field(self, id: CategoryId, key: Key) -> Field? {
   @fields(try @parent(id)).get(key)
 }
 
+// The fields that apply in `id`, and not in `other`.
+pub fn Taxonomy.fields_lacking(self, id: CategoryId, other: CategoryId) -> List<Field> {
+  present = @fields(other)
+  @fields(id).filter((key, _) => not present.has(key)).values()
+}
+
 // Returns the name as it's to be stored. `id` is the category that will have it, if that exists.
 fn Taxonomy.checked_name(self, name: Str, parent: CategoryId?, id: CategoryId?) -> Text {
   trimmed = unicode.trim(name)

@@ -1,0 +1,113 @@
+// Everything that the catalog's keeper can do. A preview and the real thing both go through
+// `changed`, so they can't disagree.
+import unicode
+import ./catalog { Catalog }
+import ./field { Field, Key, key_of }
+import ./product { Sku }
+import ./refusal { Refusal }
+import ./taxonomy { CategoryId }
+
+// A new subcategory, which narrows one field and takes some of its parent's products.
+pub data Part { name: Text, narrowed: Field, skus: List<Sku> }
+
+pub type Change =
+  | move(id: CategoryId, parent: CategoryId)
+  | merge(id: CategoryId, heir: CategoryId, keeps_fields: Bool)
+  | split(id: CategoryId, parts: List<Part>)
+  | move_products(skus: List<Sku>, to: CategoryId)
+  | add_category(parent: CategoryId, name: Text)
+  | rename_category(id: CategoryId, name: Text)
+  | attach(id: CategoryId, own: Field)
+  | detach(id: CategoryId, key: Key)
+  | enter(skus: List<Sku>, label: Text, typed: Text)
+  | rename_product(sku: Sku, name: Text)
+  | remove_products(skus: List<Sku>)
+
+pub fn changed(before: Catalog, change: Change) -> Catalog {
+  // However the catalog is rearranged, no product and no value is lost or rewritten.
+  claim if succeeds
+      and change is :move(_, _)
+        | :merge(_, _, _)
+        | :split(_, _)
+        | :move_products(_, _)
+        | :detach(_, _) {
+    result.keeps_products_of(before)
+  }
+
+  var after = before
+  match change {
+    :move(id, parent) => after.move_category(id, parent)
+    :merge(id, heir, keeps_fields) => merge(edit after, id, heir, keeps_fields)
+    :split(id, parts) => split(edit after, id, parts)
+    :move_products(skus, to) => after.move_products(skus, to)
+    :add_category(parent, name) => _ = after.add_category(parent, name)
+    :rename_category(id, name) => after.rename_category(id, name)
+    :attach(id, own) => attach(edit after, id, own)
+    :detach(id, key) => after.detach(id, key)
+    :enter(skus, label, typed) => for sku in skus { enter(edit after, sku, label, typed) }
+    :rename_product(sku, name) => rename_product(edit after, sku, name)
+    :remove_products(skus) => after.remove_products(skus)
+  }
+
+  after
+}
+
+// Subcategories that end up side by side with the same name are merged too.
+fn merge(edit shop: Catalog, id: CategoryId, heir: CategoryId, keeps_fields: Bool) fails Refusal {
+  claim shop.keeps_products_of(old shop)
+
+  tree = copy shop.tree
+  shop.dissolve(id, heir)
+  if keeps_fields {
+    for lost in tree.fields_lacking(id, heir) {
+      invariant shop.keeps_products_of(old shop)
+
+      shop.attach(heir, Field { ..lost, is_required: false })
+    }
+  }
+
+  for child in tree.children(id) {
+    invariant shop.keeps_products_of(old shop)
+
+    if tree.child_named(heir, tree.name(child)) is some(twin) and shop.tree.has(twin) {
+      merge(edit shop, child, twin, keeps_fields)
+    }
+  }
+}
+
+fn split(edit shop: Catalog, id: CategoryId, parts: [Part]) {
+  claim shop.keeps_products_of(old shop)
+
+  for part in parts {
+    invariant shop.keeps_products_of(old shop)
+
+    child = shop.add_category(id, part.name)
+    shop.attach(child, part.narrowed)
+    shop.move_products(part.skus, child)
+  }
+}
+
+// Attaching a field with a unit also says what the bare numbers under it were measured in.
+fn attach(edit shop: Catalog, id: CategoryId, own: Field) {
+  shop.attach(id, own)
+  (key, schema) = (key_of(own.name), shop.schema())
+  for sku in shop.skus_within(id) {
+    var listed = shop.products[sku]
+    text = listed.values.get(key)?.text else continue
+    listed.values[key].text = product.with_unit(text, schema[listed.category][key])
+    shop.put(sku, listed)
+  }
+}
+
+fn enter(edit shop: Catalog, sku: Sku, label: Str, typed: Str) {
+  var listed = shop.products.get(sku) else fail Refusal.gone
+  listed.enter(label, typed, shop.tree.fields(listed.category))
+  shop.put(sku, listed)
+}
+
+fn rename_product(edit shop: Catalog, sku: Sku, name: Str) {
+  var listed = shop.products.get(sku) else fail Refusal.gone
+  listed.name = unicode.trim(name)
+  if listed.name.is_empty() { fail Refusal.blank_name }
+  shop.put(sku, listed)
+}
