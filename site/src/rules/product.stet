@@ -78,8 +78,13 @@ pub fn with_unit(text: Str, applied: Field) -> Text {
   text
 }
 
-// Says why a field doesn't allow a value, in words that can follow that value.
-pub fn objection(text: Str, applied: Field) -> Text? {
+// Says why a field that applies doesn't allow the product's value, as in "2 m is more than 90 cm".
+pub fn Product.problem(self, key: Key, fields: Fields) -> Text? {
+  text = (try @values.get(key)).text
+  "{text} {try objection(text, try fields.get(key))}"
+}
+
+fn objection(text: Str, applied: Field) -> Text? {
   if applied.allowed.admits(text) { return none }
   :numbers(range) = applied.allowed else return "isn't one of {applied.allowed.text()}"
   quantity = Quantity.read(text) else return "can't be read as a number"
