@@ -3,6 +3,8 @@
 import unicode
 import ./catalog { Catalog }
 import ./field { Field, Key, key_of }
+import ./paste
+import ./sheet
 import ./product { Sku }
 import ./refusal { Refusal }
 import ./taxonomy { CategoryId }
@@ -22,6 +24,8 @@ pub type Change =
   | enter(skus: List<Sku>, label: Text, typed: Text)
   | rename_product(sku: Sku, name: Text)
   | remove_products(skus: List<Sku>)
+  | paste(rows: List<sheet.Row>, home: CategoryId)
+  | replace(Catalog)
 
 pub fn changed(before: Catalog, change: Change) -> Catalog {
   // However the catalog is rearranged, no product and no value is lost or rewritten.
@@ -47,6 +51,8 @@ pub fn changed(before: Catalog, change: Change) -> Catalog {
     :enter(skus, label, typed) => for sku in skus { enter(edit after, sku, label, typed) }
     :rename_product(sku, name) => rename_product(edit after, sku, name)
     :remove_products(skus) => after.remove_products(skus)
+    :paste(rows, home) => _ = paste.add_rows(edit after, rows, home)
+    :replace(other) => after = other
   }
 
   after

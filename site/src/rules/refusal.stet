@@ -6,6 +6,7 @@ pub type Refusal =
   | root
   | inside_itself
   | already_there
+  | root_name
   | blank_name
   | separator_in_name
   | name_taken(Text)
@@ -14,9 +15,10 @@ pub type Refusal =
 pub fn Refusal.message(self) -> Text {
   match self {
     :gone => "That's no longer in the catalog."
-    :root => "The top category stays where it is."
+    :root => "The top category stays as it is."
     :inside_itself => "A category can't go inside itself or one of its own subcategories."
     :already_there => "It's already there."
+    :root_name => "That's the name of the top category."
     :blank_name => "Give it a name."
     :separator_in_name =>
       "A category's name can't have “>” in it, since that separates the levels of a path."

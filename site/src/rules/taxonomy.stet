@@ -116,6 +116,9 @@ fn Taxonomy.checked_name(self, name: Str, parent: CategoryId?, id: CategoryId?) 
   trimmed = unicode.trim(name)
   if trimmed.is_empty() { fail Refusal.blank_name }
   if trimmed.has('>') { fail Refusal.separator_in_name }
+
+  // The root's name is its path, so no other category may have it.
+  if key_of(name) == key_of(@name(root)) { fail Refusal.root_name }
   if parent is some(above) and @child_named(above, name) is some(twin) and twin != id {
     fail Refusal.name_taken(@name(twin))
   }
@@ -135,6 +138,7 @@ pub fn Taxonomy.add(edit self, parent: CategoryId, name: Str) -> CategoryId {
 
 pub fn Taxonomy.rename(edit self, id: CategoryId, name: Str) {
   if not @has(id) { fail Refusal.gone }
+  if id == root { fail Refusal.root }
   @categories[id].name = @checked_name(name, @parent(id), id)
 }
 

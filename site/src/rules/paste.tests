@@ -1,0 +1,59 @@
+import ./small_shop { garden, lamps, lanterns }
+
+fn pasted(text: Str) -> (Catalog, Report) {
+  var shop = small_shop.new()
+  report = add_rows(edit shop, sheet.read(text), garden)
+  (shop, report)
+}
+
+fn values(shop: Catalog, sku: Sku) -> List<Text> {
+  shop.products[sku].values.map((_, it) => it.text)
+}
+
+test "rows are filed under their paths, which are made as needed" {
+  (shop, report) = pasted(
+    "Title\tCategory\nJute mat\tindoor > Rugs>Small\nRake\t\nSpot\tLamps\nCard\tAll products"
+  )
+  expect report.added.map(sku => shop.tree.path(shop.products[sku].category))
+    == ["Indoor > Rugs > Small", "Garden", "Indoor > Lamps", "All products"]
+}
+
+test "a unit comes from the cell, or else the heading, or else the field" {
+  (shop, _) = pasted("SKU,Name,Width (in)\na,A,2 cm\nb,B,2\nc,C,18\"")
+  expect ["a", "b", "c"].flat_map(sku => values(shop, sku)) == ["2 cm", "2 in", "18\""]
+  expect values(pasted("SKU;Name;Width\na;A;2,5").0, "a") == ["2.5 mm"]
+}
+
+test "a known product is updated, and its blank cells change nothing" {
+  (shop, report) = pasted("SKU,Name,Category,Width,Room\nBUD,,,,Hall")
+  expect report == Report { updated: ["bud"] }
+  expect shop.products["bud"].category == lamps
+    and values(shop, "bud") == ["12.5 cm", "Hall", "E14"]
+}
+
+test "a product that's listed under two categories stays in the first" {
+  (shop, report) = pasted("Name,Category\nGlow,Lanterns\nglow,Lamps")
+  expect report == Report { added: ["P-0001"], skipped: ["Row 3 is the same product as row 2."] }
+  expect shop.products["P-0001"].category == lanterns
+}
+
+test "a made-up SKU never takes one from a later row" {
+  expect pasted("SKU,Name\n,First\np-0001,Second").1.added == ["P-0002", "p-0001"]
+}
+
+test "rows that can't be trusted are skipped, with a reason" {
+  expect pasted("SKU,Name\nx,\ny,Chair, oak\n,\nv,Twin\nw,Twin\n,Twin").1.skipped == [
+    "Row 2 has no name.",
+    "Row 3 has a cell with no heading above it.",
+    "Row 7 needs a SKU, since several products have its name.",
+  ]
+}
+
+test "a sheet needs headings that make sense" {
+  text = each("Oak chair,40 cm", "Name,Width,width (cm)", "Name,name", "Name\n\"open")
+  expect sheet.read(text) fails sheet.Unreadable { .. }
+}
+
+test "no text makes a paste panic" (text: Text) {
+  _ = pasted("Name,Category,Width\n{text}") catch _ { return }
+}

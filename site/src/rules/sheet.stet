@@ -1,0 +1,121 @@
+// Reads the rows that someone copied from a spreadsheet, or a CSV file.
+import csv
+import unicode
+import ./builders
+import ./field { key_of }
+import ./product { Value }
+import ./units { Unit }
+
+// The revised catalog has this column for people to read. It isn't a field.
+pub const set_aside_heading = "Set aside"
+
+// `number` counts the heading as row 1. A blank cell gives no value.
+pub data Row {
+  number: Int,
+  sku: Text,
+  name: Text,
+  path: List<Text>,
+  values: List<Value>,
+  has_stray_cells: Bool,
+}
+
+pub data Unreadable { message: Text }
+
+data Column { at: Int, label: Text, unit: Unit }
+data Layout { sku: Int?, name: Int?, category: Int?, columns: List<Column>, headings: List<Text> }
+
+pub fn read(text: Str) -> List<Row> {
+  separator = csv.guess_separator(text)
+  repaired =
+    csv.repair(text, separator, csv.Leniency { quotes: :allow_bare, trim_around_quotes: true })
+  raw = csv.rows(repaired, separator) catch e {
+    fail Unreadable { message: "Line {e.line} can't be read: {e.kind.message()}." }
+  }
+
+  lines = raw.map(cells => cells.map(cell => Text(unicode.trim(csv.unescape_formula(cell)))))
+  layout = read_headings(lines.first() else return [])
+  var rows = List<Row>()
+  for index, cells in lines {
+    if index > 0 and cells.any(cell => not cell.is_empty()) {
+      rows.push(layout.row(index + 1, cells))
+    }
+  }
+
+  rows
+}
+
+// Whether a field of this name would be taken for something else in a sheet.
+pub fn is_reserved(name: Str) -> Bool {
+  ["sku", "name", "category", key_of(set_aside_heading)].has(key_of(name))
+}
+
+// Splits a heading such as "Width (cm)" into its label and its unit.
+pub fn split_unit(heading: Str) -> (Text, Unit)? {
+  (label, some(rest)) = heading.cut_last('(') else return none
+  if label.is_blank() { return none }
+  (label.trim(), try Unit.read(try rest.strip_suffix(")")))
+}
+
+fn read_headings(headings: List<Text>) -> Layout {
+  keys = headings.map(heading => key_of(heading))
+  sku = find_heading(keys, ["sku", "id", "code"])
+  name = find_heading(keys, ["name", "product name", "product", "title"])
+  category = find_heading(keys, ["category", "category path"])
+  if sku is none and name is none {
+    fail Unreadable { message: "The first row has to name the columns, and include Name or SKU." }
+  }
+
+  var columns = List<Column>()
+  for at, heading in headings {
+    if heading.is_empty()
+        or keys[at] == key_of(set_aside_heading)
+        or [sku, name, category].has(at) {
+      continue
+    }
+
+    (label, unit) = split_unit(heading) else (heading, Unit.plain)
+    if is_reserved(label) or columns.any(other => key_of(other.label) == key_of(label)) {
+      fail Unreadable { message: "Two columns are called “{label}”." }
+    }
+
+    columns.push(Column { at, label, unit })
+  }
+
+  Layout { sku, name, category, columns, headings }
+}
+
+// An earlier spelling wins over a later one.
+fn find_heading(keys: [Text], spellings: [Text]) -> Int? {
+  spellings.filter_map(spelling => keys.find(spelling)).first()
+}
+
+fn Layout.row(self, number: Int, cells: [Text]) -> Row {
+  values = @columns.map(column => Value {
+    label: column.label,
+    text: product.with_unit(cell_at(cells, column.at), builders.number(column.label, column.unit)),
+  })
+
+  Row {
+    number,
+    sku: cell_at(cells, @sku),
+    name: cell_at(cells, @name),
+    path: read_path(cell_at(cells, @category)),
+    values: values.filter(value => not value.text.is_empty()),
+    has_stray_cells: @has_stray_cells(cells),
+  }
+}
+
+// A cell with no heading usually means that a comma has split a name, and shifted all the rest.
+fn Layout.has_stray_cells(self, cells: [Text]) -> Bool {
+  for at, cell in cells {
+    if not cell.is_empty() and cell_at(@headings, at).is_empty() { return true }
+  }
+
+  false
+}
+
+fn cell_at(cells: [Text], at: Int?) -> Text { cells.get(at else return "") else "" }
+
+fn read_path(text: Str) -> List<Text> {
+  text.split('>').list().map(name => Text(unicode.trim(name))).filter(name => not name.is_empty())
+}
