@@ -1,0 +1,27 @@
+import ./change { changed }
+import ./sample
+import ./small_shop { garden, lamps }
+
+fn cells(text: Str) -> List<Text> { csv.rows(text, ',').map(row => row.join("|")) }
+
+test "the revised catalog has converted values, and lists those that are set aside" {
+  shop = changed(small_shop.new(), :move(lamps, garden))
+  expect cells(catalog_csv(shop)) == [
+    "SKU|Name|Category|Width|Bulb|Rating|Room|Set aside",
+    "arc|arc|Garden > Lamps|300 mm|E27|IP44||Room: Hall",
+    "bud|bud|Garden > Lamps|125 mm||||Room: Study; Bulb: E14",
+    "cone|cone|Garden > Lamps|200 mm|E27|IP65||",
+    "dusk|dusk|Garden > Lanterns|150 mm|GU10|IP65||",
+  ]
+  expect cells(gaps_csv(shop)) == [
+    "SKU|Name|Category|Field|Allowed|Problem",
+    "bud|bud|Garden > Lamps|Bulb|E27|E14 isn't one of E27",
+    "bud|bud|Garden > Lamps|Rating|IP44, IP65|No value",
+  ]
+}
+
+test "pasting the revised catalog back changes nothing, even where it was rounded" {
+  start = sample.shop()
+  shop = changed(start, :move(start.products["TL-501"].category, start.products["PA-701"].category))
+  expect changed(shop, :paste(sheet.read(catalog_csv(shop)), root)) == shop
+}
