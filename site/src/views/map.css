@@ -1,0 +1,36 @@
+.legend { display: flex; flex-wrap: wrap; align-items: center; gap: 0.4rem; font-size: 0.8rem; color: var(--muted-foreground) }
+.legend > :not(.tag) { display: flex; align-items: center; gap: 0.4rem; margin-inline-end: 0.8rem }
+
+.stack > .box, .stack > .box.leaf { flex: none }
+
+.box {
+  display: flex;
+  flex: 2 1 27rem;
+  flex-direction: column;
+  gap: 0.6rem;
+  min-width: 0;
+  padding: 0.7rem;
+  border: 1px solid var(--border);
+  border-radius: 0.75rem;
+  /* The tint is translucent, so it deepens with each level. */
+  background: light-dark(#b89a5a14, #ffffff08);
+}
+
+.box.leaf { flex: 1 1 12rem; background: var(--background); box-shadow: 0 1px 2px #0000000d }
+.box > header { display: flex; flex-wrap: wrap; align-items: center; gap: 0.3rem 0.7rem }
+.title { width: auto; font: 700 1.05rem var(--font-heading); overflow-wrap: anywhere }
+.title:hover { text-decoration: underline }
+.boxes { display: flex; flex-wrap: wrap; gap: 0.6rem }
+.squares { display: flex; flex-wrap: wrap; align-items: center; gap: 0.25rem }
+.square { width: 1.25rem; height: 1.25rem; min-height: 0; border-radius: 0.3rem; background: var(--good) }
+.legend .square { width: 0.9rem; height: 0.9rem }
+
+/* A hollow square tells a gap apart by more than its color. */
+.square.incomplete {
+  border: 3px solid var(--gap-color);
+  background: color-mix(in srgb, var(--gap-color) 15%, var(--background));
+}
+
+@media (max-width: 52rem) {
+  .box { padding: 0.5rem }
+}

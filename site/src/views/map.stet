@@ -1,0 +1,93 @@
+// The catalog as boxes within boxes. A product needs the fields of every box that's around it.
+import icons { Icon }
+import ../rules/audit { Finding }
+import ../rules/field { Field }
+import ../rules/taxonomy { CategoryId }
+import ../workspace
+
+const max_squares = 120
+
+pub view CategoryMap(id: CategoryId) {
+  <div class="stack">
+    <div class="legend">
+      <span><i class="square"></i>"Complete product"</span>
+      <span><i class="square incomplete"></i>"Has gaps"</span>
+      <span class="tag">"Required"</span>
+      <span class="tag optional">"Optional"</span>
+      <span class="tag narrowed"><Icon name={icons.funnel}/>"Narrowed"</span>
+    </div>
+    if workspace.tree.parent(id) is some(parent) and not workspace.schema[parent].is_empty() {
+      <div class="tags inherited">
+        <span class="muted"><Icon name={icons.corner_left_down}/>" Inherits"</span>
+        for key, inherited in workspace.schema[parent] key key { <FieldTag shown={inherited}/> }
+      </div>
+    }
+    <CategoryBox id={id}/>
+  </div>
+}
+
+view CategoryBox(id: CategoryId) {
+  live own_products = workspace.findings_here.filter(finding => finding.category == id)
+  live children = workspace.tree.children(id)
+
+  category = workspace.tree.categories.get(id) else return
+
+  <section class="box" class.leaf={@children.is_empty()} aria-label="{category.name} box">
+    <header>
+      <button class="plain title" aria-label="Open {category.name}" on.click={workspace.go_to(id)}>
+        {category.name}
+      </button>
+      <div class="tags">
+        for key, _ in category.fields key key {
+          <FieldTag
+            shown={workspace.schema[id][key]}
+            is_narrowed={workspace.tree.inherited_field(id, key) is not none}
+          />
+        }
+      </div>
+    </header>
+    if not @own_products.is_empty() {
+      <div class="squares">
+        for finding in @own_products.first_items(max_squares) { <Square finding={finding}/> }
+        if @own_products.size > max_squares {
+          <small>"and {@own_products.size - max_squares} more"</small>
+        }
+      </div>
+    } else if @children.is_empty() {
+      <small>"No products yet"</small>
+    }
+    if not @children.is_empty() {
+      <div class="boxes">
+        for child in @children { <CategoryBox id={child}/> }
+      </div>
+    }
+  </section>
+}
+
+view Square(finding: Finding) {
+  live needs = finding.gaps.map(key => workspace.schema[finding.category][key].name).join(", ")
+  live words = if finding.gaps.is_empty() { finding.name } else { "{finding.name} needs {@needs}" }
+
+  <span
+    class="square"
+    class.incomplete={not finding.gaps.is_empty()}
+    role="img"
+    aria-label={@words}
+    data-tip={@words}
+  ></span>
+}
+
+view FieldTag(shown: Field, is_narrowed: Bool = false) {
+  <span
+    class="tag"
+    class.optional={not shown.is_required}
+    class.narrowed={is_narrowed}
+    data-tip={shown.allowed.text()}
+  >
+    if is_narrowed { <Icon name={icons.funnel}/> }
+    {shown.name}
+    if shown.allowed is :numbers(range) and range.unit != :plain {
+      <small>" {range.unit.symbol}"</small>
+    }
+  </span>
+}

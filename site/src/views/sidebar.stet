@@ -1,0 +1,53 @@
+import extra/tree_view
+import ../rules/taxonomy { root }
+import ../workspace
+import ./outline
+
+pub view Sidebar() {
+  live content = outline.of(workspace.tree)
+  live branches = tree_view.tree(
+    @content,
+    selected: "{workspace.current}",
+    selects_branches: true,
+    on.select: workspace.go_to(outline.category(value)),
+  )
+
+  <aside class="sidebar">
+    <Progress/>
+    <tree_view.Rows tree={@branches} label="Categories" class="categories">
+      view row(row) {
+        <tree_view.TreeRow tree={@branches} row={row}><CategoryRow row={row}/></tree_view.TreeRow>
+      }
+    </tree_view.Rows>
+  </aside>
+}
+
+view Progress() {
+  live tally = workspace.tallies[root]
+  live complete = @tally.products - @tally.incomplete
+
+  <div class="completeness">
+    <p>
+      <strong>"{@complete.with_commas()}"</strong>
+      " of {@tally.products.with_noun("product", "products")} complete"
+    </p>
+    <div class="bar" aria-hidden="true">
+      <span class="complete" style.flex-grow="{@complete}"></span>
+      <span class="incomplete" style.flex-grow="{@tally.incomplete}"></span>
+    </div>
+  </div>
+}
+
+view CategoryRow(row: tree_view.Row) {
+  tally = workspace.tallies.get(outline.category(row.id)) else return
+
+  <span class="category-row">
+    <span class="name">{row.label}</span>
+    if tally.incomplete > 0 {
+      <span class="badge warning" data-tip="{tally.incomplete} incomplete">
+        "{tally.incomplete}"<span class="sr-only">" incomplete, of"</span>
+      </span>
+    }
+    <span class="count">"{tally.products.with_commas()}"</span>
+  </span>
+}
