@@ -75,7 +75,21 @@
   background: color-mix(in srgb, #7c68d9 16%, var(--background));
 }
 
+small { color: var(--muted-foreground) }
+.row { --gap: 0.5rem }
+.toasts { --toasts-inset: auto auto 1rem 1rem }
+
+/* A dialog hangs from the top, so that its controls stay put as its preview grows. */
+dialog.modal { width: min(34rem, 100vw - 1rem); max-width: none; max-height: none; margin: 4dvh auto auto; padding: 0 }
+dialog.modal.roomy { width: min(62rem, 100vw - 1rem) }
+.modal > form { display: flex; flex-direction: column; gap: 0; max-width: none; max-height: 92dvh }
+.modal h2 { padding: 1.1rem 1.4rem 0.6rem; font: 700 1.4rem var(--font-heading); overflow-wrap: anywhere }
+.modal-body { display: grid; grid-template-columns: minmax(0, 1fr); gap: 1rem; padding: 0.5rem 1.4rem 1.2rem; overflow: auto }
+.modal > form > footer { justify-content: end; margin: 0; padding: 0.8rem 1.4rem; border-top: 1px solid var(--border) }
+.two-panes { display: grid; grid-template-columns: 17rem minmax(0, 1fr); align-items: start; gap: 1.5rem }
+
 @media (max-width: 52rem) {
+  .two-panes { grid-template-columns: minmax(0, 1fr) }
   .app { display: block; height: auto }
   .app > main { padding: 1rem 0.75rem 4rem }
 }

@@ -1,20 +1,45 @@
-import icons { Icon }
 import site
+import widgets/shortcuts { Command }
 import widgets/toasts
 import widgets/tooltips
+import ./dialogs
 import ./views/category { CategoryPage }
+import ./views/relocate { RelocateDialog }
 import ./views/sidebar { Sidebar }
+import ./views/top_bar { TopBar }
+import ./workspace
 
 const config = site.Config { base: "./" }
 
+type Shortcut = undo | redo
+
+const commands = [
+  Command { id: Shortcut.undo, label: "Undo", keys: "mod+z" },
+  Command { id: Shortcut.redo, label: "Redo", keys: "mod+shift+z" },
+]
+
 view Page() {
-  <div class="app">
-    <header class="top-bar">
-      <span class="brand"><Icon name={icons.folder_tree}/>"Shelfwise"</span>
-    </header>
+  var listener = shortcuts.Listener()
+
+  fn press(event: KeyEvent) {
+    match @listener.press(event, commands) else return {
+      :undo => workspace.step_back()
+      :redo => workspace.step_forward()
+    }
+  }
+
+  <div class="app" on.keydown={press(event)}>
+    <TopBar/>
     <Sidebar/>
     <CategoryPage/>
+    if dialogs.showing is some(request) { <OpenDialog request={request}/> }
     <toasts.ToastList/>
     <tooltips.Tooltips/>
   </div>
+}
+
+view OpenDialog(request: dialogs.Request) {
+  match request {
+    :relocate(what, to) => <RelocateDialog what={what} start={to}/>
+  }
 }

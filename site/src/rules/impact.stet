@@ -1,14 +1,15 @@
 // What a change would do, found by comparing the catalog before it with the one after.
-import ./catalog { Catalog }
+import ./catalog { Catalog, Schema }
+import ./change { Change, changed }
 import ./field { Field, Fields, Key }
 import ./product { Product, Sku }
-import ./taxonomy { CategoryId, Taxonomy }
+import ./taxonomy { Taxonomy }
 import ./units { Quantity }
 
 pub table Fate | label: Str {
-  carried      | "Carries over"
-  converted    | "Converts"
-  returned     | "Returns"
+  carried      | "Carried over"
+  converted    | "Converted"
+  returned     | "Returned"
   set_aside    | "Set aside"
   missing      | "Missing"
 }
@@ -17,13 +18,28 @@ pub table Fate | label: Str {
 pub data Outcome { sku: Sku, key: Key, label: Text, fate: Fate, detail: Text }
 
 // A category's own field, which asks for more than its parent now allows.
-pub data Curb { category: CategoryId, own: Field, applied: Field }
+pub data Curb { category: Text, own: Field, applied: Field }
 
+// `new_gaps` names the fields that each newly incomplete product would lack.
 pub data Impact {
   outcomes: List<Outcome>,
   newly_incomplete: List<Sku>,
+  new_gaps: Map<Sku, List<Text>>,
   newly_complete: List<Sku>,
   curbs: List<Curb>,
+}
+
+pub type Forecast = allowed(Impact) | refused(reason: Text)
+
+pub fn forecast(shop: Catalog, change: Change) -> Forecast {
+  after = changed(shop, change) catch refusal { return :refused(refusal.message()) }
+  :allowed(between(shop, after))
+}
+
+// It's none if the change would be refused.
+pub fn count_newly_incomplete(shop: Catalog, change: Change) -> Int? {
+  after = changed(shop, change) catch _ { return none }
+  newly_incomplete(shop, after).size
 }
 
 pub fn between(before: Catalog, after: Catalog) -> Impact {
@@ -33,9 +49,11 @@ pub fn between(before: Catalog, after: Catalog) -> Impact {
   }
 
   earlier_curbs = curbs(before.tree)
+  (harmed, schema) = (newly_incomplete(before, after), after.schema())
   Impact {
     outcomes: outcomes(before, after),
-    newly_incomplete: newly_incomplete(before, after),
+    newly_incomplete: harmed,
+    new_gaps: Map.of(harmed, sku => (sku, gap_names(after.products[sku], schema))),
     newly_complete: newly_incomplete(after, before),
     curbs: curbs(after.tree).filter(curb => not earlier_curbs.has(curb)),
   }
@@ -48,7 +66,7 @@ pub spec fn loses_completeness(before: Catalog, after: Catalog, sku: Sku) -> Boo
     and not now.is_complete(after.tree.fields(now.category))
 }
 
-pub fn newly_incomplete(before: Catalog, after: Catalog) -> List<Sku> {
+fn newly_incomplete(before: Catalog, after: Catalog) -> List<Sku> {
   (old_schema, new_schema) = (before.schema(), after.schema())
   before.products.keys().filter(sku => {
     was = before.products[sku]
@@ -56,6 +74,11 @@ pub fn newly_incomplete(before: Catalog, after: Catalog) -> List<Sku> {
       and was.is_complete(old_schema[was.category])
       and not now.is_complete(new_schema[now.category])
   })
+}
+
+fn gap_names(listed: Product, schema: Schema) -> List<Text> {
+  fields = schema[listed.category]
+  listed.gaps(fields).map(key => fields[key].name)
 }
 
 // Covers the products that move, and those whose fields change under them.
@@ -104,7 +127,7 @@ fn curbs(tree: Taxonomy) -> List<Curb> {
   for id, category in tree.categories {
     for key, own in category.fields {
       if tree.inherited_field(id, key) is some(inherited) and own.widening(inherited) is not none {
-        found.push(Curb { category: id, own, applied: inherited.narrowed_by(own) })
+        found.push(Curb { category: category.name, own, applied: inherited.narrowed_by(own) })
       }
     }
   }

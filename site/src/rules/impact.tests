@@ -27,7 +27,11 @@ test "a move accounts for each value of each product that it touches" {
   ]
   expect impact.newly_incomplete == ["bud"] and impact.newly_complete == ["cone"]
   expect impact.curbs == [
-    Curb { category: lamps, own: choice("Bulb", ["E27", "E14"]), applied: choice("Bulb", ["E27"]) },
+    Curb {
+      category: "Lamps",
+      own: choice("Bulb", ["E27", "E14"]),
+      applied: choice("Bulb", ["E27"]),
+    },
   ]
 }
 

@@ -1,4 +1,6 @@
-import ../rules/taxonomy { CategoryId }
+import icons { Icon }
+import ../dialogs
+import ../rules/taxonomy { CategoryId, root }
 import ../workspace
 import ./map { CategoryMap }
 
@@ -27,6 +29,16 @@ view Heading(id: CategoryId) {
         }
       </nav>
       <h1>{workspace.tree.name(id)}</h1>
+    </div>
+    <div class="row">
+      if id != root {
+        <button on.click={dialogs.open(:relocate(:category(id), none))}>
+          <Icon name={icons.folder_input}/>"Move…"
+        </button>
+        <button on.click={dialogs.open(:relocate(:merge(id), none))}>
+          <Icon name={icons.merge}/>"Merge…"
+        </button>
+      }
     </div>
   </header>
 }

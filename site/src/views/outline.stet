@@ -1,10 +1,10 @@
 // The categories in the form that extra/tree_view draws, whose ids are text.
 import extra/viewers/trees
-import ../rules/taxonomy { CategoryId, Taxonomy, root }
+import ../rules/taxonomy { CategoryId, Taxonomy }
 
-pub fn of(tree: Taxonomy) -> trees.Tree {
+pub fn of(tree: Taxonomy, ids: [CategoryId]) -> trees.Tree {
   trees.from_records(
-    tree.branch(root),
+    ids,
     id => trees.Item { id: "{id}", label: tree.name(id), starts_open: true },
     id => tree.parent(id).map(parent => "{parent}"),
   )

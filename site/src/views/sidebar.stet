@@ -1,10 +1,13 @@
 import extra/tree_view
+import extra/tree_view/movable
+import widgets/toasts
+import ../dialogs
 import ../rules/taxonomy { root }
 import ../workspace
 import ./outline
 
 pub view Sidebar() {
-  live content = outline.of(workspace.tree)
+  live content = outline.of(workspace.tree, workspace.tree.branch(root))
   live branches = tree_view.tree(
     @content,
     selected: "{workspace.current}",
@@ -14,12 +17,26 @@ pub view Sidebar() {
 
   <aside class="sidebar">
     <Progress/>
-    <tree_view.Rows tree={@branches} label="Categories" class="categories">
-      view row(row) {
-        <tree_view.TreeRow tree={@branches} row={row}><CategoryRow row={row}/></tree_view.TreeRow>
-      }
-    </tree_view.Rows>
+    <movable.Movable
+      tree={@branches}
+      label="Categories"
+      class="categories"
+      into_leaves={true}
+      text={CategoryRow}
+      on.move={preview_drop(value)}
+    />
+    <small class="hint wide-only">"Drag a category onto another to preview the move."</small>
   </aside>
+}
+
+fn preview_drop(drop: movable.Move) {
+  id = outline.category(drop.id)
+  parent = drop.parent.map(it => outline.category(it)) else root
+  if workspace.tree.parent(id) == parent {
+    toasts.show("Categories stay in order of their names. Drop one onto another to nest it.")
+  } else {
+    dialogs.open(:relocate(:category(id), parent))
+  }
 }
 
 view Progress() {

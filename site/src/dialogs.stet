@@ -1,0 +1,37 @@
+// Which dialog is open. There's one at most.
+import ./rules/catalog { Catalog }
+import ./rules/change { Change }
+import ./rules/relocation { Relocation }
+import ./rules/taxonomy { CategoryId }
+import ./workspace
+
+pub type Request = | relocate(Relocation, to: CategoryId?)
+
+var requested: Request? = none
+
+// An Undo, or another tab, may remove what a dialog is about.
+live is_orphaned = @requested is some(request) and not request.has_subject_in(workspace.shop)
+
+pub live showing = if @is_orphaned { none } else { @requested }
+
+task forget_orphan {
+  run while @is_orphaned
+
+  close()
+}
+
+pub fn open(take request: Request) { @requested = request }
+
+pub fn close() { @requested = none }
+
+// Makes the dialog's change, and closes it unless that's refused.
+pub fn finish(change: Change, news: Str) {
+  if workspace.apply(change, news) { close() }
+}
+
+fn Request.has_subject_in(self, shop: Catalog) -> Bool {
+  match self {
+    :relocate(:category(id) | :merge(id), _) => shop.tree.has(id)
+    :relocate(:products(skus), _) => skus.all(sku => shop.products.has(sku))
+  }
+}

@@ -1,0 +1,95 @@
+import test_tabs { css, open_tab }
+import ./app
+import ./steps { go_to, open_at, pick, progress, seen }
+
+with test_tabs
+
+test "a move is previewed value by value, and does what the preview said" {
+  tab = open_at("Floor lamps")
+  tab.click("Move…")
+  expect tab.is_disabled("Move")
+  pick(tab, "Outdoor")
+  expect seen(tab, ".casualties li")
+    == "Arc floor lamp would lack Weather rating | Tripod lamp would lack Material, Weather rating | Reading light would lack Weather rating"
+
+  // Brand, Bulb type and three Materials carry over, and three dimensions convert, for four lamps.
+  expect seen(tab, ".fates dd") == "11 | 12 | 1 | 5 | 3"
+  expect seen(tab, "summary strong")
+    == "Brand | Width | Depth | Height | Material | Weather rating | Bulb type | Power"
+  expect seen(tab, ".shares > span")
+    == "4 carried over | 4 converted | 4 converted | 4 converted | 3 carried over | 1 set aside | 1 returned | 3 missing | 4 carried over | 4 set aside"
+  tab.click(css("summary strong", text: "Width"))
+  expect seen(tab, "[open] > ul .detail")
+    == "40 cm → 15.75 in | 58 cm → 22.83 in | 24 cm → 9.45 in | 32 cm → 12.6 in"
+  expect progress(tab) == "47 of 55 products complete"
+
+  tab.click("Move")
+  expect progress(tab) == "44 of 55 products complete"
+  expect seen(tab, ".crumbs button") == "All products | Outdoor"
+}
+
+test "moving back after a reload returns what was set aside" {
+  tab = open_at("Floor lamps")
+  tab.click("Move…")
+  pick(tab, "Outdoor")
+  tab.click("Move")
+  tab.reload()
+  go_to(tab, "Floor lamps")
+  tab.click("Move…")
+  pick(tab, "Lamps")
+  expect seen(tab, ".fates .fate-returned dd") == "5"
+  expect seen(tab, ".mended") == "3 products would become complete."
+  tab.click("Move")
+  expect progress(tab) == "47 of 55 products complete"
+}
+
+test "each destination shows its cost, and a category's own branch isn't offered" {
+  tab = open_at("Furniture")
+  tab.click("Move…")
+  expect seen(tab, ".destinations .name") == "All products | Outdoor | Garden lights | Patio | Rugs"
+
+  // Of 36 complete products, six have a weather rating, and three of those have a garden bulb.
+  expect seen(tab, ".destinations .badge") == "30 | 33 | 30 | 36"
+  pick(tab, "All products")
+  expect tab.is_disabled("Move")
+  pick(tab, "Outdoor")
+  expect tab.texts(css(".curb"))[0]
+    == "Furniture can't widen its parent's Material, so there it would be required: Teak, Steel, Glass, Rattan."
+}
+
+test "a drag only opens the preview, which Escape leaves" {
+  tab = open_tab("/")
+  tab.drag(css(".categories .name", text: "Rugs"), css(".categories .name", text: "Patio"))
+  expect seen(tab, "dialog h2") == "Move Rugs into Patio"
+  tab.press("escape")
+  expect tab.count(css("dialog")) == 0 and tab.is_disabled("Undo last change")
+}
+
+test "a merge can keep its fields, and can be undone and redone" {
+  tab = open_at("Garden lights")
+  tab.click("Merge…")
+  pick(tab, "Patio")
+  expect seen(tab, ".fates .fate-set_aside dd") == "8"
+  tab.click("Give Patio these as optional fields: Bulb type, Power")
+  expect seen(tab, ".fates .fate-set_aside dd") == "0"
+  tab.click("Merge")
+  expect seen(tab, "h1") == "Patio" and tab.count(css(".box .square")) == 9
+  tab.click("Undo")
+  expect tab.count(css(".box .square")) == 5
+  tab.press("ctrl+shift+z")
+  expect tab.count(css(".box .square")) == 9
+}
+
+test "another tab's merge closes a dialog about that category, and can't be undone from here" {
+  first = open_at("Rugs")
+  first.click("Move…")
+  pick(first, "Outdoor")
+  first.click("Move")
+  first.click("Move…")
+  second = open_at("Rugs")
+  second.click("Merge…")
+  pick(second, "Patio")
+  second.click("Merge")
+  expect first.count(css("dialog")) == 0 and seen(first, "h1") == "All products"
+  expect first.is_disabled("Undo last change")
+}

@@ -1,0 +1,38 @@
+import ./catalog { Catalog }
+import ./change { Change }
+import ./product { Sku }
+import ./taxonomy { CategoryId, root }
+
+// A move or a merge whose destination is still to be chosen.
+pub type Relocation = category(CategoryId) | merge(CategoryId) | products(List<Sku>)
+
+pub fn Relocation.to(self, destination: CategoryId, keeps_fields: Bool) -> Change {
+  match self {
+    :category(id) => :move(id, destination)
+    :merge(id) => :merge(id, destination, keeps_fields)
+    :products(skus) => :move_products(skus, destination)
+  }
+}
+
+// Every category but those in the branch that's on the move.
+pub fn Relocation.destinations(self, shop: Catalog) -> List<CategoryId> {
+  everywhere = shop.tree.branch(root)
+  :category(id) | :merge(id) = self else return everywhere
+  everywhere.filter(other => not shop.tree.is_within(other, id))
+}
+
+pub fn Relocation.is_already_at(self, destination: CategoryId, shop: Catalog) -> Bool {
+  match self {
+    :category(id) => shop.tree.parent(id) == destination
+    :merge(_) => false
+    :products(skus) => skus.all(sku => shop.products[sku].category == destination)
+  }
+}
+
+pub fn Relocation.subject(self, shop: Catalog) -> Text {
+  match self {
+    :category(id) | :merge(id) => shop.tree.name(id)
+    :products([sku]) => shop.products[sku].name
+    :products(skus) => "{skus.size} products"
+  }
+}
