@@ -1,0 +1,104 @@
+// A field as it's being typed, and a first guess at one from the values that products have.
+import unicode
+import ./builders
+import ./field { Allowed, Field, Range, key_of }
+import ./product
+import ./sheet
+import ./units { Quantity, Unit }
+
+const max_guessed_choices = 12
+
+pub table Kind | label: Str {
+  text         | "Any text"
+  choice       | "One of a list"
+  number       | "A number"
+}
+
+pub data FieldForm {
+  name: Text = "",
+  kind: Kind = :text,
+  choices: List<Text> = [],
+  unit: Unit = :plain,
+  least: Text = "",
+  most: Text = "",
+  is_required: Bool = true,
+}
+
+pub data Unfinished { message: Text }
+
+pub fn FieldForm.showing(shown: Field) -> FieldForm {
+  form = FieldForm { name: shown.name, is_required: shown.is_required }
+  match shown.allowed {
+    :any_text => form
+    :choices(choices) => FieldForm { ..form, kind: :choice, choices }
+    :numbers(range) => FieldForm {
+      ..form,
+      kind: :number,
+      unit: range.unit,
+      least: range.least?.text() else "",
+      most: range.most?.text() else "",
+    }
+  }
+}
+
+// It's a number if most of the values are, and a list if they're few and some repeat.
+pub fn FieldForm.guess(name: Str, values: [Text]) -> FieldForm {
+  quantities = values.filter_map(text => Quantity.read(text))
+  if quantities.size * 2 > values.size {
+    used = quantities.map(it => it.unit).filter(unit => unit != :plain)
+    commonest =
+      used.group_by(unit => unit).values().max_by(group => group.size)?.first() else Unit.plain
+    return FieldForm { name, kind: :number, unit: commonest }
+  }
+
+  choices = distinct(values)
+  if choices.size > max_guessed_choices { return FieldForm { name } }
+  FieldForm { name, kind: if choices.size < values.size { :choice } else { :text }, choices }
+}
+
+pub fn FieldForm.field(self) -> Field {
+  name = unicode.trim(@name)
+  if name.is_empty() { fail Unfinished { message: "Give the field a name." } }
+  if sheet.is_reserved(name) {
+    fail Unfinished { message: "“{name}” is a column that every catalog has. Choose another name." }
+  }
+
+  if sheet.split_unit(name) is not none {
+    fail Unfinished { message: "Leave the unit out of the name, and choose it under “A number”." }
+  }
+
+  allowed: Allowed = match @kind {
+    :text => :any_text
+    :choice if distinct(@choices).is_empty() => fail Unfinished {
+      message: "Allow at least one value.",
+    }
+    :choice => :choices(distinct(@choices))
+    :number => :numbers(@range())
+  }
+
+  Field { name, allowed, is_required: @is_required }
+}
+
+fn FieldForm.range(self) -> Range {
+  range = Range { unit: @unit, least: @limit(@least), most: @limit(@most) }
+  if range.is_empty() {
+    fail Unfinished { message: "The least is more than the most." }
+  }
+
+  range
+}
+
+fn FieldForm.limit(self, typed: Str) -> Quantity? {
+  if typed.is_blank() { return none }
+  text = product.with_unit(typed.trim(), builders.number(@name, @unit))
+  if Quantity.read(text) is some(limit) and limit.unit.dimension == @unit.dimension { return limit }
+  fail Unfinished {
+    message: "The limit “{typed}” can't be read as {Range { unit: @unit }.text()}.",
+  }
+}
+
+// Keeps the first spelling of each.
+fn distinct(values: [Text]) -> List<Text> {
+  groups = values.group_by(text => key_of(text)).filter((key, _) => not key.is_empty())
+  groups.map((_, group) => Text(unicode.trim(group[0])))
+}

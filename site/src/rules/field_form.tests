@@ -1,0 +1,33 @@
+import ./builders { choice, number }
+
+test "a field is guessed from its values" {
+  expect FieldForm.guess("Weight", ["2", "3", "1 lb", "2 kg", "5kg", "n/a"]).field()
+    == number("Weight", :kilogram)
+  expect FieldForm.guess("Color", ["Red", "Blue", "red"]).field()
+    == choice("Color", ["Red", "Blue"])
+  expect FieldForm.guess("Note", ["Soft", "Heavy"]).field() == Field { name: "Note" }
+}
+
+test "a field comes back from its form" {
+  shown =
+    each(number("Width", :inch, least: 1.125, most: 9), choice("Bulb", ["E27"], is_required: false))
+  expect FieldForm.showing(shown).field() == shown
+}
+
+test "changing the unit leaves the limits where they were" {
+  form = FieldForm { ..FieldForm.showing(number("Width", :centimeter, most: 90)), unit: :meter }
+  expect form.field().allowed.text() == "meters, at most 90 cm"
+}
+
+test "a form that isn't finished gives no field" {
+  width = FieldForm { name: "Width", kind: :number, unit: :meter }
+  form = each(
+    FieldForm { name: " " },
+    FieldForm { name: "sku" },
+    FieldForm { name: "Width (cm)" },
+    FieldForm { name: "Bulb", kind: :choice, choices: [" "] },
+    FieldForm { ..width, least: "2", most: "150 cm" },
+    FieldForm { ..width, most: "3 kg" },
+  )
+  expect form.field() fails Unfinished { .. }
+}
