@@ -4,6 +4,7 @@ import widgets/toasts
 import widgets/tooltips
 import ./dialogs
 import ./views/category { CategoryPage }
+import ./views/naming { AddCategoryDialog, RenameDialog }
 import ./views/relocate { RelocateDialog }
 import ./views/sidebar { Sidebar }
 import ./views/top_bar { TopBar }
@@ -41,5 +42,7 @@ view Page() {
 view OpenDialog(request: dialogs.Request) {
   match request {
     :relocate(what, to) => <RelocateDialog what={what} start={to}/>
+    :add_category(parent) => <AddCategoryDialog parent={parent}/>
+    :rename(id) => <RenameDialog id={id}/>
   }
 }

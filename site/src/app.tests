@@ -1,4 +1,5 @@
 import test_tabs { css, open_tab }
+import ./steps { go_to, open_at, seen }
 
 with test_tabs
 
@@ -21,4 +22,22 @@ test "the map has a square for each product, and a tag for each field" {
   expect tab.texts(css(".inherited .tag"))
     == ["Brand", "Width cm", "Depth cm", "Height cm", "Material"]
   expect tab.texts(css(".box .tag.narrowed")) == ["Material", "Height cm", "Material", "Shape"]
+}
+
+test "a category is added, renamed and, while it's empty, deleted" {
+  tab = open_at("Outdoor")
+  expect not tab.is_visible("Delete category")
+  tab.click("New category…")
+  tab.type("Category name", "patio")
+  tab.press("enter")
+  expect seen(tab, "dialog .alert").starts_with("There's already a category called “Patio”")
+  tab.type("Category name", "Grills")
+  tab.press("enter")
+  go_to(tab, "Grills")
+  tab.click("Rename category")
+  tab.type("Category name", "Barbecues")
+  tab.click("Rename")
+  expect seen(tab, "h1") == "Barbecues"
+  tab.click("Delete category")
+  expect seen(tab, ".box .title") == "Outdoor | Garden lights | Patio"
 }

@@ -5,7 +5,10 @@ import ./rules/relocation { Relocation }
 import ./rules/taxonomy { CategoryId }
 import ./workspace
 
-pub type Request = | relocate(Relocation, to: CategoryId?)
+pub type Request =
+  | relocate(Relocation, to: CategoryId?)
+  | add_category(parent: CategoryId)
+  | rename(CategoryId)
 
 var requested: Request? = none
 
@@ -32,6 +35,7 @@ pub fn finish(change: Change, news: Str) {
 fn Request.has_subject_in(self, shop: Catalog) -> Bool {
   match self {
     :relocate(:category(id) | :merge(id), _) => shop.tree.has(id)
+    :add_category(id) | :rename(id) => shop.tree.has(id)
     :relocate(:products(skus), _) => skus.all(sku => shop.products.has(sku))
   }
 }

@@ -58,6 +58,12 @@ pub fn changed(before: Catalog, change: Change) -> Catalog {
   after
 }
 
+// Why a change would be refused, if it would.
+pub fn objection(shop: Catalog, change: Change) -> Text? {
+  _ = changed(shop, change) catch refused { return refused.message() }
+  none
+}
+
 // Subcategories that end up side by side with the same name are merged too.
 fn merge(edit shop: Catalog, id: CategoryId, heir: CategoryId, keeps_fields: Bool) fails Refusal {
   claim shop.keeps_products_of(old shop)

@@ -30,15 +30,49 @@ view Heading(id: CategoryId) {
       </nav>
       <h1>{workspace.tree.name(id)}</h1>
     </div>
-    <div class="row">
-      if id != root {
-        <button on.click={dialogs.open(:relocate(:category(id), none))}>
-          <Icon name={icons.folder_input}/>"Move…"
-        </button>
-        <button on.click={dialogs.open(:relocate(:merge(id), none))}>
-          <Icon name={icons.merge}/>"Merge…"
+    <Actions id={id}/>
+  </header>
+}
+
+view Actions(id: CategoryId) {
+  // Only an empty category can be deleted. Any other is merged, so that its products have a home.
+  live is_empty = workspace.tallies[id].products == 0 and workspace.tree.children(id).is_empty()
+
+  fn delete() {
+    parent = workspace.tree.parent(id) else return
+    workspace.apply(:merge(id, parent, false), "Deleted {workspace.tree.name(id)}.")
+    workspace.go_to(parent)
+  }
+
+  <div class="row">
+    <button on.click={dialogs.open(:add_category(id))}>
+      <Icon name={icons.folder_plus}/>"New category…"
+    </button>
+    if id != root {
+      <button on.click={dialogs.open(:relocate(:category(id), none))}>
+        <Icon name={icons.folder_input}/>"Move…"
+      </button>
+      <button on.click={dialogs.open(:relocate(:merge(id), none))}>
+        <Icon name={icons.merge}/>"Merge…"
+      </button>
+      <button
+        class="ghost icon"
+        aria-label="Rename category"
+        data-tip="Rename"
+        on.click={dialogs.open(:rename(id))}
+      >
+        <Icon name={icons.pencil}/>
+      </button>
+      if @is_empty {
+        <button
+          class="ghost icon"
+          aria-label="Delete category"
+          data-tip="Delete"
+          on.click={delete()}
+        >
+          <Icon name={icons.trash}/>
         </button>
       }
-    </div>
-  </header>
+    }
+  </div>
 }
