@@ -3,7 +3,9 @@ import widgets/shortcuts { Command }
 import widgets/toasts
 import widgets/tooltips
 import ./dialogs
+import ./rules/field_form { FieldForm }
 import ./views/category { CategoryPage }
+import ./views/field_editor { FieldDialog, RemoveFieldDialog }
 import ./views/naming { AddCategoryDialog, RenameDialog }
 import ./views/relocate { RelocateDialog }
 import ./views/sidebar { Sidebar }
@@ -44,5 +46,12 @@ view OpenDialog(request: dialogs.Request) {
     :relocate(what, to) => <RelocateDialog what={what} start={to}/>
     :add_category(parent) => <AddCategoryDialog parent={parent}/>
     :rename(id) => <RenameDialog id={id}/>
+    :add_field(id, form) => <FieldDialog id={id} start={form} is_new={true}/>
+    :edit_field(id, key) => <FieldDialog
+      id={id}
+      start={FieldForm.showing(workspace.tree.editable_field(id, key))}
+      is_new={false}
+    />
+    :remove_field(id, key) => <RemoveFieldDialog id={id} field_key={key}/>
   }
 }

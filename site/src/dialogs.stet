@@ -1,6 +1,8 @@
 // Which dialog is open. There's one at most.
 import ./rules/catalog { Catalog }
 import ./rules/change { Change }
+import ./rules/field { Key }
+import ./rules/field_form { FieldForm }
 import ./rules/relocation { Relocation }
 import ./rules/taxonomy { CategoryId }
 import ./workspace
@@ -9,6 +11,9 @@ pub type Request =
   | relocate(Relocation, to: CategoryId?)
   | add_category(parent: CategoryId)
   | rename(CategoryId)
+  | add_field(CategoryId, FieldForm)
+  | edit_field(CategoryId, Key)
+  | remove_field(CategoryId, Key)
 
 var requested: Request? = none
 
@@ -35,7 +40,9 @@ pub fn finish(change: Change, news: Str) {
 fn Request.has_subject_in(self, shop: Catalog) -> Bool {
   match self {
     :relocate(:category(id) | :merge(id), _) => shop.tree.has(id)
-    :add_category(id) | :rename(id) => shop.tree.has(id)
+    :add_category(id) | :rename(id) | :add_field(id, _) => shop.tree.has(id)
+    :edit_field(id, key) | :remove_field(id, key) =>
+      shop.tree.has(id) and shop.tree.fields(id).has(key)
     :relocate(:products(skus), _) => skus.all(sku => shop.products.has(sku))
   }
 }

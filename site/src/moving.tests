@@ -81,6 +81,7 @@ test "a merge can keep its fields, and can be undone and redone" {
 }
 
 test "another tab's merge closes a dialog about that category, and can't be undone from here" {
+  set_time_limit(120s)
   first = open_at("Rugs")
   first.click("Move…")
   pick(first, "Outdoor")

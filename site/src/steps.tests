@@ -9,6 +9,8 @@ pub fn open_at(category: Str) -> BrowserTab {
 
 pub fn go_to(tab: BrowserTab, category: Str) { tab.click(css(".categories .name", text: category)) }
 
+pub fn show(tab: BrowserTab, section: Str) { tab.click(css("[role=tab] span", text: section)) }
+
 pub fn pick(tab: BrowserTab, destination: Str) {
   tab.click(css(".destinations .name", text: destination))
 }

@@ -1,7 +1,7 @@
 // What each product lacks and has set aside, and the totals for each category.
 import ./catalog { Catalog }
 import ./field { Key }
-import ./product { Sku }
+import ./product { Sku, Value }
 import ./taxonomy { CategoryId }
 
 pub data Finding {
@@ -46,4 +46,18 @@ pub fn tallies(shop: Catalog, found: [Finding]) -> Map<CategoryId, Tally> {
   }
 
   totals
+}
+
+// The values in a branch that no field applies to.
+pub fn unclaimed_values(shop: Catalog, id: CategoryId) -> Map<Key, List<Value>> {
+  schema = shop.schema()
+  var unclaimed = Map<Key, List<Value>>()
+  for sku in shop.skus_within(id) {
+    listed = shop.products[sku]
+    for key, value in listed.values {
+      if not schema[listed.category].has(key) { unclaimed.get_or_insert(key, []).push(value) }
+    }
+  }
+
+  unclaimed
 }

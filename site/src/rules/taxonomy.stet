@@ -105,6 +105,21 @@ pub fn Taxonomy.inherited_field(self, id: CategoryId, key: Key) -> Field? {
   @fields(try @parent(id)).get(key)
 }
 
+// Where an edit of a field starts from, so that it's within what the parent allows.
+pub fn Taxonomy.editable_field(self, id: CategoryId, key: Key) -> Field {
+  applied = @fields(id)[key]
+  inherited = @inherited_field(id, key) else return applied
+  match (@categories[id].fields.get(key), applied.allowed) {
+    (some(own), _) if own.widening(inherited) is none => own
+    // The parent's limits apply anyway, and a copy of them would outlast a change there.
+    (none, :numbers(range)) => Field {
+      ..applied,
+      allowed: :numbers(field.Range { unit: range.unit }),
+    }
+    else => applied
+  }
+}
+
 // The fields that apply in `id`, and not in `other`.
 pub fn Taxonomy.fields_lacking(self, id: CategoryId, other: CategoryId) -> List<Field> {
   present = @fields(other)

@@ -1,16 +1,49 @@
 import icons { Icon }
+import widgets/tabs
 import ../dialogs
 import ../rules/taxonomy { CategoryId, root }
 import ../workspace
+import ./field_list { FieldList }
 import ./map { CategoryMap }
 
+table Section | label: Str {
+  map         | "Map"
+  fields      | "Fields"
+}
+
 pub view CategoryPage() {
+  var section = Section.map
+
   live id = workspace.current
 
   <main key={@id}>
     <Heading id={@id}/>
-    <CategoryMap id={@id}/>
+    <tabs.Tabs
+      id="sections"
+      aria-label="Sections"
+      items={Section.all}
+      selected={@section}
+      on.select={@section = value}
+    >
+      view label(it) { <SectionLabel section={it} id={@id}/> }
+    </tabs.Tabs>
+    <tabs.Panel id="sections">
+      match @section {
+        :map => <CategoryMap id={@id}/>
+        :fields => <FieldList id={@id}/>
+      }
+    </tabs.Panel>
   </main>
+}
+
+view SectionLabel(section: Section, id: CategoryId) {
+  live count: Int? = match section {
+    :map => none
+    :fields => workspace.schema[id].size
+  }
+
+  <span>{section.label}</span>
+  if @count is some(count) { <span class="badge">"{count.with_commas()}"</span> }
 }
 
 view Heading(id: CategoryId) {

@@ -1,5 +1,6 @@
 // Shows what a change would do, before it's made.
 import icons { Icon }
+import ../rules/field { Key }
 import ../rules/impact { Fate, Forecast, Impact, Outcome }
 import ../rules/product { Sku }
 import ../workspace
@@ -23,6 +24,15 @@ pub view Preview(forecast: Forecast) {
       </div>
     }
   </div>
+}
+
+// The same for a change to one field, which leaves the others as they are.
+pub view FieldPreview(forecast: Forecast, field_key: Key) {
+  <Verdict forecast={forecast}/>
+  if forecast is :allowed(effect) {
+    outcomes = effect.outcomes.filter(it => it.key == field_key)
+    if not outcomes.is_empty() { <FieldOutcomes outcomes={outcomes}/> }
+  }
 }
 
 // Which products would become incomplete or complete, or why the change is refused.
