@@ -7,6 +7,7 @@ import ./rules/field_form { FieldForm }
 import ./views/category { CategoryPage }
 import ./views/field_editor { FieldDialog, RemoveFieldDialog }
 import ./views/naming { AddCategoryDialog, RenameDialog }
+import ./views/product_editor { ProductDialog }
 import ./views/relocate { RelocateDialog }
 import ./views/sidebar { Sidebar }
 import ./views/top_bar { TopBar }
@@ -53,5 +54,6 @@ view OpenDialog(request: dialogs.Request) {
       is_new={false}
     />
     :remove_field(id, key) => <RemoveFieldDialog id={id} field_key={key}/>
+    :product(sku) => <ProductDialog sku={sku}/>
   }
 }

@@ -17,8 +17,7 @@ test "the map has a square for each product, and a tag for each field" {
   tab = open_tab("/")
   expect tab.count(css(".box .square")) == 55 and tab.count(css(".box .square.incomplete")) == 8
   tab.click("Open Tables")
-  expect tab.count(css(".box .square")) == 9
-    and tab.is_visible(css(`[aria-label="Hallway console needs Shape"]`))
+  expect tab.count(css(".box .square")) == 9 and tab.is_visible("Hallway console needs Shape")
   expect tab.texts(css(".inherited .tag"))
     == ["Brand", "Width cm", "Depth cm", "Height cm", "Material"]
   expect tab.texts(css(".box .tag.narrowed")) == ["Material", "Height cm", "Material", "Shape"]

@@ -3,6 +3,7 @@ import ./rules/catalog { Catalog }
 import ./rules/change { Change }
 import ./rules/field { Key }
 import ./rules/field_form { FieldForm }
+import ./rules/product { Sku }
 import ./rules/relocation { Relocation }
 import ./rules/taxonomy { CategoryId }
 import ./workspace
@@ -14,6 +15,7 @@ pub type Request =
   | add_field(CategoryId, FieldForm)
   | edit_field(CategoryId, Key)
   | remove_field(CategoryId, Key)
+  | product(Sku)
 
 var requested: Request? = none
 
@@ -43,6 +45,7 @@ fn Request.has_subject_in(self, shop: Catalog) -> Bool {
     :add_category(id) | :rename(id) | :add_field(id, _) => shop.tree.has(id)
     :edit_field(id, key) | :remove_field(id, key) =>
       shop.tree.has(id) and shop.tree.fields(id).has(key)
+    :product(sku) => shop.products.has(sku)
     :relocate(:products(skus), _) => skus.all(sku => shop.products.has(sku))
   }
 }

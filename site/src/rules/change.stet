@@ -4,9 +4,9 @@ import unicode
 import ./catalog { Catalog }
 import ./field { Field, Key, key_of }
 import ./paste
-import ./sheet
-import ./product { Sku }
+import ./product { Sku, Value }
 import ./refusal { Refusal }
+import ./sheet
 import ./taxonomy { CategoryId }
 
 // A new subcategory, which narrows one field and takes some of its parent's products.
@@ -22,7 +22,7 @@ pub type Change =
   | attach(id: CategoryId, own: Field)
   | detach(id: CategoryId, key: Key)
   | enter(skus: List<Sku>, label: Text, typed: Text)
-  | rename_product(sku: Sku, name: Text)
+  | edit_product(sku: Sku, name: Text, edits: List<Value>)
   | remove_products(skus: List<Sku>)
   | paste(rows: List<sheet.Row>, home: CategoryId)
   | replace(Catalog)
@@ -49,7 +49,10 @@ pub fn changed(before: Catalog, change: Change) -> Catalog {
     :attach(id, own) => attach(edit after, id, own)
     :detach(id, key) => after.detach(id, key)
     :enter(skus, label, typed) => for sku in skus { enter(edit after, sku, label, typed) }
-    :rename_product(sku, name) => rename_product(edit after, sku, name)
+    :edit_product(sku, name, edits) => {
+      rename_product(edit after, sku, name)
+      for value in edits { enter(edit after, sku, value.label, value.text) }
+    }
     :remove_products(skus) => after.remove_products(skus)
     :paste(rows, home) => _ = paste.add_rows(edit after, rows, home)
     :replace(other) => after = other
@@ -113,7 +116,12 @@ fn attach(edit shop: Catalog, id: CategoryId, own: Field) {
 
 fn enter(edit shop: Catalog, sku: Sku, label: Str, typed: Str) {
   var listed = shop.products.get(sku) else fail Refusal.gone
-  listed.enter(label, typed, shop.tree.fields(listed.category))
+  fields = shop.tree.fields(listed.category)
+  listed.enter(label, typed, fields)
+  if listed.problem(key_of(label), fields) is some(problem) {
+    fail Refusal.not_allowed(listed.name, label, problem)
+  }
+
   shop.put(sku, listed)
 }
 

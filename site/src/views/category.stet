@@ -5,10 +5,12 @@ import ../rules/taxonomy { CategoryId, root }
 import ../workspace
 import ./field_list { FieldList }
 import ./map { CategoryMap }
+import ./product_table { ProductTable }
 
 table Section | label: Str {
   map         | "Map"
   fields      | "Fields"
+  products    | "Products"
 }
 
 pub view CategoryPage() {
@@ -31,6 +33,7 @@ pub view CategoryPage() {
       match @section {
         :map => <CategoryMap id={@id}/>
         :fields => <FieldList id={@id}/>
+        :products => <ProductTable id={@id}/>
       }
     </tabs.Panel>
   </main>
@@ -40,6 +43,7 @@ view SectionLabel(section: Section, id: CategoryId) {
   live count: Int? = match section {
     :map => none
     :fields => workspace.schema[id].size
+    :products => workspace.tallies[id].products
   }
 
   <span>{section.label}</span>

@@ -1,5 +1,6 @@
 // The catalog as boxes within boxes. A product needs the fields of every box that's around it.
 import icons { Icon }
+import ../dialogs
 import ../rules/audit { Finding }
 import ../rules/field { Field }
 import ../rules/taxonomy { CategoryId }
@@ -68,13 +69,13 @@ view Square(finding: Finding) {
   live needs = finding.gaps.map(key => workspace.schema[finding.category][key].name).join(", ")
   live words = if finding.gaps.is_empty() { finding.name } else { "{finding.name} needs {@needs}" }
 
-  <span
-    class="square"
+  <button
+    class="plain square"
     class.incomplete={not finding.gaps.is_empty()}
-    role="img"
     aria-label={@words}
     data-tip={@words}
-  ></span>
+    on.click={dialogs.open(:product(finding.sku))}
+  ></button>
 }
 
 view FieldTag(shown: Field, is_narrowed: Bool = false) {
