@@ -1,4 +1,5 @@
 // What each product lacks and has set aside, and the totals for each category.
+import fields
 import ./catalog { Catalog }
 import ./field { Key }
 import ./product { Sku, Value }
@@ -20,6 +21,46 @@ pub fn findings(shop: Catalog) -> List<Finding> {
     category: listed.category,
     gaps: listed.gaps(schema[listed.category]),
     set_aside: listed.set_aside(schema[listed.category]),
+  })
+}
+
+// A line in the list of gaps, or of set-aside values. `text` is empty if there's no value.
+pub data Entry {
+  sku: Sku,
+  name: Text,
+  category: CategoryId,
+  path: Text,
+  field_key: Key,
+  label: Text,
+  text: Text,
+  reason: Text,
+}
+
+pub Entry is fields.Fields
+
+pub fn Entry.id(self) -> Text { "{@sku.size} {@sku} {@field_key}" }
+
+pub fn gaps(shop: Catalog, found: [Finding]) -> List<Entry> { entries(shop, found, it => it.gaps) }
+
+pub fn set_aside(shop: Catalog, found: [Finding]) -> List<Entry> {
+  entries(shop, found, it => it.set_aside)
+}
+
+fn entries(shop: Catalog, found: [Finding], keys_of: fn(Finding) -> List<Key>) -> List<Entry> {
+  schema = shop.schema()
+  found.flat_map(finding => {
+    (listed, applied) = (shop.products[finding.sku], schema[finding.category])
+    keys_of(finding).map(key => Entry {
+      sku: finding.sku,
+      name: finding.name,
+      category: finding.category,
+      path: shop.tree.path(finding.category),
+      field_key: key,
+      label: applied.get(key)?.name else listed.values[key].label,
+      text: listed.values.get(key)?.text else "",
+      reason: listed.problem(key, applied)
+        else if applied.has(key) { "No value" } else { "Its category has no such field" },
+    })
   })
 }
 

@@ -32,19 +32,9 @@ pub fn gaps_csv(shop: Catalog) -> Text {
   schema = shop.schema()
   var out = csv.Writer.for_people(',', [:codes])
   out.write_row(["SKU", "Name", "Category", "Field", "Allowed", "Problem"])
-  for finding in audit.findings(shop) {
-    (fields, path) = (schema[finding.category], shop.tree.path(finding.category))
-    for key in finding.gaps {
-      problem = shop.products[finding.sku].problem(key, fields) else "No value"
-      out.write_row([
-        finding.sku,
-        finding.name,
-        path,
-        fields[key].name,
-        fields[key].allowed.text(),
-        problem,
-      ])
-    }
+  for gap in audit.gaps(shop, audit.findings(shop)) {
+    allowed = schema[gap.category][gap.field_key].allowed.text()
+    out.write_row([gap.sku, gap.name, gap.path, gap.label, allowed, gap.reason])
   }
 
   byte_order_mark + out.take_text()

@@ -4,13 +4,17 @@ import ../dialogs
 import ../rules/taxonomy { CategoryId, root }
 import ../workspace
 import ./field_list { FieldList }
+import ./gap_table { GapTable }
 import ./map { CategoryMap }
 import ./product_table { ProductTable }
+import ./set_aside_table { SetAsideTable }
 
 table Section | label: Str {
   map         | "Map"
   fields      | "Fields"
   products    | "Products"
+  gaps        | "Gaps"
+  set_aside   | "Set aside"
 }
 
 pub view CategoryPage() {
@@ -34,6 +38,8 @@ pub view CategoryPage() {
         :map => <CategoryMap id={@id}/>
         :fields => <FieldList id={@id}/>
         :products => <ProductTable id={@id}/>
+        :gaps => <GapTable/>
+        :set_aside => <SetAsideTable/>
       }
     </tabs.Panel>
   </main>
@@ -44,6 +50,8 @@ view SectionLabel(section: Section, id: CategoryId) {
     :map => none
     :fields => workspace.schema[id].size
     :products => workspace.tallies[id].products
+    :gaps => workspace.tallies[id].gaps
+    :set_aside => workspace.tallies[id].set_aside
   }
 
   <span>{section.label}</span>

@@ -6,8 +6,9 @@ import ../workspace
 import ./modal { Modal }
 import ./value_input { ValueInput }
 
-pub view ProductLink(sku: Sku, name: Str) {
+pub view ProductLink(sku: Sku, name: Str, path: Str = "") {
   <button class="link" on.click={dialogs.open(:product(sku))}>{name}</button>
+  if not path.is_empty() { <small class="path">{path}</small> }
 }
 
 pub view ProductDialog(sku: Sku) {

@@ -1,0 +1,1 @@
+.filler { display: grid; grid-template-columns: 9.5rem max-content; align-items: center; gap: 0.4rem }
