@@ -10,6 +10,7 @@ import ./views/naming { AddCategoryDialog, RenameDialog }
 import ./views/product_editor { ProductDialog }
 import ./views/relocate { RelocateDialog }
 import ./views/sidebar { Sidebar }
+import ./views/splitter { SplitDialog }
 import ./views/top_bar { TopBar }
 import ./workspace
 
@@ -47,6 +48,7 @@ view OpenDialog(request: dialogs.Request) {
     :relocate(what, to) => <RelocateDialog what={what} start={to}/>
     :add_category(parent) => <AddCategoryDialog parent={parent}/>
     :rename(id) => <RenameDialog id={id}/>
+    :split(id) => <SplitDialog id={id}/>
     :add_field(id, form) => <FieldDialog id={id} start={form} is_new={true}/>
     :edit_field(id, key) => <FieldDialog
       id={id}

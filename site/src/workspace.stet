@@ -1,4 +1,5 @@
 // The catalog that's being worked on, its history, and where in it the person is.
+import json { Json }
 import storage
 import extra/undo
 import widgets/toasts
@@ -11,11 +12,18 @@ import ./rules/taxonomy { CategoryId, root }
 // Each step is a whole catalog.
 const max_undo_steps = 100
 
+pub type CrowdLimit = Int where it >= 1, "Enter 1 or more."
+
+data Preferences { crowd_limit: CrowdLimit = 12 }
+Preferences is Json
+
 var history = undo.History<Catalog>.new(max_steps: max_undo_steps)
 var chosen: CategoryId = root
 
 // An Undo from before another tab's change would erase that change.
 live saved = storage.slot("catalog", sample.shop(), on.outside_change: @history.clear())
+
+live preferences = storage.slot("preferences", Preferences {})
 
 pub live shop = @saved.value
 pub live tree = @shop.tree
@@ -29,6 +37,12 @@ pub live findings_here = @findings.filter(finding => @tree.is_within(finding.cat
 
 pub live can_undo = @history.can_undo()
 pub live can_redo = @history.can_redo()
+
+pub live crowd_limit = @preferences.value.crowd_limit
+
+pub fn set_crowd_limit(limit: CrowdLimit) { @preferences.set(Preferences { crowd_limit: limit }) }
+
+pub fn is_crowded(id: CategoryId) -> Bool { @tallies[id].direct > @crowd_limit }
 
 pub fn go_to(id: CategoryId) { @chosen = id }
 

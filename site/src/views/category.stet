@@ -93,6 +93,9 @@ view Actions(id: CategoryId) {
     <button on.click={dialogs.open(:add_category(id))}>
       <Icon name={icons.folder_plus}/>"New category…"
     </button>
+    if workspace.tallies[id].direct > 1 {
+      <button on.click={dialogs.open(:split(id))}><Icon name={icons.split}/>"Split…"</button>
+    }
     if id != root {
       <button on.click={dialogs.open(:relocate(:category(id), none))}>
         <Icon name={icons.folder_input}/>"Move…"

@@ -25,6 +25,22 @@
 .square { width: 1.25rem; height: 1.25rem; min-height: 0; border-radius: 0.3rem; background: var(--good) }
 .legend .square { width: 0.9rem; height: 0.9rem }
 
+.crowding {
+  display: flex;
+  align-items: center;
+  align-self: start;
+  gap: 0.4rem;
+  width: auto;
+  padding: 0.2rem 0.7rem;
+  border-radius: 1rem;
+  font-size: 0.85rem;
+  font-weight: 600;
+  color: light-dark(#22629f, #7db7f0);
+  background: color-mix(in srgb, currentColor 13%, var(--background));
+}
+
+.crowding:hover { background: color-mix(in srgb, currentColor 22%, var(--background)) }
+
 /* A hollow square tells a gap apart by more than its color. */
 .square.incomplete {
   border: 3px solid var(--gap-color);

@@ -3,6 +3,7 @@ import icons { Icon }
 import ../dialogs
 import ../rules/audit { Finding }
 import ../rules/field { Field }
+import ../rules/split
 import ../rules/taxonomy { CategoryId }
 import ../workspace
 
@@ -57,12 +58,26 @@ view CategoryBox(id: CategoryId) {
     } else if @children.is_empty() {
       <small>"No products yet"</small>
     }
+    if workspace.is_crowded(id) { <Crowding id={id}/> }
     if not @children.is_empty() {
       <div class="boxes">
         for child in @children { <CategoryBox id={child}/> }
       </div>
     }
   </section>
+}
+
+view Crowding(id: CategoryId) {
+  live proposals = split.proposals(workspace.shop, id)
+
+  <button class="plain crowding" on.click={dialogs.open(:split(id))}>
+    <Icon name={icons.split}/>
+    if @proposals.first() is some(best) {
+      "Crowded. Split by {best.label}?"
+    } else {
+      "Crowded, but no field divides it well"
+    }
+  </button>
 }
 
 view Square(finding: Finding) {

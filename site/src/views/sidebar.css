@@ -11,6 +11,11 @@
 .completeness strong { font: 700 1.7rem var(--font-heading) }
 .categories { flex: 1; min-height: 0; border: 0; background: none }
 
+.crowded { display: flex; color: light-dark(#22629f, #7db7f0) }
+.hint, .crowd-limit { padding-inline: 0.5rem }
+.crowd-limit { display: flex; align-items: center; gap: 0.5rem; font-size: 0.8rem; color: var(--muted-foreground) }
+.crowd-limit input { width: 3.75rem; text-align: center }
+
 .count {
   min-width: 1.5rem;
   text-align: end;

@@ -1,3 +1,4 @@
+import icons { Icon }
 import extra/tree_view
 import extra/tree_view/movable
 import widgets/toasts
@@ -26,6 +27,16 @@ pub view Sidebar() {
       on.move={preview_drop(value)}
     />
     <small class="hint wide-only">"Drag a category onto another to preview the move."</small>
+    <label class="crowd-limit">
+      "Crowded above"
+      <input
+        aria-label="Crowded above"
+        inputmode="numeric"
+        value={workspace.crowd_limit}
+        on.change={workspace.set_crowd_limit(value)}
+      />
+      "products"
+    </label>
   </aside>
 }
 
@@ -56,10 +67,16 @@ view Progress() {
 }
 
 view CategoryRow(row: tree_view.Row) {
-  tally = workspace.tallies.get(outline.category(row.id)) else return
+  id = outline.category(row.id)
+  tally = workspace.tallies.get(id) else return
 
   <span class="category-row">
     <span class="name">{row.label}</span>
+    if workspace.is_crowded(id) {
+      <span class="crowded" role="img" aria-label="Crowded" data-tip="Crowded">
+        <Icon name={icons.split}/>
+      </span>
+    }
     if tally.incomplete > 0 {
       <span class="badge warning" data-tip="{tally.incomplete} incomplete">
         "{tally.incomplete}"<span class="sr-only">" incomplete, of"</span>
