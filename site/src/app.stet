@@ -7,6 +7,7 @@ import ./rules/field_form { FieldForm }
 import ./views/category { CategoryPage }
 import ./views/field_editor { FieldDialog, RemoveFieldDialog }
 import ./views/naming { AddCategoryDialog, RenameDialog }
+import ./views/paster { PasteDialog }
 import ./views/product_editor { ProductDialog }
 import ./views/relocate { RelocateDialog }
 import ./views/sidebar { Sidebar }
@@ -49,6 +50,7 @@ view OpenDialog(request: dialogs.Request) {
     :add_category(parent) => <AddCategoryDialog parent={parent}/>
     :rename(id) => <RenameDialog id={id}/>
     :split(id) => <SplitDialog id={id}/>
+    :paste(home) => <PasteDialog home={home}/>
     :add_field(id, form) => <FieldDialog id={id} start={form} is_new={true}/>
     :edit_field(id, key) => <FieldDialog
       id={id}

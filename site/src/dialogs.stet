@@ -13,6 +13,7 @@ pub type Request =
   | add_category(parent: CategoryId)
   | rename(CategoryId)
   | split(CategoryId)
+  | paste(home: CategoryId)
   | add_field(CategoryId, FieldForm)
   | edit_field(CategoryId, Key)
   | remove_field(CategoryId, Key)
@@ -43,7 +44,8 @@ pub fn finish(change: Change, news: Str) {
 fn Request.has_subject_in(self, shop: Catalog) -> Bool {
   match self {
     :relocate(:category(id) | :merge(id), _) => shop.tree.has(id)
-    :add_category(id) | :rename(id) | :split(id) | :add_field(id, _) => shop.tree.has(id)
+    :add_category(id) | :rename(id) | :split(id) | :paste(id) | :add_field(id, _) =>
+      shop.tree.has(id)
     :edit_field(id, key) | :remove_field(id, key) =>
       shop.tree.has(id) and shop.tree.fields(id).has(key)
     :product(sku) => shop.products.has(sku)

@@ -1,4 +1,5 @@
 import icons { Icon }
+import ../dialogs
 import ../workspace
 
 pub view TopBar() {
@@ -23,6 +24,14 @@ pub view TopBar() {
       on.click={workspace.step_forward()}
     >
       <Icon name={icons.redo_2}/>
+    </button>
+    <button
+      class="primary"
+      aria-label="Paste products"
+      on.click={dialogs.open(:paste(workspace.current))}
+    >
+      <Icon name={icons.clipboard_paste}/>
+      <span>"Paste"<span class="wide-only">" products"</span></span>
     </button>
   </header>
 }

@@ -1,0 +1,46 @@
+// What pasting some text would do, for showing before it's done.
+import ./audit { Finding }
+import ./catalog { Catalog }
+import ./change { Change }
+import ./impact { Impact }
+import ./paste { Report }
+import ./refusal { Refusal }
+import ./sheet { Unreadable }
+import ./taxonomy { CategoryId }
+
+// `arrivals` has the pasted products, by the paths of their categories.
+pub data Plan {
+  change: Change,
+  report: Report,
+  arrivals: Map<Text, List<Finding>>,
+  new_categories: Int,
+  set_aside_labels: List<Text>,
+  effect: Impact,
+}
+
+pub type Reading = planned(Plan) | unreadable(reason: Text)
+
+pub fn read(shop: Catalog, text: Str, home: CategoryId) -> Reading {
+  Reading.planned(plan(shop, text, home)) catch e {
+    match e {
+      Unreadable(problem) => :unreadable(problem.message)
+      Refusal(refused) => :unreadable("One of the categories can't be made. {refused.message()}")
+    }
+  }
+}
+
+fn plan(shop: Catalog, text: Str, home: CategoryId) -> Plan {
+  rows = sheet.read(text)
+  var after = copy shop
+  report = paste.add_rows(edit after, rows, home)
+  pasted = Set.of(report.added + report.updated)
+  found = audit.findings(after).filter(finding => pasted.has(finding.sku))
+  Plan {
+    change: :paste(rows, home),
+    report,
+    arrivals: found.group_by(finding => after.tree.path(finding.category)),
+    new_categories: after.tree.categories.size - shop.tree.categories.size,
+    set_aside_labels: audit.set_aside(after, found).group_by(entry => entry.label).keys(),
+    effect: impact.between(shop, after),
+  }
+}
