@@ -1,4 +1,5 @@
 import site
+import widgets/dialog
 import widgets/shortcuts { Command }
 import widgets/toasts
 import widgets/tooltips
@@ -39,6 +40,7 @@ view Page() {
     <Sidebar/>
     <CategoryPage/>
     if dialogs.showing is some(request) { <OpenDialog request={request}/> }
+    <dialog.ConfirmDialog/>
     <toasts.ToastList/>
     <tooltips.Tooltips/>
   </div>

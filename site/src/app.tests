@@ -40,3 +40,11 @@ test "a category is added, renamed and, while it's empty, deleted" {
   tab.click("Delete category")
   expect seen(tab, ".box .title") == "Outdoor | Garden lights | Patio"
 }
+
+test "the welcome shows a move, and goes once the sample is changed" {
+  tab = open_tab("/")
+  tab.click("What if Lamps moved to Outdoor?")
+  expect seen(tab, ".verdict h3") == "5 products would become incomplete"
+  tab.click("Move")
+  expect not tab.is_visible("What if Lamps moved to Outdoor?")
+}

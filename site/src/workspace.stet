@@ -26,6 +26,8 @@ live saved = storage.slot("catalog", sample.shop(), on.outside_change: @history.
 live preferences = storage.slot("preferences", Preferences {})
 
 pub live shop = @saved.value
+live sample_shop = sample.shop()
+pub live is_sample = @shop == @sample_shop
 pub live tree = @shop.tree
 pub live schema = @shop.schema()
 pub live findings = audit.findings(@shop)

@@ -13,7 +13,7 @@ const byte_order_mark = "\u{feff}"
 // Each value is in the unit of its product's category.
 pub fn catalog_csv(shop: Catalog) -> Text {
   (schema, columns) = (shop.schema(), field_names(shop))
-  var out = csv.Writer.for_people(',', [:codes])
+  var out = csv.Writer.for_people(',')
   out.write_row(["SKU", "Name", "Category"] + columns.values() + [sheet.set_aside_heading])
   for id in shop.tree.branch(root) {
     for sku in shop.skus_in(id) {
@@ -30,7 +30,7 @@ pub fn catalog_csv(shop: Catalog) -> Text {
 
 pub fn gaps_csv(shop: Catalog) -> Text {
   schema = shop.schema()
-  var out = csv.Writer.for_people(',', [:codes])
+  var out = csv.Writer.for_people(',')
   out.write_row(["SKU", "Name", "Category", "Field", "Allowed", "Problem"])
   for gap in audit.gaps(shop, audit.findings(shop)) {
     allowed = schema[gap.category][gap.field_key].allowed.text()

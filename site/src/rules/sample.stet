@@ -12,6 +12,11 @@ pub fn shop() -> Catalog {
   build() catch _ { panic("the sample keeps the rules") }
 }
 
+pub fn category(name: Str) -> CategoryId {
+  tree = shop().tree
+  tree.categories.keys().first_where(id => tree.name(id) == name) else panic("the sample has it")
+}
+
 fn build() -> Catalog {
   var built = Catalog()
   built.attach(root, Field { name: "Brand" })

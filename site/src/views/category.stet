@@ -8,6 +8,7 @@ import ./gap_table { GapTable }
 import ./map { CategoryMap }
 import ./product_table { ProductTable }
 import ./set_aside_table { SetAsideTable }
+import ./welcome { Welcome }
 
 table Section | label: Str {
   map         | "Map"
@@ -23,6 +24,7 @@ pub view CategoryPage() {
   live id = workspace.current
 
   <main key={@id}>
+    if workspace.is_sample { <Welcome/> }
     <Heading id={@id}/>
     <tabs.Tabs
       id="sections"

@@ -1,5 +1,8 @@
 import icons { Icon }
+import uploads
+import widgets/menus
 import ../dialogs
+import ../transfer
 import ../workspace
 
 pub view TopBar() {
@@ -25,6 +28,8 @@ pub view TopBar() {
     >
       <Icon name={icons.redo_2}/>
     </button>
+    <StartOver/>
+    <Export/>
     <button
       class="primary"
       aria-label="Paste products"
@@ -34,4 +39,51 @@ pub view TopBar() {
       <span>"Paste"<span class="wide-only">" products"</span></span>
     </button>
   </header>
+}
+
+view Export() {
+  <menus.Menu class="ghost" aria-label="Export">
+    view label() {
+      <Icon name={icons.download}/><span class="wide-only">"Export"</span>
+    }
+    <menus.MenuItem on.click={transfer.download_catalog()}>"Revised catalog (CSV)"</menus.MenuItem>
+    <menus.MenuItem on.click={transfer.download_gaps()}>"Gaps to fill (CSV)"</menus.MenuItem>
+    <menus.MenuItem on.click={transfer.download_backup()}>
+      "Backup, with fields (JSON)"
+    </menus.MenuItem>
+  </menus.Menu>
+}
+
+view StartOver() {
+  fn restore(files: List<File>) {
+    menus.close_popover()
+    if files.first() is some(file) { transfer.restore_backup(file) }
+  }
+
+  <menus.Popover class="ghost" aria-label="Open" popup_label="Open another catalog">
+    view label() {
+      <Icon name={icons.folder_open}/><span class="wide-only">"Open"</span>
+    }
+    <div class="stack">
+      <button
+        on.click={
+          menus.close_popover()
+          transfer.start_empty()
+        }
+      >
+        "An empty catalog"
+      </button>
+      <button
+        on.click={
+          menus.close_popover()
+          transfer.open_sample()
+        }
+      >
+        "The sample shop"
+      </button>
+      <uploads.FileButton accept=".json" multiple={false} on.files={restore(value)}>
+        "A backup file…"
+      </uploads.FileButton>
+    </div>
+  </menus.Popover>
 }
