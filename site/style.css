@@ -36,6 +36,10 @@
   color: var(--primary-text);
 }
 
+.catalog-choices { --popover-width: 11rem; padding: 0.25rem }
+.catalog-choices .stack { gap: 0 }
+.catalog-choices button { width: 100%; justify-content: start }
+
 .app > main {
   display: flex;
   flex-direction: column;
@@ -91,5 +95,7 @@ dialog.modal.roomy { width: min(62rem, 100vw - 1rem) }
 @media (max-width: 52rem) {
   .two-panes { grid-template-columns: minmax(0, 1fr) }
   .app { display: block; height: auto }
+  [role="tablist"] { gap: 0.6rem }
+  [role="tab"] { gap: 0.2rem; font-size: 0.8rem }
   .app > main { padding: 1rem 0.75rem 4rem }
 }

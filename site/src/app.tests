@@ -1,5 +1,5 @@
 import test_tabs { css, open_tab }
-import ./steps { go_to, open_at, seen }
+import ./steps { go_to, open_at, seen, show }
 
 with test_tabs
 
@@ -47,4 +47,15 @@ test "the welcome shows a move, and goes once the sample is changed" {
   expect seen(tab, ".verdict h3") == "5 products would become incomplete"
   tab.click("Move")
   expect not tab.is_visible("What if Lamps moved to Outdoor?")
+}
+
+test "every section fits a phone" {
+  set_time_limit(120s)
+  tab = open_at("Seating")
+  tab.resize(390, 800)
+  for section in ["Fields", "Products", "Gaps", "Set aside", "Map"] {
+    show(tab, section)
+    expect not tab.overflows_horizontally(css("html"))
+      and not tab.overflows_horizontally(css("main"))
+  }
 }

@@ -44,7 +44,7 @@ pub live crowd_limit = @preferences.value.crowd_limit
 
 pub fn set_crowd_limit(limit: CrowdLimit) { @preferences.set(Preferences { crowd_limit: limit }) }
 
-pub fn is_crowded(id: CategoryId) -> Bool { @tallies[id].direct > @crowd_limit }
+pub fn is_crowded(id: CategoryId) -> Bool { (@tallies.get(id)?.direct else 0) > @crowd_limit }
 
 pub fn go_to(id: CategoryId) { @chosen = id }
 

@@ -1,11 +1,8 @@
 .legend { display: flex; flex-wrap: wrap; align-items: center; gap: 0.4rem; font-size: 0.8rem; color: var(--muted-foreground) }
 .legend > :not(.tag) { display: flex; align-items: center; gap: 0.4rem; margin-inline-end: 0.8rem }
 
-.stack > .box, .stack > .box.leaf { flex: none }
-
 .box {
   display: flex;
-  flex: 2 1 27rem;
   flex-direction: column;
   gap: 0.6rem;
   min-width: 0;
@@ -16,7 +13,7 @@
   background: light-dark(#b89a5a14, #ffffff08);
 }
 
-.box.leaf { flex: 1 1 12rem; background: var(--background); box-shadow: 0 1px 2px #0000000d }
+.box.leaf { background: var(--background); box-shadow: 0 1px 2px #0000000d }
 .box > header { display: flex; flex-wrap: wrap; align-items: center; gap: 0.3rem 0.7rem }
 .title { width: auto; font: 700 1.05rem var(--font-heading); overflow-wrap: anywhere }
 .title:hover { text-decoration: underline }

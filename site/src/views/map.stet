@@ -24,7 +24,7 @@ pub view CategoryMap(id: CategoryId) {
         for key, inherited in workspace.schema[parent] key key { <FieldTag shown={inherited}/> }
       </div>
     }
-    <CategoryBox id={id}/>
+    <div class="boxes"><CategoryBox id={id}/></div>
   </div>
 }
 
@@ -32,9 +32,18 @@ view CategoryBox(id: CategoryId) {
   live own_products = workspace.findings_here.filter(finding => finding.category == id)
   live children = workspace.tree.children(id)
 
+  // A box asks for room in proportion to what it holds.
+  live span = workspace.tree.branch(id).sum(it => if workspace.is_crowded(it) { 2 } else { 1 })
+
   category = workspace.tree.categories.get(id) else return
 
-  <section class="box" class.leaf={@children.is_empty()} aria-label="{category.name} box">
+  <section
+    class="box"
+    class.leaf={@children.is_empty()}
+    style.flex-grow="{@span}"
+    style.flex-basis="{@span * 12}rem"
+    aria-label="{category.name} box"
+  >
     <header>
       <button class="plain title" aria-label="Open {category.name}" on.click={workspace.go_to(id)}>
         {category.name}

@@ -60,12 +60,18 @@ view StartOver() {
     if files.first() is some(file) { transfer.restore_backup(file) }
   }
 
-  <menus.Popover class="ghost" aria-label="Open" popup_label="Open another catalog">
+  <menus.Popover
+    class="ghost"
+    aria-label="Open"
+    popup_label="Open another catalog"
+    popup_class="catalog-choices"
+  >
     view label() {
       <Icon name={icons.folder_open}/><span class="wide-only">"Open"</span>
     }
     <div class="stack">
       <button
+        class="ghost"
         on.click={
           menus.close_popover()
           transfer.start_empty()
@@ -74,6 +80,7 @@ view StartOver() {
         "An empty catalog"
       </button>
       <button
+        class="ghost"
         on.click={
           menus.close_popover()
           transfer.open_sample()
@@ -81,7 +88,7 @@ view StartOver() {
       >
         "The sample shop"
       </button>
-      <uploads.FileButton accept=".json" multiple={false} on.files={restore(value)}>
+      <uploads.FileButton class="ghost" accept=".json" multiple={false} on.files={restore(value)}>
         "A backup file…"
       </uploads.FileButton>
     </div>

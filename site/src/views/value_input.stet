@@ -1,4 +1,5 @@
 import ../rules/field { Field }
+import ../rules/units { Quantity, Unit }
 
 // The control that suits a field: its list to pick from, or a box with its unit.
 pub view ValueInput(applied: Field, label: Str, text: Text, on.change: Text) {
@@ -9,7 +10,8 @@ pub view ValueInput(applied: Field, label: Str, text: Text, on.change: Text) {
     </select>
     :numbers(range) => <span class="input">
       <input aria-label={label} value={text} on.input={on.change(value)}/>
-      <span>{range.unit.symbol}</span>
+      // The field's unit only applies while no other is typed.
+      if (Quantity.read(text)?.unit else Unit.plain) == :plain { <span>{range.unit.symbol}</span> }
     </span>
     :any_text => <input aria-label={label} value={text} on.input={on.change(value)}/>
   }
