@@ -59,3 +59,10 @@ test "every section fits a phone" {
       and not tab.overflows_horizontally(css("main"))
   }
 }
+
+test "no run of clicks and keys makes the page panic" {
+  set_time_limit(120s)
+  tab = open_at("Seating")
+  show(tab, each("Map", "Fields", "Products", "Gaps"))
+  tab.run_random_steps(60)
+}

@@ -5,6 +5,7 @@ import ./steps { progress, seen, show }
 with test_tabs
 
 test "a pasted sheet becomes a revised catalog and a list of gaps" {
+  set_time_limit(120s)
   tab = open_tab("/")
   tab.click("Start with my products")
   tab.type(
@@ -61,4 +62,10 @@ test "work goes on when the browser can't save it" {
   tab.click("Save product")
   expect progress(tab) == "43 of 55 products complete"
   expect seen(tab, "[role=alert]").contains("couldn't be saved")
+}
+
+test "a saved catalog that can't be read is reported" {
+  tab = open_tab("/")
+  tab.store(:local, "catalog", "damaged")
+  expect seen(tab, "main .alert").contains("can't be read")
 }

@@ -30,6 +30,8 @@ test "saving a product keeps what's set aside, and Cancel keeps nothing" {
   tab.type("Material", "Pine")
   tab.click("Cancel")
   tab.click("Step stool needs Material")
+  tab.type("Material", "Oak")
+  tab.type("Material", "Choose…")
   tab.type("Product name", "Steps")
   tab.click("Save product")
   tab.click("Steps needs Material")

@@ -28,6 +28,7 @@ live preferences = storage.slot("preferences", Preferences {})
 pub live shop = @saved.value
 live sample_shop = sample.shop()
 pub live is_sample = @shop == @sample_shop
+pub live is_unreadable = @saved.is_unreadable
 pub live tree = @shop.tree
 pub live schema = @shop.schema()
 pub live findings = audit.findings(@shop)

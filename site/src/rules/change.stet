@@ -118,7 +118,7 @@ fn enter(edit shop: Catalog, sku: Sku, label: Str, typed: Str) {
   var listed = shop.products.get(sku) else fail Refusal.gone
   fields = shop.tree.fields(listed.category)
   listed.enter(label, typed, fields)
-  if listed.problem(key_of(label), fields) is some(problem) {
+  if not unicode.trim(typed).is_empty() and listed.problem(key_of(label), fields) is some(problem) {
     fail Refusal.not_allowed(listed.name, label, problem)
   }
 

@@ -1,9 +1,10 @@
 // Brings a sheet's rows into the catalog.
 import ./catalog { Catalog, Schema }
 import ./field { Key, key_of }
-import ./product { Product, Sku }
+import ./product { Product, Sku, Value }
 import ./sheet { Row }
 import ./taxonomy { CategoryId, Taxonomy, root }
+import ./units { Quantity }
 
 pub data Report { added: List<Sku> = [], updated: List<Sku> = [], skipped: List<Text> = [] }
 
@@ -99,8 +100,22 @@ fn Shelves.stock(edit self, edit shop: Catalog, sku: Sku, row: Row, home: Catego
   }
 
   fields = @schema.get_or_insert_by(listed.category, () => shop.tree.fields(listed.category))
-  for value in row.values { listed.enter(value.label, value.text, fields) }
+  for value in row.values {
+    if not repeats_amount(listed, value) { listed.enter(value.label, value.text, fields) }
+  }
+
   shop.put(sku, listed)
+}
+
+// Whether a bare number is one that the product has already. An old sheet's 40 meant 40 cm, and
+// mustn't become 40 in because the product has moved since.
+fn repeats_amount(listed: Product, value: Value) -> Bool {
+  bare = Quantity.read(value.text) else return false
+  kept = listed.values.get(key_of(value.label)) else return false
+  bare.unit == :plain
+    and Quantity.read(kept.text) is some(known)
+    and known.unit != :plain
+    and known.amount == bare.amount
 }
 
 // Adds whichever of the path's categories are missing.

@@ -57,3 +57,11 @@ test "a sheet needs headings that make sense" {
 test "no text makes a paste panic" (text: Text) {
   _ = pasted("Name,Category,Width\n{text}") catch _ { return }
 }
+
+test "an old sheet undoes neither a move nor the units that its numbers were in" {
+  var shop = small_shop.new()
+  shop.move_category(lamps, garden)
+  moved = copy shop
+  _ = add_rows(edit shop, sheet.read("SKU,Category,Width\narc,Lamps,30"), root)
+  expect shop == moved
+}

@@ -52,12 +52,13 @@ pub fn Product.shown(self, key: Key, fields: Fields) -> Text? {
   }
 }
 
-// Blank text clears the value.
+// Blank text clears a value that's in use. One that's set aside is shown as blank already, and
+// stays.
 pub fn Product.enter(edit self, label: Str, typed: Str, fields: Fields) {
   key = key_of(label)
   text = unicode.trim(typed)
   if text.is_empty() {
-    @values.retain((other, _) => other != key)
+    if @uses(key, fields) { @values.retain((other, _) => other != key) }
     return
   }
 

@@ -24,6 +24,11 @@ pub view CategoryPage() {
   live id = workspace.current
 
   <main key={@id}>
+    if workspace.is_unreadable {
+      <p class="alert danger" role="alert">
+        "The catalog that was saved in this browser can't be read. If you have a backup, open it."
+      </p>
+    }
     if workspace.is_sample { <Welcome/> }
     <Heading id={@id}/>
     <tabs.Tabs

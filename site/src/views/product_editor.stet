@@ -59,7 +59,9 @@ pub view ProductDialog(sku: Sku) {
           kept = @listed.values[key]
           <p>"{kept.label}: {@listed.problem(key, @fields) else kept.text}"</p>
         }
-        <small>"Each returns as soon as a field allows it."</small>
+        <small>
+          "Each returns as soon as a field allows it, unless you enter another in its place."
+        </small>
       </section>
     }
   </Modal>
