@@ -36,3 +36,17 @@ pub fn Relocation.subject(self, shop: Catalog) -> Text {
     :products(skus) => "{skus.size} products"
   }
 }
+
+// The catalog without the products that this can't affect, which is quicker to try destinations on.
+// Fields that a merge keeps can reach any product under its heir.
+pub fn Relocation.affected_part(self, shop: Catalog, keeps_fields: Bool) -> Catalog {
+  if keeps_fields { return shop }
+  moving = match self {
+    :category(id) | :merge(id) => Set.of(shop.skus_within(id))
+    :products(skus) => Set.of(skus)
+  }
+
+  var part = shop
+  part.remove_products(shop.products.keys().filter(sku => not moving.has(sku)))
+  part
+}

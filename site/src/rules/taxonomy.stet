@@ -109,13 +109,10 @@ pub fn Taxonomy.inherited_field(self, id: CategoryId, key: Key) -> Field? {
 pub fn Taxonomy.editable_field(self, id: CategoryId, key: Key) -> Field {
   applied = @fields(id)[key]
   inherited = @inherited_field(id, key) else return applied
-  match (@categories[id].fields.get(key), applied.allowed) {
-    (some(own), _) if own.widening(inherited) is none => own
+  if @categories[id].fields.get(key) is some(own) and own.widening(inherited) is none { return own }
+  match applied.allowed {
     // The parent's limits apply anyway, and a copy of them would outlast a change there.
-    (none, :numbers(range)) => Field {
-      ..applied,
-      allowed: :numbers(field.Range { unit: range.unit }),
-    }
+    :numbers(range) => Field { ..applied, allowed: :numbers(field.Range { unit: range.unit }) }
     else => applied
   }
 }

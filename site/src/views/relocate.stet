@@ -10,6 +10,8 @@ import ./modal { Modal }
 import ./outline
 import ./preview { Preview }
 
+const records_between_pauses = 1000
+
 pub view RelocateDialog(what: Relocation, start: CategoryId?) {
   var picked = start
   var keeps_fields = false
@@ -81,6 +83,9 @@ pub view RelocateDialog(what: Relocation, start: CategoryId?) {
 }
 
 view Destinations(what: Relocation, keeps_fields: Bool, edit picked: CategoryId?) {
+  var costs = Map<CategoryId, Int>()
+
+  live affected = what.affected_part(workspace.shop, keeps_fields)
   live content = outline.of(workspace.tree, what.destinations(workspace.shop))
   live row_id: Text? = @picked.map(id => "{id}")
   live branches = tree_view.tree(
@@ -90,25 +95,43 @@ view Destinations(what: Relocation, keeps_fields: Bool, edit picked: CategoryId?
     on.select: @picked = outline.category(value),
   )
 
+  // In a large catalog this takes a while, so it pauses to let the page answer.
+  task count_costs {
+    restart on @affected, keeps_fields
+
+    @costs.clear()
+    var since_pause = 0
+    for id in what.destinations(@affected) {
+      if impact.count_newly_incomplete(@affected, what.to(id, keeps_fields)) is some(cost) {
+        @costs[id] = cost
+      }
+
+      since_pause += @affected.products.size + @affected.tree.categories.size
+      if since_pause > records_between_pauses {
+        since_pause = 0
+        await sleep(1ms)
+      }
+    }
+  }
+
   <tree_view.Rows tree={@branches} label="Destinations" class="destinations">
     view row(row) {
       <tree_view.TreeRow tree={@branches} row={row}>
         <span class="category-row">
           <span class="name">{row.label}</span>
-          <Cost what={what} id={outline.category(row.id)} keeps_fields={keeps_fields}/>
+          id = outline.category(row.id)
+          if what.is_already_at(id, workspace.shop) {
+            <small>"here now"</small>
+          } else if @costs.get(id) is some(count) {
+            <Cost count={count}/>
+          }
         </span>
       </tree_view.TreeRow>
     }
   </tree_view.Rows>
 }
 
-view Cost(what: Relocation, id: CategoryId, keeps_fields: Bool) {
-  live count = impact.count_newly_incomplete(workspace.shop, what.to(id, keeps_fields))
-
-  if what.is_already_at(id, workspace.shop) {
-    <small>"here now"</small>
-  } else if @count is some(count) {
-    <span class="badge" class.warning={count > 0} class.success={count == 0}>"{count}"</span>
-    <span class="sr-only">" would become incomplete"</span>
-  }
+view Cost(count: Int) {
+  <span class="badge" class.warning={count > 0} class.success={count == 0}>"{count}"</span>
+  <span class="sr-only">" would become incomplete"</span>
 }
