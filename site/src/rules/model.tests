@@ -64,6 +64,12 @@ test "any run of changes keeps the rules" (steps: List<Step>) {
     // Every category can be reached from the root, by a path that no other has.
     paths = Set.of(after.tree.branch(root).map(id => after.tree.path(id).lower_ascii()))
     expect paths.size == after.tree.categories.size
+
+    // The proof of reversal doesn't say that the way back is always open.
+    if step is :move(id, _) and shop.tree.parent(id) is some(home) {
+      expect changed(after, :move(id, home)) == shop
+    }
+
     shop = after
   }
 
