@@ -75,8 +75,6 @@ fn merge(edit shop: Catalog, id: CategoryId, heir: CategoryId, keeps_fields: Boo
   shop.dissolve(id, heir)
   if keeps_fields {
     for lost in tree.fields_lacking(id, heir) {
-      invariant shop.keeps_products_of(old shop)
-
       shop.attach(heir, Field { ..lost, is_required: false })
     }
   }

@@ -17,8 +17,8 @@ pub table Fate | label: Str {
 // What happens to one field of one product. `detail` is as in "30 cm → 300 mm".
 pub data Outcome { sku: Sku, key: Key, label: Text, fate: Fate, detail: Text }
 
-// A category's own field, which asks for more than its parent now allows.
-pub data Curb { category: Text, own: Field, applied: Field }
+// A category whose own field asks for more than its parent now allows, and what applies instead.
+pub data Curb { category: Text, applied: Field }
 
 // `new_gaps` names the fields that each newly incomplete product would lack.
 pub data Impact {
@@ -127,7 +127,7 @@ fn curbs(tree: Taxonomy) -> List<Curb> {
   for id, category in tree.categories {
     for key, own in category.fields {
       if tree.inherited_field(id, key) is some(inherited) and own.widening(inherited) is not none {
-        found.push(Curb { category: category.name, own, applied: inherited.narrowed_by(own) })
+        found.push(Curb { category: category.name, applied: inherited.narrowed_by(own) })
       }
     }
   }

@@ -26,13 +26,7 @@ test "a move accounts for each value of each product that it touches" {
     "cone Rating returned: IP65",
   ]
   expect impact.newly_incomplete == ["bud"] and impact.newly_complete == ["cone"]
-  expect impact.curbs == [
-    Curb {
-      category: "Lamps",
-      own: choice("Bulb", ["E27", "E14"]),
-      applied: choice("Bulb", ["E27"]),
-    },
-  ]
+  expect impact.curbs == [Curb { category: "Lamps", applied: choice("Bulb", ["E27"]) }]
 }
 
 test "a product that was already incomplete isn't counted again" {

@@ -31,7 +31,11 @@ pub fn Product.gaps(self, fields: Fields) -> List<Key> {
   fields.keys().filter(key => fields[key].is_required and not @uses(key, fields))
 }
 
-pub fn Product.is_complete(self, fields: Fields) -> Bool { @gaps(fields).is_empty() }
+pub fn Product.is_complete(self, fields: Fields) -> Bool {
+  claim result == (every key, applied in fields { if applied.is_required { @uses(key, fields) } })
+
+  @gaps(fields).is_empty()
+}
 
 pub fn Product.set_aside(self, fields: Fields) -> List<Key> {
   claim every key: Key {
