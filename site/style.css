@@ -36,9 +36,9 @@
   color: var(--primary-text);
 }
 
-.catalog-choices { --popover-width: 11rem; padding: 0.25rem }
+.catalog-choices { --popover-width: 12rem }
 .catalog-choices .stack { gap: 0 }
-.catalog-choices button { width: 100%; justify-content: start }
+.catalog-choices button { width: 100%; margin: 0; justify-content: start }
 
 .app > main {
   display: flex;

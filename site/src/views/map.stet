@@ -41,7 +41,7 @@ view CategoryBox(id: CategoryId) {
     class="box"
     class.leaf={@children.is_empty()}
     style.flex-grow="{@span}"
-    style.flex-basis="{@span * 12}rem"
+    style.flex-basis="{3 + @span * 9}rem"
     aria-label="{category.name} box"
   >
     <header>
