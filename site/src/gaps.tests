@@ -38,6 +38,11 @@ test "gaps in one field are filled together" {
   pick(tab, "Outdoor")
   tab.click("Move")
   go_to(tab, "Outdoor")
+
+  // The Tripod lamp has two gaps, so here they outnumber the incomplete products.
+  expect seen(tab, "[role=tab] .badge") == "6 | 13 | 5 | 10"
+  expect seen(tab, "[aria-selected=true] .category-row .badge").starts_with("4 incomplete")
+
   show(tab, "Gaps")
   tab.click(css("thead [type=checkbox]"))
   expect tab.is_visible("To fill several at once, select gaps in just one field.")
