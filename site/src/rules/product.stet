@@ -32,7 +32,9 @@ pub fn Product.gaps(self, fields: Fields) -> List<Key> {
 }
 
 pub fn Product.is_complete(self, fields: Fields) -> Bool {
-  claim result == (every key, applied in fields { if applied.is_required { @uses(key, fields) } })
+  claim result == (every key, applied in fields {
+    if applied.is_required { @uses(key, fields) }
+  })
 
   @gaps(fields).is_empty()
 }
