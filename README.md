@@ -59,8 +59,9 @@ proposals, pasting, exports, undo, saving and everything that's drawn.
   parent's if they share none. Its own rule is kept for when it moves back.
 - A merge keeps the destination's fields, and can add the other's as optional ones. Subcategories
   of the same name merge too. Only Undo reverses a merge.
-- A bare number gets its field's unit when it's entered, or when that field is attached, and never
-  from a move. `1,250` isn't read as a number, since it could mean two.
+- A bare number gets its field's unit when it's entered, or when that field is attached or gets a
+  new unit, and never from a move or another edit of the field. If it got its unit later, a field
+  that allows it bare still gets it bare. `1,250` isn't read as a number, since it could mean two.
 - A pasted row updates the product with its SKU, or if it has no SKU, its name. Blank cells change
   nothing, and nor does a bare number that the product already has in some unit. A path can begin
   at any category whose name is unique.

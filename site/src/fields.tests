@@ -66,3 +66,12 @@ test "a removed field's values are set aside, and suggest it again" {
   tab.click("Save field")
   expect seen(tab, ".fields > :last-child .tag") == "meters"
 }
+
+test "the editor only promises a unit to bare numbers if saving would give them one" {
+  tab = open_fields("Rugs")
+  tab.click("Edit Length")
+  tab.type("Most", "9")
+  expect seen(tab, ".limits + small") == "Other units are converted."
+  tab.type("Unit", "feet")
+  expect seen(tab, ".limits + small").ends_with("no unit are taken as feet.")
+}

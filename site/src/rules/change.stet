@@ -100,14 +100,18 @@ fn split(edit shop: Catalog, id: CategoryId, parts: [Part]) {
   }
 }
 
-// Attaching a field with a unit also says what the bare numbers under it were measured in.
+// Giving a field its unit also says what the bare numbers under it were measured in. Any other edit
+// of the field says nothing about them.
 fn attach(edit shop: Catalog, id: CategoryId, own: Field) {
+  sets_unit = shop.tree.would_set_unit(id, own)
   shop.attach(id, own)
+  if not sets_unit { return }
+
   (key, schema) = (key_of(own.name), shop.schema())
   for sku in shop.skus_within(id) {
     var listed = shop.products[sku]
-    text = listed.values.get(key)?.text else continue
-    listed.values[key].text = product.with_unit(text, schema[listed.category][key])
+    value = listed.values.get(key) else continue
+    listed.values[key] = value.measured_in(schema[listed.category][key])
     shop.put(sku, listed)
   }
 }

@@ -19,6 +19,11 @@ pub Field is Json
 
 pub type Fields = Map<Key, Field>
 
+// It's none for a plain number, as it is for a text or a list.
+pub fn Field.unit(self) -> Unit? {
+  if @allowed is :numbers(range) and range.unit != :plain { range.unit } else { none }
+}
+
 pub fn is_listed(choices: [Text], value: Str) -> Bool {
   wanted = key_of(value)
   choices.any(choice => key_of(choice) == wanted)

@@ -9,8 +9,22 @@ import ./units { Quantity }
 
 pub type Sku = Text
 
-// `label` names the value while no field does.
-pub data Value { label: Text, text: Text }
+// `label` names the value while no field does. If a number only got its unit later, `bare` is how
+// it stood until then.
+pub data Value { label: Text, text: Text, bare: Text? = none }
+
+// A field that allows the bare number gets that, so a unit that was given while the product was
+// elsewhere doesn't stop a value from returning.
+pub fn Value.text_for(self, applied: Field) -> Str {
+  if @bare is some(bare) and applied.allowed.admits(bare) { bare } else { @text }
+}
+
+// Says that a bare number was measured in the field's unit.
+pub fn Value.measured_in(self, applied: Field) -> Value {
+  if @bare is not none { return self }
+  text = with_unit(@text, applied)
+  if text == @text { self } else { Value { label: @label, text, bare: @text } }
+}
 
 pub data Product { name: Text, category: CategoryId, values: Map<Key, Value> = Map() }
 pub Product is Json
@@ -19,7 +33,7 @@ pub Product is Json
 pub fn Product.uses(self, key: Key, fields: Fields) -> Bool {
   fields.get(key) is some(applied)
     and @values.get(key) is some(value)
-    and applied.allowed.admits(value.text)
+    and applied.allowed.admits(value.text_for(applied))
 }
 
 // The required fields that have no value in use.
@@ -50,7 +64,7 @@ pub fn Product.set_aside(self, fields: Fields) -> List<Key> {
 // A value that's in use, in its field's unit or spelling.
 pub fn Product.shown(self, key: Key, fields: Fields) -> Text? {
   if not @uses(key, fields) { return none }
-  text = @values[key].text
+  text = @values[key].text_for(fields[key])
   match fields[key].allowed {
     :any_text => text
     :choices(choices) => choices.first_where(choice => key_of(choice) == key_of(text))
@@ -68,18 +82,26 @@ pub fn Product.enter(edit self, label: Str, typed: Str, fields: Fields) {
     return
   }
 
+  applied = fields.get(key) else {
+    @values[key] = Value { label, text }
+    return
+  }
+
   // A conversion may be rounded, so entering it again mustn't replace the exact original.
-  full = if fields.get(key) is some(applied) { with_unit(text, applied) } else { Text(text) }
-  if @shown(key, fields) != full { @values[key] = Value { label, text: full } }
+  full = with_unit(text, applied)
+  if @shown(key, fields) == full { return }
+
+  @values[key] = if @values.get(key) is some(kept) and kept.text == text and kept.bare is none {
+    kept.measured_in(applied)
+  } else {
+    Value { label, text: full }
+  }
 }
 
 // Writes the field's unit after a bare number. Otherwise a move could turn 120 cm into 120 mm.
 pub fn with_unit(text: Str, applied: Field) -> Text {
-  if applied.allowed is :numbers(range)
-      and range.unit != :plain
-      and Quantity.read(text) is some(bare)
-      and bare.unit == :plain {
-    return Quantity { amount: bare.amount, unit: range.unit }.text()
+  if applied.unit() is some(unit) and Quantity.read(text) is some(bare) and bare.unit == :plain {
+    return Quantity { amount: bare.amount, unit }.text()
   }
 
   text
@@ -87,8 +109,9 @@ pub fn with_unit(text: Str, applied: Field) -> Text {
 
 // Says why a field that applies doesn't allow the product's value, as in "2 m is more than 90 cm".
 pub fn Product.problem(self, key: Key, fields: Fields) -> Text? {
-  text = (try @values.get(key)).text
-  "{text} {try objection(text, try fields.get(key))}"
+  applied = try fields.get(key)
+  text = (try @values.get(key)).text_for(applied)
+  "{text} {try objection(text, applied)}"
 }
 
 fn objection(text: Str, applied: Field) -> Text? {

@@ -21,7 +21,7 @@ pub fn proposals(shop: Catalog, id: CategoryId) -> List<Proposal> {
   for key, applied in fields {
     entries = skus
       .filter(sku => shop.products[sku].uses(key, fields))
-      .map(sku => Entry { sku, text: shop.products[sku].values[key].text })
+      .map(sku => Entry { sku, text: shop.products[sku].values[key].text_for(applied) })
     parts = if applied.allowed is :numbers(range) {
       by_size(entries, applied, range)
     } else {

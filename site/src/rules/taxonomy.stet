@@ -117,6 +117,11 @@ pub fn Taxonomy.editable_field(self, id: CategoryId, key: Key) -> Field {
   }
 }
 
+// Whether attaching `own` would give the category's field a unit, or a different one.
+pub fn Taxonomy.would_set_unit(self, id: CategoryId, own: Field) -> Bool {
+  own.unit() is some(unit) and @categories.get(id)?.fields.get(key_of(own.name))?.unit() != unit
+}
+
 // The fields that apply in `id`, and not in `other`.
 pub fn Taxonomy.fields_lacking(self, id: CategoryId, other: CategoryId) -> List<Field> {
   present = @fields(other)

@@ -1,6 +1,7 @@
 // The dialogs for attaching, narrowing and removing a field.
 import widgets/combobox
 import ../dialogs
+import ../rules/builders
 import ../rules/field { Field, Key, is_listed, key_of }
 import ../rules/field_form { FieldForm, Kind }
 import ../rules/impact { Forecast }
@@ -17,6 +18,7 @@ pub view FieldDialog(id: CategoryId, start: FieldForm, is_new: Bool) {
   live field_key = key_of(@form.name)
   live inherited = workspace.tree.inherited_field(id, @field_key)
   live own = workspace.tree.categories[id].fields.get(@field_key)
+  live sets_unit = workspace.tree.would_set_unit(id, builders.number(@form.name, @form.unit))
   live is_untouched = if is_new { @form.name.is_blank() } else { @form == start }
   live forecast: Forecast = if is_new and @own is some(twin) {
     :refused("{@category} already has a field called {twin.name}.")
@@ -48,7 +50,7 @@ pub view FieldDialog(id: CategoryId, start: FieldForm, is_new: Bool) {
     match @form.kind {
       :text => {}
       :choice => <Choices chosen={edit @form.choices} inherited={@inherited}/>
-      :number => <Limits form={edit @form}/>
+      :number => <Limits form={edit @form} sets_unit={@sets_unit}/>
     }
     <label><input type="checkbox" checked={edit @form.is_required}/>"Required"</label>
     if not @is_untouched {
@@ -104,7 +106,7 @@ view Choices(edit chosen: List<Text>, inherited: Field?) {
   }
 }
 
-view Limits(edit form: FieldForm) {
+view Limits(edit form: FieldForm, sets_unit: Bool) {
   <div class="limits">
     <label>
       "Unit"
@@ -117,7 +119,10 @@ view Limits(edit form: FieldForm) {
   </div>
   if @form.unit != :plain {
     <small>
-      "Other units are converted. Numbers here that have no unit are taken as {@form.unit.label}."
+      "Other units are converted."
+      if sets_unit {
+        " Numbers here that have no unit are taken as {@form.unit.label}."
+      }
     </small>
   }
 }

@@ -1,0 +1,58 @@
+import ./builders { choice, number }
+import ./change { changed }
+import ./field { Field }
+import ./sheet
+import ./small_shop { stock }
+import ./taxonomy { root }
+
+const footwear = 1
+const shoes = 2
+const boards = 3
+
+// A boot of Size 40, whose field is attached to `owner`.
+fn sports_shop(owner: CategoryId, size: Field) -> Catalog {
+  var shop = Catalog()
+  _ = shop.add_category(root, "Footwear")
+  _ = shop.add_category(footwear, "Shoes")
+  _ = shop.add_category(root, "Boards")
+  shop.attach(owner, size)
+  stock(edit shop, "boot", shoes, [("Size", "40")])
+  shop
+}
+
+fn boot_size(shop: Catalog) -> Text? {
+  shop.products["boot"].shown("size", shop.tree.fields(shoes))
+}
+
+test "changing only a field's limit gives no unit to a number that a move brought under it" {
+  start =
+    changed(sports_shop(shoes, number("Size", :plain)), :attach(boards, number("Size", :inch)))
+  var shop = changed(start, :move(shoes, boards))
+  shop = changed(shop, :attach(boards, number("Size", :inch, most: 90)))
+  expect shop.products == start.products and boot_size(shop) is none
+  expect boot_size(changed(shop, :move(shoes, footwear))) == "40"
+}
+
+test "a number that's given a unit while it's away returns as it left" {
+  size = each(number("Size", :plain), choice("Size", ["39", "40"]), Field { name: "Size" })
+  var shop = changed(sports_shop(footwear, size), :move(shoes, boards))
+  shop = changed(shop, :attach(boards, number("Size", :inch)))
+  expect boot_size(shop) == "40 in"
+  shop = changed(shop, :attach(boards, number("Size", :centimeter)))
+  expect boot_size(shop) == "101.6 cm"
+  expect boot_size(changed(shop, :move(shoes, footwear))) == "40"
+}
+
+test "so does one whose sheet is pasted again while it's away" {
+  var shop = sports_shop(footwear, number("Size", :plain))
+  shop.attach(boards, number("Size", :inch))
+  shop = changed(shop, :move(shoes, boards))
+  shop = changed(shop, :paste(sheet.read("SKU,Size\nboot,40"), root))
+  expect boot_size(shop) == "40 in"
+  expect boot_size(changed(shop, :move(shoes, footwear))) == "40"
+}
+
+test "a field that gains a unit gives it to the numbers that it had" {
+  shop = changed(sports_shop(shoes, number("Size", :plain)), :attach(shoes, number("Size", :inch)))
+  expect boot_size(shop) == "40 in"
+}
