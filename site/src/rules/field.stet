@@ -60,11 +60,24 @@ fn lower(a: Quantity?, b: Quantity?) -> Quantity? {
   if first.magnitude() < second.magnitude() { a } else { b }
 }
 
+// A list can narrow a list, and a length a length. Any text goes with anything.
+pub spec fn Allowed.is_same_kind(self, other: Allowed) -> Bool {
+  match (self, other) {
+    (:any_text, _) | (_, :any_text) | (:choices(_), :choices(_)) => true
+    (:numbers(one), :numbers(another)) => one.unit.dimension == another.unit.dimension
+    else => false
+  }
+}
+
 // The values that both allow. It's none if they clash, by being of different kinds or by having no
 // value in common.
 pub fn Allowed.narrowed_by(self, own: Allowed) -> Allowed? {
   claim if result is some(both) {
     every value: Text { both.admits(value) == (@admits(value) and own.admits(value)) }
+  }
+
+  claim if result is none and @is_same_kind(own) {
+    every value: Text { not (@admits(value) and own.admits(value)) }
   }
 
   match (self, own) {
@@ -90,9 +103,25 @@ pub fn Allowed.narrowed_by(self, own: Allowed) -> Allowed? {
 // The field that applies where this one is inherited and `own` is attached. A move can put any two
 // together, and where they clash, the parent's values stand.
 pub fn Field.narrowed_by(self, own: Field) -> Field {
-  claim if @is_required { result.is_required }
+  claim result.is_required == (@is_required or own.is_required)
   claim every value: Text {
     if result.allowed.admits(value) { @allowed.admits(value) }
+  }
+
+  // If they're of one kind and share a value, it allows just what both do.
+  claim every shared: Text {
+    if @allowed.is_same_kind(own.allowed)
+        and @allowed.admits(shared)
+        and own.allowed.admits(shared) {
+      every value: Text {
+        result.allowed.admits(value) == (@allowed.admits(value) and own.allowed.admits(value))
+      }
+    }
+  }
+
+  // Even in a clash, a value that both allow isn't set aside.
+  claim every value: Text {
+    if @allowed.admits(value) and own.allowed.admits(value) { result.allowed.admits(value) }
   }
 
   Field {
@@ -113,8 +142,21 @@ pub fn inherit(inherited: Fields, own: Fields) -> Fields {
     }
   }
 
+  claim every key: Key {
+    inherited.has(key) or identical(result.get(key), own.get(key))
+  }
+
   var fields = inherited
   for key, field in own {
+    invariant every other: Key {
+      inherited.has(other)
+        or if _rest.has(other) {
+          not fields.has(other)
+        } else {
+          identical(fields.get(other), own.get(other))
+        }
+    }
+
     invariant every other, outer in inherited {
       if own.get(other) is some(done) and not _rest.has(other) {
         outer.narrowed_by(done) returns _

@@ -44,3 +44,19 @@ test "each way of widening is named" {
   expect number("Width", :meter, least: 0.1).widening(width) == Widening.range
   expect number("Width", :gram).widening(width) == Widening.other_kind
 }
+
+test "the tighter limit wins, whichever side has it" {
+  both = number("Width", :centimeter, least: 20, most: 100)
+    .narrowed_by(number("Width", :inch, least: 10, most: 50))
+  expect both.allowed.text() == "inches, from 10 in to 100 cm"
+}
+
+test "limits that only touch leave that one value" {
+  both = number("Width", :centimeter, most: 2.54).narrowed_by(number("Width", :inch, least: 1))
+  expect both.allowed.admits("25.4 mm") and not both.allowed.admits("25 mm")
+}
+
+test "a child can require an optional field, and narrow any text" {
+  (loose, strict) = (Field { name: "Bulb", is_required: false }, choice("Bulb", ["E27"]))
+  expect loose.narrowed_by(strict) == strict and strict.narrowed_by(loose) == strict
+}

@@ -101,6 +101,24 @@ pub proof fn a_child_never_widens(
   }
 }
 
+// A category's own rule takes effect too, and nothing else decides what applies to it.
+pub proof fn own_fields_take_effect(
+  tree: Taxonomy,
+  child: CategoryId,
+  parent: CategoryId,
+  key: Key,
+) {
+  require tree.has(child) and tree.parent(child) == parent
+
+  claim if tree.fields(child) returns below and tree.fields(parent) returns above {
+    match (above.get(key), tree.categories[child].fields.get(key)) {
+      (some(outer), some(own)) => identical(below.get(key), some(outer.narrowed_by(own)))
+      (outer, none) => identical(below.get(key), outer)
+      (none, own) => identical(below.get(key), own)
+    }
+  }
+}
+
 pub fn Taxonomy.inherited_field(self, id: CategoryId, key: Key) -> Field? {
   @fields(try @parent(id)).get(key)
 }
