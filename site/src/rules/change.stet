@@ -38,6 +38,23 @@ pub fn changed(before: Catalog, change: Change) -> Catalog {
     result.keeps_products_of(before)
   }
 
+  claim if change is :move(id, parent) {
+    succeeds == before.tree.allows_move(id, parent)
+      and if succeeds {
+        result.tree.is_move_of(before.tree, id, parent)
+          and identical(result.products, before.products)
+      }
+  }
+
+  claim if change is :move_products(skus, to) {
+    succeeds == before.tree.has(to)
+      and if succeeds {
+        identical(result.tree, before.tree) and every sku, was in before.products {
+          result.products[sku].category == (if skus.has(sku) { to } else { was.category })
+        }
+      }
+  }
+
   var after = before
   match change {
     :move(id, parent) => after.move_category(id, parent)

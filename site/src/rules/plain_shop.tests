@@ -9,17 +9,17 @@ pub type Shelf = List<Name>
 pub type Kind = text | list | count | length | weight
 
 pub table Measure | suffix: Str | kind: Kind | size: Int {
-  bare | "" | :count | 1
-  centimeter | " cm" | :length | 100
-  inch | " in" | :length | 254
-  kilogram | " kg" | :weight | 1
+  bare            | ""          | :count     | 1
+  centimeter      | " cm"       | :length    | 100
+  inch            | " in"       | :length    | 254
+  kilogram        | " kg"       | :weight    | 1
 }
 
 // 50 in is exactly 127 cm, so values land on limits in other units.
 pub table Figure | amount: Int {
-  low | 1
-  middle | 50
-  high | 127
+  low            | 1
+  middle         | 50
+  high           | 127
 }
 
 pub type Mark = screw | bayonet | number(Figure, Measure)
@@ -49,9 +49,11 @@ fn Wish.rule(self, is_required: Bool) -> Rule {
     :anything => Rule { kind: :text, allowed: marks, is_required }
     :one_of(one, other) => Rule { kind: :list, allowed: [one, other], is_required }
     :between(unit, least, most) => {
-      allowed = marks.filter(mark => mark.size_as(unit.kind) is some(size)
-        and not (least is some(floor) and size < floor.amount * unit.size)
-        and not (most is some(cap) and size > cap.amount * unit.size))
+      allowed = marks.filter(
+        mark => mark.size_as(unit.kind) is some(size)
+          and not (least is some(floor) and size < floor.amount * unit.size)
+          and not (most is some(cap) and size > cap.amount * unit.size)
+      )
       Rule { kind: unit.kind, unit, allowed, is_required }
     }
   }
@@ -62,7 +64,8 @@ fn Wish.named(self) -> List<Mark> {
   match self {
     :anything => []
     :one_of(one, other) => [one, other]
-    :between(unit, least, most) => [least, most].filter_map(limit => limit.map(it => Mark.number(it, unit)))
+    :between(unit, least, most) =>
+      [least, most].filter_map(limit => limit.map(it => Mark.number(it, unit)))
   }
 }
 
@@ -80,10 +83,7 @@ fn Rule.narrowed_by(self, own: Rule) -> Rule {
 pub data Held { mark: Mark, unit: Measure = :bare }
 pub data Ware { shelf: Shelf, values: Map<Label, Held> = Map() }
 
-pub type PlainShop {
-  rules: Map<Shelf, Map<Label, Rule>>,
-  pub wares: Map<Item, Ware> = Map(),
-}
+pub type PlainShop { rules: Map<Shelf, Map<Label, Rule>>, pub wares: Map<Item, Ware> = Map() }
 
 pub data Refused {}
 
@@ -148,7 +148,12 @@ pub fn PlainShop.merge(edit self, from: Shelf, to: Shelf, keeps_fields: Bool) {
       @rules[heir] = before.rules[shelf]
     } else if keeps_fields {
       for label in Label.all.filter(it => @applied(heir, it) is none) {
-        lost: Rule? = if shelf == from { before.applied(shelf, label) } else { before.rules[shelf].get(label) }
+        lost: Rule? = if shelf == from {
+          before.applied(shelf, label)
+        } else {
+          before.rules[shelf].get(label)
+        }
+
         if lost is some(rule) { @rules[heir][label] = Rule { ..rule, is_required: false } }
       }
     }
@@ -187,7 +192,9 @@ pub fn PlainShop.clear(edit self, item: Item, label: Label) {
 pub fn PlainShop.fill(edit self, item: Item, label: Label, mark: Mark) {
   if not @wares.has(item) { fail Refused {} }
   @write(item, label, mark)
-  if @applied(@wares[item].shelf, label) is not none and @in_use(item, label) is none { fail Refused {} }
+  if @applied(@wares[item].shelf, label) is not none and @in_use(item, label) is none {
+    fail Refused {}
+  }
 }
 
 pub fn PlainShop.paste(edit self, item: Item, shelf: Shelf?, label: Label, mark: Mark) {
@@ -196,7 +203,8 @@ pub fn PlainShop.paste(edit self, item: Item, shelf: Shelf?, label: Label, mark:
   if mark is :number(figure, :bare)
       and ware.values.get(label) is some(held)
       and held.mark.given(held.unit) is :number(known, unit)
-      and known == figure and unit != :bare {
+      and known == figure
+      and unit != :bare {
     return
   }
 
@@ -210,7 +218,11 @@ fn PlainShop.write(edit self, item: Item, label: Label, mark: Mark) {
   // Entering what's shown changes nothing.
   if @in_use(item, label) is some(used) {
     if used == full { return }
-    if full is :number(_, measure) and measure == unit and used.size_as(unit.kind) == full.size_as(unit.kind) { return }
+    if full is :number(_, measure)
+        and measure == unit
+        and used.size_as(unit.kind) == full.size_as(unit.kind) {
+      return
+    }
   }
 
   if @wares[item].values.get(label) == (Held { mark }) {
@@ -220,7 +232,9 @@ fn PlainShop.write(edit self, item: Item, label: Label, mark: Mark) {
   }
 }
 
-fn is_within(shelf: Shelf, top: Shelf) -> Bool { shelf.size >= top.size and shelf[..top.size] == top }
+fn is_within(shelf: Shelf, top: Shelf) -> Bool {
+  shelf.size >= top.size and shelf[..top.size] == top
+}
 
 fn rebased(shelf: Shelf, from: Shelf, to: Shelf) -> Shelf {
   if is_within(shelf, from) { to + shelf[from.size..] } else { shelf }

@@ -1,5 +1,4 @@
 import ./builders { choice, number }
-import ./change { changed }
 import ./field { Field }
 import ./sheet
 import ./small_shop { stock }

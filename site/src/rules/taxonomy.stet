@@ -198,6 +198,7 @@ pub fn Taxonomy.detach(edit self, id: CategoryId, key: Key) {
 // Moves a category, with all that's below it. Its own fields aren't rewritten to suit the new
 // parent, so moving it back brings them all into force again.
 pub fn Taxonomy.move(edit self, id: CategoryId, parent: CategoryId) {
+  claim succeeds == (old self).allows_move(id, parent)
   claim if fails { identical(self, old self) } else { @is_move_of(old self, id, parent) }
 
   @check_destination(id, parent)
@@ -251,6 +252,32 @@ fn Taxonomy.graft(edit self, id: CategoryId, parent: CategoryId) {
   @categories = grafted
 }
 
+// A move is only refused if it would break the tree, go nowhere, or leave a path unclear. Only a
+// backup that was edited by hand can have a name that isn't fit for a path.
+pub spec fn Taxonomy.allows_move(self, id: CategoryId, parent: CategoryId) -> Bool {
+  @is_destination_for(id, parent)
+    and @parent(id) != parent
+    and @has_fit_name(id)
+    and not @has_namesake_under(id, parent)
+}
+
+pub spec fn Taxonomy.is_destination_for(self, id: CategoryId, destination: CategoryId) -> Bool {
+  @has(id) and @has(destination) and id != root and not @is_within(destination, id)
+}
+
+pub spec fn Taxonomy.has_fit_name(self, id: CategoryId) -> Bool {
+  @categories.get(id) is some(category)
+    and not unicode.trim(category.name).is_empty()
+    and not unicode.trim(category.name).has('>')
+    and key_of(category.name) != key_of(@name(root))
+}
+
+pub spec fn Taxonomy.has_namesake_under(self, id: CategoryId, parent: CategoryId) -> Bool {
+  @has(id) and any other, category in @categories {
+    other != id and category.parent == parent and key_of(category.name) == key_of(@name(id))
+  }
+}
+
 // The same categories, with the same names and own fields, of which only `id` has a new parent.
 pub spec fn Taxonomy.is_move_of(
   self,
@@ -264,4 +291,11 @@ pub spec fn Taxonomy.is_move_of(
         and identical(@categories[other].fields, was.fields)
         and @categories[other].parent == (if other == id { some(parent) } else { was.parent })
     }
+}
+
+// The fields that apply in `id` are the same as they were.
+pub spec fn Taxonomy.keeps_fields_of(self, before: Taxonomy, id: CategoryId) -> Bool {
+  @has(id)
+    and before.has(id)
+    and if before.fields(id) returns was and @fields(id) returns now { identical(now, was) }
 }
