@@ -1,5 +1,6 @@
 import json { Json }
 import ./field { Field, Fields, Key }
+import ./merger { Merger, merged }
 import ./refusal { Refusal }
 import ./product { Product, Sku }
 import ./taxonomy { CategoryId, Taxonomy }
@@ -58,18 +59,28 @@ pub fn Catalog.move_category(edit self, id: CategoryId, parent: CategoryId) {
 }
 
 // Removes a category, and gives its products and its children to `heir`.
-pub fn Catalog.dissolve(edit self, id: CategoryId, heir: CategoryId) {
+pub fn Catalog.merge(edit self, id: CategoryId, heir: CategoryId, keeps_fields: Bool) {
   claim @keeps_products_of(old self)
-  claim if succeeds {
-    every sku, was in old @products {
-      @products[sku].category == (if was.category == id { heir } else { was.category })
-    }
+  claim if merged(old @tree, id, heir, keeps_fields) returns plan {
+    succeeds and @follows(old self, plan)
+  } else {
+    fails
   }
 
-  var smaller = @tree
-  smaller.dissolve(id, heir)
-  @move_products(@skus_in(id), heir)
-  @tree = smaller
+  plan = merged(@tree, id, heir, keeps_fields)
+  for _, edit listed in @products {
+    invariant every sku: Sku { @products.has(sku) == (old @products).has(sku) }
+    invariant every sku, was in old @products {
+      identical(
+        @products[sku],
+        if _rest.has(sku) { was } else { Product { ..was, category: plan.homes[was.category] } },
+      )
+    }
+
+    listed.category = plan.homes[listed.category]
+  }
+
+  @tree = plan.tree
 }
 
 pub fn Catalog.move_products(edit self, skus: [Sku], to: CategoryId) {
@@ -108,4 +119,11 @@ pub spec fn Catalog.keeps_products_of(self, before: Catalog) -> Bool {
     and every sku, was in before.products {
       @products[sku].name == was.name and identical(@products[sku].values, was.values)
     }
+}
+
+// It has the merger's tree, and each product is in the home of the category that it was in.
+pub spec fn Catalog.follows(self, before: Catalog, plan: Merger) -> Bool {
+  identical(@tree, plan.tree) and every sku, was in before.products {
+    @products.get(sku)?.category == plan.homes.get(was.category)
+  }
 }

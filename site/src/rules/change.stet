@@ -3,6 +3,7 @@
 import unicode
 import ./catalog { Catalog }
 import ./field { Field, Key, key_of }
+import ./merger { merged }
 import ./paste
 import ./product { Sku, Value }
 import ./refusal { Refusal }
@@ -55,10 +56,18 @@ pub fn changed(before: Catalog, change: Change) -> Catalog {
       }
   }
 
+  claim if change is :merge(id, heir, keeps_fields) {
+    if merged(before.tree, id, heir, keeps_fields) returns plan {
+      succeeds and result.follows(before, plan) and plan.is_merge_of(before.tree, id, heir)
+    } else {
+      fails
+    }
+  }
+
   var after = before
   match change {
     :move(id, parent) => after.move_category(id, parent)
-    :merge(id, heir, keeps_fields) => merge(edit after, id, heir, keeps_fields)
+    :merge(id, heir, keeps_fields) => after.merge(id, heir, keeps_fields)
     :split(id, parts) => split(edit after, id, parts)
     :move_products(skus, to) => after.move_products(skus, to)
     :add_category(parent, name) => _ = after.add_category(parent, name)
@@ -82,27 +91,6 @@ pub fn changed(before: Catalog, change: Change) -> Catalog {
 pub fn objection(shop: Catalog, change: Change) -> Text? {
   _ = changed(shop, change) catch refused { return refused.message() }
   none
-}
-
-// Subcategories that end up side by side with the same name are merged too.
-fn merge(edit shop: Catalog, id: CategoryId, heir: CategoryId, keeps_fields: Bool) fails Refusal {
-  claim shop.keeps_products_of(old shop)
-
-  tree = copy shop.tree
-  shop.dissolve(id, heir)
-  if keeps_fields {
-    for lost in tree.fields_lacking(id, heir) {
-      shop.attach(heir, Field { ..lost, is_required: false })
-    }
-  }
-
-  for child in tree.children(id) {
-    invariant shop.keeps_products_of(old shop)
-
-    if tree.child_named(heir, tree.name(child)) is some(twin) and shop.tree.has(twin) {
-      merge(edit shop, child, twin, keeps_fields)
-    }
-  }
 }
 
 fn split(edit shop: Catalog, id: CategoryId, parts: [Part]) {

@@ -37,6 +37,9 @@ pub fn Taxonomy.parent(self, id: CategoryId) -> CategoryId? { (try @categories.g
 
 // In order of their names.
 pub fn Taxonomy.children(self, id: CategoryId) -> List<CategoryId> {
+  claim every other: CategoryId { result.has(other) == (@parent(other) == id) }
+  claim result.all_distinct(child => child)
+
   @categories.keys().filter(other => @parent(other) == id).sorted_by(child => key_of(@name(child)))
 }
 
@@ -214,11 +217,26 @@ pub fn Taxonomy.dissolve(edit self, id: CategoryId, heir: CategoryId) {
   }
 
   claim if succeeds { @has(heir) }
+  claim succeeds == (old self).is_destination_for(id, heir)
+  claim if succeeds {
+    every other, now in @categories {
+      (old @categories).get(other) is some(was)
+        and now.name == was.name
+        and identical(now.fields, was.fields)
+        and now.parent == (if was.parent == id { some(heir) } else { was.parent })
+    }
+  }
 
   @check_destination(id, heir)
   while @categories.keys().first_where(other => @parent(other) == id) is some(child) {
     invariant every other: CategoryId { @has(other) == (old self).has(other) }
+    invariant every other, was in old @categories {
+      @categories[other].name == was.name
+        and identical(@categories[other].fields, was.fields)
+        and (@parent(other) == was.parent or (was.parent == id and @parent(other) == heir))
+    }
 
+    proof outsiders_stay_outside(self, old self, id, heir, child)
     @graft(child, heir)
   }
 
@@ -298,4 +316,37 @@ pub spec fn Taxonomy.keeps_fields_of(self, before: Taxonomy, id: CategoryId) -> 
   @has(id)
     and before.has(id)
     and if before.fields(id) returns was and @fields(id) returns now { identical(now, was) }
+}
+
+// Each category outside the branch at `top` is still there, under the same parent.
+pub spec fn Taxonomy.keeps_outside_of(self, before: Taxonomy, top: CategoryId) -> Bool {
+  every other, was in before.categories {
+    before.is_within(other, top) or (@has(other) and @parent(other) == was.parent)
+  }
+}
+
+pub proof fn outsiders_stay_outside(
+  after: Taxonomy,
+  before: Taxonomy,
+  top: CategoryId,
+  outsider: CategoryId,
+  insider: CategoryId,
+) {
+  require after.keeps_outside_of(before, top)
+  require before.has(outsider) and not before.is_within(outsider, top)
+  require before.has(insider) and before.is_within(insider, top)
+  decreases before.categories[outsider].depth
+  claim not after.is_within(outsider, insider)
+
+  if before.parent(outsider) is some(parent) {
+    outsiders_stay_outside(after, before, top, parent, insider)
+  }
+}
+
+// The same categories, with the same names and parents.
+pub spec fn Taxonomy.has_shape_of(self, before: Taxonomy) -> Bool {
+  (every other: CategoryId { @has(other) == before.has(other) })
+    and every other, was in before.categories {
+      @categories[other].name == was.name and @categories[other].parent == was.parent
+    }
 }

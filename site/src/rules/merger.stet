@@ -1,0 +1,153 @@
+// What a merge does to the tree. It never looks at the products, which just follow `homes`.
+import ./field { Field, key_of }
+import ./refusal { Refusal }
+import ./taxonomy { CategoryId, Taxonomy, outsiders_stay_outside }
+
+// `homes` says where the products of each of the old categories go.
+pub data Merger { tree: Taxonomy, homes: Map<CategoryId, CategoryId> }
+
+// Subcategories that end up side by side with the same name are merged too.
+pub fn merged(before: Taxonomy, id: CategoryId, heir: CategoryId, keeps_fields: Bool) -> Merger
+    fails Refusal {
+  claim if succeeds { before.is_destination_for(id, heir) }
+  claim if succeeds { result.is_merge_of(before, id, heir) }
+  claim if succeeds { result.tree.keeps_outside_of(before, id) }
+  claim if succeeds and not keeps_fields { keeps_own_fields(result.tree, before) }
+  claim if before.is_destination_for(id, heir) and not keeps_fields { succeeds }
+
+  var merger = dissolved(before, id, heir, keeps_fields)
+  children = before.children(id)
+  for at, child in children {
+    invariant every later in at..children.size { merger.tree.parent(children[later]) == heir }
+    invariant merger.is_merge_of(before, id, heir)
+    invariant merger.tree.keeps_outside_of(before, id)
+    invariant keeps_fields or keeps_own_fields(merger.tree, before)
+
+    if before.child_named(heir, before.name(child)) is some(twin) and merger.tree.has(twin) {
+      proof outsiders_stay_outside(merger.tree, before, id, twin, child)
+      next = merged(merger.tree, child, twin, keeps_fields)
+      spec first = merger
+      merger = merger.followed_by(next)
+      proof inner_merge_stays_inside(before, first.tree, next.tree, id, heir, child)
+      proof mergers_compose(before, first, next, merger, id, heir, child, twin)
+    }
+  }
+
+  merger
+}
+
+// Merges just the one category.
+fn dissolved(before: Taxonomy, id: CategoryId, heir: CategoryId, keeps_fields: Bool) -> Merger {
+  claim if succeeds { before.is_destination_for(id, heir) }
+  claim if before.is_destination_for(id, heir) and not keeps_fields { succeeds }
+  claim if succeeds {
+    every child: CategoryId {
+      if before.parent(child) == id { result.tree.parent(child) == heir }
+    }
+  }
+
+  claim if succeeds { result.is_merge_of(before, id, heir) }
+  claim if succeeds { result.tree.keeps_outside_of(before, id) }
+  claim if succeeds and not keeps_fields { keeps_own_fields(result.tree, before) }
+
+  var tree = before
+  tree.dissolve(id, heir)
+  if keeps_fields {
+    spec smaller = tree
+    for lost in before.fields_lacking(id, heir) {
+      invariant tree.has_shape_of(smaller)
+
+      tree.attach(heir, Field { ..lost, is_required: false })
+    }
+  }
+
+  var homes = Map.of(before.categories.keys(), other => (other, other))
+  homes[id] = heir
+  Merger { tree, homes }
+}
+
+fn Merger.followed_by(self, next: Merger) -> Merger {
+  claim identical(result.tree, next.tree)
+  claim every other, home in @homes {
+    result.homes.has(other) and result.homes.get(other) == next.homes.get(home)
+  }
+
+  homes = Map.of(@homes.keys(), other => (other, next.homes[@homes[other]]))
+  Merger { tree: next.tree, homes }
+}
+
+// `id` has gone into `heir`, and no category is new. One that's still there is its own home. Any
+// but `id` has a home of its own name, just under its parent's home.
+pub spec fn Merger.is_merge_of(self, before: Taxonomy, id: CategoryId, heir: CategoryId) -> Bool {
+  not @tree.has(id)
+    and @homes.get(id) == heir
+    and (every other, _ in @tree.categories { before.has(other) and @homes.get(other) == other })
+    and every other, was in before.categories {
+      @homes.get(other) is some(home)
+        and @tree.categories.get(home) is some(now)
+        and if other != id {
+          has_same_key(now.name, was.name)
+            and if was.parent is some(parent) { now.parent == @homes.get(parent) }
+        }
+    }
+}
+
+spec fn has_same_key(one: Text, other: Text) -> Bool { known_key(one) == known_key(other) }
+
+// To a proof this is none if `key_of` doesn't return, so names can be compared without knowing
+// that.
+fn known_key(name: Str) -> Text? { key_of(name) }
+
+pub spec fn keeps_own_fields(after: Taxonomy, before: Taxonomy) -> Bool {
+  every other, now in after.categories {
+    before.categories.get(other) is some(was) and identical(now.fields, was.fields)
+  }
+}
+
+proof fn inner_merge_stays_inside(
+  before: Taxonomy,
+  first: Taxonomy,
+  next: Taxonomy,
+  id: CategoryId,
+  heir: CategoryId,
+  child: CategoryId,
+) {
+  require before.is_destination_for(id, heir) and before.parent(child) == id
+  require first.keeps_outside_of(before, id) and next.keeps_outside_of(first, child)
+  claim next.keeps_outside_of(before, id) and next.has(heir)
+  claim every sibling: CategoryId {
+    if sibling != child and first.parent(sibling) == heir { next.parent(sibling) == heir }
+  }
+
+  prove every other, _ in before.categories {
+    if not before.is_within(other, id) { not first.is_within(other, child) }
+  } by {
+    outsiders_stay_outside(first, before, id, other, child)
+  }
+}
+
+proof fn mergers_compose(
+  before: Taxonomy,
+  first: Merger,
+  next: Merger,
+  both: Merger,
+  id: CategoryId,
+  heir: CategoryId,
+  child: CategoryId,
+  twin: CategoryId,
+) {
+  require before.parent(child) == id
+    and before.parent(twin) == heir
+    and first.tree.has(twin)
+    and first.tree.has(child)
+    and next.tree.has(heir)
+  require has_same_key(before.categories[child].name, before.categories[twin].name)
+  require first.is_merge_of(before, id, heir) and next.is_merge_of(first.tree, child, twin)
+  require identical(both.tree, next.tree)
+  require every other, home in first.homes { both.homes.get(other) == next.homes.get(home) }
+  claim both.is_merge_of(before, id, heir)
+
+  prove first.tree.parent(child) == heir and first.tree.parent(twin) == heir
+  prove next.tree.parent(twin) == heir and next.homes.get(heir) == heir
+  prove has_same_key(next.tree.categories[twin].name, first.tree.categories[child].name)
+}
