@@ -64,6 +64,8 @@ pub fn changed(before: Catalog, change: Change) -> Catalog {
     }
   }
 
+  claim if succeeds and change is :split(id, parts) { is_split_of(result, before, id, parts) }
+
   var after = before
   match change {
     :move(id, parent) => after.move_category(id, parent)
@@ -95,14 +97,39 @@ pub fn objection(shop: Catalog, change: Change) -> Text? {
 
 fn split(edit shop: Catalog, id: CategoryId, parts: [Part]) {
   claim shop.keeps_products_of(old shop)
+  claim if succeeds { is_split_of(shop, old shop, id, parts) }
 
-  for part in parts {
+  for at, part in parts {
     invariant shop.keeps_products_of(old shop)
+    invariant is_split_of(shop, old shop, id, parts[..at])
 
     child = shop.add_category(id, part.name)
     shop.attach(child, part.narrowed)
     shop.move_products(part.skus, child)
   }
+}
+
+// A product that a part lists is in a new child of `id`, which has that part's name and field.
+// Every other product, and every category that there was, is where it was.
+pub spec fn is_split_of(after: Catalog, before: Catalog, id: CategoryId, parts: [Part]) -> Bool {
+  after.tree.extends(before.tree) and every sku, was in before.products {
+    after.products.get(sku) is some(now)
+      and if part_with(sku, parts) is some(part) {
+        not before.tree.has(now.category)
+          and after.tree.categories.get(now.category) is some(child)
+          and child.parent == id
+          and child.name == unicode.trim(part.name)
+          and child.has_own(part.narrowed)
+      } else {
+        now.category == was.category
+      }
+  }
+}
+
+// The last part that lists a product.
+pub spec fn part_with(sku: Sku, parts: [Part]) -> Part? {
+  last = try parts.last()
+  if last.skus.has(sku) { last } else { part_with(sku, parts[..parts.size - 1]) }
 }
 
 // Giving a field its unit also says what the bare numbers under it were measured in. Any other edit

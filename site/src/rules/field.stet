@@ -9,6 +9,11 @@ pub type Key = Text
 
 pub fn key_of(name: Str) -> Key { unicode.name_key(name) }
 
+// For claims. To a proof it's none if `key_of` doesn't return, so nobody has to show that it does.
+pub fn known_key(name: Str) -> Key? { key_of(name) }
+
+pub spec fn has_same_key(one: Text, other: Text) -> Bool { known_key(one) == known_key(other) }
+
 // Values are shown in `unit`. Each limit keeps its own unit, so inheriting one never rounds it.
 pub data Range { unit: Unit, least: Quantity? = none, most: Quantity? = none }
 

@@ -1,5 +1,5 @@
 // What a merge does to the tree. It never looks at the products, which just follow `homes`.
-import ./field { Field, key_of }
+import ./field { Field, has_same_key }
 import ./refusal { Refusal }
 import ./taxonomy { CategoryId, Taxonomy, outsiders_stay_outside }
 
@@ -91,12 +91,6 @@ pub spec fn Merger.is_merge_of(self, before: Taxonomy, id: CategoryId, heir: Cat
         }
     }
 }
-
-spec fn has_same_key(one: Text, other: Text) -> Bool { known_key(one) == known_key(other) }
-
-// To a proof this is none if `key_of` doesn't return, so names can be compared without knowing
-// that.
-fn known_key(name: Str) -> Text? { key_of(name) }
 
 pub spec fn keeps_own_fields(after: Taxonomy, before: Taxonomy) -> Bool {
   every other, now in after.categories {

@@ -54,3 +54,25 @@ test "a proposed split never sets a value aside" (sizes: List<(Amount, Bool)>) {
     expect effect.outcomes.size == sizes.size and effect.outcomes.all(it => it.fate == :carried)
   }
 }
+
+test "every proposal in the sample is accepted, moves each product at most once and harms none" {
+  shop = sample.shop()
+  for id in shop.tree.branch(root) {
+    for proposal in proposals(shop, id) {
+      after = changed(shop, :split(id, proposal.parts))
+      expect after.skus_in(id).size == proposal.staying
+      for part in proposal.parts {
+        expect after.tree.child_named(id, part.name).map(it => after.skus_in(it).sorted())
+          == part.skus.sorted()
+      }
+
+      expect impact.between(shop, after).outcomes.all(it => it.fate == :carried)
+    }
+  }
+}
+
+test "a split goes by the bare number, if that's what its field uses" {
+  size = Field { name: "Size" }
+  measured = changed(shop_of(size, ["39", "40", "39", "40"]), :attach(root, number("Size", :inch)))
+  expect proposals(changed(measured, :attach(root, size)), root).map(summary) == ["66: 39 2, 40 2"]
+}

@@ -1,7 +1,7 @@
 // The tree of categories, and the fields that each one passes down.
 import json { Json }
 import unicode
-import ./field { Field, Fields, Key, key_of }
+import ./field { Field, Fields, Key, key_of, known_key }
 import ./refusal { Refusal }
 
 pub type CategoryId = Int
@@ -165,6 +165,11 @@ fn Taxonomy.checked_name(self, name: Str, parent: CategoryId?, id: CategoryId?) 
 }
 
 pub fn Taxonomy.add(edit self, parent: CategoryId, name: Str) -> CategoryId {
+  claim @extends(old self)
+  claim if succeeds {
+    not (old self).has(result) and @parent(result) == parent and @name(result) == unicode.trim(name)
+  }
+
   depth = (@categories.get(parent) else fail Refusal.gone).depth + 1
   category = Category { name: @checked_name(name, parent, none), parent, depth }
   var id = @categories.size
@@ -183,6 +188,13 @@ pub fn Taxonomy.rename(edit self, id: CategoryId, name: Str) {
 // Attaches a field, or replaces the one of that name. It's refused if it asks for more than the
 // parent allows.
 pub fn Taxonomy.attach(edit self, id: CategoryId, own: Field) {
+  claim @has_shape_of(old self)
+  claim every other, was in old @categories {
+    other == id or identical(@categories.get(other), some(was))
+  }
+
+  claim if succeeds { @has(id) and @categories[id].has_own(own) }
+
   if not @has(id) { fail Refusal.gone }
   key = key_of(own.name)
   if key.is_empty() { fail Refusal.blank_name }
@@ -349,4 +361,13 @@ pub spec fn Taxonomy.has_shape_of(self, before: Taxonomy) -> Bool {
     and every other, was in before.categories {
       @categories[other].name == was.name and @categories[other].parent == was.parent
     }
+}
+
+// It may have new categories, and all the others are as they were.
+pub spec fn Taxonomy.extends(self, before: Taxonomy) -> Bool {
+  every other, was in before.categories { identical(@categories.get(other), some(was)) }
+}
+
+pub spec fn Category.has_own(self, own: Field) -> Bool {
+  known_key(own.name) is some(key) and identical(@fields.get(key), some(own))
 }
