@@ -2,11 +2,11 @@
 // `changed`, so they can't disagree.
 import unicode
 import ./catalog { Catalog }
+import ./entry
 import ./field { Field, Key, key_of }
 import ./merger { merged }
 import ./paste
 import ./product { Sku, Value }
-import ./refusal { Refusal }
 import ./sheet
 import ./taxonomy { CategoryId }
 
@@ -66,6 +66,26 @@ pub fn changed(before: Catalog, change: Change) -> Catalog {
 
   claim if succeeds and change is :split(id, parts) { is_split_of(result, before, id, parts) }
 
+  claim if succeeds and change is :enter(skus, label, typed) {
+    entry.is_filling_of(result, before, skus, label)
+      and (unicode.trim(typed).is_empty()
+        or every sku in skus { entry.is_filled(result, sku, label) })
+  }
+
+  claim if succeeds and change is :edit_product(sku, _, edits) {
+    entry.is_edit_of(result, before, sku, edits)
+  }
+
+  claim if change is :remove_products(skus) {
+    succeeds and identical(result.tree, before.tree) and every sku: Sku {
+      if skus.has(sku) {
+        not result.products.has(sku)
+      } else {
+        identical(result.products.get(sku), before.products.get(sku))
+      }
+    }
+  }
+
   var after = before
   match change {
     :move(id, parent) => after.move_category(id, parent)
@@ -76,11 +96,8 @@ pub fn changed(before: Catalog, change: Change) -> Catalog {
     :rename_category(id, name) => after.rename_category(id, name)
     :attach(id, own) => attach(edit after, id, own)
     :detach(id, key) => after.detach(id, key)
-    :enter(skus, label, typed) => for sku in skus { enter(edit after, sku, label, typed) }
-    :edit_product(sku, name, edits) => {
-      rename_product(edit after, sku, name)
-      for value in edits { enter(edit after, sku, value.label, value.text) }
-    }
+    :enter(skus, label, typed) => entry.fill(edit after, skus, label, typed)
+    :edit_product(sku, name, edits) => entry.edit_product(edit after, sku, name, edits)
     :remove_products(skus) => after.remove_products(skus)
     :paste(rows, home) => _ = paste.add_rows(edit after, rows, home)
     :replace(other) => after = other
@@ -146,22 +163,4 @@ fn attach(edit shop: Catalog, id: CategoryId, own: Field) {
     listed.values[key] = value.measured_in(schema[listed.category][key])
     shop.put(sku, listed)
   }
-}
-
-fn enter(edit shop: Catalog, sku: Sku, label: Str, typed: Str) {
-  var listed = shop.products.get(sku) else fail Refusal.gone
-  fields = shop.tree.fields(listed.category)
-  listed.enter(label, typed, fields)
-  if not unicode.trim(typed).is_empty() and listed.problem(key_of(label), fields) is some(problem) {
-    fail Refusal.not_allowed(listed.name, label, problem)
-  }
-
-  shop.put(sku, listed)
-}
-
-fn rename_product(edit shop: Catalog, sku: Sku, name: Str) {
-  var listed = shop.products.get(sku) else fail Refusal.gone
-  listed.name = unicode.trim(name)
-  if listed.name.is_empty() { fail Refusal.blank_name }
-  shop.put(sku, listed)
 }

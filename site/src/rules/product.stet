@@ -3,7 +3,7 @@
 // move is reversed.
 import json { Json }
 import unicode
-import ./field { Field, Fields, Key, key_of }
+import ./field { Field, Fields, Key, key_of, known_key }
 import ./taxonomy { CategoryId }
 import ./units { Quantity }
 
@@ -75,6 +75,17 @@ pub fn Product.shown(self, key: Key, fields: Fields) -> Text? {
 // Blank text clears a value that's in use. One that's set aside is shown as blank already, and
 // stays.
 pub fn Product.enter(edit self, label: Str, typed: Str, fields: Fields) {
+  claim @name == old @name and @category == old @category
+  claim every other: Key {
+    known_key(label) == other or identical(@values.get(other), (old @values).get(other))
+  }
+
+  claim if unicode.trim(typed).is_empty() and not (old self).uses(key_of(label), fields) {
+    identical(self, old self)
+  }
+
+  claim unicode.trim(typed).is_empty() or @values.has(key_of(label))
+
   key = key_of(label)
   text = unicode.trim(typed)
   if text.is_empty() {
@@ -109,6 +120,8 @@ pub fn with_unit(text: Str, applied: Field) -> Text {
 
 // Says why a field that applies doesn't allow the product's value, as in "2 m is more than 90 cm".
 pub fn Product.problem(self, key: Key, fields: Fields) -> Text? {
+  claim (result is not none) == (@values.has(key) and fields.has(key) and not @uses(key, fields))
+
   applied = try fields.get(key)
   text = (try @values.get(key)).text_for(applied)
   "{text} {try objection(text, applied)}"
