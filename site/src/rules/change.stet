@@ -86,6 +86,8 @@ pub fn changed(before: Catalog, change: Change) -> Catalog {
     }
   }
 
+  claim if succeeds and change is :paste(rows, _) { paste.is_paste_of(result, before, rows) }
+
   var after = before
   match change {
     :move(id, parent) => after.move_category(id, parent)

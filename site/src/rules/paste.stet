@@ -1,6 +1,6 @@
 // Brings a sheet's rows into the catalog.
 import ./catalog { Catalog, Schema }
-import ./field { Key, key_of }
+import ./field { Key, has_same_key, key_of, known_key }
 import ./product { Product, Sku, Value }
 import ./sheet { Row }
 import ./taxonomy { CategoryId, Taxonomy, root }
@@ -11,9 +11,14 @@ pub data Report { added: List<Sku> = [], updated: List<Sku> = [], skipped: List<
 // A row updates the product that has its SKU, or if it has none, its name. A new product with no
 // category goes in `home`.
 pub fn add_rows(edit shop: Catalog, rows: [Row], home: CategoryId) -> Report {
+  claim if succeeds { is_paste_of(shop, old shop, rows) }
+
   var report = Report {}, index = Index(shop, rows), shelves = Shelves { known: shop.tree }
   var first_rows = Map<Sku, Int>()
-  for row in rows {
+  for at, row in rows {
+    invariant index.covers(old shop)
+    invariant is_paste_of(shop, old shop, rows)
+
     sku = index.sku_for(row, first_rows) catch Skipped(skipped) {
       report.skipped.push("Row {row.number} {skipped.reason}.")
       continue
@@ -21,10 +26,40 @@ pub fn add_rows(edit shop: Catalog, rows: [Row], home: CategoryId) -> Report {
 
     first_rows[sku] = row.number
     if shop.products.has(sku) { report.updated.push(sku) } else { report.added.push(sku) }
+    spec so_far = shop
     shelves.stock(edit shop, sku, row, home)
+    proof one_more_row(shop, so_far, old shop, rows, at, sku)
   }
 
   report
+}
+
+// Every category and product is still there. A product's name, category or value only differs if a
+// row that's about it has a cell for that.
+pub spec fn is_paste_of(after: Catalog, before: Catalog, rows: [Row]) -> Bool {
+  after.tree.extends(before.tree) and every sku, was in before.products {
+    after.products.get(sku) is some(now)
+      and (now.name == was.name
+        or any row in rows { is_about(row, sku, was) and not row.name.is_empty() })
+      and (now.category == was.category
+        or any row in rows { is_about(row, sku, was) and not row.path.is_empty() })
+      and every key: Key {
+        identical(now.values.get(key), was.values.get(key))
+          or any row in rows { is_about(row, sku, was) and has_cell_for(row, key) }
+      }
+  }
+}
+
+pub spec fn is_about(row: Row, sku: Sku, listed: Product) -> Bool {
+  opaque
+
+  if row.sku.is_empty() { has_same_key(row.name, listed.name) } else { has_same_key(row.sku, sku) }
+}
+
+pub spec fn has_cell_for(row: Row, key: Key) -> Bool {
+  opaque
+
+  any value in row.values { known_key(value.label) == key }
 }
 
 data Skipped { reason: Text }
@@ -37,19 +72,63 @@ type Index {
   last_number: Int = 0,
 }
 
+// It knows each of the catalog's products, and none by another's SKU or name.
+spec fn Index.covers(self, shop: Catalog) -> Bool {
+  @is_true_of(shop) and every sku, _ in shop.products { @knows(sku) }
+}
+
+spec fn Index.knows(self, sku: Sku) -> Bool {
+  known_key(sku) is some(key) and @by_sku.has(key) and @taken.has(key)
+}
+
+spec fn Index.is_true_of(self, shop: Catalog) -> Bool {
+  (every key, sku in @by_sku { known_key(sku) == key }) and every key, namesakes in @by_name {
+    every sku in namesakes {
+      if shop.products.get(sku) is some(listed) { known_key(listed.name) == key }
+    }
+  }
+}
+
 fn Index.new(shop: Catalog, rows: [Row]) -> Index {
+  claim result.covers(shop)
+
   var index = Index { taken: Set.of(rows.map(row => key_of(row.sku))) }
-  for sku, listed in shop.products { index.add(sku, listed.name) }
+  for sku, listed in shop.products {
+    invariant index.is_true_of(shop)
+    invariant every done, _ in shop.products { _rest.has(done) or index.knows(done) }
+
+    index.add(sku, listed.name)
+  }
+
   index
 }
 
 fn Index.add(edit self, sku: Sku, name: Str) {
+  claim @knows(sku) and every other: Sku {
+    if (old self).knows(other) { @knows(other) }
+  }
+
+  claim every shop: Catalog {
+    if (old self).is_true_of(shop) and (shop.products.get(sku)?.name else name) == name {
+      @is_true_of(shop)
+    }
+  }
+
   @by_sku[key_of(sku)] = sku
   @by_name.get_or_insert(key_of(name), []).push(sku)
   @taken.add(key_of(sku))
 }
 
 fn Index.sku_for(edit self, row: Row, first_rows: Map<Sku, Int>) -> Sku {
+  claim every shop: Catalog {
+    if (old self).covers(shop) {
+      @covers(shop)
+        and if succeeds and shop.products.get(result) is some(listed) {
+          is_about(row, result, listed)
+        }
+    }
+  }
+
   if row.has_stray_cells {
     fail Skipped { reason: "has a cell with no heading above it" }
   }
@@ -76,6 +155,8 @@ fn Index.find(self, row: Row) -> Sku? {
 }
 
 fn Index.new_sku(edit self) -> Sku {
+  claim not @knows(result) and identical(self, Index { ..old self, last_number: @last_number })
+
   loop {
     @last_number += 1
     sku = "P-{@last_number.zero_pad(4)}"
@@ -92,6 +173,8 @@ type Shelves {
 }
 
 fn Shelves.stock(edit self, edit shop: Catalog, sku: Sku, row: Row, home: CategoryId) {
+  claim if succeeds { is_stocking_of(shop, old shop, sku, row) }
+
   var listed = shop.products.get(sku) else Product { name: row.name, category: home }
   if not row.name.is_empty() { listed.name = row.name }
   if not row.path.is_empty() {
@@ -100,7 +183,13 @@ fn Shelves.stock(edit self, edit shop: Catalog, sku: Sku, row: Row, home: Catego
   }
 
   fields = @schema.get_or_insert_by(listed.category, () => shop.tree.fields(listed.category))
+  spec placed = listed
   for value in row.values {
+    invariant listed.name == placed.name and listed.category == placed.category
+    invariant every key: Key {
+      has_cell_for(row, key) or identical(listed.values.get(key), placed.values.get(key))
+    }
+
     if not repeats_amount(listed, value) { listed.enter(value.label, value.text, fields) }
   }
 
@@ -120,9 +209,13 @@ fn repeats_amount(listed: Product, value: Value) -> Bool {
 
 // Adds whichever of the path's categories are missing.
 fn category_at(edit shop: Catalog, path: [Text], known: Taxonomy) -> CategoryId {
+  claim identical(shop.products, old shop.products) and shop.tree.extends(old shop.tree)
+
   start = start_of(path[0], known)
   var id = start else root
   for name in path[if start is none { 0 } else { 1 }..] {
+    invariant identical(shop.products, old shop.products) and shop.tree.extends(old shop.tree)
+
     id = shop.tree.child_named(id, name) else shop.add_category(id, name)
   }
 
@@ -135,4 +228,34 @@ fn start_of(name: Str, tree: Taxonomy) -> CategoryId? {
   [only] =
     tree.categories.keys().filter(id => key_of(tree.name(id)) == key_of(name)) else return none
   only
+}
+
+spec fn is_stocking_of(after: Catalog, before: Catalog, sku: Sku, row: Row) -> Bool {
+  after.tree.extends(before.tree)
+    and (every other: Sku {
+      other == sku or identical(after.products.get(other), before.products.get(other))
+    })
+    and if before.products.get(sku) is some(was) {
+      after.products.get(sku) is some(now)
+        and now.name == (if row.name.is_empty() { was.name } else { row.name })
+        and (now.category == was.category or not row.path.is_empty())
+        and every key: Key {
+          has_cell_for(row, key) or identical(now.values.get(key), was.values.get(key))
+        }
+    }
+}
+
+proof fn one_more_row(
+  after: Catalog,
+  so_far: Catalog,
+  before: Catalog,
+  rows: [Row],
+  at: Int,
+  sku: Sku,
+) {
+  require 0 <= at < rows.size
+    and is_paste_of(so_far, before, rows)
+    and is_stocking_of(after, so_far, sku, rows[at])
+  require if before.products.get(sku) is some(was) { is_about(rows[at], sku, was) }
+  claim is_paste_of(after, before, rows)
 }

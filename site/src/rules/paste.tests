@@ -65,3 +65,8 @@ test "an old sheet undoes neither a move nor the units that its numbers were in"
   _ = add_rows(edit shop, sheet.read("SKU,Category,Width\narc,Lamps,30"), root)
   expect shop == moved
 }
+
+test "a made-up SKU never takes that of a product from an earlier paste" {
+  var shop = pasted("SKU,Name\np-0001,First").0
+  expect add_rows(edit shop, sheet.read("Name\nSecond"), garden) == Report { added: ["P-0002"] }
+}
