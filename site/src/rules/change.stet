@@ -3,7 +3,7 @@
 import unicode
 import ./catalog { Catalog }
 import ./entry
-import ./field { Field, Key, key_of }
+import ./field { Field, Key, key_of, known_key }
 import ./merger { merged }
 import ./paste
 import ./product { Sku, Value }
@@ -35,6 +35,8 @@ pub fn changed(before: Catalog, change: Change) -> Catalog {
         | :merge(_, _, _)
         | :split(_, _)
         | :move_products(_, _)
+        | :add_category(_, _)
+        | :rename_category(_, _)
         | :detach(_, _) {
     result.keeps_products_of(before)
   }
@@ -88,7 +90,12 @@ pub fn changed(before: Catalog, change: Change) -> Catalog {
 
   claim if succeeds and change is :paste(rows, _) { paste.is_paste_of(result, before, rows) }
 
-  var after = before
+  claim if succeeds and change is :attach(id, own) { is_measuring_of(result, before, id, own.name) }
+  claim if succeeds and change is :add_category(_, _) | :rename_category(_, _) | :detach(_, _) {
+    identical(result.products, before.products)
+  }
+
+  var after = copy before
   match change {
     :move(id, parent) => after.move_category(id, parent)
     :merge(id, heir, keeps_fields) => after.merge(id, heir, keeps_fields)
@@ -154,15 +161,36 @@ pub spec fn part_with(sku: Sku, parts: [Part]) -> Part? {
 // Giving a field its unit also says what the bare numbers under it were measured in. Any other edit
 // of the field says nothing about them.
 fn attach(edit shop: Catalog, id: CategoryId, own: Field) {
+  claim if succeeds { is_measuring_of(shop, old shop, id, own.name) }
+
   sets_unit = shop.tree.would_set_unit(id, own)
   shop.attach(id, own)
   if not sets_unit { return }
 
   (key, schema) = (key_of(own.name), shop.schema())
+  spec attached = shop.tree
   for sku in shop.skus_within(id) {
+    invariant identical(shop.tree, attached) and is_measuring_of(shop, old shop, id, own.name)
+
     var listed = shop.products[sku]
     value = listed.values.get(key) else continue
     listed.values[key] = value.measured_in(schema[listed.category][key])
     shop.put(sku, listed)
   }
+}
+
+// The products are as they were, except that those under `id` may have a unit for that label.
+pub spec fn is_measuring_of(after: Catalog, before: Catalog, id: CategoryId, label: Text) -> Bool {
+  (every sku: Sku { after.products.has(sku) == before.products.has(sku) })
+    and every sku, was in before.products {
+      after.products.get(sku) is some(now)
+        and now.name == was.name
+        and now.category == was.category
+        and every key: Key {
+          identical(now.values.get(key), was.values.get(key))
+            or (known_key(label) == key
+              and after.tree.is_within(now.category, id)
+              and now.keeps_value_of(was, key))
+        }
+    }
 }

@@ -21,13 +21,28 @@ pub fn Value.text_for(self, applied: Field) -> Str {
 
 // Says that a bare number was measured in the field's unit.
 pub fn Value.measured_in(self, applied: Field) -> Value {
+  claim result.stands_for(self)
+
   if @bare is not none { return self }
   text = with_unit(@text, applied)
   if text == @text { self } else { Value { label: @label, text, bare: @text } }
 }
 
+// It's the same value, though it may have been given a unit.
+pub spec fn Value.stands_for(self, was: Value) -> Bool {
+  self == was or (@label == was.label and was.bare is none and @bare == was.text)
+}
+
 pub data Product { name: Text, category: CategoryId, values: Map<Key, Value> = Map() }
 pub Product is Json
+
+pub spec fn Product.keeps_value_of(self, was: Product, key: Key) -> Bool {
+  if was.values.get(key) is some(earlier) {
+    @values.get(key) is some(value) and value.stands_for(earlier)
+  } else {
+    not @values.has(key)
+  }
+}
 
 // A value is in use if a field applies to it and allows it. Any other is set aside.
 pub fn Product.uses(self, key: Key, fields: Fields) -> Bool {

@@ -1,7 +1,9 @@
 // The proof that reversing a move brings every value back. The page doesn't call any of this.
 import ./catalog { Catalog }
-import ./change { changed }
-import ./product { Sku }
+import ./change { Change, changed }
+import ./field { Fields, Key, has_same_key, known_key }
+import ./paste
+import ./product { Product, Sku }
 import ./taxonomy { CategoryId, Taxonomy }
 
 // Moves a category and then moves it back. Every product is as it was, and so are the fields that
@@ -50,6 +52,101 @@ pub fn products_there_and_back(
   }
 
   changed(changed(before, :move_products(skus, away)), :move_products(skus, home))
+}
+
+// Makes any run of changes, such as a move, some other work, and the move back. Unless one of them
+// overwrites or deletes a value, it's still there. If its product ends up under the rules that
+// it began under, a value that was in use is in use again, and is shown just as it was.
+pub fn after_work(before: Catalog, work: [Change], sku: Sku, key: Key) -> Catalog {
+  proved require before.products.has(sku)
+  proved require every step in work { not may_overwrite(step, sku, key) }
+  claim if succeeds { keeps_value(result, before, sku, key) }
+  claim if succeeds { returns_if_home(result, before, sku, key) }
+
+  var shop = before
+  for step in work {
+    invariant keeps_value(shop, before, sku, key)
+
+    shop = after_step(shop, step, sku, key)
+  }
+
+  proof kept_values_return(shop, before, sku, key)
+  shop
+}
+
+fn after_step(before: Catalog, step: Change, sku: Sku, key: Key) -> Catalog {
+  claim if succeeds and before.products.has(sku) and not may_overwrite(step, sku, key) {
+    keeps_value(result, before, sku, key)
+  }
+
+  changed(before, step)
+}
+
+// A pasted row with no SKU goes by a name, which any product may have been given by then.
+pub spec fn may_overwrite(step: Change, sku: Sku, key: Key) -> Bool {
+  match step {
+    :enter(skus, label, _) => skus.has(sku) and known_key(label) == key
+    :edit_product(edited, _, edits) => edited == sku
+      and any value in edits { known_key(value.label) == key }
+    :paste(rows, _) => any row in rows {
+      (row.sku.is_empty() or has_same_key(row.sku, sku)) and paste.has_cell_for(row, key)
+    }
+    :remove_products(skus) => skus.has(sku)
+    :replace(_) => true
+    else => false
+  }
+}
+
+pub spec fn keeps_value(after: Catalog, before: Catalog, sku: Sku, key: Key) -> Bool {
+  before.products.get(sku) is some(was)
+    and after.products.get(sku) is some(now)
+    and now.keeps_value_of(was, key)
+}
+
+pub spec fn returns_if_home(after: Catalog, before: Catalog, sku: Sku, key: Key) -> Bool {
+  if before.products.get(sku) is some(was)
+      and after.products.get(sku) is some(now)
+      and now.category == was.category
+      and has_same_rules(after.tree, before.tree, was.category, key)
+      and before.tree.fields(was.category) returns old_fields
+      and after.tree.fields(now.category) returns new_fields
+      and was.shown(key, old_fields) returns some(text)
+      and now.shown(key, new_fields) returns shown {
+    shown == text
+  }
+}
+
+// The category has the same ancestors as before, and it and they have the same rules for this
+// field.
+pub spec fn has_same_rules(after: Taxonomy, before: Taxonomy, id: CategoryId, key: Key) -> Bool {
+  require before.has(id)
+  decreases before.categories[id].depth
+
+  was = before.categories[id]
+  after.categories.get(id) is some(now)
+    and now.parent == was.parent
+    and identical(now.fields.get(key), was.fields.get(key))
+    and if was.parent is some(parent) { has_same_rules(after, before, parent, key) }
+}
+
+proof fn kept_values_return(after: Catalog, before: Catalog, sku: Sku, key: Key) {
+  require keeps_value(after, before, sku, key)
+  claim returns_if_home(after, before, sku, key)
+
+  same_rules_same_field(after.tree, before.tree, before.products[sku].category, key)
+}
+
+proof fn same_rules_same_field(after: Taxonomy, before: Taxonomy, id: CategoryId, key: Key) {
+  require before.has(id)
+  decreases before.categories[id].depth
+  claim if has_same_rules(after, before, id, key)
+      and after.has(id)
+      and before.fields(id) returns was
+      and after.fields(id) returns now {
+    identical(now.get(key), was.get(key))
+  }
+
+  if before.parent(id) is some(parent) { same_rules_same_field(after, before, parent, key) }
 }
 
 proof fn way_back_is_open(

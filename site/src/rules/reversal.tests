@@ -55,3 +55,24 @@ test "a field that gains a unit gives it to the numbers that it had" {
   shop = changed(sports_shop(shoes, number("Size", :plain)), :attach(shoes, number("Size", :inch)))
   expect boot_size(shop) == "40 in"
 }
+
+test "a value returns after every other kind of work" {
+  sale = 4
+  work: List<Change> = [
+    :move(shoes, boards),
+    :attach(boards, number("Size", :inch)),
+    :attach(footwear, Field { name: "Brand" }),
+    :enter(["boot"], "Brand", "Fenwick"),
+    :edit_product("boot", "Snow boot", []),
+    :paste(sheet.read("SKU,Size,Color\nboot,,Red"), root),
+    :split(shoes, [
+      change.Part { name: "Sale", narrowed: Field { name: "Color" }, skus: ["boot"] },
+    ]),
+    :rename_category(sale, "Outlet"),
+    :merge(sale, shoes, true),
+    :detach(boards, "size"),
+    :move(shoes, footwear),
+  ]
+  expect boot_size(after_work(sports_shop(footwear, number("Size", :plain)), work, "boot", "size"))
+    == "40"
+}
