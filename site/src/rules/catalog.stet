@@ -32,7 +32,7 @@ pub type Schema = Map<CategoryId, Fields>
 
 pub fn Catalog.schema(self) -> Schema {
   claim every id, _ in @tree.categories {
-    result.has(id) and identical(result[id], @tree.fields(id))
+    @tree.fields(id) returns _ and result.has(id) and identical(result[id], @tree.fields(id))
   }
 
   var schema = Schema()

@@ -32,21 +32,30 @@ pub data Impact {
 pub type Forecast = allowed(Impact) | refused(reason: Text)
 
 pub fn forecast(shop: Catalog, change: Change) -> Forecast {
+  claim if changed(shop, change) returns after {
+    result is :allowed(effect) and effect.describes(shop, after)
+  } else {
+    result is :refused(_)
+  }
+
   after = changed(shop, change) catch refusal { return :refused(refusal.message()) }
   :allowed(between(shop, after))
 }
 
 // It's none if the change would be refused.
 pub fn count_newly_incomplete(shop: Catalog, change: Change) -> Int? {
+  claim if changed(shop, change) returns after {
+    result is some(count) and count == casualties(shop, after).size
+  } else {
+    result is none
+  }
+
   after = changed(shop, change) catch _ { return none }
   newly_incomplete(shop, after).size
 }
 
 pub fn between(before: Catalog, after: Catalog) -> Impact {
-  // A preview warns of every product that would become incomplete, and of no other.
-  claim every sku: Sku {
-    result.newly_incomplete.has(sku) == loses_completeness(before, after, sku)
-  }
+  claim result.describes(before, after)
 
   earlier_curbs = curbs(before.tree)
   (harmed, schema) = (newly_incomplete(before, after), after.schema())
@@ -59,21 +68,108 @@ pub fn between(before: Catalog, after: Catalog) -> Impact {
   }
 }
 
+// A preview warns of every product that would become incomplete, and of no other. It's as exact
+// about those that would become complete, and about what would happen to each value.
+pub spec fn Impact.describes(self, before: Catalog, after: Catalog) -> Bool {
+  @newly_incomplete == casualties(before, after)
+    and @newly_complete == casualties(after, before)
+    and are_outcomes(@outcomes, before, after)
+}
+
+// Each is true, none is repeated, and none is left out.
+pub spec fn are_outcomes(found: [Outcome], before: Catalog, after: Catalog) -> Bool {
+  (every outcome in found { outcome.is_true_of(before, after) })
+    and found.all_distinct(it => (it.sku, it.key))
+    and every sku, _ in before.products { accounts_for(found, before, after, sku) }
+}
+
+spec fn Outcome.is_true_of(self, before: Catalog, after: Catalog) -> Bool {
+  opaque
+
+  before.products.get(@sku) is some(was)
+    and after.products.get(@sku) is some(now)
+    and if before.tree.fields(was.category) returns old_fields
+        and after.tree.fields(now.category) returns new_fields {
+          due_fate(@key, was, old_fields, now, new_fields) == @fate
+        }
+}
+
+spec fn accounts_for(found: [Outcome], before: Catalog, after: Catalog, sku: Sku) -> Bool {
+  every key: Key {
+    may_omit(before, after, sku, key)
+      or any outcome in found { outcome.sku == sku and outcome.key == key }
+  }
+}
+
+// Only a value that just carries over, in a product that doesn't move, may go unmentioned.
+spec fn may_omit(before: Catalog, after: Catalog, sku: Sku, key: Key) -> Bool {
+  opaque
+
+  if before.products.get(sku) is some(was)
+      and after.products.get(sku) is some(now)
+      and before.tree.fields(was.category) returns old_fields
+      and after.tree.fields(now.category) returns new_fields
+      and before.tree.lineage(was.category) returns old_place
+      and after.tree.lineage(now.category) returns new_place
+      and due_fate(key, was, old_fields, now, new_fields) is some(fate) {
+    fate == :carried and old_place == new_place
+  }
+}
+
+// A value is shown just when it's in use.
+spec fn due_fate(
+  key: Key,
+  was: Product,
+  old_fields: Fields,
+  now: Product,
+  new_fields: Fields,
+) -> Fate? {
+  (from, to) = (was.shown(key, old_fields), now.shown(key, new_fields))
+  if from is some(old_text) and to is some(new_text) {
+    has_same_unit = Quantity.read(old_text)?.unit == Quantity.read(new_text)?.unit
+    return if has_same_unit { Fate.carried } else { Fate.converted }
+  }
+
+  if from is not none { return Fate.set_aside }
+  if to is not none { return Fate.returned }
+  is_newly_required =
+    new_fields.get(key)?.is_required == true and old_fields.get(key)?.is_required != true
+  if is_newly_required { Fate.missing } else { none }
+}
+
+pub spec fn casualties(before: Catalog, after: Catalog) -> [Sku] {
+  before.products.keys().filter(sku => loses_completeness(before, after, sku))
+}
+
 pub spec fn loses_completeness(before: Catalog, after: Catalog, sku: Sku) -> Bool {
-  before.products.get(sku) is some(was)
-    and after.products.get(sku) is some(now)
-    and was.is_complete(before.tree.fields(was.category))
-    and not now.is_complete(after.tree.fields(now.category))
+  completeness(before, sku) == true and completeness(after, sku) == false
+}
+
+// It's none if there's no such product.
+pub spec fn completeness(shop: Catalog, sku: Sku) -> Bool? {
+  listed = try shop.products.get(sku)
+  if not (shop.tree.fields(listed.category) returns _) { return none }
+  fields = shop.tree.fields(listed.category)
+  if listed.is_complete(fields) returns _ { some(listed.is_complete(fields)) } else { none }
 }
 
 fn newly_incomplete(before: Catalog, after: Catalog) -> List<Sku> {
-  (old_schema, new_schema) = (before.schema(), after.schema())
-  before.products.keys().filter(sku => {
+  claim result == casualties(before, after)
+
+  (old_schema, new_schema, skus) = (before.schema(), after.schema(), before.products.keys())
+  var harmed = List<Sku>()
+  for at, sku in skus {
+    invariant harmed == skus[..at].filter(it => loses_completeness(before, after, it))
+
     was = before.products[sku]
-    after.products.get(sku) is some(now)
+    is_harmed = after.products.get(sku) is some(now)
       and was.is_complete(old_schema[was.category])
       and not now.is_complete(new_schema[now.category])
-  })
+    prove is_harmed == loses_completeness(before, after, sku)
+    if is_harmed { harmed.push(sku) }
+  }
+
+  harmed
 }
 
 fn gap_names(listed: Product, schema: Schema) -> List<Text> {
@@ -83,19 +179,78 @@ fn gap_names(listed: Product, schema: Schema) -> List<Text> {
 
 // Covers the products that move, and those whose fields change under them.
 fn outcomes(before: Catalog, after: Catalog) -> List<Outcome> {
+  claim are_outcomes(result, before, after)
+
   (old_schema, new_schema) = (before.schema(), after.schema())
   var found = List<Outcome>()
   for sku, was in before.products {
+    invariant every outcome in found {
+      outcome.is_true_of(before, after) and not _rest.has(outcome.sku)
+    }
+
+    invariant found.all_distinct(it => (it.sku, it.key))
+    invariant every done, _ in before.products {
+      _rest.has(done) or accounts_for(found, before, after, done)
+    }
+
     now = after.products.get(sku) else continue
     (old_fields, new_fields) = (old_schema[was.category], new_schema[now.category])
     has_moved = before.tree.lineage(was.category) != after.tree.lineage(now.category)
-    if not has_moved and was == now and old_fields == new_fields { continue }
+    if not has_moved and was == now and old_fields == new_fields {
+      prove every key: Key { may_omit(before, after, sku, key) } by {
+        nothing_happens(key, was, old_fields, now, new_fields)
+      }
 
-    for key in new_fields.keys() + old_fields.keys().filter(it => not new_fields.has(it)) {
-      (fate, detail) = fate_of(key, was, old_fields, now, new_fields) else continue
-      label = (new_fields.get(key) else old_fields[key]).name
-      found.push(Outcome { sku, key, label, fate, detail })
+      continue
     }
+
+    more = outcomes_of(sku, was, old_fields, now, new_fields)
+    prove every outcome in more { outcome.is_true_of(before, after) }
+    prove accounts_for(more, before, after, sku)
+    proof outcomes_join(found, more, before, after, sku)
+    found.append(more)
+  }
+
+  found
+}
+
+fn outcomes_of(
+  sku: Sku,
+  was: Product,
+  old_fields: Fields,
+  now: Product,
+  new_fields: Fields,
+) -> List<Outcome> {
+  claim every outcome in result {
+    outcome.sku == sku and due_fate(outcome.key, was, old_fields, now, new_fields) == outcome.fate
+  }
+
+  claim every key: Key {
+    due_fate(key, was, old_fields, now, new_fields) is none
+      or any outcome in result { outcome.key == key }
+  }
+
+  claim result.all_distinct(it => it.key)
+
+  keys = new_fields.keys() + old_fields.keys().filter(it => not new_fields.has(it))
+  var found = List<Outcome>()
+  for at, key in keys {
+    invariant every outcome in found {
+      keys[..at].has(outcome.key)
+        and outcome.sku == sku
+        and due_fate(outcome.key, was, old_fields, now, new_fields) == outcome.fate
+    }
+
+    invariant every done in keys[..at] {
+      due_fate(done, was, old_fields, now, new_fields) is none
+        or any outcome in found { outcome.key == done }
+    }
+
+    invariant found.all_distinct(it => it.key)
+
+    (fate, detail) = fate_of(key, was, old_fields, now, new_fields) else continue
+    label = (new_fields.get(key) else old_fields[key]).name
+    found.push(Outcome { sku, key, label, fate, detail })
   }
 
   found
@@ -108,6 +263,9 @@ fn fate_of(
   now: Product,
   new_fields: Fields,
 ) -> (Fate, Text)? {
+  spec due = due_fate(key, was, old_fields, now, new_fields)
+  claim if result is some((told, _)) { due == told } else { due is none }
+
   match (was.shown(key, old_fields), now.shown(key, new_fields)) {
     (some(from), some(to)) if Quantity.read(from)?.unit != Quantity.read(to)?.unit =>
       (:converted, "{from} → {to}")
@@ -133,4 +291,36 @@ fn curbs(tree: Taxonomy) -> List<Curb> {
   }
 
   found
+}
+
+proof fn nothing_happens(
+  key: Key,
+  was: Product,
+  old_fields: Fields,
+  now: Product,
+  new_fields: Fields,
+) {
+  require was == now and old_fields == new_fields
+  claim if due_fate(key, was, old_fields, now, new_fields) is some(fate) { fate == :carried }
+
+  prove identical(was.values.get(key), now.values.get(key))
+  prove identical(old_fields.get(key), new_fields.get(key))
+}
+
+proof fn outcomes_join(
+  found: [Outcome],
+  more: [Outcome],
+  before: Catalog,
+  after: Catalog,
+  sku: Sku,
+) {
+  require found.all_distinct(it => (it.sku, it.key))
+    and every outcome in found { outcome.sku != sku }
+  require more.all_distinct(it => it.key) and every outcome in more { outcome.sku == sku }
+  claim (found + more).all_distinct(it => (it.sku, it.key))
+  claim every other: Sku {
+    if accounts_for(found, before, after, other) or accounts_for(more, before, after, other) {
+      accounts_for(found + more, before, after, other)
+    }
+  }
 }

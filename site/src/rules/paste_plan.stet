@@ -1,7 +1,7 @@
 // What pasting some text would do, for showing before it's done.
 import ./audit { Finding }
 import ./catalog { Catalog }
-import ./change { Change }
+import ./change { Change, changed }
 import ./impact { Impact }
 import ./paste { Report }
 import ./refusal { Refusal }
@@ -21,6 +21,10 @@ pub data Plan {
 pub type Reading = planned(Plan) | unreadable(reason: Text)
 
 pub fn read(shop: Catalog, text: Str, home: CategoryId) -> Reading {
+  claim if result is :planned(made) {
+    changed(shop, made.change) returns after and made.effect.describes(shop, after)
+  }
+
   Reading.planned(plan(shop, text, home)) catch e {
     match e {
       Unreadable(problem) => :unreadable(problem.message)

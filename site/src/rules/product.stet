@@ -78,6 +78,8 @@ pub fn Product.set_aside(self, fields: Fields) -> List<Key> {
 
 // A value that's in use, in its field's unit or spelling.
 pub fn Product.shown(self, key: Key, fields: Fields) -> Text? {
+  claim (result is not none) == @uses(key, fields)
+
   if not @uses(key, fields) { return none }
   text = @values[key].text_for(fields[key])
   match fields[key].allowed {

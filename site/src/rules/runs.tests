@@ -5,6 +5,7 @@ import ./builders
 import ./catalog { Catalog }
 import ./change { Change, Part, changed }
 import ./field { Field }
+import ./impact { Fate, Impact }
 import ./plain_shop { Figure, Item, Label, Mark, Measure, Name, PlainShop, Refused, Shelf, Wish }
 import ./product { Value }
 import ./sheet
@@ -168,6 +169,35 @@ fn expect_same_shop(shop: Catalog, model: PlainShop) {
   }
 }
 
+fn plain_fate(item: Item, label: Label, before: PlainShop, after: PlainShop) -> Fate? {
+  match (before.in_use(item, label), after.in_use(item, label)) {
+    (some(_), none) => :set_aside
+    (none, some(_)) => :returned
+    (none, none) if after.requires(item, label) and not before.requires(item, label) => :missing
+    (none, none) => none
+    _ if before.shown_unit(item, label) == after.shown_unit(item, label) => :carried
+    else => :converted
+  }
+}
+
+fn expect_true_preview(effect: Impact, before: PlainShop, after: PlainShop) {
+  for item in before.wares.keys().filter(it => after.wares.has(it)) {
+    (was_complete, is_complete) = (before.gaps(item).is_empty(), after.gaps(item).is_empty())
+    expect effect.newly_incomplete.has(item.name) == (was_complete and not is_complete)
+    expect effect.newly_complete.has(item.name) == (is_complete and not was_complete)
+    if was_complete and not is_complete {
+      expect effect.new_gaps[item.name].sorted()
+        == after.gaps(item).map(it => Text(it.name)).sorted()
+    }
+
+    for label in Label.all {
+      told = effect.outcomes.first_where(it => it.sku == item.name and it.label == label.name)?.fate
+      due = plain_fate(item, label, before, after)
+      expect told == due or (told is none and due == Fate.carried)
+    }
+  }
+}
+
 test "the catalog agrees with the plain shop, and refuses just what that does" (seed: u32) {
   set_time_limit(120s)
   var rng = random.new(seed), shop = Catalog(), model = PlainShop()
@@ -179,6 +209,8 @@ test "the catalog agrees with the plain shop, and refuses just what that does" (
       continue
     }
 
+    :allowed(effect) = impact.forecast(shop, wanted) else panic("the plain shop accepts it")
+    expect_true_preview(effect, model, next)
     shop = changed(shop, wanted)
     model = next
     expect_same_shop(shop, model)
