@@ -55,12 +55,13 @@ pub fn Catalog.detach(edit self, id: CategoryId, key: Key) { @tree.detach(id, ke
 pub fn Catalog.move_category(edit self, id: CategoryId, parent: CategoryId) {
   claim identical(@products, old @products)
 
-  @tree.move(id, parent)
+  @tree = @tree.moved(id, parent)
 }
 
 // Removes a category, and gives its products and its children to `heir`.
 pub fn Catalog.merge(edit self, id: CategoryId, heir: CategoryId, keeps_fields: Bool) {
   claim @keeps_products_of(old self)
+  claim if succeeds { merged(old @tree, id, heir, keeps_fields) returns _ }
   claim if merged(old @tree, id, heir, keeps_fields) returns plan {
     succeeds and @follows(old self, plan)
   } else {

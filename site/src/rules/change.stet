@@ -49,6 +49,10 @@ pub fn changed(before: Catalog, change: Change) -> Catalog {
       }
   }
 
+  claim if succeeds and change is :move(id, parent) {
+    before.tree.moved(id, parent) returns tree and identical(result.tree, tree)
+  }
+
   claim if change is :move_products(skus, to) {
     succeeds == before.tree.has(to)
       and if succeeds {
@@ -64,6 +68,10 @@ pub fn changed(before: Catalog, change: Change) -> Catalog {
     } else {
       fails
     }
+  }
+
+  claim if succeeds and change is :merge(id, heir, keeps_fields) {
+    merged(before.tree, id, heir, keeps_fields) returns _
   }
 
   claim if succeeds and change is :split(id, parts) { is_split_of(result, before, id, parts) }

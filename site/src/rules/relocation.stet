@@ -40,6 +40,8 @@ pub fn Relocation.subject(self, shop: Catalog) -> Text {
 // The catalog without the products that this can't affect, which is quicker to try destinations on.
 // Fields that a merge keeps can reach any product under its heir.
 pub fn Relocation.affected_part(self, shop: Catalog, keeps_fields: Bool) -> Catalog {
+  claim @is_affected_part(result, shop, keeps_fields)
+
   if keeps_fields { return shop }
   moving = match self {
     :category(id) | :merge(id) => Set.of(shop.skus_within(id))
@@ -49,4 +51,25 @@ pub fn Relocation.affected_part(self, shop: Catalog, keeps_fields: Bool) -> Cata
   var part = shop
   part.remove_products(shop.products.keys().filter(sku => not moving.has(sku)))
   part
+}
+
+pub spec fn Relocation.is_affected_part(
+  self,
+  part: Catalog,
+  shop: Catalog,
+  keeps_fields: Bool,
+) -> Bool {
+  identical(part.tree, shop.tree)
+    and (every sku, listed in part.products { identical(shop.products.get(sku), some(listed)) })
+    and every sku, _ in shop.products {
+      part.products.has(sku) or (not keeps_fields and @leaves(sku, shop))
+    }
+}
+
+// The product isn't among those that are on the move.
+pub spec fn Relocation.leaves(self, sku: Sku, shop: Catalog) -> Bool {
+  shop.products.get(sku) is some(listed) and match self {
+    :category(id) | :merge(id) => not shop.tree.is_within(listed.category, id)
+    :products(skus) => not skus.has(sku)
+  }
 }

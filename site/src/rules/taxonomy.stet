@@ -222,6 +222,12 @@ pub fn Taxonomy.move(edit self, id: CategoryId, parent: CategoryId) {
   @graft(id, parent)
 }
 
+pub fn Taxonomy.moved(self, id: CategoryId, parent: CategoryId) -> Taxonomy {
+  var tree = copy self
+  tree.move(id, parent)
+  tree
+}
+
 // Removes a category, and gives its children to `heir`.
 pub fn Taxonomy.dissolve(edit self, id: CategoryId, heir: CategoryId) {
   claim every other: CategoryId {
