@@ -14,6 +14,9 @@ pub data Finding {
 }
 
 pub fn findings(shop: Catalog) -> List<Finding> {
+  claim result.map(it => it.sku) == shop.products.keys()
+  claim every finding in result { finding.is_true_of(shop) }
+
   schema = shop.schema()
   shop.products.map((sku, listed) => Finding {
     sku,
@@ -22,6 +25,16 @@ pub fn findings(shop: Catalog) -> List<Finding> {
     gaps: listed.gaps(schema[listed.category]),
     set_aside: listed.set_aside(schema[listed.category]),
   })
+}
+
+pub spec fn Finding.is_true_of(self, shop: Catalog) -> Bool {
+  shop.products.get(@sku) is some(listed)
+    and @name == listed.name
+    and @category == listed.category
+    and shop.tree.fields(listed.category) returns _
+    and listed.gaps(shop.tree.fields(listed.category)) returns _
+    and @gaps == listed.gaps(shop.tree.fields(listed.category))
+    and @set_aside == listed.set_aside(shop.tree.fields(listed.category))
 }
 
 // A line in the list of gaps, or of set-aside values. `text` is empty if there's no value.
@@ -40,28 +53,73 @@ pub Entry is fields.Fields
 
 pub fn Entry.id(self) -> Text { "{@sku.size} {@sku} {@field_key}" }
 
-pub fn gaps(shop: Catalog, found: [Finding]) -> List<Entry> { entries(shop, found, it => it.gaps) }
+pub fn gaps(shop: Catalog, found: [Finding]) -> List<Entry> {
+  claim lists(result, found, :gaps)
 
-pub fn set_aside(shop: Catalog, found: [Finding]) -> List<Entry> {
-  entries(shop, found, it => it.set_aside)
+  entries(shop, found, :gaps)
 }
 
-fn entries(shop: Catalog, found: [Finding], keys_of: fn(Finding) -> List<Key>) -> List<Entry> {
-  schema = shop.schema()
-  found.flat_map(finding => {
-    (listed, applied) = (shop.products[finding.sku], schema[finding.category])
-    keys_of(finding).map(key => Entry {
-      sku: finding.sku,
-      name: finding.name,
-      category: finding.category,
-      path: shop.tree.path(finding.category),
-      field_key: key,
-      label: applied.get(key)?.name else listed.values[key].label,
-      text: listed.values.get(key)?.text else "",
-      reason: listed.problem(key, applied)
-        else if applied.has(key) { "No value" } else { "Its category has no such field" },
-    })
+pub fn set_aside(shop: Catalog, found: [Finding]) -> List<Entry> {
+  claim lists(result, found, :set_aside)
+
+  entries(shop, found, :set_aside)
+}
+
+pub type Topic = gaps | set_aside
+
+fn Finding.keys(self, topic: Topic) -> [Key] {
+  if topic == :gaps { @gaps } else { @set_aside }
+}
+
+// There's an entry for each of the findings' keys, and no other. It only repeats if they do.
+pub spec fn lists(lines: [Entry], found: [Finding], topic: Topic) -> Bool {
+  (every line in lines {
+    any finding in found {
+      line.sku == finding.sku and finding.keys(topic).has(line.field_key)
+    }
   })
+    and (every finding in found {
+      every key in finding.keys(topic) {
+        any line in lines { line.sku == finding.sku and line.field_key == key }
+      }
+    })
+    and if found.all_distinct(it => it.sku)
+        and every finding in found { finding.keys(topic).all_distinct(key => key) } {
+          lines.all_distinct(it => (it.sku, it.field_key))
+        }
+}
+
+fn entries(shop: Catalog, found: [Finding], topic: Topic) -> List<Entry> {
+  claim lists(result, found, topic)
+
+  schema = shop.schema()
+  var lines = List<Entry>()
+  for at, finding in found {
+    invariant lists(lines, found[..at], topic)
+
+    more = finding.keys(topic).map(key => entry(shop, finding, key, schema[finding.category]))
+    proof one_more_finding(lines, more, found[..at], finding, topic)
+    lines.append(more)
+  }
+
+  lines
+}
+
+fn entry(shop: Catalog, finding: Finding, key: Key, applied: field.Fields) -> Entry {
+  claim result.sku == finding.sku and result.field_key == key
+
+  listed = shop.products[finding.sku]
+  Entry {
+    sku: finding.sku,
+    name: finding.name,
+    category: finding.category,
+    path: shop.tree.path(finding.category),
+    field_key: key,
+    label: applied.get(key)?.name else listed.values[key].label,
+    text: listed.values.get(key)?.text else "",
+    reason: listed.problem(key, applied)
+      else if applied.has(key) { "No value" } else { "Its category has no such field" },
+  }
 }
 
 // `direct` counts a category's own products. The others count its whole branch.
@@ -101,4 +159,21 @@ pub fn unclaimed_values(shop: Catalog, id: CategoryId) -> Map<Key, List<Value>> 
   }
 
   unclaimed
+}
+
+proof fn one_more_finding(
+  lines: [Entry],
+  more: [Entry],
+  found: [Finding],
+  finding: Finding,
+  topic: Topic,
+) {
+  require lists(lines, found, topic) and more.size == finding.keys(topic).size
+  require every at, line in more {
+    line.sku == finding.sku and line.field_key == finding.keys(topic)[at]
+  }
+
+  claim lists(lines + more, found + [finding], topic)
+
+  prove every at, key in finding.keys(topic) { (lines + more)[lines.size + at].field_key == key }
 }

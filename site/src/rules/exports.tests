@@ -1,6 +1,7 @@
 import ./change { changed }
 import ./sample
 import ./small_shop { garden, lamps }
+import ./taxonomy { root }
 
 fn cells(text: Str) -> List<Text> { csv.rows(text, ',').map(row => row.join("|")) }
 
@@ -24,4 +25,21 @@ test "pasting the revised catalog back changes nothing, even where it was rounde
   start = sample.shop()
   shop = changed(start, :move(start.products["TL-501"].category, start.products["PA-701"].category))
   expect changed(shop, :paste(sheet.read(catalog_csv(shop)), root)) == shop
+}
+
+test "the revised catalog is in the order that the page lists its categories" {
+  tree = sample.shop().tree
+  expect in_tree_order(tree) == tree.branch(root)
+}
+
+test "an empty catalog's results have just their headings" {
+  expect cells(catalog_csv(Catalog())) == ["SKU|Name|Category|Set aside"]
+  expect cells(gaps_csv(Catalog())) == ["SKU|Name|Category|Field|Allowed|Problem"]
+}
+
+test "no text in a cell splits, joins or changes a row" (pairs: List<(Text, Text)>) {
+  awkward: List<List<Text>> = [["Chair, oak", "18\""], ["two\r\nlines", "=1+1"], ["", ""]]
+  rows = awkward + pairs.map(pair => [pair.0, pair.1].list())
+  read = csv.rows(csv_of(["SKU", "Name"], rows), ',')
+  expect read[1..].map(row => row.map(cell => csv.unescape_formula(cell))) == rows
 }

@@ -57,6 +57,8 @@ pub fn Product.gaps(self, fields: Fields) -> List<Key> {
     result.has(key) == (fields.has(key) and fields[key].is_required and not @uses(key, fields))
   }
 
+  claim result.all_distinct(key => key)
+
   fields.keys().filter(key => fields[key].is_required and not @uses(key, fields))
 }
 
@@ -72,6 +74,8 @@ pub fn Product.set_aside(self, fields: Fields) -> List<Key> {
   claim every key: Key {
     result.has(key) == (@values.has(key) and not @uses(key, fields))
   }
+
+  claim result.all_distinct(key => key)
 
   @values.keys().filter(key => not @uses(key, fields))
 }

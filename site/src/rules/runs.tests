@@ -1,6 +1,7 @@
 // Takes runs of changes, with numbers, limits and units, on both a catalog and the plain shop.
 import json
 import random
+import ./badges
 import ./builders
 import ./catalog { Catalog }
 import ./change { Change, Part, changed }
@@ -8,6 +9,7 @@ import ./field { Field }
 import ./impact { Fate, Impact }
 import ./plain_shop { Figure, Item, Label, Mark, Measure, Name, PlainShop, Refused, Shelf, Wish }
 import ./product { Value }
+import ./relocation { Relocation }
 import ./sheet
 import ./taxonomy { CategoryId, root }
 import ./units { Unit }
@@ -204,6 +206,13 @@ test "the catalog agrees with the plain shop, and refuses just what that does" (
   for _ in 0..120 {
     step = draw_step(edit rng, model)
     wanted = step.change(shop)
+    if step.action is :move | :merge | :shelve {
+      here = id_of(step.here, shop)
+      for what in [Relocation.category(here), :merge(here), :products([step.item.name])] {
+        expect badges.badge_matches_preview(what, shop, id_of(step.there, shop), step.is_ticked)
+      }
+    }
+
     next = step.taken_on(model) catch _ {
       expect change.objection(shop, wanted) is not none
       continue
