@@ -1,3 +1,4 @@
+import json
 import ./builders { choice, number }
 import ./field { Field }
 import ./sheet
@@ -75,4 +76,11 @@ test "a value returns after every other kind of work" {
   ]
   expect boot_size(after_work(sports_shop(footwear, number("Size", :plain)), work, "boot", "size"))
     == "40"
+}
+
+test "a number that was given a unit still returns after the catalog is saved and read" {
+  var shop = changed(sports_shop(footwear, number("Size", :plain)), :move(shoes, boards))
+  shop = changed(shop, :attach(boards, number("Size", :inch)))
+  shop = json.decode<Catalog>(json.encode(shop))
+  expect boot_size(changed(shop, :move(shoes, footwear))) == "40"
 }

@@ -83,3 +83,19 @@ test "a dissolved category's children go to its heir" {
   tree.dissolve(lamps, garden)
   expect not tree.has(lamps) and tree.path(desk_lamps) == "Garden > Desk lamps"
 }
+
+test "the top category keeps its name, and no other can take it" {
+  var tree = shop()
+  expect tree.rename(root, "Shop") fails Refusal.root
+  expect tree.rename(lamps, "ALL products") fails Refusal.root_name
+  expect tree.add(garden, "All products") fails Refusal.root_name
+}
+
+test "an edit starts from a field that can be saved, and doesn't copy the parent's limits" {
+  var tree = shop()
+  tree.attach(furniture, number("Width", :centimeter, most: 90))
+  expect tree.editable_field(furniture, "width") == number("Width", :centimeter, most: 90)
+  expect tree.editable_field(lamps, "width") == number("Width", :centimeter)
+  tree.move(lamps, garden)
+  expect tree.editable_field(lamps, "bulb") == choice("Bulb", ["E27", "GU10"])
+}
