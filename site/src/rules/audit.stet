@@ -95,8 +95,6 @@ fn entries(shop: Catalog, found: [Finding], topic: Topic) -> List<Entry> {
   schema = shop.schema()
   var lines = List<Entry>()
   for at, finding in found {
-    invariant lists(lines, found[..at], topic)
-
     more = finding.keys(topic).map(key => entry(shop, finding, key, schema[finding.category]))
     proof one_more_finding(lines, more, found[..at], finding, topic)
     lines.append(more)
@@ -174,6 +172,4 @@ proof fn one_more_finding(
   }
 
   claim lists(lines + more, found + [finding], topic)
-
-  prove every at, key in finding.keys(topic) { (lines + more)[lines.size + at].field_key == key }
 }

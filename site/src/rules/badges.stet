@@ -43,11 +43,6 @@ proof fn part_has_every_casualty(
   require changed(part, what.to(to, keeps_fields)) returns piece and identical(piece, part_after)
   claim casualties(part, part_after).size == casualties(shop, after).size
 
-  prove identical(part_after.tree, after.tree)
-  prove every sku, _ in part.products {
-    identical(part_after.products.get(sku), after.products.get(sku))
-  }
-
   prove every sku, _ in shop.products {
     if not part.products.has(sku) { is_untouched(sku, shop, after) }
   } by {
@@ -113,8 +108,6 @@ proof fn others_are_unharmed(shop: Catalog, after: Catalog, part: Catalog, part_
 
   prove every sku: Sku {
     loses_completeness(part, part_after, sku) == loses_completeness(shop, after, sku)
-  } by {
-    cases part.products.has(sku)
   }
 
   casualties_are_the_harmed(part, part_after)

@@ -14,7 +14,6 @@ pub fn fill(edit shop: Catalog, skus: [Sku], label: Text, typed: Text) {
   for at, sku in skus {
     invariant unicode.trim(typed).is_empty()
       or every filled in skus[..at] { is_filled(shop, filled, label) }
-    invariant is_filling_of(shop, old shop, skus, label)
 
     enter(edit shop, sku, label, typed)
   }

@@ -304,7 +304,6 @@ proof fn nothing_happens(
   claim if due_fate(key, was, old_fields, now, new_fields) is some(fate) { fate == :carried }
 
   prove identical(was.values.get(key), now.values.get(key))
-  prove identical(old_fields.get(key), new_fields.get(key))
 }
 
 proof fn outcomes_join(

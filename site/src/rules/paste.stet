@@ -185,7 +185,6 @@ fn Shelves.stock(edit self, edit shop: Catalog, sku: Sku, row: Row, home: Catego
   fields = @schema.get_or_insert_by(listed.category, () => shop.tree.fields(listed.category))
   spec placed = listed
   for value in row.values {
-    invariant listed.name == placed.name and listed.category == placed.category
     invariant every key: Key {
       has_cell_for(row, key) or identical(listed.values.get(key), placed.values.get(key))
     }
@@ -214,8 +213,6 @@ fn category_at(edit shop: Catalog, path: [Text], known: Taxonomy) -> CategoryId 
   start = start_of(path[0], known)
   var id = start else root
   for name in path[if start is none { 0 } else { 1 }..] {
-    invariant identical(shop.products, old shop.products) and shop.tree.extends(old shop.tree)
-
     id = shop.tree.child_named(id, name) else shop.add_category(id, name)
   }
 
