@@ -5,6 +5,8 @@ import ./field { Key }
 import ./product { Sku, Value }
 import ./taxonomy { CategoryId }
 
+part lemmas/audit
+
 pub data Finding {
   key sku: Sku,
   name: Text,
@@ -157,19 +159,4 @@ pub fn unclaimed_values(shop: Catalog, id: CategoryId) -> Map<Key, List<Value>> 
   }
 
   unclaimed
-}
-
-proof fn one_more_finding(
-  lines: [Entry],
-  more: [Entry],
-  found: [Finding],
-  finding: Finding,
-  topic: Topic,
-) {
-  require lists(lines, found, topic) and more.size == finding.keys(topic).size
-  require every at, line in more {
-    line.sku == finding.sku and line.field_key == finding.keys(topic)[at]
-  }
-
-  claim lists(lines + more, found + [finding], topic)
 }

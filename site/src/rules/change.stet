@@ -35,12 +35,11 @@ pub fn changed(before: Catalog, change: Change) -> Catalog {
         | :merge(_, _, _)
         | :split(_, _)
         | :move_products(_, _)
-        | :add_category(_, _)
-        | :rename_category(_, _)
         | :detach(_, _) {
     result.keeps_products_of(before)
   }
 
+  // A move is accepted whenever it's sound, and does just what it says.
   claim if change is :move(id, parent) {
     succeeds == before.tree.allows_move(id, parent)
       and if succeeds {
@@ -49,6 +48,7 @@ pub fn changed(before: Catalog, change: Change) -> Catalog {
       }
   }
 
+  // Its new tree doesn't depend on the products, which the badges rely on.
   claim if succeeds and change is :move(id, parent) {
     before.tree.moved(id, parent) returns tree and identical(result.tree, tree)
   }
@@ -62,6 +62,7 @@ pub fn changed(before: Catalog, change: Change) -> Catalog {
       }
   }
 
+  // A merge is accepted just when `merged` accepts it, and each product follows its category.
   claim if change is :merge(id, heir, keeps_fields) {
     if merged(before.tree, id, heir, keeps_fields) returns plan {
       succeeds and result.follows(before, plan) and plan.is_merge_of(before.tree, id, heir)
@@ -76,6 +77,7 @@ pub fn changed(before: Catalog, change: Change) -> Catalog {
 
   claim if succeeds and change is :split(id, parts) { is_split_of(result, before, id, parts) }
 
+  // The other changes leave alone every product and value that they don't name.
   claim if succeeds and change is :enter(skus, label, typed) {
     entry.is_filling_of(result, before, skus, label)
       and (unicode.trim(typed).is_empty()

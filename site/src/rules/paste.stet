@@ -6,6 +6,8 @@ import ./sheet { Row }
 import ./taxonomy { CategoryId, Taxonomy, root }
 import ./units { Quantity }
 
+part lemmas/paste
+
 pub data Report { added: List<Sku> = [], updated: List<Sku> = [], skipped: List<Text> = [] }
 
 // A row updates the product that has its SKU, or if it has none, its name. A new product with no
@@ -240,19 +242,4 @@ spec fn is_stocking_of(after: Catalog, before: Catalog, sku: Sku, row: Row) -> B
           has_cell_for(row, key) or identical(now.values.get(key), was.values.get(key))
         }
     }
-}
-
-proof fn one_more_row(
-  after: Catalog,
-  so_far: Catalog,
-  before: Catalog,
-  rows: [Row],
-  at: Int,
-  sku: Sku,
-) {
-  require 0 <= at < rows.size
-    and is_paste_of(so_far, before, rows)
-    and is_stocking_of(after, so_far, sku, rows[at])
-  require if before.products.get(sku) is some(was) { is_about(rows[at], sku, was) }
-  claim is_paste_of(after, before, rows)
 }

@@ -222,6 +222,7 @@ pub fn Taxonomy.move(edit self, id: CategoryId, parent: CategoryId) {
   @graft(id, parent)
 }
 
+// The same as a value, which a claim can name.
 pub fn Taxonomy.moved(self, id: CategoryId, parent: CategoryId) -> Taxonomy {
   var tree = copy self
   tree.move(id, parent)
