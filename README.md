@@ -33,30 +33,76 @@ Ctrl+Z undoes the last 100 changes, until you reload or another tab makes one.
 that exists, and that the categories form one tree, with no loops. A saved catalog is checked for
 both as it's read.
 
+**Moves, merges and splits do what they say.** It's proved, of the function that the page calls:
+- A move gives one category a new parent, and changes nothing else. It's accepted unless it would
+  break the tree, go nowhere, or leave a path unclear, as two siblings of one name would.
+- Moving products to a category that exists is accepted, and moves those products and no others.
+- A merge puts a category's products and subcategories in its destination. A subcategory's products
+  stay in it, or go to the one of the same name that it merges with. No other product moves. A merge
+  that keeps no fields is accepted unless it would break the tree.
+- A split puts each part's products in a new subcategory, with that part's name and field. No other
+  product moves.
+
+It's only tested that a split, or a merge that keeps fields, is accepted, which fields a merge
+keeps, and that subcategories of one name always merge.
+
 **A value whose field no longer applies is set aside, and returns if the move is reversed.** Values
 are kept as they were entered, and the fields only decide which are in use. It's proved that:
 - No move, merge, split or removal of a field loses a product, or loses or rewrites a value.
-- Once a category has been moved and moved back, every product and every category's fields are as
-  they were. That the move back is accepted is only tested, and so is moving single products back.
+  Attaching a field keeps each value's old text too, even where it adds a unit.
+- A category can be moved straight back, unless its old parent has another of its name. Then every
+  product and every category's fields are as they were. So they are when products are moved back.
+- A value that was in use is in use again, and shown as it was, after any run of changes that ends
+  with its product in the same category, under the same ancestors, with the same rules for that
+  field. That leaves out a run that types or pastes over the value, deletes the product or replaces
+  the catalog. A pasted row with no SKU counts as pasting over each of its fields.
+
+Which bare numbers get a unit, and which unit, is only tested.
+
+**Entering values touches nothing else.** It's proved that filling gaps, editing a product or
+deleting some leaves every other product and value as it was, including those that are set aside.
+A value that's accepted does fill its gap, and a blank never clears one that's set aside. A paste
+removes no product, alters no category, and only changes a product's name, category or value if a
+row about that product has a cell for it. It's only tested that what's stored is what was typed,
+that a valid entry is accepted, how text becomes rows, and where a row's product is filed.
 
 **A child may narrow its parent's allowed values, but never widen them.** It's proved that in any
-tree, a child has each of its parent's fields, requires it if the parent does, and allows no value
-that the parent doesn't. That a child's narrowing takes effect, and that the editor refuses a wider
-field, are only tested.
+tree, a child has just its parent's fields and its own, requires each if either does, and allows no
+value that the parent doesn't. If their rules are of one kind and share a value, it allows exactly
+what both do. That the editor refuses a wider field is only tested.
 
-**A preview warns of exactly the products that would become incomplete.** That's proved of the list
-that it's drawn from. A product is complete if each required field has a value that it allows.
+**A preview says exactly what would happen.** It's proved of the preview that each dialog asks for,
+a paste's included:
+- If it offers a change, that's accepted, and gives the catalog that it describes.
+- It lists just the products that would become incomplete, and those that would become complete.
+- Each value that it says would carry over, convert, return, be set aside or be missing would. It
+  names each once, and only leaves out those that carry over in a product that doesn't move.
+- A destination's badge, which is counted on a cut-down catalog, has its preview's number.
 
-The proofs cover calls that return, and take as given the code that says whether one field allows
-one value. That code is only tested. So are unit conversion, the rest of a preview, splits'
-proposals, pasting, exports, undo, saving and everything that's drawn.
+Its wording is only tested, as are the fields that it says a product would lack, and its notes on
+rules that a new parent holds back.
+
+**The results are whole.** It's proved that the revised catalog has exactly one row for each
+product, with its name, its category and each value that's in use, and that the list of gaps has
+each gap once, and no other. A gap is a required field with no value that it allows. The headings,
+the "Set aside" column, a gap's wording, and turning those lists into CSV are only tested.
+
+**Where the proofs stop.** They cover calls that return, and take as given the code that says
+whether one field allows one value, how a value is shown or converted, whether two names match, and
+a category's path and ancestors. That code is only tested. So are splits' proposals, the counts in
+the tree, undo, saving, what the dialogs pass to the rules, and everything that's drawn.
+
+runs.tests takes long random runs of changes, with lists, numbers, limits and units, on both the
+catalog and a plain model that shares no code with it. After each change, it compares what's
+refused, where each product is, which values are in use, and what the preview said.
 
 ## Where the brief is silent
 
 - Fields with the same name are the same field, whatever their case, so a field can't be renamed.
 - A value that its field doesn't allow is set aside too. Filling that gap replaces it.
 - If a move puts a category under a stricter parent, it gets the values that both allow, or the
-  parent's if they share none. Its own rule is kept for when it moves back.
+  parent's if they share none or are of different kinds, such as a list and a number. Its own rule
+  is kept for when it moves back.
 - A merge keeps the destination's fields, and can add the other's as optional ones. Subcategories
   of the same name merge too. Only Undo reverses a merge.
 - A bare number gets its field's unit when it's entered, or when that field is attached or gets a
@@ -73,7 +119,8 @@ proposals, pasting, exports, undo, saving and everything that's drawn.
 ## The code
 
 site/src/rules has the rules and their claims, with no vars or views: start at catalog.stet and
-change.stet. site/src/workspace.stet and dialogs.stet have the state, and site/src/views draws it.
+change.stet. There, reversal.stet, badges.stet and lemmas/ are only proofs. site/src/workspace.stet
+and dialogs.stet have the state, and site/src/views draws it.
 
 It uses Stet's look, icons, tree_view, data_table, undo, uploads, dialog, toasts, tabs, menus,
 tooltips, shortcuts and MultiSelect. It leaves two parts that might have fitted:
