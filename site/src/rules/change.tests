@@ -55,3 +55,11 @@ test "attaching a field gives its unit to the bare numbers under it, and to no o
   shop = changed(shop, :attach(indoor, number("Weight", :kilogram)))
   expect shop.products.filter_map((_, it) => it.values.get("weight")?.text) == ["2 kg", "2 lb", "2"]
 }
+
+test "a bare number gets the attached field's unit, though its subcategory shows another" {
+  var shop = small_shop.new()
+  stock(edit shop, "bench", root, [("Width", "120")])
+  shop = changed(shop, :move_products(["bench"], garden))
+  shop = changed(shop, :attach(root, number("Width", :centimeter)))
+  expect shop.products["bench"].shown("width", shop.tree.fields(garden)) == "1200 mm"
+}
