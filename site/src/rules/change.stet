@@ -100,7 +100,7 @@ pub fn changed(before: Catalog, change: Change) -> Catalog {
 
   claim if succeeds and change is :paste(rows, _) { paste.is_paste_of(result, before, rows) }
 
-  claim if succeeds and change is :attach(id, own) { is_measuring_of(result, before, id, own.name) }
+  claim if succeeds and change is :attach(id, own) { is_measuring_of(result, before, id, own) }
   claim if succeeds and change is :add_category(_, _) | :rename_category(_, _) | :detach(_, _) {
     identical(result.products, before.products)
   }
@@ -171,7 +171,7 @@ pub spec fn part_with(sku: Sku, parts: [Part]) -> Part? {
 // Giving a field its unit also says what the bare numbers under it were measured in. Any other edit
 // of the field says nothing about them.
 fn attach(edit shop: Catalog, id: CategoryId, own: Field) {
-  claim if succeeds { is_measuring_of(shop, old shop, id, own.name) }
+  claim if succeeds { is_measuring_of(shop, old shop, id, own) }
 
   sets_unit = shop.tree.would_set_unit(id, own)
   shop.attach(id, own)
@@ -180,7 +180,7 @@ fn attach(edit shop: Catalog, id: CategoryId, own: Field) {
   (key, schema) = (key_of(own.name), shop.schema())
   spec attached = shop.tree
   for sku in shop.skus_within(id) {
-    invariant identical(shop.tree, attached) and is_measuring_of(shop, old shop, id, own.name)
+    invariant identical(shop.tree, attached) and is_measuring_of(shop, old shop, id, own)
 
     var listed = shop.products[sku]
     value = listed.values.get(key) else continue
@@ -189,8 +189,9 @@ fn attach(edit shop: Catalog, id: CategoryId, own: Field) {
   }
 }
 
-// The products are as they were, except that those under `id` may have a unit for that label.
-pub spec fn is_measuring_of(after: Catalog, before: Catalog, id: CategoryId, label: Text) -> Bool {
+// The products are as they were, except that under `id` a value for that field may have been given
+// its unit, and no other.
+pub spec fn is_measuring_of(after: Catalog, before: Catalog, id: CategoryId, own: Field) -> Bool {
   (every sku: Sku { after.products.has(sku) == before.products.has(sku) })
     and every sku, was in before.products {
       after.products.get(sku) is some(now)
@@ -198,9 +199,12 @@ pub spec fn is_measuring_of(after: Catalog, before: Catalog, id: CategoryId, lab
         and now.category == was.category
         and every key: Key {
           identical(now.values.get(key), was.values.get(key))
-            or (known_key(label) == key
+            or (known_key(own.name) == key
               and after.tree.is_within(now.category, id)
-              and now.keeps_value_of(was, key))
+              and now.keeps_value_of(was, key)
+              and was.values.get(key) is some(bare)
+              and product.with_unit(bare.text, own) returns _
+              and now.values.get(key)?.text == product.with_unit(bare.text, own))
         }
     }
 }

@@ -173,12 +173,11 @@ pub fn PlainShop.attach(edit self, shelf: Shelf, label: Label, wish: Wish, is_re
   is_new_unit = rule.unit != :bare and @rules[shelf].get(label)?.unit != rule.unit
   @rules[shelf][label] = rule
   for item in @wares.keys() {
-    if is_new_unit and is_within(@wares[item].shelf, shelf) { @give_unit(item, label) }
+    if is_new_unit and is_within(@wares[item].shelf, shelf) { @give_unit(item, label, rule.unit) }
   }
 }
 
-fn PlainShop.give_unit(edit self, item: Item, label: Label) {
-  unit = @applied(@wares[item].shelf, label)?.unit else return
+fn PlainShop.give_unit(edit self, item: Item, label: Label, unit: Measure) {
   if edit @wares[item].values.get(label) is some(held) and held.unit == :bare { held.unit = unit }
 }
 
@@ -226,7 +225,7 @@ fn PlainShop.write(edit self, item: Item, label: Label, mark: Mark) {
   }
 
   if @wares[item].values.get(label) == (Held { mark }) {
-    @give_unit(item, label)
+    @give_unit(item, label, unit)
   } else {
     @wares[item].values[label] = Held { mark: full }
   }
