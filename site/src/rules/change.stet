@@ -177,14 +177,14 @@ fn attach(edit shop: Catalog, id: CategoryId, own: Field) {
   shop.attach(id, own)
   if not sets_unit { return }
 
-  (key, schema) = (key_of(own.name), shop.schema())
+  key = key_of(own.name)
   spec attached = shop.tree
   for sku in shop.skus_within(id) {
     invariant identical(shop.tree, attached) and is_measuring_of(shop, old shop, id, own)
 
     var listed = shop.products[sku]
     value = listed.values.get(key) else continue
-    listed.values[key] = value.measured_in(schema[listed.category][key])
+    listed.values[key] = value.measured_in(own)
     shop.put(sku, listed)
   }
 }
