@@ -1,6 +1,6 @@
 import test_tabs { css, open_tab }
 import ./app
-import ./steps { go_to, open_at, pick, progress, seen }
+import ./steps { go_to, open_at, pick, progress, seen, show }
 
 with test_tabs
 
@@ -93,4 +93,25 @@ test "another tab's merge closes a dialog about that category, and can't be undo
   second.click("Merge")
   expect first.count(css("dialog")) == 0 and seen(first, "h1") == "All products"
   expect first.is_disabled("Undo last change")
+}
+
+test "a merge names the fields that a subcategory would keep" {
+  tab = open_tab("/")
+  tab.click("Paste products")
+  tab.paste("Rows", "Name,Category\nFestoon,Outdoor > Sale > Patio")
+  tab.click("Add to catalog")
+  go_to(tab, "Sale")
+  tab.click("Open Patio")
+  show(tab, "Fields")
+  tab.click("New field…")
+  tab.type("Field name", "Discount")
+  tab.click("Save field")
+  go_to(tab, "Sale")
+  tab.click("Merge…")
+
+  // The tick outlasts the change of destination, so it mustn't go out of sight.
+  pick(tab, "Rugs")
+  tab.click(css("dialog [type=checkbox]"))
+  pick(tab, "Outdoor")
+  expect seen(tab, "dialog label") == "Give Outdoor these as optional fields: Discount (in Patio)"
 }
