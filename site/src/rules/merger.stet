@@ -38,6 +38,15 @@ pub fn merged(before: Taxonomy, id: CategoryId, heir: CategoryId, keeps_fields: 
   merger
 }
 
+// A field that a merge gives to a category.
+pub data Kept { category: CategoryId, own: Field }
+
+// All that keeping fields would add to a merge.
+pub fn kept_fields(before: Taxonomy, id: CategoryId, heir: CategoryId) -> List<Kept> {
+  before.fields_lacking(id, heir)
+    .map(lost => Kept { category: heir, own: Field { ..lost, is_required: false } })
+}
+
 // Merges just the one category.
 fn dissolved(before: Taxonomy, id: CategoryId, heir: CategoryId, keeps_fields: Bool) -> Merger {
   claim if succeeds { before.is_destination_for(id, heir) }

@@ -7,6 +7,7 @@ import ./catalog { Catalog }
 import ./change { Change, Part, changed }
 import ./field { Field }
 import ./impact { Fate, Impact }
+import ./merger
 import ./plain_shop { Figure, Item, Label, Mark, Measure, Name, PlainShop, Refused, Shelf, Wish }
 import ./product { Value }
 import ./relocation { Relocation }
@@ -200,6 +201,16 @@ fn expect_true_preview(effect: Impact, before: PlainShop, after: PlainShop) {
   }
 }
 
+fn expect_true_offer(shop: Catalog, id: CategoryId, heir: CategoryId) {
+  var offered = changed(shop, :merge(id, heir, false))
+  for kept in merger.kept_fields(shop.tree, id, heir) {
+    expect not offered.tree.categories[kept.category].fields.has(kept.own.name)
+    offered.attach(kept.category, kept.own)
+  }
+
+  expect offered == changed(shop, :merge(id, heir, true))
+}
+
 test "the catalog agrees with the plain shop, and refuses just what that does" (seed: u32) {
   set_time_limit(120s)
   var rng = random.new(seed), shop = Catalog(), model = PlainShop()
@@ -220,6 +231,7 @@ test "the catalog agrees with the plain shop, and refuses just what that does" (
 
     :allowed(effect) = impact.forecast(shop, wanted) else panic("the plain shop accepts it")
     expect_true_preview(effect, model, next)
+    if wanted is :merge(id, heir, _) { expect_true_offer(shop, id, heir) }
     shop = changed(shop, wanted)
     model = next
     expect_same_shop(shop, model)

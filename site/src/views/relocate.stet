@@ -3,6 +3,7 @@ import icons { Icon }
 import extra/tree_view
 import ../dialogs
 import ../rules/impact
+import ../rules/merger
 import ../rules/relocation { Relocation }
 import ../rules/taxonomy { CategoryId }
 import ../workspace
@@ -55,11 +56,11 @@ pub view RelocateDialog(what: Relocation, start: CategoryId?) {
       </div>
       <div class="stack">
         if what is :merge(id) and @destination is some(heir) {
-          lacking = workspace.tree.fields_lacking(id, heir).map(it => it.name).join(", ")
-          if not lacking.is_empty() {
+          kept = kept_names(id, heir)
+          if not kept.is_empty() {
             <label>
               <input type="checkbox" checked={edit @keeps_fields}/>
-              "Give {workspace.tree.name(heir)} these as optional fields: {lacking}"
+              "Give {workspace.tree.name(heir)} these as optional fields: {kept}"
             </label>
           }
         }
@@ -80,6 +81,11 @@ pub view RelocateDialog(what: Relocation, start: CategoryId?) {
       </div>
     </div>
   </Modal>
+}
+
+fn kept_names(id: CategoryId, heir: CategoryId) -> Text {
+  kept = merger.kept_fields(workspace.tree, id, heir)
+  kept.map(it => it.own.name).join(", ")
 }
 
 view Destinations(what: Relocation, keeps_fields: Bool, edit picked: CategoryId?) {
