@@ -41,10 +41,14 @@ pub fn merged(before: Taxonomy, id: CategoryId, heir: CategoryId, keeps_fields: 
 // A field that a merge gives to a category.
 pub data Kept { category: CategoryId, own: Field }
 
-// All that keeping fields would add to a merge.
+// All that keeping fields would add to a merge, which is nothing if it would be refused.
 pub fn kept_fields(before: Taxonomy, id: CategoryId, heir: CategoryId) -> List<Kept> {
-  before.fields_lacking(id, heir)
-    .map(lost => Kept { category: heir, own: Field { ..lost, is_required: false } })
+  after = merged(before, id, heir, true).tree catch _ { return [] }
+  after.branch(heir).flat_map(category => {
+    had = before.categories[category].fields
+    gained = after.categories[category].fields.filter((key, _) => not had.has(key))
+    gained.map((_, own) => Kept { category, own })
+  })
 }
 
 // Merges just the one category.

@@ -84,8 +84,12 @@ pub view RelocateDialog(what: Relocation, start: CategoryId?) {
 }
 
 fn kept_names(id: CategoryId, heir: CategoryId) -> Text {
-  kept = merger.kept_fields(workspace.tree, id, heir)
-  kept.map(it => it.own.name).join(", ")
+  names = merger.kept_fields(workspace.tree, id, heir).map(kept => {
+    place = if kept.category == heir { "" } else { " (in {workspace.tree.name(kept.category)})" }
+    kept.own.name + place
+  })
+
+  names.join(", ")
 }
 
 view Destinations(what: Relocation, keeps_fields: Bool, edit picked: CategoryId?) {
