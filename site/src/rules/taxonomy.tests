@@ -99,3 +99,10 @@ test "an edit starts from a field that can be saved, and doesn't copy the parent
   tree.move(lamps, garden)
   expect tree.editable_field(lamps, "bulb") == choice("Bulb", ["E27", "GU10"])
 }
+
+test "an edit keeps a limit that's in force, though the parent holds back the other" {
+  var tree = shop()
+  tree.attach(lamps, number("Width", :centimeter, least: 65, most: 125))
+  tree.attach(furniture, number("Width", :centimeter, most: 120))
+  expect tree.editable_field(lamps, "width") == number("Width", :centimeter, least: 65)
+}
