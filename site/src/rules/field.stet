@@ -105,6 +105,17 @@ pub fn Allowed.narrowed_by(self, own: Allowed) -> Allowed? {
   }
 }
 
+// The parent's limits apply anyway, and a copy of them would outlast a change there.
+pub fn Allowed.without_limits_of(self, parent: Allowed) -> Allowed {
+  // Under that parent, it allows just what it did.
+  claim every value: Text {
+    if parent.admits(value) { result.admits(value) == @admits(value) }
+  }
+
+  :numbers(range) = self else return self
+  :numbers(Range { unit: range.unit })
+}
+
 // The field that applies where this one is inherited and `own` is attached. A move can put any two
 // together, and where they clash, the parent's values stand.
 pub fn Field.narrowed_by(self, own: Field) -> Field {

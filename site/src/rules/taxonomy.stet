@@ -131,11 +131,7 @@ pub fn Taxonomy.editable_field(self, id: CategoryId, key: Key) -> Field {
   applied = @fields(id)[key]
   inherited = @inherited_field(id, key) else return applied
   if @categories[id].fields.get(key) is some(own) and own.widening(inherited) is none { return own }
-  match applied.allowed {
-    // The parent's limits apply anyway, and a copy of them would outlast a change there.
-    :numbers(range) => Field { ..applied, allowed: :numbers(field.Range { unit: range.unit }) }
-    else => applied
-  }
+  Field { ..applied, allowed: applied.allowed.without_limits_of(inherited.allowed) }
 }
 
 // Whether attaching `own` would give the category's field a unit, or a different one.
