@@ -112,8 +112,12 @@ pub fn Allowed.without_limits_of(self, parent: Allowed) -> Allowed {
     if parent.admits(value) { result.admits(value) == @admits(value) }
   }
 
-  :numbers(range) = self else return self
-  :numbers(Range { unit: range.unit })
+  (:numbers(range), :numbers(outer)) = (self, parent) else return self
+  :numbers(Range {
+    unit: range.unit,
+    least: if range.least == outer.least { none } else { range.least },
+    most: if range.most == outer.most { none } else { range.most },
+  })
 }
 
 // The field that applies where this one is inherited and `own` is attached. A move can put any two
