@@ -2,12 +2,16 @@
 import csv
 import unicode
 import ./builders
-import ./field { key_of }
+import ./field { Key, key_of }
 import ./product { Value }
 import ./units { Unit }
 
 // The revised catalog has this column for people to read. It isn't a field.
 pub const set_aside_heading = "Set aside"
+
+pub const sku_headings: List<Key> = ["sku", "id", "code"]
+pub const name_headings: List<Key> = ["name", "product name", "product", "title"]
+pub const category_headings: List<Key> = ["category", "category path"]
 
 // `number` counts the heading as row 1. A blank cell gives no value.
 pub data Row {
@@ -58,9 +62,9 @@ pub fn split_unit(heading: Str) -> (Text, Unit)? {
 
 fn read_headings(headings: List<Text>) -> Layout {
   keys = headings.map(heading => key_of(heading))
-  sku = find_heading(keys, ["sku", "id", "code"])
-  name = find_heading(keys, ["name", "product name", "product", "title"])
-  category = find_heading(keys, ["category", "category path"])
+  sku = find_heading(keys, sku_headings)
+  name = find_heading(keys, name_headings)
+  category = find_heading(keys, category_headings)
   if sku is none and name is none {
     fail Unreadable { message: "The first row has to name the columns, and include Name or SKU." }
   }
