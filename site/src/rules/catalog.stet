@@ -27,6 +27,20 @@ pub fn Catalog.skus_within(self, id: CategoryId) -> List<Sku> {
   @products.keys().filter(sku => @tree.is_within(@products[sku].category, id))
 }
 
+// The keys of all its fields, and of the values that have no field.
+pub fn Catalog.labels(self) -> Set<Key> {
+  var labels = Set<Key>()
+  for _, category in @tree.categories {
+    for key, _ in category.fields { labels.add(key) }
+  }
+
+  for _, listed in @products {
+    for key, _ in listed.values { labels.add(key) }
+  }
+
+  labels
+}
+
 // Every category's fields, worked out once for a pass over many products.
 pub type Schema = Map<CategoryId, Fields>
 

@@ -34,7 +34,7 @@ pub fn read(shop: Catalog, text: Str, home: CategoryId) -> Reading {
 }
 
 fn plan(shop: Catalog, text: Str, home: CategoryId) -> Plan {
-  rows = sheet.read(text)
+  rows = sheet.read(text, shop.labels())
   var after = copy shop
   report = paste.add_rows(edit after, rows, home)
   pasted = Set.of(report.added + report.updated)

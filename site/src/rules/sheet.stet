@@ -28,7 +28,8 @@ pub data Unreadable { message: Text }
 data Column { at: Int, label: Text, unit: Unit }
 data Layout { sku: Int?, name: Int?, category: Int?, columns: List<Column>, headings: List<Text> }
 
-pub fn read(text: Str) -> List<Row> {
+// A column with one of the catalog's `labels` is a value, even if it's called Title or Code.
+pub fn read(text: Str, labels: Set<Key> = Set()) -> List<Row> {
   separator = csv.guess_separator(text)
   repaired =
     csv.repair(text, separator, csv.Leniency { quotes: :allow_bare, trim_around_quotes: true })
@@ -37,7 +38,7 @@ pub fn read(text: Str) -> List<Row> {
   }
 
   lines = raw.map(cells => cells.map(cell => Text(unicode.trim(csv.unescape_formula(cell)))))
-  layout = read_headings(lines.first() else return [])
+  layout = read_headings(lines.first() else return [], labels)
   var rows = List<Row>()
   for index, cells in lines {
     if index > 0 and cells.any(cell => not cell.is_empty()) {
@@ -60,11 +61,11 @@ pub fn split_unit(heading: Str) -> (Text, Unit)? {
   (label.trim(), try Unit.read(try rest.strip_suffix(")")))
 }
 
-fn read_headings(headings: List<Text>) -> Layout {
+fn read_headings(headings: List<Text>, labels: Set<Key>) -> Layout {
   keys = headings.map(heading => key_of(heading))
-  sku = find_heading(keys, sku_headings)
-  name = find_heading(keys, name_headings)
-  category = find_heading(keys, category_headings)
+  sku = find_heading(keys, sku_headings, labels)
+  name = find_heading(keys, name_headings, labels)
+  category = find_heading(keys, category_headings, labels)
   if sku is none and name is none {
     fail Unreadable { message: "The first row has to name the columns, and include Name or SKU." }
   }
@@ -89,8 +90,8 @@ fn read_headings(headings: List<Text>) -> Layout {
 }
 
 // An earlier spelling wins over a later one.
-fn find_heading(keys: [Text], spellings: [Text]) -> Int? {
-  spellings.filter_map(spelling => keys.find(spelling)).first()
+fn find_heading(keys: [Text], spellings: [Text], labels: Set<Key>) -> Int? {
+  spellings.filter(it => not labels.has(it)).filter_map(it => keys.find(it)).first()
 }
 
 fn Layout.row(self, number: Int, cells: [Text]) -> Row {
