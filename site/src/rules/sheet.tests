@@ -1,3 +1,18 @@
 test "a name keeps the apostrophe that it begins with" {
   expect read("Name\n'90s lava lamp")[0].name == "'90s lava lamp"
 }
+
+test "a cell is read as it's written, whatever sign comes before its words" {
+  cell = "{Char(u8(each(32..=255)))}{each("90s lamp", "Tis", "Chef' knife")}"
+  quoted = `"` + cell.replace(`"`, `""`) + `"`
+  row = read("SKU\tName\tNote\n{quoted}\t{quoted}\t{quoted}")[0]
+  expect [row.sku, row.name, row.values[0].text].all(text => text == unicode.trim(cell))
+}
+
+test "a mark that only guards a cell from a spreadsheet is dropped" (drawn: Text) {
+  cell = each(drawn, "=1+1", "007", "'90s", "a,@b")
+  var out = csv.Writer.for_people(',', columns: [:general, each(csv.ColumnFormat.general, :words)])
+  out.write_row(["SKU", "Name"])
+  out.write_row(["arc", cell])
+  expect read(out.take_text()).map(row => row.name) == [unicode.trim(cell)]
+}
