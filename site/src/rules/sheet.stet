@@ -37,7 +37,7 @@ pub fn read(text: Str, labels: Set<Key> = Set()) -> List<Row> {
     fail Unreadable { message: "Line {e.line} can't be read: {e.kind.message()}." }
   }
 
-  lines = raw.map(cells => cells.map(cell => Text(unicode.trim(csv.unescape_formula(cell)))))
+  lines = raw.map(cells => cells.map(cell => Text(unicode.trim(without_marks(cell)))))
   layout = read_headings(lines.first() else return [], labels)
   var rows = List<Row>()
   for index, cells in lines {
@@ -47,6 +47,23 @@ pub fn read(text: Str, labels: Set<Key> = Set()) -> List<Row> {
   }
 
   rows
+}
+
+// An export puts a ' before a cell that a spreadsheet would run or change, such as =1+1 or 007. One
+// that had no need to be there, as in '90s, is part of the text.
+fn without_marks(cell: Str) -> Text {
+  plain = csv.unescape_formula(cell)
+  if cell == plain or cell == marked(plain, :general) or cell == marked(plain, :words) {
+    return plain
+  }
+
+  cell
+}
+
+fn marked(text: Text, format: csv.ColumnFormat) -> Text {
+  var out = csv.Writer.for_people(',', columns: [format])
+  out.write_row([text])
+  csv.rows(out.take_text(), ',')[0][0] catch _ { panic("what's written can be read") }
 }
 
 // Whether a field of this name would be taken for something else in a sheet.

@@ -10,7 +10,7 @@ test "a cell is read as it's written, whatever sign comes before its words" {
 }
 
 test "a mark that only guards a cell from a spreadsheet is dropped" (drawn: Text) {
-  cell = each(drawn, "=1+1", "007", "'90s", "a,@b")
+  cell = each(drawn, "=1+1", "007", "'90s", "9,-")
   var out = csv.Writer.for_people(',', columns: [:general, each(csv.ColumnFormat.general, :words)])
   out.write_row(["SKU", "Name"])
   out.write_row(["arc", cell])
