@@ -16,3 +16,10 @@ test "a mark that only guards a cell from a spreadsheet is dropped" (drawn: Text
   out.write_row(["arc", cell])
   expect read(out.take_text()).map(row => row.name) == [unicode.trim(cell)]
 }
+
+test "semicolons in the cells don't become the separator" {
+  note = "Oak;\nOiled;\nFlat pack;\nTwo seats;"
+  expect read("Name,Note\nBench,\"{note}\"")[0].values[0].text == note
+  expect read("SKU,Name\narc,\";\n;\n;a\"")[0].name == ";\n;\n;a"
+  expect read("Name\nChair; oak\nTable; pine").map(row => row.name) == ["Chair; oak", "Table; pine"]
+}
