@@ -23,3 +23,13 @@ test "semicolons in the cells don't become the separator" {
   expect read("SKU,Name\narc,\";\n;\n;a\"")[0].name == ";\n;\n;a"
   expect read("Name\nChair; oak\nTable; pine").map(row => row.name) == ["Chair; oak", "Table; pine"]
 }
+
+test "cells are only split at a sign that splits the headings" {
+  signs = [",", ";", "\t", "|"]
+  (separator, sign) = (each(signs), each(signs))
+  name = "a{sign}b\n".repeat(each(0..5)) + "c{sign}d"
+  expect read("SKU{separator}Name\narc{separator}\"{name}\"").map(row => row.name) == [name]
+  if sign != "\t" {
+    expect read("Name\n{name}").map(row => row.name).join("\n") == name
+  }
+}
