@@ -30,10 +30,8 @@ data Layout { sku: Int?, name: Int?, category: Int?, columns: List<Column>, head
 
 // A column with one of the catalog's `labels` is a value, even if it's called Title or Code.
 pub fn read(text: Str, labels: Set<Key> = Set()) -> List<Row> {
-  separator = csv.guess_separator(text)
-  repaired =
-    csv.repair(text, separator, csv.Leniency { quotes: :allow_bare, trim_around_quotes: true })
-  raw = csv.rows(repaired, separator) catch e {
+  separator = separator_of(text)
+  raw = csv.rows(repaired(text, separator), separator) catch e {
     fail Unreadable { message: "Line {e.line} can't be read: {e.kind.message()}." }
   }
 
@@ -47,6 +45,23 @@ pub fn read(text: Str, labels: Set<Key> = Set()) -> List<Row> {
   }
 
   rows
+}
+
+// The guess may go by a later row, but here the headings come first. A single column has no
+// separator, and gets the one that's least likely to be in a name.
+fn separator_of(text: Str) -> csv.Separator {
+  candidates: List<csv.Separator> = [csv.guess_separator(text), '\t', ',', ';', '|']
+  candidates.first_where(it => splits_headings(text, it)) else '\t'
+}
+
+fn splits_headings(text: Str, separator: csv.Separator) -> Bool {
+  strict = repaired(text, separator)
+  var reader = csv.reader(strict, separator)
+  (reader.next() catch _ { false }) and reader.row.size > 1
+}
+
+fn repaired(text: Str, separator: csv.Separator) -> Text {
+  csv.repair(text, separator, csv.Leniency { quotes: :allow_bare, trim_around_quotes: true })
 }
 
 // An export puts a ' before a cell that a spreadsheet would run or change, such as =1+1 or 007. One
