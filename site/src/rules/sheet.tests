@@ -33,3 +33,7 @@ test "cells are only split at a sign that splits the headings" {
     expect read("Name\n{name}").map(row => row.name).join("\n") == name
   }
 }
+
+test "a name can begin with words in quotes" {
+  expect read("Name\tWidth\n\"Nordic\" chair\t18\"").map(row => row.name) == ["\"Nordic\" chair"]
+}
