@@ -61,7 +61,7 @@ fn splits_headings(text: Str, separator: csv.Separator) -> Bool {
 }
 
 fn repaired(text: Str, separator: csv.Separator) -> Text {
-  csv.repair(text, separator, csv.Leniency { quotes: :allow_bare, trim_around_quotes: true })
+  csv.repair(text, separator, csv.Leniency { quotes: :allow_stray, trim_around_quotes: true })
 }
 
 // An export puts a ' before a cell that a spreadsheet would run or change, such as =1+1 or 007. One
