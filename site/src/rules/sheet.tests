@@ -37,3 +37,7 @@ test "cells are only split at a sign that splits the headings" {
 test "a name can begin with words in quotes" {
   expect read("Name\tWidth\n\"Nordic\" chair\t18\"").map(row => row.name) == ["\"Nordic\" chair"]
 }
+
+test "a row has the number that a spreadsheet shows beside it" {
+  expect read("\nName\nArc\n\n\n\"Two\nlines\"\nBud").map(row => row.number) == [3, 6, 7]
+}
