@@ -13,7 +13,7 @@ pub const sku_headings: List<Key> = ["sku", "id", "code"]
 pub const name_headings: List<Key> = ["name", "product name", "product", "title"]
 pub const category_headings: List<Key> = ["category", "category path"]
 
-// `number` counts the heading as row 1. A blank cell gives no value.
+// `number` is the one that a spreadsheet shows beside it. A blank cell gives no value.
 pub data Row {
   number: Int,
   sku: Text,
@@ -31,20 +31,24 @@ data Layout { sku: Int?, name: Int?, category: Int?, columns: List<Column>, head
 // A column with one of the catalog's `labels` is a value, even if it's called Title or Code.
 pub fn read(text: Str, labels: Set<Key> = Set()) -> List<Row> {
   separator = separator_of(text)
-  raw = csv.rows(repaired(text, separator), separator) catch e {
-    fail Unreadable { message: "Line {e.line} can't be read: {e.kind.message()}." }
-  }
-
-  lines = raw.map(cells => cells.map(cell => Text(unicode.trim(without_marks(cell)))))
-  layout = read_headings(lines.first() else return [], labels)
+  strict = repaired(text, separator)
+  var reader = csv.reader(strict, separator)
+  layout = read_headings(next_cells(edit reader) else return [], labels)
   var rows = List<Row>()
-  for index, cells in lines {
-    if index > 0 and cells.any(cell => not cell.is_empty()) {
-      rows.push(layout.row(index + 1, cells))
-    }
+  while next_cells(edit reader) is some(cells) {
+    if cells.any(cell => not cell.is_empty()) { rows.push(layout.row(reader.row_number, cells)) }
   }
 
   rows
+}
+
+fn next_cells(edit reader: csv.Reader) -> List<Text>? {
+  has_row = reader.next() catch e {
+    fail Unreadable { message: "Line {e.line} can't be read: {e.kind.message()}." }
+  }
+
+  if not has_row { return none }
+  reader.row.map(cell => Text(unicode.trim(without_marks(cell))))
 }
 
 // The guess may go by a later row, but here the headings come first. A single column has no
