@@ -41,3 +41,7 @@ test "a name can begin with words in quotes" {
 test "a row has the number that a spreadsheet shows beside it" {
   expect read("\nName\nArc\n\n\n\"Two\nlines\"\nBud").map(row => row.number) == [3, 6, 7]
 }
+
+test "a figure that can't be read still has its heading's unit" {
+  expect read("Name\tWidth (mm)\nBench\t1,250")[0].values[0].text == "1,250 mm"
+}
