@@ -45,3 +45,14 @@ test "a row has the number that a spreadsheet shows beside it" {
 test "a figure that can't be read still has its heading's unit" {
   expect read("Name\tWidth (mm)\nBench\t1,250")[0].values[0].text == "1,250 mm"
 }
+
+test "figures keep the unit of their cell, or else of their heading" (first: u32, second: u32) {
+  figures = "{first}{each(".", ",", "-", "–", " - ", "/", " ", " x ", "×")}{second}"
+  [bare, measured] = read("Name\tWidth (mm)\nA\t{figures}\nB\t{figures} in") else panic("two rows")
+  expect bare.values[0].text.ends_with(" mm") and measured.values[0].text == "{figures} in"
+}
+
+test "a heading's unit isn't added to words, or to figures in another unit" {
+  cell = each("n/a", "-", "x", "E27", "5 ft 2", "5'2", "50%")
+  expect read("Name\tWidth (mm)\nA\t{cell}")[0].values[0].text == cell
+}
