@@ -4,7 +4,7 @@ import unicode
 import ./builders
 import ./field { Key, key_of }
 import ./product { Value }
-import ./units { Unit }
+import ./units { Quantity, Unit }
 
 // The revised catalog has this column for people to read. It isn't a field.
 pub const set_aside_heading = "Set aside"
@@ -133,7 +133,7 @@ fn find_heading(keys: [Text], spellings: [Text], labels: Set<Key>) -> Int? {
 fn Layout.row(self, number: Int, cells: [Text]) -> Row {
   values = @columns.map(column => Value {
     label: column.label,
-    text: product.with_unit(cell_at(cells, column.at), builders.number(column.label, column.unit)),
+    text: column.measured(cell_at(cells, column.at)),
   })
 
   Row {
@@ -144,6 +144,17 @@ fn Layout.row(self, number: Int, cells: [Text]) -> Row {
     values: values.filter(value => not value.text.is_empty()),
     has_stray_cells: @has_stray_cells(cells),
   }
+}
+
+// The heading isn't kept, so even figures that aren't one number, such as 10-12, take its unit.
+fn Column.measured(self, cell: Str) -> Text {
+  if Quantity.read(cell) is not none {
+    return product.with_unit(cell, builders.number(@label, @unit))
+  }
+
+  is_figures = cell.chars.any(it => it.is_digit())
+    and cell.chars.all(it => it.is_digit() or " .,+-–/x×".contains("{it}"))
+  if is_figures and @unit != :plain { "{cell} {@unit.symbol}" } else { cell }
 }
 
 // A cell with no heading usually means that a comma has split a name, and shifted all the rest.
