@@ -31,3 +31,8 @@ test "a form that isn't finished gives no field" {
   )
   expect form.field() fails Unfinished { .. }
 }
+
+test "barcodes aren't guessed to be numbers" {
+  expect FieldForm.guess("Barcode", ["0012345678905", "4006381333931", "9780306406157"]).field()
+    == Field { name: "Barcode" }
+}
