@@ -36,3 +36,11 @@ test "barcodes aren't guessed to be numbers" {
   expect FieldForm.guess("Barcode", ["0012345678905", "4006381333931", "9780306406157"]).field()
     == Field { name: "Barcode" }
 }
+
+test "a guessed field shows a run of digits as it was pasted" (first: u32, second: u32) {
+  digits = each("{first}", "{first}{second}", Int(first).zero_pad(5), "97803064{first % 100_000}")
+  var fields = field.Fields(), listed = product.Product { name: "Lamp", category: 0 }
+  listed.enter("Part", digits, fields)
+  fields["part"] = FieldForm.guess("Part", ["1", "2", digits]).field()
+  expect listed.shown("part", fields) == digits
+}
