@@ -41,10 +41,11 @@ pub fn FieldForm.showing(shown: Field) -> FieldForm {
   }
 }
 
-// It's a number if most of the values are, and a list if they're few and some repeat.
+// It's a number if most of the values are and none is a code, and a list if they're few and some
+// repeat.
 pub fn FieldForm.guess(name: Str, values: [Text]) -> FieldForm {
   quantities = values.filter_map(text => Quantity.read(text))
-  if quantities.size * 2 > values.size {
+  if quantities.size * 2 > values.size and not values.any(text => is_code(text)) {
     used = quantities.map(it => it.unit).filter(unit => unit != :plain)
     commonest =
       used.group_by(unit => unit).values().max_by(group => group.size)?.first() else Unit.plain
@@ -54,6 +55,11 @@ pub fn FieldForm.guess(name: Str, values: [Text]) -> FieldForm {
   choices = distinct(values)
   if choices.size > max_guessed_choices { return FieldForm { name } }
   FieldForm { name, kind: if choices.size < values.size { :choice } else { :text }, choices }
+}
+
+// Digits that wouldn't survive as a number, such as 007 or an ISBN.
+fn is_code(text: Str) -> Bool {
+  text.bytes.all(byte => byte.is_digit()) and Quantity.read(text)?.text() != text
 }
 
 pub fn FieldForm.field(self) -> Field {
