@@ -70,3 +70,10 @@ test "a made-up SKU never takes that of a product from an earlier paste" {
   var shop = pasted("SKU,Name\np-0001,First").0
   expect add_rows(edit shop, sheet.read("Name\nSecond"), garden) == Report { added: ["P-0002"] }
 }
+
+test "pasting a sheet twice leaves a product in place, though its category now has a namesake" {
+  text = "SKU,Name,Category\narc,arc,Lamps\nspike,Spike,Garden > Lamps"
+  var shop = pasted(text).0
+  _ = add_rows(edit shop, sheet.read(text), garden)
+  expect shop.tree.path(shop.products["arc"].category) == "Indoor > Lamps"
+}
