@@ -1,3 +1,4 @@
+import ./change { changed }
 import ./small_shop { garden, lamps, lanterns }
 
 fn pasted(text: Str) -> (Catalog, Report) {
@@ -76,4 +77,32 @@ test "pasting a sheet twice leaves a product in place, though its category now h
   var shop = pasted(text).0
   _ = add_rows(edit shop, sheet.read(text), garden)
   expect shop.tree.path(shop.products["arc"].category) == "Indoor > Lamps"
+}
+
+type Place = Int where 0 <= it <= 6
+
+test "a row that ends its product's path moves it nowhere, unless it's a path from the top too" (
+  additions: List<(Place, Bool)>,
+) {
+  var shop = small_shop.new()
+  for (parent, is_lamps) in additions.first_items(6) {
+    _ = shop.add_category(parent, if is_lamps { "LAMPS" } else { "Sale" }) catch _ { continue }
+  }
+
+  for home in shop.tree.branch(root) {
+    shop.move_products(["arc"], home)
+    names = shop.tree.lineage(home).map(id => Text(shop.tree.name(id)))
+    for from, name in names {
+      if from > 1 and shop.tree.child_named(root, name) is not none { continue }
+      rows = sheet.read("SKU,Category\narc,{names[from..].join(">").lower_ascii()}")
+      expect changed(shop, :paste(rows, root)) == shop
+    }
+  }
+}
+
+test "a path from the top moves a product out of a category of the same name" {
+  var shop = small_shop.new()
+  top = shop.add_category(root, "Lamps")
+  _ = add_rows(edit shop, sheet.read("SKU,Category\narc,Lamps"), root)
+  expect shop.products["arc"].category == top
 }
