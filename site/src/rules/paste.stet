@@ -179,7 +179,7 @@ fn Shelves.stock(edit self, edit shop: Catalog, sku: Sku, row: Row, home: Catego
 
   var listed = shop.products.get(sku) else Product { name: row.name, category: home }
   if not row.name.is_empty() { listed.name = row.name }
-  if not row.path.is_empty() {
+  if not row.path.is_empty() and not is_short_for(row.path, listed.category, @known) {
     listed.category =
       @by_path.get_or_insert_by(row.path, () => category_at(edit shop, row.path, @known))
   }
@@ -221,8 +221,17 @@ fn category_at(edit shop: Catalog, path: [Text], known: Taxonomy) -> CategoryId 
   id
 }
 
-// A path can begin at any category that's the only one of its name. So pasting an old sheet again
-// doesn't undo the nesting that has been done since.
+// Whether it's the end of that category's path, and can't be taken for a path from the top.
+fn is_short_for(path: [Text], id: CategoryId, tree: Taxonomy) -> Bool {
+  steps = tree.lineage(id)[1..]
+  steps.size > path.size
+    and steps[steps.size - path.size..].map(it => key_of(tree.name(it)))
+      == path.map(it => key_of(it))
+    and tree.child_named(root, path[0]) is none
+}
+
+// A path can begin at any category that's the only one of its name. So an old sheet still finds a
+// top-level category that has been nested since.
 fn start_of(name: Str, tree: Taxonomy) -> CategoryId? {
   [only] =
     tree.categories.keys().filter(id => key_of(tree.name(id)) == key_of(name)) else return none
