@@ -1,6 +1,6 @@
-import test_tabs { css, open_tab }
+import test_tabs { BrowserTab, css, open_tab }
 import ./app
-import ./steps { go_to, open_at, progress, seen }
+import ./steps { go_to, open_at, progress, seen, show }
 
 with test_tabs
 
@@ -35,4 +35,28 @@ test "the person says what counts as crowded" {
   tab.press("enter")
   tab.reload()
   expect seen(tab, ".category-row:has(.crowded) .name") == "Table lamps | Seating"
+}
+
+// Opens the dialog on two proposals whose parts are both called Yes and No.
+fn split_yes_or_no() -> BrowserTab {
+  tab = open_tab("/")
+  tab.click("Start with my products")
+  tab.paste("Rows", "Name,Dimmable,Solar\nA,Yes,Yes\nB,Yes,No\nC,No,Yes\nD,No,No")
+  tab.click("Add to catalog")
+  show(tab, "Fields")
+  for label in ["Dimmable", "Solar"] {
+    tab.click("Make a field for {label}")
+    tab.click("Save field")
+  }
+
+  tab.click("Split…")
+  tab
+}
+
+test "a name that's typed for one field's part isn't given to another's" {
+  tab = split_yes_or_no()
+  tab.type("Name for Yes", "Dimmable lamps")
+  tab.click("Split by Solar")
+  tab.click("Split")
+  expect seen(tab, ".categories .name") == "All products | No | Yes"
 }
