@@ -60,3 +60,18 @@ test "a name that's typed for one field's part isn't given to another's" {
   tab.click("Split")
   expect seen(tab, ".categories .name") == "All products | No | Yes"
 }
+
+test "each part keeps the name that was typed for it, in whatever order they're typed" {
+  tab = split_yes_or_no()
+  parts = [("Dimmable", "Yes"), ("Solar", "Yes"), ("Solar", "No"), ("Dimmable", "No")]
+  start = each(0..4)
+  for (label, part) in parts[start..] + parts[..start] {
+    tab.click("Split by {label}")
+    tab.type("Name for {part}", "{label} {part}")
+  }
+
+  for (label, part) in parts {
+    tab.click("Split by {label}")
+    expect tab.value("Name for {part}") == "{label} {part}"
+  }
+}
