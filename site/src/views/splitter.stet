@@ -14,15 +14,16 @@ const max_examples = 5
 pub view SplitDialog(id: CategoryId) {
   var chosen_key: Key? = none
 
-  // The names that were typed, by the proposed names that they replace.
-  var new_names = Map<Text, Text>()
+  // The names that were typed, by their field and the proposed names that they replace.
+  var new_names = Map<(Key, Text), Text>()
 
   live proposals = split.proposals(workspace.shop, id)
   live chosen = @proposals.first_where(it => it.key == @chosen_key) else @proposals.first()
-  live parts = (@chosen?.parts else []).map(part => Part {
-    ..part,
-    name: @new_names.get(part.name) else part.name,
-  })
+  live parts: List<Part> = if @chosen is some(chosen) {
+    chosen.parts.map(it => Part { ..it, name: @new_names.get((chosen.key, it.name)) else it.name })
+  } else {
+    []
+  }
 
   live wanted = Change.split(id, @parts)
   live forecast = impact.forecast(workspace.shop, @wanted)
@@ -63,7 +64,7 @@ pub view SplitDialog(id: CategoryId) {
               <input
                 aria-label="Name for {part.name}"
                 value={@parts[at].name}
-                on.input={@new_names[part.name] = value}
+                on.input={@new_names[(chosen.key, part.name)] = value}
               />
               <strong>{part.skus.size.with_noun("product", "products")}</strong>
               <small>{examples(part)}</small>
