@@ -39,3 +39,13 @@ test "rows with no headings are refused, and a dropped file goes in the open cat
   expect tab.count(css(".box .square")) == 5
     and tab.is_visible("Doormat needs Brand, Width, Length")
 }
+
+test "a category cell that's full of > doesn't break the page" {
+  set_time_limit(120s)
+  tab = open_tab("/")
+  tab.click("Paste products")
+  tab.paste("Rows", "Name,Category\nBench,{"<p>Oak</p>".repeat(150)}")
+  tab.click("Add to catalog")
+  tab.reload()
+  expect progress(tab) == "47 of 56 products complete"
+}
