@@ -1,5 +1,5 @@
 import test_tabs { css, open_tab }
-import ./steps { go_to, open_at, seen, show }
+import ./steps { go_to, open_at, pick, seen, show }
 
 with test_tabs
 
@@ -65,4 +65,22 @@ test "no run of clicks and keys makes the page panic" {
   tab = open_at("Seating")
   show(tab, each("Map", "Fields", "Products", "Gaps"))
   tab.run_random_steps(60)
+}
+
+test "every section and the move dialog are drawn, however deep the tree has grown" {
+  set_time_limit(120s)
+  tab = open_tab("/")
+  tab.click("Paste products")
+  tab.paste("Rows", "Name,Category\nMat,Rugs > {"Small > ".repeat(each(10, 11, 400))}Mats")
+  tab.click("Add to catalog")
+  for section in ["Fields", "Products", "Gaps", "Set aside", "Map"] { show(tab, section) }
+
+  // Each of the 56 products has a square, or is counted in a box that's drawn closed.
+  expect tab.count(css(".box .square"))
+      + tab.count(css(".box small", text: "1 more product inside"))
+    == 56
+  tab.click("Open Rugs")
+  tab.click("Move…")
+  pick(tab, "Outdoor")
+  expect seen(tab, ".verdict h3") == "3 products would become incomplete"
 }
