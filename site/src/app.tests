@@ -67,7 +67,7 @@ test "no run of clicks and keys makes the page panic" {
   tab.run_random_steps(60)
 }
 
-test "every section and the move dialog are drawn, however deep the tree has grown" {
+test "every section and the move dialog are drawn, even for hundreds of levels" {
   set_time_limit(120s)
   tab = open_tab("/")
   tab.click("Paste products")

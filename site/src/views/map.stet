@@ -9,6 +9,9 @@ import ../workspace
 
 const max_squares = 120
 
+// A browser runs out of stack on a few hundred boxes within boxes.
+const max_levels = 12
+
 pub view CategoryMap(id: CategoryId) {
   <div class="stack">
     <div class="legend">
@@ -28,7 +31,7 @@ pub view CategoryMap(id: CategoryId) {
   </div>
 }
 
-view CategoryBox(id: CategoryId) {
+view CategoryBox(id: CategoryId, level: Int = 0) {
   live own_products = workspace.findings_here.filter(finding => finding.category == id)
   live children = workspace.tree.children(id)
 
@@ -68,9 +71,12 @@ view CategoryBox(id: CategoryId) {
       <small>"No products yet"</small>
     }
     if workspace.is_crowded(id) { <Crowding id={id}/> }
-    if not @children.is_empty() {
+    if not @children.is_empty() and level == max_levels {
+      hidden = workspace.tallies[id].products - workspace.tallies[id].direct
+      <small>"{hidden.with_noun("more product", "more products")} inside"</small>
+    } else if not @children.is_empty() {
       <div class="boxes">
-        for child in @children { <CategoryBox id={child}/> }
+        for child in @children { <CategoryBox id={child} level={level + 1}/> }
       </div>
     }
   </section>
