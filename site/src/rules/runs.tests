@@ -5,6 +5,7 @@ import ./badges
 import ./builders
 import ./catalog { Catalog }
 import ./change { Change, Part, changed }
+import ./exports
 import ./field { Field }
 import ./impact { Fate, Impact }
 import ./merger
@@ -238,4 +239,5 @@ test "the catalog agrees with the plain shop, and refuses just what that does" (
   }
 
   expect json.try_decode<Catalog>(json.encode(shop)) == shop
+  expect changed(shop, :paste(sheet.read(exports.catalog_csv(shop), shop.labels()), root)) == shop
 }

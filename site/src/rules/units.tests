@@ -43,3 +43,24 @@ test "nothing converts across dimensions, or past what a number holds" {
 test "a quantity reads back from its text" (quantity: Quantity) {
   expect Quantity.read(quantity.text()) == quantity
 }
+
+test "each conversion agrees with the published factors, to the places that are shown" (
+  tenths: u16,
+) {
+  factors: List<(Text, F64)> = each(
+    [("mm", 0.001), ("cm", 0.01), ("m", 1.0), ("in", 0.0254), ("ft", 0.3048)],
+    [("g", 0.001), ("kg", 1.0), ("oz", 0.45359237 / 16.0), ("lb", 0.45359237)],
+    [("ml", 0.001), ("L", 1.0)],
+    [("W", 1.0), ("kW", 1000.0)],
+    [("mo", 1.0), ("yr", 12.0)],
+  )
+  for (from, from_size) in factors {
+    for (to, to_size) in factors {
+      unit = Unit.read(to) else panic("it's a symbol")
+      shown = convert("{tenths / 10}.{tenths % 10} {from}", unit) else panic("it converts")
+      due = F64(tenths) / 10.0 * from_size / to_size
+      expect shown.strip_suffix(" {to}")?.to_float() is some(amount)
+        and (amount - due).abs() < (if due < 0.99 { 0.00000051 } else { 0.0051 })
+    }
+  }
+}
