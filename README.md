@@ -49,7 +49,7 @@ keeps, and that subcategories of one name always merge.
 **A value whose field no longer applies is set aside, and returns if the move is reversed.** Values
 are kept as they were entered, and the fields only decide which are in use. It's proved that:
 - No move, merge, split or removal of a field loses a product, or loses or rewrites a value.
-  Attaching a field keeps each value's old text too, even where it adds a unit.
+  Attaching a field adds no unit but its own, and where it does, keeps the value's old text too.
 - A category can be moved straight back, unless its old parent has another of its name. Then every
   product and every category's fields are as they were. So they are when products are moved back.
 - A value that was in use is in use again, and shown as it was, after any run of changes that ends
@@ -57,14 +57,16 @@ are kept as they were entered, and the fields only decide which are in use. It's
   field. That leaves out a run that types or pastes over the value, deletes the product or replaces
   the catalog. A pasted row with no SKU counts as pasting over each of its fields.
 
-Which bare numbers get a unit, and which unit, is only tested.
+Which bare numbers get a unit is only tested, as is what attaching or removing a field, or adding
+or renaming a category, does to the tree.
 
 **Entering values touches nothing else.** It's proved that filling gaps, editing a product or
 deleting some leaves every other product and value as it was, including those that are set aside.
-A value that's accepted does fill its gap, and a blank never clears one that's set aside. A paste
-removes no product, alters no category, and only changes a product's name, category or value if a
-row about that product has a cell for it. It's only tested that what's stored is what was typed,
-that a valid entry is accepted, how text becomes rows, and where a row's product is filed.
+A value that's accepted on the Gaps tab does fill its gap. A paste removes no product, alters no
+category, and only changes a product's name, category or value if a row about that product has a
+cell for it. It's only tested that what's stored is what was typed, that a valid entry is accepted,
+that saving a blank leaves a set-aside value, how text becomes rows, and where a row's product is
+filed.
 
 **A child may narrow its parent's allowed values, but never widen them.** It's proved that in any
 tree, a child has just its parent's fields and its own, requires each if either does, and allows no
@@ -76,7 +78,8 @@ a paste's included:
 - If it offers a change, that's accepted, and gives the catalog that it describes.
 - It lists just the products that would become incomplete, and those that would become complete.
 - Each value that it says would carry over, convert, return, be set aside or be missing would. It
-  names each once, and only leaves out those that carry over in a product that doesn't move.
+  names each once, and only leaves out those that carry over in a product that doesn't move. To
+  carry over is to stay in use, in the same unit, which a value that's pasted over may do too.
 - A destination's badge, which is counted on a cut-down catalog, has its preview's number.
 
 Its wording is only tested, as are the fields that it says a product would lack, and its notes on
@@ -90,7 +93,7 @@ the "Set aside" column, a gap's wording, and turning those lists into CSV are on
 **Where the proofs stop.** They cover calls that return, and take as given the code that says
 whether one field allows one value, how a value is shown or converted, whether two names match, and
 a category's path and ancestors. That code is only tested. So are splits' proposals, the counts in
-the tree, undo, saving, what the dialogs pass to the rules, and everything that's drawn.
+the tree, undo, saving, what the dialogs and exports pass to the rules, and all that's drawn.
 
 runs.tests takes long random runs of changes, with lists, numbers, limits and units, on both the
 catalog and a plain model that shares no code with it. After each change, it compares what's
@@ -108,11 +111,16 @@ refused, where each product is, which values are in use, and what the preview sa
 - A bare number gets its field's unit when it's entered, or when that field is attached or gets a
   new unit, and never from a move or another edit of the field. If it got its unit later, a field
   that allows it bare still gets it bare. `1,250` isn't read as a number, since it could mean two.
+- Values that include a code, such as 007 or an ISBN, suggest text or a list, and not a number.
 - A pasted row updates the product with its SKU, or if it has no SKU, its name. Blank cells change
   nothing, and nor does a bare number that the product already has in some unit. A path can begin
-  at any category whose name is unique.
+  at any category whose name is unique. If it's the end of its product's path, and doesn't begin at
+  a top-level category, the product stays. For a new product, that's the open category's path.
+- ID or Code can stand for SKU, and Product name, Product or Title for Name, unless the catalog has
+  a field or value of that name. In a sheet of one column, commas are part of the text.
 - A category is crowded above 12 products of its own, which you can change. A field divides it well
   if at most three quarters of them stay together.
+- The map draws twelve levels below the open category.
 - A browser stores about 5 MB, and the page says so if a save fails. It has been tried with 3,000
   products.
 
