@@ -11,6 +11,38 @@ It's written in Stet, whose pages are experimental, and has only been tried in C
     stet test           # runs the tests, which need Chromium
     stet release        # writes the site to site/dist
 
+## Questions for the owner
+
+The brief doesn't settle these. The first five can leave a wrong value, or lose one, so they should
+be answered before a release.
+
+1. **Should a number keep a unit that it got later?** A pasted 2 that became 2 kg is shown and
+   exported as 2 under an any-text or plain-number field. That's what lets a shoe size of 40 return
+   as 40. To have both, a move would have to record which values it put in use.
+2. **Should filling a gap keep the value that a move set aside?** If a move sets E14 aside, and the
+   gap is filled with E27, moving back gives E27. A product could keep both.
+3. **Should a pasted bare number always count?** If a product has 120 kg or 120 in, a pasted 120
+   changes nothing, even under a field in centimeters, though the row counts as updated. That makes
+   an old sheet safe, but a wrong unit can only be mended by giving one, as in `Width (cm)`.
+4. **Should a made-up SKU never be used again?** Once P-0001 is deleted, the next new product gets
+   it, and an older export then overwrites that product. The catalog could save a counter.
+5. **Is the revised catalog for a spreadsheet, or for another system?** SKUs are written plainly,
+   so a spreadsheet can turn 00123 into 123. An apostrophe would stop that, but an importer would
+   keep it. Conversions are rounded, so 30 cm at a limit of 30 cm is written as 11.81 in, just
+   under it. Pasted into another catalog, its "Set aside" column is ignored.
+6. **Should an old sheet undo a move or a split?** A row that says `Indoor > Lamps` makes that
+   category again, with no fields of its own, if Lamps has moved. It could follow Lamps instead.
+7. **Should a split reuse a subcategory?** One whose proposed name is taken, or has a `>`, is
+   refused until that's renamed.
+8. **Should a merge's kept fields narrow the destination's other subcategories?** They do, and the
+   preview says so. They could be widened to allow those subcategories' values.
+9. **Can a number narrow a list?** Under a list of 40 and 42, a child's "at most 40" is held back,
+   so it allows 42. It could allow just the values that both do.
+10. **Should a number with over six decimal places be rounded?** A spreadsheet's 39.37007874 is
+    a gap.
+11. **How deep may the tree be?** There's no limit. 1,000 levels work, but a path of 5,000 is
+    accepted, and then crashes the page.
+
 ## Using it
 
 It opens on a sample shop. Try that, or choose **Start with my products**.
