@@ -19,3 +19,44 @@ pub fn pick(tab: BrowserTab, destination: Str) {
 pub fn seen(tab: BrowserTab, selector: Str) -> Text { tab.texts(css(selector)).join(" | ") }
 
 pub fn progress(tab: BrowserTab) -> Text { seen(tab, ".completeness p") }
+
+pub fn open_empty() -> BrowserTab {
+  tab = open_tab("/")
+  tab.click("Start with my products")
+  tab.click("Cancel")
+  tab
+}
+
+// Leaves the dialog open.
+pub fn preview_paste(tab: BrowserTab, text: Str) {
+  tab.click("Paste products")
+  tab.paste("Rows", text)
+}
+
+pub fn add_products(tab: BrowserTab, text: Str) {
+  preview_paste(tab, text)
+  tab.click("Add to catalog")
+}
+
+// With no unit, it's any text.
+pub fn add_field(tab: BrowserTab, category: Str, name: Str, unit: Str? = none, most: Str = "") {
+  go_to(tab, category)
+  show(tab, "Fields")
+  tab.click("New field…")
+  tab.type("Field name", name)
+  if unit is some(label) {
+    tab.type("Kind of value", "A number")
+    tab.type("Unit", label)
+    tab.type("Most", most)
+  }
+
+  tab.click("Save field")
+}
+
+// The lines of the revised catalog.
+pub fn exported(tab: BrowserTab) -> List<Text> {
+  tab.click("Export")
+  tab.click("Revised catalog (CSV)")
+  files = tab.downloads()
+  files[files.size - 1].text().lines().map(line => Text(line))
+}

@@ -1,0 +1,62 @@
+import test_tabs { BrowserTab }
+import ./app
+import ./steps { add_field, add_products, exported, go_to, open_empty, pick, progress, seen, show }
+
+with test_tabs
+
+fn preview_merge_into_misc(unit: Str?) -> BrowserTab {
+  tab = open_empty()
+  add_products(
+    tab,
+    "SKU,Name,Category,Width\nD1,Desk,Desks,120\nD2,Bench,Desks,90 cm\nM1,Mat,Misc,wide",
+  )
+  add_field(tab, "Desks", "Width", unit: "centimeters")
+  add_field(tab, "Misc", "Width", unit: unit)
+  go_to(tab, "Desks")
+  tab.click("Merge…")
+  pick(tab, "Misc")
+  tab
+}
+
+test "a number that got its unit later keeps it under any text" {
+  set_time_limit(120s)
+  tab = preview_merge_into_misc(none)
+  expect seen(tab, ".fates dd") == "2 | 0 | 0 | 0 | 0"
+  tab.click("Merge")
+  expect exported(tab)[1..] == ["D1,Desk,Misc,120 cm,", "D2,Bench,Misc,90 cm,", "M1,Mat,Misc,wide,"]
+}
+
+test "a number that got its unit later is set aside by a plain number" {
+  set_time_limit(120s)
+  tab = preview_merge_into_misc("no unit")
+  expect seen(tab, ".casualties li") == "Desk would lack Width | Bench would lack Width"
+  tab.click("Merge")
+  expect exported(tab)[1..3] == ["D1,Desk,Misc,,Width: 120 cm", "D2,Bench,Misc,,Width: 90 cm"]
+}
+
+test "a shoe size that got a unit while it was away returns bare, even after a reload" {
+  set_time_limit(120s)
+  tab = open_empty()
+  add_products(tab, "Name,Category,Size\nClog,Shoes,40\nLongboard,Boards,40")
+  add_field(tab, "Shoes", "Size", unit: "no unit")
+  add_field(tab, "Boards", "Size", unit: "inches")
+  go_to(tab, "Shoes")
+  tab.click("Move…")
+  pick(tab, "Boards")
+  tab.click("Move")
+  go_to(tab, "Boards")
+  show(tab, "Fields")
+  tab.click("Edit Size")
+  tab.type("Unit", "centimeters")
+  tab.click("Save field")
+  expect exported(tab)[1..]
+    == ["P-0002,Longboard,Boards,101.6 cm,", "P-0001,Clog,Boards > Shoes,40 cm,"]
+
+  tab.reload()
+  go_to(tab, "Shoes")
+  tab.click("Move…")
+  pick(tab, "All products")
+  tab.click("Move")
+  expect exported(tab)[1..] == ["P-0002,Longboard,Boards,101.6 cm,", "P-0001,Clog,Shoes,40,"]
+  expect progress(tab) == "2 of 2 products complete"
+}
