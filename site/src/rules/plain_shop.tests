@@ -80,7 +80,7 @@ fn Rule.narrowed_by(self, own: Rule) -> Rule {
 }
 
 // `unit` is one that a bare number was given later.
-pub data Held { mark: Mark, unit: Measure = :bare }
+pub data Held { mark: Mark, unit: Measure = :bare, was_used_bare: Bool = false }
 pub data Ware { shelf: Shelf, values: Map<Label, Held> = Map() }
 
 pub type PlainShop { rules: Map<Shelf, Map<Label, Rule>>, pub wares: Map<Item, Ware> = Map() }
@@ -108,7 +108,20 @@ fn PlainShop.applied(self, shelf: Shelf, label: Label) -> Rule? {
 pub fn PlainShop.in_use(self, item: Item, label: Label) -> Mark? {
   ware = try @wares.get(item)
   (held, rule) = (try ware.values.get(label), try @applied(ware.shelf, label))
-  [held.mark, held.mark.given(held.unit)].first_where(mark => rule.allowed.has(mark))
+  if held.was_used_bare and rule.allowed.has(held.mark) { return held.mark }
+  full = held.mark.given(held.unit)
+  if rule.allowed.has(full) { full } else { none }
+}
+
+// Follows each step.
+pub fn PlainShop.remember(edit self) {
+  for item in @wares.keys() {
+    for label in Label.all {
+      if @in_use(item, label) is some(:number(_, :bare)) {
+        @wares[item].values[label].was_used_bare = true
+      }
+    }
+  }
 }
 
 // The unit that a number in use is shown in.
@@ -224,7 +237,7 @@ fn PlainShop.write(edit self, item: Item, label: Label, mark: Mark) {
     }
   }
 
-  if @wares[item].values.get(label) == (Held { mark }) {
+  if @wares[item].values.get(label) is some(held) and held.mark == mark and held.unit == :bare {
     @give_unit(item, label, unit)
   } else {
     @wares[item].values[label] = Held { mark: full }

@@ -105,6 +105,7 @@ fn Step.taken_on(self, before: PlainShop) -> PlainShop {
     :remove => _ = model.wares.swap_remove(@item)
   }
 
+  model.remember()
   model
 }
 
@@ -240,4 +241,18 @@ test "the catalog agrees with the plain shop, and refuses just what that does" (
 
   expect json.try_decode<Catalog>(json.encode(shop)) == shop
   expect changed(shop, :paste(sheet.read(exports.catalog_csv(shop), shop.labels()), root)) == shop
+}
+
+test "a bare number agrees with the plain shop, whatever puts it in use or gives it a unit" (
+  seed: u32,
+) {
+  set_time_limit(120s)
+  var rng = random.new(seed), shop = Catalog(), model = PlainShop()
+  for _ in 0..120 {
+    // With one field and one number, runs often meet the same value again.
+    step = Step { ..draw_step(edit rng, model), label: :size, mark: :number(:middle, :bare) }
+    model = step.taken_on(model) catch _ { continue }
+    shop = changed(shop, step.change(shop))
+    expect_same_shop(shop, model)
+  }
 }
