@@ -141,8 +141,10 @@ refused, where each product is, which values are in use, and what the preview sa
 - A merge keeps the destination's fields, and can add the other's as optional ones. Subcategories
   of the same name merge too. Only Undo reverses a merge.
 - A bare number gets its field's unit when it's entered, or when that field is attached or gets a
-  new unit, and never from a move or another edit of the field. If it got its unit later, a field
-  that allows it bare still gets it bare. `1,250` isn't read as a number, since it could mean two.
+  new unit, and never from a move or another edit of the field. It then acts just as one that was
+  pasted with that unit. But if it was ever in use bare, as a shoe size is, a field that allows it
+  bare still gets it bare. A number from a save that didn't record that counts as having been.
+- `1,250` isn't read as a number, since it could mean two.
 - Values that include a code, such as 007 or an ISBN, suggest text or a list, and not a number.
 - A pasted row updates the product with its SKU, or if it has no SKU, its name. Blank cells change
   nothing, and nor does a bare number that the product already has in some unit. A path can begin

@@ -128,6 +128,16 @@ pub fn Catalog.remove_products(edit self, skus: [Sku]) {
   @products.retain((sku, _) => not removed.has(sku))
 }
 
+// Records which bare numbers have come into use, since only those may return bare.
+pub fn Catalog.note_uses(edit self) {
+  var schema = Schema()
+  for _, edit listed in @products {
+    if listed.values.all((_, value) => value.unused is none) { continue }
+    if not schema.has(listed.category) { schema[listed.category] = @tree.fields(listed.category) }
+    listed.note_uses(schema[listed.category])
+  }
+}
+
 // No product has come or gone, and each has the name and all the values that it had.
 pub spec fn Catalog.keeps_products_of(self, before: Catalog) -> Bool {
   (every sku: Sku { @products.has(sku) == before.products.has(sku) })

@@ -28,7 +28,14 @@ pub type Change =
   | paste(rows: List<sheet.Row>, home: CategoryId)
   | replace(Catalog)
 
+// Nearly any change can put a bare number in use, so that's noted after all of them.
 pub fn changed(before: Catalog, change: Change) -> Catalog {
+  var after = carried_out(before, change)
+  after.note_uses()
+  after
+}
+
+pub fn carried_out(before: Catalog, change: Change) -> Catalog {
   // However the catalog is rearranged, no product and no value is lost or rewritten.
   claim if succeeds
       and change is :move(_, _)

@@ -37,6 +37,7 @@ fn plan(shop: Catalog, text: Str, home: CategoryId) -> Plan {
   rows = sheet.read(text, shop.labels())
   var after = copy shop
   report = paste.add_rows(edit after, rows, home)
+  after.note_uses()
   pasted = Set.of(report.added + report.updated)
   found = audit.findings(after).filter(finding => pasted.has(finding.sku))
   Plan {

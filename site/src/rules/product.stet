@@ -5,13 +5,21 @@ import json { Json }
 import unicode
 import ./field { Field, Fields, Key, key_of, known_key }
 import ./taxonomy { CategoryId }
-import ./units { Quantity }
+import ./units { Quantity, Unit }
 
 pub type Sku = Text
 
-// `label` names the value while no field does. If a number only got its unit later, `bare` is how
-// it stood until then.
-pub data Value { label: Text, text: Text, bare: Text? = none }
+// Marks a bare number that has never been in use. A Bool would take up room in every saved value.
+pub data Unused {}
+
+// `label` names the value while no field does. If a number was in use before it got its unit,
+// `bare` is how it stood until then.
+pub data Value { label: Text, text: Text, bare: Text? = none, unused: Unused? = none }
+
+fn Value.entered(label: Str, text: Str) -> Value {
+  is_bare = Quantity.read(text)?.unit == Unit.plain
+  Value { label, text, unused: if is_bare { Unused {} } else { none } }
+}
 
 // A field that allows the bare number gets that, so a unit that was given while the product was
 // elsewhere doesn't stop a value from returning.
@@ -25,7 +33,12 @@ pub fn Value.measured_in(self, applied: Field) -> Value {
 
   if @bare is not none { return self }
   text = with_unit(@text, applied)
-  if text == @text { self } else { Value { label: @label, text, bare: @text } }
+  if text == @text { return self }
+  Value { label: @label, text, bare: if @unused is none { @text } else { none } }
+}
+
+fn Value.note_use(edit self, applied: Field) {
+  if @unused is not none and applied.allowed.admits(@text_for(applied)) { @unused = none }
 }
 
 // It's the same value, though it may have been given a unit.
@@ -49,6 +62,12 @@ pub fn Product.uses(self, key: Key, fields: Fields) -> Bool {
   fields.get(key) is some(applied)
     and @values.get(key) is some(value)
     and applied.allowed.admits(value.text_for(applied))
+}
+
+pub fn Product.note_uses(edit self, fields: Fields) {
+  for key, edit value in @values {
+    if fields.get(key) is some(applied) { value.note_use(applied) }
+  }
 }
 
 // The required fields that have no value in use.
@@ -115,7 +134,13 @@ pub fn Product.enter(edit self, label: Str, typed: Str, fields: Fields) {
   }
 
   applied = fields.get(key) else {
-    @values[key] = Value { label, text }
+    // A number that's entered again has still been in use.
+    @values[key] = if @values.get(key) is some(kept) and kept.text == text {
+      Value { label, text, unused: kept.unused }
+    } else {
+      Value.entered(label, text)
+    }
+
     return
   }
 
@@ -126,8 +151,10 @@ pub fn Product.enter(edit self, label: Str, typed: Str, fields: Fields) {
   @values[key] = if @values.get(key) is some(kept) and kept.text == text and kept.bare is none {
     kept.measured_in(applied)
   } else {
-    Value { label, text: full }
+    Value.entered(label, full)
   }
+
+  @values[key].note_use(applied)
 }
 
 // Writes the field's unit after a bare number. Otherwise a move could turn 120 cm into 120 mm.

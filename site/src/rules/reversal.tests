@@ -52,6 +52,27 @@ test "so does one whose sheet is pasted again while it's away" {
   expect boot_size(changed(shop, :move(shoes, footwear))) == "40"
 }
 
+test "so does one whose sheet is pasted again while it has no field" {
+  var shop = changed(sports_shop(footwear, number("Size", :plain)), :move(shoes, boards))
+  shop = changed(shop, :paste(sheet.read("SKU,Size\nboot,40"), root))
+  shop = changed(shop, :attach(boards, number("Size", :inch)))
+  expect boot_size(changed(shop, :move(shoes, footwear))) == "40"
+}
+
+test "so does one that only a move had put in use" {
+  var shop = sports_shop(boards, number("Size", :plain))
+  shop = changed(changed(shop, :move(shoes, boards)), :move(shoes, footwear))
+  shop = changed(shop, :attach(footwear, number("Size", :inch)))
+  expect boot_size(shop) == "40 in" and boot_size(changed(shop, :move(shoes, boards))) == "40"
+}
+
+test "a save says that a number was never in use, and one from an older save may have been" {
+  saved = json.encode(sports_shop(boards, Field { name: "Size" }))
+  (text, size) = each((saved, "40 in"), (saved.replace(`,"unused":{}`, ""), "40"))
+  shop = changed(json.decode<Catalog>(text), :attach(footwear, number("Size", :inch)))
+  expect boot_size(changed(shop, :move(shoes, boards))) == size
+}
+
 test "a field that gains a unit gives it to the numbers that it had" {
   shop = changed(sports_shop(shoes, number("Size", :plain)), :attach(shoes, number("Size", :inch)))
   expect boot_size(shop) == "40 in"
