@@ -1,6 +1,6 @@
 import test_tabs { css, open_tab }
 import ./app
-import ./steps { open_at, progress, seen }
+import ./steps { exported, open_at, open_empty, preview_paste, progress, seen }
 
 with test_tabs
 
@@ -48,4 +48,24 @@ test "a category cell that's full of > doesn't break the page" {
   tab.click("Add to catalog")
   tab.reload()
   expect progress(tab) == "47 of 56 products complete"
+}
+
+test "a name that swallows rows is skipped, and the dialog says why" {
+  tab = open_empty()
+  text = "SKU,Name,Width\nA1,\"Oslo sofa,80\nA2,Bergen sofa,90\nA3,Loft couch,72\"\nA4,Den couch,60"
+  preview_paste(tab, text.replace(",", each(",", "\t")))
+  expect seen(tab, ".stats dd") == "1 | 0 | 0 | 1"
+  expect seen(tab, ".skipped li")
+    == "Row 2 is skipped, since its Name has 3 lines. A quote may be unclosed."
+  tab.click("Add to catalog")
+  expect exported(tab)[1..] == ["A4,Den couch,All products,Width: 60"]
+}
+
+test "a value of several lines is kept, with a warning" {
+  tab = open_empty()
+  preview_paste(tab, "SKU,Name,Care\nB1,Rug,\"Shake out.\nKeep dry.\"")
+  expect seen(tab, ".stats dd") == "1 | 0 | 0 | 0"
+  expect seen(tab, ".warnings li") == "Row 2's Care has 2 lines. A quote may be unclosed."
+  tab.click("Add to catalog")
+  expect exported(tab)[1..] == ["B1,Rug,All products,\"Care: Shake out.", "Keep dry.\""]
 }
