@@ -12,6 +12,7 @@ import ./taxonomy { CategoryId }
 pub data Plan {
   change: Change,
   report: Report,
+  warnings: List<Text> = [],
   arrivals: Map<Text, List<Finding>>,
   new_categories: Int,
   set_aside_labels: List<Text>,

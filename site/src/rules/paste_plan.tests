@@ -18,3 +18,37 @@ test "a column fills its field or set-aside value, whatever else its heading cou
   expect pasted(shop, "{each("SKU", "Name")},{label}\narc,dusk")
     == changed(shop, :enter(["arc"], label, "dusk"))
 }
+
+test "wherever a quote joins rows, the plan says where, and how many lines it took" {
+  headings: List<Text> = ["SKU", "Title", "Category", "Width (cm)", "Set aside", ""]
+  (separator, ending) = (each(",", "\t"), each("\n", "\r\n", "\r"))
+  (opens, closes, lines) = (each(0..6), each(0..6), each(2, 3))
+  var rows =
+    [headings] + List.filled_by(4, at => ["A{at}", "Sofa {at}", "Sofas", "80", "", ""].list())
+
+  // A ditto mark is a quote too, and can leave the line break at the very edge of its cell.
+  (first, last) = each((`"Oslo`, `72"`), (`"`, `"`))
+  rows[1][opens] = first
+  rows[lines][closes] = last
+  made = plan(Catalog(), rows.map(row => row.join(separator)).join(ending), root)
+
+  column = if opens == 5 { "column 6" } else { headings[opens] }
+  news = "{column} has {lines} lines. A quote may be unclosed."
+  if opens < 3 {
+    expect made.report.skipped == ["Row 2 is skipped, since its {news}"]
+    expect made.report.added == rows[lines + 1..].map(row => row[0]) and made.warnings.is_empty()
+  } else {
+    expect made.warnings == ["Row 2's {news}"]
+  }
+}
+
+test "a quote in the headings is warned of too, and so is each of a row's cells" {
+  expect plan(Catalog(), "\nSKU,Name,\"Width\nA1,Sofa,72\"\nA2,Den,60", root).warnings
+    == ["Row 2's column 3 has 2 lines. A quote may be unclosed."]
+
+  made = plan(Catalog(), "SKU,Name,Care\n\"A\n1\",\"B\n\nig\",\"C\nare\"", root)
+  expect made.report.skipped == [
+    "Row 2 is skipped, since its SKU has 2 lines and its Name has 3 lines. A quote may be unclosed.",
+  ]
+  expect made.warnings == ["Row 2's Care has 2 lines. A quote may be unclosed."]
+}
