@@ -150,6 +150,13 @@ refused, where each product is, which values are in use, and what the preview sa
   nothing, and nor does a bare number that the product already has in some unit. A path can begin
   at any category whose name is unique. If it's the end of its product's path, and doesn't begin at
   a top-level category, the product stays. For a new product, that's the open category's path.
+- An unclosed quote joins the rows up to the next quote, such as an inch mark, into one cell. So a
+  row is skipped if its SKU, name or category has a line break, even at its start or end. Any other
+  cell, or a heading, keeps its line break and gets a warning. Either way, the dialog gives the row,
+  the column and the number of lines.
+- That rule can't tell a stray quote from a line break that was meant. Swallowed rows aren't added
+  as products, and if a value swallowed them, they're kept as its text. A name that really has two
+  lines can't be pasted, and cells that a quote joins within one line get no warning.
 - ID or Code can stand for SKU, and Product name, Product or Title for Name, unless the catalog has
   a field or value of that name. In a sheet of one column, commas are part of the text.
 - A category is crowded above 12 products of its own, which you can change. A field divides it well

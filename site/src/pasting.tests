@@ -1,3 +1,4 @@
+import csv
 import test_tabs { css, open_tab }
 import ./app
 import ./steps { exported, open_at, open_empty, preview_paste, progress, seen }
@@ -67,5 +68,6 @@ test "a value of several lines is kept, with a warning" {
   expect seen(tab, ".stats dd") == "1 | 0 | 0 | 0"
   expect seen(tab, ".warnings li") == "Row 2's Care has 2 lines. A quote may be unclosed."
   tab.click("Add to catalog")
-  expect exported(tab)[1..] == ["B1,Rug,All products,\"Care: Shake out.", "Keep dry.\""]
+  expect csv.rows(exported(tab).join("\n"), ',')[1]
+    == ["B1", "Rug", "All products", "Care: Shake out.\nKeep dry."]
 }

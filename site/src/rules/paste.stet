@@ -131,6 +131,11 @@ fn Index.sku_for(edit self, row: Row, first_rows: Map<Sku, Int>) -> Sku {
     }
   }
 
+  if not row.tall_cells.is_empty() {
+    cells = row.tall_cells.map(it => "its {it.text()}").join(" and ")
+    fail Skipped { reason: "is skipped, since {cells}. {sheet.quote_hint}" }
+  }
+
   if row.has_stray_cells {
     fail Skipped { reason: "has a cell with no heading above it" }
   }

@@ -5,14 +5,14 @@ import ./change { Change, changed }
 import ./impact { Impact }
 import ./paste { Report }
 import ./refusal { Refusal }
-import ./sheet { Unreadable }
+import ./sheet { Sheet, Unreadable }
 import ./taxonomy { CategoryId }
 
 // `arrivals` has the pasted products, by the paths of their categories.
 pub data Plan {
   change: Change,
   report: Report,
-  warnings: List<Text> = [],
+  warnings: List<Text>,
   arrivals: Map<Text, List<Finding>>,
   new_categories: Int,
   set_aside_labels: List<Text>,
@@ -35,7 +35,7 @@ pub fn read(shop: Catalog, text: Str, home: CategoryId) -> Reading {
 }
 
 fn plan(shop: Catalog, text: Str, home: CategoryId) -> Plan {
-  rows = sheet.read(text, shop.labels())
+  Sheet { rows, warnings } = Sheet.read(text, shop.labels())
   var after = copy shop
   report = paste.add_rows(edit after, rows, home)
   after.note_uses()
@@ -44,6 +44,7 @@ fn plan(shop: Catalog, text: Str, home: CategoryId) -> Plan {
   Plan {
     change: :paste(rows, home),
     report,
+    warnings,
     arrivals: found.group_by(finding => after.tree.path(finding.category)),
     new_categories: after.tree.categories.size - shop.tree.categories.size,
     set_aside_labels: audit.set_aside(after, found).group_by(entry => entry.label).keys(),

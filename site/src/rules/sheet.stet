@@ -13,7 +13,15 @@ pub const sku_headings: List<Key> = ["sku", "id", "code"]
 pub const name_headings: List<Key> = ["name", "product name", "product", "title"]
 pub const category_headings: List<Key> = ["category", "category path"]
 
-// `number` is the one that a spreadsheet shows beside it. A blank cell gives no value.
+pub const quote_hint = "A quote may be unclosed"
+
+// A cell with a line break, which may be several rows that a stray quote has joined.
+pub data TallCell { at: Int, column: Text, lines: Int }
+
+pub fn TallCell.text(self) -> Text { "{@column} has {@lines} lines" }
+
+// `number` is the one that a spreadsheet shows beside it. A blank cell gives no value. `tall_cells`
+// only covers its SKU, name and category.
 pub data Row {
   number: Int,
   sku: Text,
@@ -21,25 +29,43 @@ pub data Row {
   path: List<Text>,
   values: List<Value>,
   has_stray_cells: Bool,
+  tall_cells: List<TallCell>,
 }
+
+// `warnings` has every tall cell that its rows don't.
+pub data Sheet { rows: List<Row> = [], warnings: List<Text> = [] }
 
 pub data Unreadable { message: Text }
 
 data Column { at: Int, label: Text, unit: Unit }
 data Layout { sku: Int?, name: Int?, category: Int?, columns: List<Column>, headings: List<Text> }
 
+pub fn read(text: Str, labels: Set<Key> = Set()) -> List<Row> { Sheet.read(text, labels).rows }
+
 // A column with one of the catalog's `labels` is a value, even if it's called Title or Code.
-pub fn read(text: Str, labels: Set<Key> = Set()) -> List<Row> {
+pub fn Sheet.read(text: Str, labels: Set<Key>) -> Sheet {
   separator = separator_of(text)
   strict = repaired(text, separator)
   var reader = csv.reader(strict, separator)
-  layout = read_headings(next_cells(edit reader) else return [], labels)
-  var rows = List<Row>()
+  var found = Sheet {}
+  layout = read_headings(next_cells(edit reader) else return found, labels)
+  found.warn(reader.row_number, layout.tall_cells(reader.row))
   while next_cells(edit reader) is some(cells) {
-    if cells.any(cell => not cell.is_empty()) { rows.push(layout.row(reader.row_number, cells)) }
+    tall = layout.tall_cells(reader.row)
+    found.warn(reader.row_number, tall.filter(it => not layout.is_fixed(it.at)))
+    fixed = tall.filter(it => layout.is_fixed(it.at))
+    if cells.any(cell => not cell.is_empty()) or not fixed.is_empty() {
+      found.rows.push(layout.row(reader.row_number, cells, fixed))
+    }
   }
 
-  rows
+  found
+}
+
+fn Sheet.warn(edit self, row_number: Int, cells: [TallCell]) {
+  for cell in cells {
+    @warnings.push("Row {row_number}'s {cell.text()}. {quote_hint}.")
+  }
 }
 
 fn next_cells(edit reader: csv.Reader) -> List<Text>? {
@@ -130,7 +156,29 @@ fn find_heading(keys: [Text], spellings: [Text], labels: Set<Key>) -> Int? {
   spellings.filter(it => not labels.has(it)).filter_map(it => keys.find(it)).first()
 }
 
-fn Layout.row(self, number: Int, cells: [Text]) -> Row {
+fn Layout.is_fixed(self, at: Int) -> Bool { [@sku, @name, @category].has(at) }
+
+// It needs them untrimmed, since a quote at the end of a line swallows the next row too.
+fn Layout.tall_cells(self, cells: [Text]) -> List<TallCell> {
+  var tall = List<TallCell>()
+  for at, cell in cells {
+    lines = line_count(cell)
+    if lines > 1 { tall.push(TallCell { at, column: @column_name(at), lines }) }
+  }
+
+  tall
+}
+
+fn Layout.column_name(self, at: Int) -> Text {
+  heading = cell_at(@headings, at)
+  if heading.is_empty() or line_count(heading) > 1 { "column {at + 1}" } else { heading }
+}
+
+fn line_count(cell: Str) -> Int {
+  1 + cell.replace("\r\n", "\n").bytes.count(byte => byte is '\n' | '\r')
+}
+
+fn Layout.row(self, number: Int, cells: [Text], tall_cells: List<TallCell>) -> Row {
   values = @columns.map(column => Value {
     label: column.label,
     text: column.measured(cell_at(cells, column.at)),
@@ -143,6 +191,7 @@ fn Layout.row(self, number: Int, cells: [Text]) -> Row {
     path: read_path(cell_at(cells, @category)),
     values: values.filter(value => not value.text.is_empty()),
     has_stray_cells: @has_stray_cells(cells),
+    tall_cells,
   }
 }
 

@@ -97,6 +97,11 @@ view PlanSummary(plan: Plan) {
       for reason in plan.report.skipped row_height 22 { <li>{reason}</li> }
     </ul>
   }
+  if not plan.warnings.is_empty() {
+    <ul class="warnings warning">
+      for at, warning in plan.warnings key at row_height 22 { <li>{warning}</li> }
+    </ul>
+  }
   if not plan.report.updated.is_empty() { <Verdict forecast={:allowed(plan.effect)}/> }
   <ul class="arrivals">
     for path, found in plan.arrivals key path {
