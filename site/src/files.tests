@@ -1,6 +1,6 @@
-import test_tabs { css, open_tab }
+import test_tabs { BrowserTab, css, open_tab }
 import ./app
-import ./steps { progress, seen, show }
+import ./steps { add_products, exported, open_empty, preview_paste, progress, seen, show }
 
 with test_tabs
 
@@ -68,4 +68,43 @@ test "a saved catalog that can't be read is reported" {
   tab = open_tab("/")
   tab.store(:local, "catalog", "damaged")
   expect seen(tab, "main .alert").contains("can't be read")
+}
+
+fn delete_every_product(tab: BrowserTab) {
+  show(tab, "Products")
+  tab.click(css("thead [type=checkbox]"))
+  tab.click("Delete selected")
+}
+
+test "an old export brings a deleted product back, and replaces no other" {
+  set_time_limit(120s)
+  tab = open_empty()
+  add_products(tab, "Name,Category\nChair,Seats")
+  earlier = exported(tab).join("\n")
+  delete_every_product(tab)
+  tab.reload()
+  add_products(tab, "Name,Category\nLamp,Lamps")
+  preview_paste(tab, earlier)
+  expect seen(tab, ".stats dd") == "1 | 0 | 0 | 0"
+  tab.click("Add to catalog")
+  expect exported(tab)[1..] == ["P-0002,Lamp,Lamps,", "P-0001,Chair,Seats,"]
+}
+
+test "a backup remembers a deleted product's SKU" {
+  set_time_limit(120s)
+  tab = open_empty()
+  add_products(tab, "SKU,Name\np-0001,Chair")
+  delete_every_product(tab)
+  tab.click("Export")
+  tab.click("Backup, with fields (JSON)")
+
+  other = open_tab("/", browser: "laptop")
+  other.add_file("backup.json", "application/json", tab.downloads()[0].body)
+  other.click("Open")
+  other.type(css("input[type=file]"), "backup.json")
+
+  // A catalog with nothing in it opens on the paste dialog.
+  other.paste("Rows", "Name\nLamp")
+  other.click("Add to catalog")
+  expect exported(other)[1..] == ["P-0002,Lamp,All products,"]
 }
