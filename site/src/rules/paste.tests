@@ -1,3 +1,4 @@
+import json
 import ./change { changed }
 import ./small_shop { garden, lamps, lanterns }
 
@@ -105,4 +106,35 @@ test "a path from the top moves a product out of a category of the same name" {
   top = shop.add_category(root, "Lamps")
   _ = add_rows(edit shop, sheet.read("SKU,Category\narc,Lamps"), root)
   expect shop.products["arc"].category == top
+}
+
+type SkuStep = make_up | paste(Place) | delete(Place) | reload
+
+test "a made-up SKU is one that the catalog has never had" (steps: List<SkuStep>) {
+  given: List<Text> = [
+    "P-0001",
+    "p-0002",
+    "p-0004",
+    "P-3",
+    "P-9999",
+    "P-{Int.max_value()}",
+    "p-{"9".repeat(40)}",
+  ]
+  var shop = Catalog(), had = Set<Text>()
+  for at, step in steps {
+    match step {
+      :make_up => {
+        [sku] =
+          add_rows(edit shop, sheet.read("Name\nLamp {at}"), root).added else panic("it's new")
+        expect not had.has(sku.lower_ascii())
+      }
+      :paste(place) =>
+        shop = changed(shop, :paste(sheet.read("SKU,Name\n{given[place]},Mat"), root))
+      :delete(count) =>
+        shop = changed(shop, :remove_products(shop.products.keys().reversed().first_items(count)))
+      :reload => shop = json.decode<Catalog>(json.encode(shop))
+    }
+
+    for sku, _ in shop.products { had.add(sku.lower_ascii()) }
+  }
 }
