@@ -204,12 +204,13 @@ fn expect_true_preview(effect: Impact, before: PlainShop, after: PlainShop) {
 }
 
 fn expect_true_offer(shop: Catalog, id: CategoryId, heir: CategoryId) {
-  var offered = changed(shop, :merge(id, heir, false))
+  var offered = change.carried_out(shop, :merge(id, heir, false))
   for kept in merger.kept_fields(shop.tree, id, heir) {
     expect not offered.tree.categories[kept.category].fields.has(kept.own.name)
     offered.attach(kept.category, kept.own)
   }
 
+  offered.note_uses()
   expect offered == changed(shop, :merge(id, heir, true))
 }
 
