@@ -150,6 +150,9 @@ refused, where each product is, which values are in use, and what the preview sa
   nothing, and nor does a bare number that the product already has in some unit. A path can begin
   at any category whose name is unique. If it's the end of its product's path, and doesn't begin at
   a top-level category, the product stays. For a new product, that's the open category's path.
+- A new product with no SKU gets the P- number after the highest that the catalog has ever had,
+  made up or pasted, in either case. That's saved, and goes with a backup. An older save goes on
+  from the highest that it has. Undoing a paste frees its SKUs, and a new catalog starts at P-0001.
 - An unclosed quote joins the rows up to the next quote, such as an inch mark, into one cell. So a
   row is skipped if its SKU, name or category has a line break, even at its start or end. Any other
   cell, or a heading, keeps its line break and gets a warning. Either way, the dialog gives the row,

@@ -108,3 +108,14 @@ test "a backup remembers a deleted product's SKU" {
   other.click("Add to catalog")
   expect exported(other)[1..] == ["P-0002,Lamp,All products,"]
 }
+
+test "a new catalog's SKUs start afresh" {
+  tab = open_empty()
+  add_products(tab, "Name\nChair")
+  delete_every_product(tab)
+  tab.click("Open")
+  tab.click("An empty catalog")
+  tab.paste("Rows", "Name\nLamp")
+  tab.click("Add to catalog")
+  expect exported(tab)[1..] == ["P-0001,Lamp,All products,"]
+}

@@ -37,7 +37,7 @@ pub action restore_backup(file: File) {
 action replace_catalog(other: Catalog, news: Text) {
   skip if running
 
-  if not workspace.is_sample and workspace.shop != Catalog() {
+  if not workspace.is_sample and not workspace.shop.is_empty() {
     detail =
       "Its categories, fields and products will go. You can undo that until you leave the page."
     if not await dialog.confirm(
@@ -52,7 +52,7 @@ action replace_catalog(other: Catalog, news: Text) {
 
   workspace.apply(:replace(other), news)
   workspace.go_to(root)
-  if other == Catalog() { dialogs.open(:paste(root)) }
+  if other.is_empty() { dialogs.open(:paste(root)) }
 }
 
 pub fn start_empty() { replace_catalog(Catalog(), "Started an empty catalog.") }

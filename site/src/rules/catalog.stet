@@ -1,17 +1,27 @@
 import json { Json }
 import ./field { Field, Fields, Key }
 import ./merger { Merger, merged }
+import ./numbering
 import ./refusal { Refusal }
 import ./product { Product, Sku }
 import ./taxonomy { CategoryId, Taxonomy }
 
-pub type Catalog { pub readonly tree: Taxonomy, pub readonly products: Map<Sku, Product> }
+pub type Catalog {
+  pub readonly tree: Taxonomy,
+  pub readonly products: Map<Sku, Product>,
+  highest_deleted: Sku = "P-0000",
+}
   // A product is listed once and names one category, so this puts it in exactly one.
   claim every _, listed in @products { @tree.has(listed.category) }
 
 pub Catalog is Json
 
 pub fn Catalog.new() -> Catalog { Catalog { tree: Taxonomy(), products: Map() } }
+
+pub fn Catalog.is_empty(self) -> Bool { @products.is_empty() and @tree == Taxonomy() }
+
+// The highest P- number that it has ever had.
+pub fn Catalog.highest_sku(self) -> Sku { numbering.highest(@highest_deleted, @products.keys()) }
 
 // The products that are in the category itself.
 pub fn Catalog.skus_in(self, id: CategoryId) -> List<Sku> {
@@ -125,6 +135,7 @@ pub fn Catalog.put(edit self, sku: Sku, take listed: Product) {
 
 pub fn Catalog.remove_products(edit self, skus: [Sku]) {
   removed = Set.of(skus)
+  @highest_deleted = numbering.highest(@highest_deleted, skus)
   @products.retain((sku, _) => not removed.has(sku))
 }
 

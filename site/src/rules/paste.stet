@@ -1,6 +1,7 @@
 // Brings a sheet's rows into the catalog.
 import ./catalog { Catalog, Schema }
 import ./field { Key, has_same_key, key_of, known_key }
+import ./numbering
 import ./product { Product, Sku, Value }
 import ./sheet { Row }
 import ./taxonomy { CategoryId, Taxonomy, root }
@@ -71,7 +72,7 @@ type Index {
   by_sku: Map<Key, Sku> = Map(),
   by_name: Map<Key, List<Sku>> = Map(),
   taken: Set<Key>,
-  last_number: Int = 0,
+  last_sku: Sku,
 }
 
 // It knows each of the catalog's products, and none by another's SKU or name.
@@ -94,7 +95,11 @@ spec fn Index.is_true_of(self, shop: Catalog) -> Bool {
 fn Index.new(shop: Catalog, rows: [Row]) -> Index {
   claim result.covers(shop)
 
-  var index = Index { taken: Set.of(rows.map(row => key_of(row.sku))) }
+  var index = Index {
+    taken: Set.of(rows.map(row => key_of(row.sku))),
+    last_sku: shop.highest_sku(),
+  }
+
   for sku, listed in shop.products {
     invariant index.is_true_of(shop)
     invariant every done, _ in shop.products { _rest.has(done) or index.knows(done) }
@@ -162,12 +167,11 @@ fn Index.find(self, row: Row) -> Sku? {
 }
 
 fn Index.new_sku(edit self) -> Sku {
-  claim not @knows(result) and identical(self, Index { ..old self, last_number: @last_number })
+  claim not @knows(result) and identical(self, Index { ..old self, last_sku: @last_sku })
 
   loop {
-    @last_number += 1
-    sku = "P-{@last_number.zero_pad(4)}"
-    if not @taken.has(key_of(sku)) { return sku }
+    @last_sku = numbering.next(@last_sku)
+    if not @taken.has(key_of(@last_sku)) { return @last_sku }
   }
 }
 

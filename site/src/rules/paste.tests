@@ -138,3 +138,11 @@ test "a made-up SKU is one that the catalog has never had" (steps: List<SkuStep>
     for sku, _ in shop.products { had.add(sku.lower_ascii()) }
   }
 }
+
+test "an older save goes on from its highest P- number, even if that's deleted first" {
+  saved = json.encode(pasted("SKU,Name\np-0012,Mat\nP-0007,Rug\nP-99x,Pot\nQ-0500,Pan").0)
+  (older, some(_)) = saved.cut_text(`,"highest_deleted"`) else panic("it's the last member")
+  var shop = json.decode<Catalog>(older + "}")
+  if each(false, true) { shop.remove_products(["p-0012"]) }
+  expect add_rows(edit shop, sheet.read("Name\nLamp\nVase"), root).added == ["P-0013", "P-0014"]
+}
