@@ -1,7 +1,9 @@
 import csv
 import test_tabs { css, open_tab }
 import ./app
-import ./steps { exported, open_at, open_empty, preview_paste, progress, seen }
+import ./steps {
+  add_field, add_products, exported, open_at, open_empty, preview_paste, progress, seen,
+}
 
 with test_tabs
 
@@ -70,4 +72,21 @@ test "a value of several lines is kept, with a warning" {
   tab.click("Add to catalog")
   expect csv.rows(exported(tab).join("\n"), ',')[1]
     == ["B1", "Rug", "All products", "Care: Shake out.\nKeep dry."]
+}
+
+test "a bare number that leaves a wrong unit in place says so, and one with a unit mends it" {
+  set_time_limit(120s)
+  tab = open_empty()
+  add_products(tab, "SKU,Name,Category,Width\nD1,Desk,Desks,120 kg\nD2,Bench,Desks,90 cm")
+  add_field(tab, "Desks", "Width", unit: "centimeters")
+  preview_paste(tab, "SKU,Width\nD1,120\nD2,90")
+  expect seen(tab, ".warnings li")
+    == "Row 2: Desk's Width stays 120 kg. Giving a unit, as in 120 cm, replaces it."
+  tab.click("Add to catalog")
+  expect progress(tab) == "1 of 2 products complete"
+
+  preview_paste(tab, "SKU,Width (cm)\nD1,120")
+  expect seen(tab, ".warnings li") == ""
+  tab.click("Add to catalog")
+  expect exported(tab)[1] == "D1,Desk,Desks,120 cm," and progress(tab) == "2 of 2 products complete"
 }
