@@ -1,7 +1,9 @@
+import ./builders { number }
 import ./field { Field }
 import ./field_form { FieldForm }
 import ./small_shop
 import ./taxonomy { root }
+import ./units { Quantity, Unit }
 
 fn pasted(shop: Catalog, text: Str) -> Catalog { changed(shop, plan(shop, text, root).change) }
 
@@ -51,4 +53,21 @@ test "a quote in the headings is warned of too, and so is each of a row's cells"
     "Row 2 is skipped, since its SKU has 2 lines and its Name has 3 lines. A quote may be unclosed.",
   ]
   expect made.warnings == ["Row 2's Care has 2 lines. A quote may be unclosed."]
+}
+
+test "under a field with a unit, a pasted number takes effect or gets a warning, and never both" {
+  (had, unit, amount) = (each(Unit.all), each(Unit.all), each(120, 90))
+  var shop = pasted(Catalog(), "SKU,Name,Category,Width\nD1,Desk,,120 {had.symbol}\nD2,Bench,Desks")
+  shop = changed(shop, :attach(shop.products["D2"].category, number("Width", unit)))
+
+  // The field and the name that count are the ones that the row gives it.
+  made = plan(shop, "SKU,Name,Category,WIDTH\nD1,Table,Desks,{amount}", root)
+  stored = changed(shop, made.change).products["D1"].values["width"].text
+  if unit == :plain or Quantity.read(stored) == Quantity.read("{amount} {unit.symbol}") {
+    expect made.warnings.is_empty()
+  } else {
+    expect made.warnings == [
+      "Row 2: Table's Width stays {stored}. Giving a unit, as in 120 {unit.symbol}, replaces it.",
+    ]
+  }
 }
