@@ -150,6 +150,8 @@ refused, where each product is, which values are in use, and what the preview sa
   nothing, and nor does a bare number that the product already has in some unit. A path can begin
   at any category whose name is unique. If it's the end of its product's path, and doesn't begin at
   a top-level category, the product stays. For a new product, that's the open category's path.
+- If a bare number changes nothing, and the product's field has a unit other than its value's, the
+  dialog names the product, the field and the value that stays. Giving a unit replaces it.
 - A new product with no SKU gets the P- number after the highest that the catalog has ever had,
   made up or pasted, in either case. That's saved, and goes with a backup. An older save goes on
   from the highest that it has. Undoing a paste frees its SKUs, and a new catalog starts at P-0001.

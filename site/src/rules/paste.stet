@@ -1,6 +1,6 @@
 // Brings a sheet's rows into the catalog.
 import ./catalog { Catalog, Schema }
-import ./field { Key, has_same_key, key_of, known_key }
+import ./field { Fields, Key, has_same_key, key_of, known_key }
 import ./numbering
 import ./product { Product, Sku, Value }
 import ./sheet { Row }
@@ -9,7 +9,7 @@ import ./units { Quantity }
 
 part lemmas/paste
 
-pub data Report { added: List<Sku> = [], updated: List<Sku> = [], skipped: List<Text> = [] }
+pub data Report { added: List<Sku> = [], updated: List<Sku> = [], skipped: List<Text> = [], warnings: List<Text> = [] }
 
 // A row updates the product that has its SKU, or if it has none, its name. A new product with no
 // category goes in `home`.
@@ -30,7 +30,7 @@ pub fn add_rows(edit shop: Catalog, rows: [Row], home: CategoryId) -> Report {
     first_rows[sku] = row.number
     if shop.products.has(sku) { report.updated.push(sku) } else { report.added.push(sku) }
     spec so_far = shop
-    shelves.stock(edit shop, sku, row, home)
+    report.warnings.append(shelves.stock(edit shop, sku, row, home))
     proof one_more_row(shop, so_far, old shop, rows, at, sku)
   }
 
@@ -183,7 +183,8 @@ type Shelves {
   schema: Schema = Map(),
 }
 
-fn Shelves.stock(edit self, edit shop: Catalog, sku: Sku, row: Row, home: CategoryId) {
+// Returns the row's warnings.
+fn Shelves.stock(edit self, edit shop: Catalog, sku: Sku, row: Row, home: CategoryId) -> List<Text> {
   claim if succeeds { is_stocking_of(shop, old shop, sku, row) }
 
   var listed = shop.products.get(sku) else Product { name: row.name, category: home }
@@ -194,16 +195,22 @@ fn Shelves.stock(edit self, edit shop: Catalog, sku: Sku, row: Row, home: Catego
   }
 
   fields = @schema.get_or_insert_by(listed.category, () => shop.tree.fields(listed.category))
+  var warnings = List<Text>()
   spec placed = listed
   for value in row.values {
     invariant every key: Key {
       has_cell_for(row, key) or identical(listed.values.get(key), placed.values.get(key))
     }
 
-    if not repeats_amount(listed, value) { listed.enter(value.label, value.text, fields) }
+    if not repeats_amount(listed, value) {
+      listed.enter(value.label, value.text, fields)
+    } else if unit_warning(listed, key_of(value.label), fields) is some(warning) {
+      warnings.push("Row {row.number}: {warning}")
+    }
   }
 
   shop.put(sku, listed)
+  warnings
 }
 
 // Whether a bare number is one that the product has already. An old sheet's 40 meant 40 cm, and
@@ -215,6 +222,15 @@ fn repeats_amount(listed: Product, value: Value) -> Bool {
     and Quantity.read(kept.text) is some(known)
     and known.unit != :plain
     and known.amount == bare.amount
+}
+
+// If the value that stays isn't in its field's unit, repeating it may have been a correction.
+fn unit_warning(listed: Product, key: Key, fields: Fields) -> Text? {
+  (applied, kept) = (try fields.get(key), try listed.values.get(key))
+  (unit, known) = (try applied.unit(), try Quantity.read(kept.text))
+  if known.unit == unit { return none }
+  example = Quantity { amount: known.amount, unit }.text()
+  "{listed.name}'s {applied.name} stays {kept.text}. Giving a unit, as in {example}, replaces it."
 }
 
 // Adds whichever of the path's categories are missing.

@@ -44,7 +44,7 @@ fn plan(shop: Catalog, text: Str, home: CategoryId) -> Plan {
   Plan {
     change: :paste(rows, home),
     report,
-    warnings,
+    warnings: warnings + report.warnings,
     arrivals: found.group_by(finding => after.tree.path(finding.category)),
     new_categories: after.tree.categories.size - shop.tree.categories.size,
     set_aside_labels: audit.set_aside(after, found).group_by(entry => entry.label).keys(),
