@@ -60,3 +60,29 @@ test "a shoe size that got a unit while it was away returns bare, even after a r
   expect exported(tab)[1..] == ["P-0002,Longboard,Boards,101.6 cm,", "P-0001,Clog,Shoes,40,"]
   expect progress(tab) == "2 of 2 products complete"
 }
+
+test "a number field rounds to six places before its limits, whether that's pasted or typed" {
+  set_time_limit(120s)
+  tab = open_empty()
+  add_products(tab, "SKU,Name,Category\nD1,A,Desks\nM1,Mat,Misc")
+  add_field(tab, "Desks", "Width", unit: "inches", most: "40")
+  add_field(tab, "Misc", "Width")
+  go_to(tab, "Desks")
+  add_products(
+    tab,
+    "Name,Width\nA,39.37007874\nB,12.300000000000001\nC,40.0000004\nD,40.0000005\nMat,39.37007874",
+  )
+  expect exported(tab)[1..] == [
+    "D1,A,Desks,39.370079 in,",
+    "P-0001,B,Desks,12.3 in,",
+    "P-0002,C,Desks,40 in,",
+    "P-0003,D,Desks,,Width: 40.0000005 in",
+    "M1,Mat,Misc,39.37007874,",
+  ]
+
+  show(tab, "Gaps")
+  expect seen(tab, "tbody td:nth-child(4)") == "40.0000005 in is more than 40 in"
+  tab.type("Width of D", "39.9999985")
+  tab.press("enter")
+  expect exported(tab)[4] == "P-0003,D,Desks,39.999999 in,"
+}
