@@ -50,3 +50,19 @@ test "an objection says what's wrong" {
   expect objection("2 cm", number("Seats", :plain)) == "should have no unit"
   expect objection("B22", choice("Bulb", ["E27", "E14"])) == "isn't one of E27, E14"
 }
+
+test "a number field shows the nearest millionth, and any text keeps every digit" (drawn: u32) {
+  (millionths, tail) = (each(Int(drawn), 0, 999_999), each("1", "4{"9".repeat(30)}", "5", "96"))
+  (sign, point) = (each("", "-"), each(".", ","))
+  typed = "{sign}{millionths / 1_000_000}{point}{(millionths % 1_000_000).zero_pad(6)}{tail}"
+  nearest = millionths + (if tail < "5" { 0 } else { 1 })
+  due = Quantity {
+    amount: units.Amount.units(if sign == "" { nearest } else { -nearest }),
+    unit: :inch,
+  }
+
+  fields = fields_of([number("Width", :inch, least: due.amount, most: due.amount)])
+  product = lamp([("Width", typed)], fields)
+  expect product.shown("width", fields) == due.text()
+  expect product.shown("width", fields_of([Field { name: "Width" }])) == "{typed} in"
+}

@@ -56,3 +56,7 @@ test "a heading's unit isn't added to words, or to figures in another unit" {
   cell = each("n/a", "-", "x", "E27", "5 ft 2", "5'2", "50%")
   expect read("Name\tWidth (mm)\nA\t{cell}")[0].values[0].text == cell
 }
+
+test "a heading's unit rounds nothing" {
+  expect read("Name,Width (in)\nDesk,39.37007874")[0].values[0].text == "39.37007874 in"
+}

@@ -64,3 +64,8 @@ test "each conversion agrees with the published factors, to the places that are 
     }
   }
 }
+
+test "rounding hides no mistake in the later places, and can't overflow" {
+  text = each("1.2345678-9", "1.2345678.9", "1,234,567", "1.234,56789", "9223372036854.7758075")
+  expect Quantity.read(text) is none
+}
