@@ -144,6 +144,8 @@ refused, where each product is, which values are in use, and what the preview sa
   new unit, and never from a move or another edit of the field. It then acts just as one that was
   pasted with that unit. But if it was ever in use bare, as a shoe size is, a field that allows it
   bare still gets it bare. A number from a save that didn't record that counts as having been.
+- A number field rounds a value to six decimal places, halves away from zero, before it checks its
+  limits, which are rounded in the same way. The value keeps all its places, and any text shows them.
 - `1,250` isn't read as a number, since it could mean two.
 - Values that include a code, such as 007 or an ISBN, suggest text or a list, and not a number.
 - A pasted row updates the product with its SKU, or if it has no SKU, its name. Blank cells change

@@ -160,6 +160,8 @@ pub fn Product.enter(edit self, label: Str, typed: Str, fields: Fields) {
 // Writes the field's unit after a bare number. Otherwise a move could turn 120 cm into 120 mm.
 pub fn with_unit(text: Str, applied: Field) -> Text {
   if applied.unit() is some(unit) and Quantity.read(text) is some(bare) and bare.unit == :plain {
+    // Rounding is for a number field to do, so the text keeps all its places.
+    if not units.is_exact(text) { return "{text} {unit.symbol}" }
     return Quantity { amount: bare.amount, unit }.text()
   }
 

@@ -1,4 +1,4 @@
-// Numbers with units. They're compared exactly, and only rounded to be shown.
+// Numbers with units. They're read to six decimal places, and then compared exactly.
 import json { Json }
 import unicode
 
@@ -54,7 +54,22 @@ fn read_amount(digits: Str) -> Amount? {
     return none
   }
 
-  Amount.read(digits.replace(",", "."))
+  number = digits.replace(",", ".")
+  Amount.read(number) else rounded(number)
+}
+
+// Halves go away from zero, so the seventh place decides.
+fn rounded(number: Str) -> Amount? {
+  (whole, some(fraction)) = number.cut('.') else return none
+  if fraction.size <= Amount.places or not fraction.bytes.all(it => it.is_digit()) { return none }
+  cut = try Amount.read("{whole}.{fraction.first_bytes(Amount.places)}")
+  if fraction[Amount.places] < '5' { return cut }
+  cut.checked_add(Amount.units(if whole.starts_with("-") { -1 } else { 1 }))
+}
+
+// Whether a bare number is read with no rounding.
+pub fn is_exact(number: Str) -> Bool {
+  Amount.read(unicode.trim(number).replace(",", ".")) is not none
 }
 
 // Two quantities of one dimension compare as their magnitudes do.
