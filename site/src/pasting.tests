@@ -90,3 +90,25 @@ test "a bare number that leaves a wrong unit in place says so, and one with a un
   tab.click("Add to catalog")
   expect exported(tab)[1] == "D1,Desk,Desks,120 cm," and progress(tab) == "2 of 2 products complete"
 }
+
+fn long_path(letter: Str, levels: Size) -> Text {
+  List.filled_by(levels, at => "{letter}{at + 1}").join(" > ")
+}
+
+test "a row that would make a category below level 100 is skipped, and changes nothing" {
+  set_time_limit(120s)
+  tab = open_empty()
+  preview_paste(
+    tab,
+    "Name,Category\nB,{long_path("b", 101)}\nC,{long_path("c", 5000)}\nA,{long_path("a", 100)}",
+  )
+  expect seen(tab, ".stats dd") == "1 | 0 | 100 | 2"
+  reason = "is too deep, since it would make a category deeper than level 100."
+  expect seen(tab, ".skipped li") == "Row 2 {reason} | Row 3 {reason}"
+  tab.click("Add to catalog")
+  expect exported(tab)[1..] == ["P-0001,A,{long_path("a", 100)},"]
+  expect tab.texts(css(".category-row .name"))[1..].join(" > ") == long_path("a", 100)
+
+  preview_paste(tab, "Name,Category\nD,a100 > Extra")
+  expect seen(tab, ".stats dd") == "0 | 0 | 0 | 1" and seen(tab, ".skipped li") == "Row 2 {reason}"
+}
