@@ -15,6 +15,7 @@ pub data Report { added: List<Sku> = [], updated: List<Sku> = [], skipped: List<
 // category goes in `home`.
 pub fn add_rows(edit shop: Catalog, rows: [Row], home: CategoryId) -> Report {
   claim if succeeds { is_paste_of(shop, old shop, rows) }
+  claim adds_nothing_too_deep(shop.tree, old shop.tree)
 
   var report = Report {}, index = Index(shop, rows), shelves = Shelves { known: shop.tree }
   var first_rows = Map<Sku, Int>()
@@ -51,6 +52,10 @@ pub spec fn is_paste_of(after: Catalog, before: Catalog, rows: [Row]) -> Bool {
           or any row in rows { is_about(row, sku, was) and has_cell_for(row, key) }
       }
   }
+}
+
+spec fn adds_nothing_too_deep(after: Taxonomy, before: Taxonomy) -> Bool {
+  every id, category in after.categories { before.has(id) or category.depth <= 100 }
 }
 
 pub spec fn is_about(row: Row, sku: Sku, listed: Product) -> Bool {
