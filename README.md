@@ -168,6 +168,9 @@ refused, where each product is, which values are in use, and what the preview sa
   a field or value of that name. In a sheet of one column, commas are part of the text.
 - A category is crowded above 12 products of its own, which you can change. A field divides it well
   if at most three quarters of them stay together.
+- A top-level category is at level 1. A pasted row that would make one deeper than level 100 is
+  skipped, and changes nothing. Nothing else has that limit, and a row may name a deeper category
+  that's already there.
 - The map draws twelve levels below the open category.
 - A browser stores about 5 MB, and the page says so if a save fails. It has been tried with 3,000
   products.

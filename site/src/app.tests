@@ -1,5 +1,7 @@
+import json
 import test_tabs { css, open_tab }
-import ./steps { go_to, open_at, pick, seen, show }
+import ./rules/sample
+import ./steps { add_products, go_to, open_at, pick, seen, show }
 
 with test_tabs
 
@@ -69,10 +71,14 @@ test "no run of clicks and keys makes the page panic" {
 
 test "every section and the move dialog are drawn, even for hundreds of levels" {
   set_time_limit(120s)
+
+  // Only pasting has a limit, so moves or an older save can still go this deep.
+  var shop = sample.shop(), id = sample.category("Rugs")
+  for _ in 0..each(10, 11, 400) { id = shop.add_category(id, "Small") }
+  _ = shop.add_category(id, "Mats")
   tab = open_tab("/")
-  tab.click("Paste products")
-  tab.paste("Rows", "Name,Category\nMat,Rugs > {"Small > ".repeat(each(10, 11, 400))}Mats")
-  tab.click("Add to catalog")
+  tab.store(:local, "catalog", json.encode(shop))
+  add_products(tab, "Name,Category\nMat,Mats")
   for section in ["Fields", "Products", "Gaps", "Set aside", "Map"] { show(tab, section) }
 
   // Each of the 56 products has a square, or is counted in a box that's drawn closed.

@@ -47,7 +47,11 @@ test "a category cell that's full of > doesn't break the page" {
   set_time_limit(120s)
   tab = open_tab("/")
   tab.click("Paste products")
-  tab.paste("Rows", "Name,Category\nBench,{"<p>Oak</p>".repeat(150)}")
+  tab.paste(
+    "Rows",
+    "Name,Category\nBench,{"<p>Oak</p>".repeat(150)}\nStool,{"<p>Oak</p>".repeat(50)}",
+  )
+  expect seen(tab, ".stats dd") == "1 | 0 | 100 | 1"
   tab.click("Add to catalog")
   tab.reload()
   expect progress(tab) == "47 of 56 products complete"

@@ -9,7 +9,15 @@ import ./units { Quantity }
 
 part lemmas/paste
 
-pub data Report { added: List<Sku> = [], updated: List<Sku> = [], skipped: List<Text> = [], warnings: List<Text> = [] }
+// A top-level category is at level 1.
+const max_level = 100
+
+pub data Report {
+  added: List<Sku> = [],
+  updated: List<Sku> = [],
+  skipped: List<Text> = [],
+  warnings: List<Text> = [],
+}
 
 // A row updates the product that has its SKU, or if it has none, its name. A new product with no
 // category goes in `home`.
@@ -22,17 +30,23 @@ pub fn add_rows(edit shop: Catalog, rows: [Row], home: CategoryId) -> Report {
   for at, row in rows {
     invariant index.covers(old shop)
     invariant is_paste_of(shop, old shop, rows)
+    invariant adds_nothing_too_deep(shop.tree, old shop.tree)
 
-    sku = index.sku_for(row, first_rows) catch Skipped(skipped) {
+    spec so_far = shop
+    (known, category) = {
+      found = index.product_for(row, first_rows)
+      current = if found is some(it) { shop.products[it].category } else { home }
+      (found, shelves.category_for(edit shop, row.path, current))
+    } catch Skipped(skipped) {
       report.skipped.push("Row {row.number} {skipped.reason}.")
       continue
     }
 
+    sku = known else index.enroll(row)
     first_rows[sku] = row.number
     if shop.products.has(sku) { report.updated.push(sku) } else { report.added.push(sku) }
-    spec so_far = shop
-    report.warnings.append(shelves.stock(edit shop, sku, row, home))
-    proof one_more_row(shop, so_far, old shop, rows, at, sku)
+    report.warnings.append(shelves.stock(edit shop, sku, row, category))
+    proof one_more_row(shop, so_far, old shop, rows, at, sku, category)
   }
 
   report
@@ -131,15 +145,18 @@ fn Index.add(edit self, sku: Sku, name: Str) {
   @taken.add(key_of(sku))
 }
 
-fn Index.sku_for(edit self, row: Row, first_rows: Map<Sku, Int>) -> Sku {
+// It's none if the row's product is new.
+fn Index.product_for(self, row: Row, first_rows: Map<Sku, Int>) -> Sku? {
   claim every shop: Catalog {
-    if (old self).covers(shop) {
-      @covers(shop)
-        and if succeeds and shop.products.get(result) is some(listed) {
-          is_about(row, result, listed)
-        }
+    if @covers(shop)
+        and succeeds
+        and result is some(sku)
+        and shop.products.get(sku) is some(listed) {
+      is_about(row, sku, listed)
     }
   }
+
+  claim if succeeds and result is none { row.sku.is_empty() or not @knows(row.sku) }
 
   if not row.tall_cells.is_empty() {
     cells = row.tall_cells.map(it => "its {it.text()}").join(" and ")
@@ -156,6 +173,16 @@ fn Index.sku_for(edit self, row: Row, first_rows: Map<Sku, Int>) -> Sku {
   }
 
   if row.name.is_empty() { fail Skipped { reason: "has no name" } }
+  none
+}
+
+fn Index.enroll(edit self, row: Row) -> Sku {
+  claim every shop: Catalog {
+    if (old self).covers(shop) and (row.sku.is_empty() or not (old self).knows(row.sku)) {
+      @covers(shop) and not shop.products.has(result)
+    }
+  }
+
   sku = if row.sku.is_empty() { @new_sku() } else { row.sku }
   @add(sku, row.name)
   sku
@@ -188,16 +215,35 @@ type Shelves {
   schema: Schema = Map(),
 }
 
-// Returns the row's warnings.
-fn Shelves.stock(edit self, edit shop: Catalog, sku: Sku, row: Row, home: CategoryId) -> List<Text> {
-  claim if succeeds { is_stocking_of(shop, old shop, sku, row) }
+// Where a path puts a product that's in `current`.
+fn Shelves.category_for(
+  edit self,
+  edit shop: Catalog,
+  path: List<Text>,
+  current: CategoryId,
+) -> CategoryId {
+  claim identical(shop.products, old shop.products) and shop.tree.extends(old shop.tree)
+  claim adds_nothing_too_deep(shop.tree, old shop.tree)
+  claim if succeeds and path.is_empty() { result == current }
 
-  var listed = shop.products.get(sku) else Product { name: row.name, category: home }
+  if path.is_empty() or is_short_for(path, current, @known) { return current }
+  @by_path.get_or_insert_by(path, () => category_at(edit shop, path, @known))
+}
+
+// Returns the row's warnings.
+fn Shelves.stock(
+  edit self,
+  edit shop: Catalog,
+  sku: Sku,
+  row: Row,
+  category: CategoryId,
+) -> List<Text> {
+  claim identical(shop.tree, old shop.tree)
+  claim if succeeds { is_stocking_of(shop, old shop, sku, row, category) }
+
+  var listed = shop.products.get(sku) else Product { name: row.name, category }
   if not row.name.is_empty() { listed.name = row.name }
-  if not row.path.is_empty() and not is_short_for(row.path, listed.category, @known) {
-    listed.category =
-      @by_path.get_or_insert_by(row.path, () => category_at(edit shop, row.path, @known))
-  }
+  listed.category = category
 
   fields = @schema.get_or_insert_by(listed.category, () => shop.tree.fields(listed.category))
   var warnings = List<Text>()
@@ -238,14 +284,24 @@ fn unit_warning(listed: Product, key: Key, fields: Fields) -> Text? {
   "{listed.name}'s {applied.name} stays {kept.text}. Giving a unit, as in {example}, replaces it."
 }
 
-// Adds whichever of the path's categories are missing.
+// Adds whichever of the path's categories are missing, or none if the last would be too deep.
 fn category_at(edit shop: Catalog, path: [Text], known: Taxonomy) -> CategoryId {
   claim identical(shop.products, old shop.products) and shop.tree.extends(old shop.tree)
+  claim adds_nothing_too_deep(shop.tree, old shop.tree)
 
   start = start_of(path[0], known)
   var id = start else root
-  for name in path[if start is none { 0 } else { 1 }..] {
-    id = shop.tree.child_named(id, name) else shop.add_category(id, name)
+  names = path[if start is none { 0 } else { 1 }..]
+  level = shop.tree.categories[id].depth + names.size
+  for name in names {
+    child = shop.tree.child_named(id, name)
+    if child is none and level > max_level {
+      fail Skipped {
+        reason: "is too deep, since it would make a category deeper than level {max_level}",
+      }
+    }
+
+    id = child else shop.add_category(id, name)
   }
 
   id
@@ -268,7 +324,13 @@ fn start_of(name: Str, tree: Taxonomy) -> CategoryId? {
   only
 }
 
-spec fn is_stocking_of(after: Catalog, before: Catalog, sku: Sku, row: Row) -> Bool {
+spec fn is_stocking_of(
+  after: Catalog,
+  before: Catalog,
+  sku: Sku,
+  row: Row,
+  category: CategoryId,
+) -> Bool {
   after.tree.extends(before.tree)
     and (every other: Sku {
       other == sku or identical(after.products.get(other), before.products.get(other))
@@ -276,7 +338,7 @@ spec fn is_stocking_of(after: Catalog, before: Catalog, sku: Sku, row: Row) -> B
     and if before.products.get(sku) is some(was) {
       after.products.get(sku) is some(now)
         and now.name == (if row.name.is_empty() { was.name } else { row.name })
-        and (now.category == was.category or not row.path.is_empty())
+        and now.category == category
         and every key: Key {
           has_cell_for(row, key) or identical(now.values.get(key), was.values.get(key))
         }

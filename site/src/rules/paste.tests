@@ -146,3 +146,29 @@ test "an older save goes on from its highest P- number, even if that's deleted f
   if each(false, true) { shop.remove_products(["p-0012"]) }
   expect add_rows(edit shop, sheet.read("Name\nLamp\nVase"), root).added == ["P-0013", "P-0014"]
 }
+
+test "a path is too deep just if it needs a new category below level 100, wherever it begins" {
+  (start, more) = (each(1, 98, 100, 102), each(0, 1, 2, 3, 99, 100))
+  var shop = Catalog(), id = root
+  for level in 1..=102 { id = shop.add_category(id, "a{level}") }
+  shop.put("mat", Product { name: "Mat", category: root })
+  before = copy shop
+
+  sku = each("mat", "")
+  report = add_rows(
+    edit shop,
+    sheet.read("SKU,Name,Category\n{sku},Rug,a{start}{">x".repeat(more)}"),
+    root,
+  )
+  if more > 0 and start + more > 100 {
+    expect shop == before and report.skipped.size == 1 and report.added + report.updated == []
+  } else {
+    [filed] = (report.added + report.updated) else panic("it isn't skipped")
+    expect shop.tree.lineage(shop.products[filed].category).size == 1 + start + more
+  }
+}
+
+test "a row that's too deep doesn't stop a later one about its product" {
+  report = pasted("Name,Category\nRug,{"x>".repeat(101)}\nRug,Rugs").1
+  expect report.added == ["P-0001"] and report.skipped.size == 1
+}
