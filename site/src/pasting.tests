@@ -116,3 +116,13 @@ test "a row that would make a category below level 100 is skipped, and changes n
   preview_paste(tab, "Name,Category\nD,a100 > Extra")
   expect seen(tab, ".stats dd") == "0 | 0 | 0 | 1" and seen(tab, ".skipped li") == "Row 2 {reason}"
 }
+
+test "on a small screen, each of the dialog's lists has room for its line" {
+  set_time_limit(120s)
+  tab = open_tab("/")
+  tab.resize(390, 700)
+  preview_paste(tab, "SKU,Name,Category,Width\nA1,\"Oslo\nsofa\"\nSE-101,,Patio,212")
+  for list in [".skipped", ".warnings", ".arrivals"] {
+    expect tab.bounding_box(css(list)).height >= tab.bounding_box(css("{list} li")).height
+  }
+}
