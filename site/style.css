@@ -88,7 +88,7 @@ dialog.modal { width: min(34rem, 100vw - 1rem); max-width: none; max-height: non
 dialog.modal.roomy { width: min(62rem, 100vw - 1rem) }
 .modal > form { display: flex; flex-direction: column; gap: 0; max-width: none; max-height: 92dvh }
 .modal h2 { padding: 1.1rem 1.4rem 0.6rem; font: 700 1.4rem var(--font-heading); overflow-wrap: anywhere }
-.modal-body { display: grid; grid-template-columns: minmax(0, 1fr); gap: 1rem; padding: 0.5rem 1.4rem 1.2rem; overflow: auto }
+.modal-body { display: grid; grid-template-columns: minmax(0, 1fr); grid-auto-rows: max-content; gap: 1rem; padding: 0.5rem 1.4rem 1.2rem; overflow: auto }
 .modal > form > footer { justify-content: end; margin: 0; padding: 0.8rem 1.4rem; border-top: 1px solid var(--border) }
 .two-panes { display: grid; grid-template-columns: 17rem minmax(0, 1fr); align-items: start; gap: 1.5rem }
 
