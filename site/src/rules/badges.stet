@@ -1,7 +1,7 @@
 // The proof that a destination's badge, which is counted on a cut-down catalog, has the same number
 // as the preview, which is worked out on all of it. The page doesn't call any of this.
 import ./catalog { Catalog }
-import ./change { changed }
+import ./change { carried_out, changed }
 import ./impact { casualties, count_newly_incomplete, forecast, loses_completeness }
 import ./merger
 import ./product { Sku }
@@ -49,12 +49,40 @@ proof fn part_has_every_casualty(
     what_stays_is_untouched(what, to, shop, after, sku)
   }
 
+  if carried_out(shop, what.to(to, keeps_fields)) returns made
+      and carried_out(part, what.to(to, keeps_fields)) returns part_made {
+    prove identical(part_made.tree, made.tree)
+    prove every sku, _ in part.products {
+      identical(part_made.products.get(sku), made.products.get(sku))
+    }
+
+    prove every sku, _ in part.products {
+      identical(part_after.products.get(sku), after.products.get(sku))
+    } by {
+      noted_alike(after, made, part_after, part_made, sku)
+    }
+  }
+
   others_are_unharmed(shop, after, part, part_after)
+}
+
+proof fn noted_alike(
+  after: Catalog,
+  made: Catalog,
+  part_after: Catalog,
+  part_made: Catalog,
+  sku: Sku,
+) {
+  require after.is_noting_of(made) and part_after.is_noting_of(part_made)
+  require identical(part_made.tree, made.tree)
+    and identical(part_made.products.get(sku), made.products.get(sku))
+  claim identical(part_after.products.get(sku), after.products.get(sku))
 }
 
 spec fn is_untouched(sku: Sku, before: Catalog, after: Catalog) -> Bool {
   before.products.get(sku) is some(was)
-    and identical(after.products.get(sku), some(was))
+    and after.products.get(sku) is some(now)
+    and now.is_still(was)
     and after.tree.keeps_fields_of(before.tree, was.category)
 }
 
@@ -71,8 +99,10 @@ proof fn what_stays_is_untouched(
 
   category = shop.products[sku].category
   if what is :category(id) { outsiders_keep_fields(after.tree, shop.tree, id, category) }
-  if what is :merge(id) and merger.merged(shop.tree, id, to, false) returns plan {
-    prove after.follows(shop, plan)
+  if what is :merge(id)
+      and merger.merged(shop.tree, id, to, false) returns plan
+      and carried_out(shop, what.to(to, false)) returns made {
+    prove made.follows(shop, plan)
       and plan.tree.has(category)
       and plan.homes.get(category) == category
     outsiders_keep_fields(plan.tree, shop.tree, id, category)

@@ -34,6 +34,8 @@ pub fn Catalog.skus_in(self, id: CategoryId) -> List<Sku> {
 
 // The products that are in the category, or anywhere below it.
 pub fn Catalog.skus_within(self, id: CategoryId) -> List<Sku> {
+  claim result.all_distinct(sku => sku)
+
   @products.keys().filter(sku => @tree.is_within(@products[sku].category, id))
 }
 
@@ -72,7 +74,11 @@ pub fn Catalog.add_category(edit self, parent: CategoryId, name: Str) -> Categor
 
 pub fn Catalog.rename_category(edit self, id: CategoryId, name: Str) { @tree.rename(id, name) }
 
-pub fn Catalog.attach(edit self, id: CategoryId, own: Field) { @tree.attach(id, own) }
+pub fn Catalog.attach(edit self, id: CategoryId, own: Field) {
+  claim identical(@products, old @products)
+
+  @tree.attach(id, own)
+}
 
 pub fn Catalog.detach(edit self, id: CategoryId, key: Key) { @tree.detach(id, key) }
 
@@ -141,12 +147,57 @@ pub fn Catalog.remove_products(edit self, skus: [Sku]) {
 
 // Records which bare numbers have come into use, since only those may return bare.
 pub fn Catalog.note_uses(edit self) {
+  claim @is_noting_of(old self)
+  claim @has_uses_noted()
+
   var schema = Schema()
   for _, edit listed in @products {
-    if listed.values.all((_, value) => value.unused is none) { continue }
+    invariant @products.keys() == (old @products).keys()
+    invariant every id, known in schema {
+      @tree.has(id) and @tree.fields(id) returns _ and identical(known, @tree.fields(id))
+    }
+
+    invariant every sku, was in old @products {
+      @products.get(sku) is some(now)
+        and now.is_still(was)
+        and if _rest.has(sku) { identical(now, was) } else { is_noted(now, was, @tree) }
+    }
+
+    if not listed.has_unused() { continue }
     if not schema.has(listed.category) { schema[listed.category] = @tree.fields(listed.category) }
-    listed.note_uses(schema[listed.category])
+    listed = listed.with_uses_noted(schema[listed.category])
   }
+}
+
+pub spec fn Catalog.is_noting_of(self, before: Catalog) -> Bool {
+  identical(@tree, before.tree) and @has_products_of(before) and every sku, was in before.products {
+    @products.get(sku) is some(now) and is_noted(now, was, @tree)
+  }
+}
+
+spec fn is_noted(now: Product, was: Product, tree: Taxonomy) -> Bool {
+  if not was.has_unused() { return identical(now, was) }
+  tree.has(was.category)
+    and tree.fields(was.category) returns _
+    and was.with_uses_noted(tree.fields(was.category)) returns _
+    and identical(now, was.with_uses_noted(tree.fields(was.category)))
+}
+
+// No value that's in use is marked as unused.
+pub spec fn Catalog.has_uses_noted(self) -> Bool {
+  every _, listed in @products {
+    every key, value in listed.values {
+      if value.unused is not none and @tree.fields(listed.category) returns fields {
+        not listed.uses(key, fields)
+      }
+    }
+  }
+}
+
+// Its products are as they were, except that a number may have been in use since.
+pub spec fn Catalog.has_products_of(self, before: Catalog) -> Bool {
+  @products.keys() == before.products.keys()
+    and every sku, was in before.products { @products.get(sku) is some(now) and now.is_still(was) }
 }
 
 // No product has come or gone, and each has the name and all the values that it had.

@@ -30,6 +30,16 @@ pub type Change =
 
 // Nearly any change can put a bare number in use, so that's noted after all of them.
 pub fn changed(before: Catalog, change: Change) -> Catalog {
+  claim if carried_out(before, change) returns made {
+    succeeds and result.is_noting_of(made)
+  } else {
+    fails
+  }
+
+  claim if succeeds {
+    carried_out(before, change) returns _ and result.has_uses_noted()
+  }
+
   var after = carried_out(before, change)
   after.note_uses()
   after
@@ -186,7 +196,12 @@ fn attach(edit shop: Catalog, id: CategoryId, own: Field) {
 
   key = key_of(own.name)
   spec attached = shop.tree
-  for sku in shop.skus_within(id) {
+  skus = shop.skus_within(id)
+  for at, sku in skus {
+    invariant every later in at..skus.size {
+      identical(shop.products.get(skus[later]), (old shop).products.get(skus[later]))
+    }
+
     invariant identical(shop.tree, attached) and is_measuring_of(shop, old shop, id, own)
 
     var listed = shop.products[sku]
@@ -197,7 +212,7 @@ fn attach(edit shop: Catalog, id: CategoryId, own: Field) {
 }
 
 // The products are as they were, except that under `id` a value for that field may have been given
-// its unit, and no other.
+// its unit, and no other. One that was never in use keeps no bare form.
 pub spec fn is_measuring_of(after: Catalog, before: Catalog, id: CategoryId, own: Field) -> Bool {
   (every sku: Sku { after.products.has(sku) == before.products.has(sku) })
     and every sku, was in before.products {
@@ -210,6 +225,7 @@ pub spec fn is_measuring_of(after: Catalog, before: Catalog, id: CategoryId, own
               and after.tree.is_within(now.category, id)
               and now.keeps_value_of(was, key)
               and was.values.get(key) is some(bare)
+              and (bare.unused is none or now.values.get(key)?.bare == bare.bare)
               and product.with_unit(bare.text, own) returns _
               and now.values.get(key)?.text == product.with_unit(bare.text, own))
         }

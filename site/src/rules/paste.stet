@@ -293,7 +293,10 @@ fn category_at(edit shop: Catalog, path: [Text], known: Taxonomy) -> CategoryId 
   var id = start else root
   names = path[if start is none { 0 } else { 1 }..]
   level = shop.tree.categories[id].depth + names.size
-  for name in names {
+  for at, name in names {
+    invariant shop.tree.categories.get(id)?.depth == level - names.size + at
+    invariant adds_nothing_too_deep(shop.tree, old shop.tree)
+
     child = shop.tree.child_named(id, name)
     if child is none and level > max_level {
       fail Skipped {

@@ -31,6 +31,9 @@ pub fn Value.text_for(self, applied: Field) -> Str {
 pub fn Value.measured_in(self, applied: Field) -> Value {
   claim result.stands_for(self)
 
+  // A number that was never in use can't be had without its unit again.
+  claim @unused is none or result.bare == @bare
+
   if @bare is not none { return self }
   text = with_unit(@text, applied)
   if text == @text { return self }
@@ -41,9 +44,25 @@ fn Value.note_use(edit self, applied: Field) {
   if @unused is not none and applied.allowed.admits(@text_for(applied)) { @unused = none }
 }
 
-// It's the same value, though it may have been given a unit.
+// It's the same value, though it may have been in use since.
+pub spec fn Value.is_still(self, was: Value) -> Bool {
+  self == was or self == Value { ..was, unused: none }
+}
+
+// It may also have been given a unit. Only an unused number can have lost its bare form then.
 pub spec fn Value.stands_for(self, was: Value) -> Bool {
-  self == was or (@label == was.label and was.bare is none and @bare == was.text)
+  @is_still(was)
+    or (@label == was.label
+      and was.bare is none
+      and @unused is none
+      and (@bare == was.text
+        or (was.unused is not none and is_measured(@bare else @text, was.text))))
+}
+
+spec fn is_measured(text: Text, bare: Text) -> Bool {
+  any applied: Field {
+    with_unit(bare, applied) returns _ and with_unit(bare, applied) == text
+  }
 }
 
 pub data Product { name: Text, category: CategoryId, values: Map<Key, Value> = Map() }
@@ -57,6 +76,15 @@ pub spec fn Product.keeps_value_of(self, was: Product, key: Key) -> Bool {
   }
 }
 
+pub spec fn Product.is_still(self, was: Product) -> Bool {
+  @name == was.name
+    and @category == was.category
+    and @values.keys() == was.values.keys()
+    and every key, earlier in was.values {
+      @values.get(key) is some(value) and value.is_still(earlier)
+    }
+}
+
 // A value is in use if a field applies to it and allows it. Any other is set aside.
 pub fn Product.uses(self, key: Key, fields: Fields) -> Bool {
   fields.get(key) is some(applied)
@@ -64,10 +92,20 @@ pub fn Product.uses(self, key: Key, fields: Fields) -> Bool {
     and applied.allowed.admits(value.text_for(applied))
 }
 
-pub fn Product.note_uses(edit self, fields: Fields) {
-  for key, edit value in @values {
+pub fn Product.has_unused(self) -> Bool { @values.any((_, value) => value.unused is not none) }
+
+pub fn Product.with_uses_noted(take self, fields: Fields) -> Product {
+  claim result.is_still(self)
+  claim every key, value in @values {
+    (result.values[key].unused is none) == (value.unused is none or @uses(key, fields))
+  }
+
+  var noted = self
+  for key, edit value in noted.values {
     if fields.get(key) is some(applied) { value.note_use(applied) }
   }
+
+  noted
 }
 
 // The required fields that have no value in use.

@@ -1,6 +1,6 @@
 // The proof that reversing a move brings every value back. The page doesn't call any of this.
 import ./catalog { Catalog }
-import ./change { Change, changed }
+import ./change { Change, carried_out, changed }
 import ./field { Fields, Key, has_same_key, known_key }
 import ./paste
 import ./product { Product, Sku }
@@ -21,7 +21,7 @@ pub fn there_and_back(
     succeeds == before.tree.allows_move(id, away)
   }
 
-  claim if succeeds { identical(result.products, before.products) }
+  claim if succeeds { result.has_products_of(before) }
   claim if succeeds {
     every other, _ in before.tree.categories { result.tree.keeps_fields_of(before.tree, other) }
   }
@@ -49,18 +49,31 @@ pub fn products_there_and_back(
   proved require before.tree.has(home) and before.tree.has(away)
   proved require every sku in skus { before.products.get(sku)?.category == home }
   claim succeeds and identical(result.tree, before.tree)
-  claim succeeds and every sku: Sku {
-    identical(result.products.get(sku), before.products.get(sku))
+  claim succeeds and every sku: Sku { result.products.has(sku) == before.products.has(sku) }
+  claim succeeds and every sku, was in before.products { result.products[sku].is_still(was) }
+
+  with_products_moved(with_products_moved(before, skus, away), skus, home)
+}
+
+fn with_products_moved(before: Catalog, skus: List<Sku>, to: CategoryId) -> Catalog {
+  proved require before.tree.has(to)
+  claim succeeds and identical(result.tree, before.tree)
+  claim succeeds and every sku: Sku { result.products.has(sku) == before.products.has(sku) }
+  claim succeeds and every sku, was in before.products {
+    result.products[sku].is_still(Product {
+      ..was,
+      category: if skus.has(sku) { to } else { was.category },
+    })
   }
 
-  changed(changed(before, :move_products(skus, away)), :move_products(skus, home))
+  changed(before, :move_products(skus, to))
 }
 
 // Makes any run of changes, such as a move, some other work, and the move back. Unless one of them
 // overwrites or deletes a value, it's still there. If its product ends up under the rules that
 // it began under, a value that was in use is in use again, and is shown just as it was.
 pub fn after_work(before: Catalog, work: [Change], sku: Sku, key: Key) -> Catalog {
-  proved require before.products.has(sku)
+  proved require before.products.has(sku) and before.has_uses_noted()
   proved require every step in work { not may_overwrite(step, sku, key) }
   claim if succeeds { keeps_value(result, before, sku, key) }
   claim if succeeds { returns_if_home(result, before, sku, key) }
@@ -69,7 +82,9 @@ pub fn after_work(before: Catalog, work: [Change], sku: Sku, key: Key) -> Catalo
   for step in work {
     invariant keeps_value(shop, before, sku, key)
 
+    spec so_far = shop
     shop = after_step(shop, step, sku, key)
+    proof kept_twice(shop, so_far, before, sku, key)
   }
 
   proof kept_values_return(shop, before, sku, key)
@@ -77,11 +92,15 @@ pub fn after_work(before: Catalog, work: [Change], sku: Sku, key: Key) -> Catalo
 }
 
 fn after_step(before: Catalog, step: Change, sku: Sku, key: Key) -> Catalog {
-  claim if succeeds and before.products.has(sku) and not may_overwrite(step, sku, key) {
-    keeps_value(result, before, sku, key)
+  proved require before.products.has(sku) and not may_overwrite(step, sku, key)
+  claim if succeeds { keeps_value(result, before, sku, key) }
+
+  after = changed(before, step)
+  proof {
+    if carried_out(before, step) returns made { noting_keeps_value(after, made, before, sku, key) }
   }
 
-  changed(before, step)
+  after
 }
 
 // A pasted row with no SKU goes by a name, which any product may have been given by then.

@@ -1,6 +1,7 @@
 import json
 import ./builders { choice, number }
 import ./field { Field }
+import ./sample
 import ./sheet
 import ./small_shop { stock }
 import ./taxonomy { root }
@@ -104,4 +105,8 @@ test "a number that was given a unit still returns after the catalog is saved an
   shop = changed(shop, :attach(boards, number("Size", :inch)))
   shop = json.decode<Catalog>(json.encode(shop))
   expect boot_size(changed(shop, :move(shoes, footwear))) == "40"
+}
+
+test "the sample has its uses noted, as every changed catalog does" {
+  expect changed(Catalog(), :replace(sample.shop())) == sample.shop()
 }

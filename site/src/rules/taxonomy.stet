@@ -162,6 +162,7 @@ fn Taxonomy.checked_name(self, name: Str, parent: CategoryId?, id: CategoryId?) 
 
 pub fn Taxonomy.add(edit self, parent: CategoryId, name: Str) -> CategoryId {
   claim @extends(old self)
+  claim every other, _ in @categories { (old self).has(other) or (succeeds and other == result) }
   claim if succeeds {
     not (old self).has(result) and @parent(result) == parent and @name(result) == unicode.trim(name)
   }

@@ -13,7 +13,9 @@ proof fn one_more_row(
     and is_paste_of(so_far, before, rows)
     and is_stocking_of(after, so_far, sku, rows[at], category)
   require if before.products.get(sku) is some(was) { is_about(rows[at], sku, was) }
-  require if so_far.products.get(sku) is some(was) and rows[at].path.is_empty() {
+  require if before.products.has(sku)
+      and so_far.products.get(sku) is some(was)
+      and rows[at].path.is_empty() {
     category == was.category
   }
 
