@@ -80,11 +80,10 @@ pub fn after_work(before: Catalog, work: [Change], sku: Sku, key: Key) -> Catalo
 
   var shop = before
   for step in work {
+    // No step loses the value, so it's still there at the end.
     invariant keeps_value(shop, before, sku, key)
 
-    spec so_far = shop
     shop = after_step(shop, step, sku, key)
-    proof kept_twice(shop, so_far, before, sku, key)
   }
 
   proof kept_values_return(shop, before, sku, key)

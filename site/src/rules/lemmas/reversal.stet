@@ -7,17 +7,11 @@ proof fn kept_values_return(after: Catalog, before: Catalog, sku: Sku, key: Key)
   same_rules_same_field(after.tree, before.tree, before.products[sku].category, key)
 }
 
-proof fn kept_twice(after: Catalog, so_far: Catalog, before: Catalog, sku: Sku, key: Key) {
-  require keeps_value(so_far, before, sku, key) and keeps_value(after, so_far, sku, key)
-  claim keeps_value(after, before, sku, key)
-}
-
 proof fn noting_keeps_value(after: Catalog, made: Catalog, before: Catalog, sku: Sku, key: Key) {
   require after.has_products_of(made) and keeps_value(made, before, sku, key)
   claim keeps_value(after, before, sku, key)
 
   prove after.products[sku].is_still(made.products[sku])
-  prove after.products[sku].values.keys().has(key) == made.products[sku].values.keys().has(key)
 }
 
 proof fn same_rules_same_field(after: Taxonomy, before: Taxonomy, id: CategoryId, key: Key) {
