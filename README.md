@@ -11,38 +11,6 @@ It's written in Stet, whose pages are experimental, and has only been tried in C
     stet test           # runs the tests, which need Chromium
     stet release        # writes the site to site/dist
 
-## Questions for the owner
-
-The brief doesn't settle these. The first five can leave a wrong value, or lose one, so they should
-be answered before a release.
-
-1. **Should a number keep a unit that it got later?** A pasted 2 that became 2 kg is shown and
-   exported as 2 under an any-text or plain-number field. That's what lets a shoe size of 40 return
-   as 40. To have both, a move would have to record which values it put in use.
-2. **Should filling a gap keep the value that a move set aside?** If a move sets E14 aside, and the
-   gap is filled with E27, moving back gives E27. A product could keep both.
-3. **Should a pasted bare number always count?** If a product has 120 kg or 120 in, a pasted 120
-   changes nothing, even under a field in centimeters, though the row counts as updated. That makes
-   an old sheet safe, but a wrong unit can only be mended by giving one, as in `Width (cm)`.
-4. **Should a made-up SKU never be used again?** Once P-0001 is deleted, the next new product gets
-   it, and an older export then overwrites that product. The catalog could save a counter.
-5. **Is the revised catalog for a spreadsheet, or for another system?** SKUs are written plainly,
-   so a spreadsheet can turn 00123 into 123. An apostrophe would stop that, but an importer would
-   keep it. Conversions are rounded, so 30 cm at a limit of 30 cm is written as 11.81 in, just
-   under it. Pasted into another catalog, its "Set aside" column is ignored.
-6. **Should an old sheet undo a move or a split?** A row that says `Indoor > Lamps` makes that
-   category again, with no fields of its own, if Lamps has moved. It could follow Lamps instead.
-7. **Should a split reuse a subcategory?** One whose proposed name is taken, or has a `>`, is
-   refused until that's renamed.
-8. **Should a merge's kept fields narrow the destination's other subcategories?** They do, and the
-   preview says so. They could be widened to allow those subcategories' values.
-9. **Can a number narrow a list?** Under a list of 40 and 42, a child's "at most 40" is held back,
-   so it allows 42. It could allow just the values that both do.
-10. **Should a number with over six decimal places be rounded?** A spreadsheet's 39.37007874 is
-    a gap.
-11. **How deep may the tree be?** There's no limit. 1,000 levels work, but a path of 5,000 is
-    accepted, and then crashes the page.
-
 ## Using it
 
 It opens on a sample shop. Try that, or choose **Start with my products**.
@@ -81,24 +49,28 @@ keeps, and that subcategories of one name always merge.
 **A value whose field no longer applies is set aside, and returns if the move is reversed.** Values
 are kept as they were entered, and the fields only decide which are in use. It's proved that:
 - No move, merge, split or removal of a field loses a product, or loses or rewrites a value.
-  Attaching a field adds no unit but its own, and where it does, keeps the value's old text too.
+  Attaching a field adds no unit but its own. Where it does, it keeps the bare number too, unless
+  that's marked as never having been in use, and then it doesn't.
+- Each change ends by taking that mark off just the numbers that are in use.
 - A category can be moved straight back, unless its old parent has another of its name. Then every
   product and every category's fields are as they were. So they are when products are moved back.
+  The one trace is that a bare number which was in use while it was away has lost its mark.
 - A value that was in use is in use again, and shown as it was, after any run of changes that ends
   with its product in the same category, under the same ancestors, with the same rules for that
   field. That leaves out a run that types or pastes over the value, deletes the product or replaces
   the catalog. A pasted row with no SKU counts as pasting over each of its fields.
 
-Which bare numbers get a unit is only tested, as is what attaching or removing a field, or adding
-or renaming a category, does to the tree.
+Which numbers get that mark, and which get a unit, is only tested. So is what attaching or removing
+a field, or adding or renaming a category, does to the tree.
 
 **Entering values touches nothing else.** It's proved that filling gaps, editing a product or
 deleting some leaves every other product and value as it was, including those that are set aside.
 A value that's accepted on the Gaps tab does fill its gap. A paste removes no product, alters no
-category, and only changes a product's name, category or value if a row about that product has a
-cell for it. It's only tested that what's stored is what was typed, that a valid entry is accepted,
-that saving a blank leaves a set-aside value, how text becomes rows, and where a row's product is
-filed.
+category, adds none deeper than level 100, and only changes a product's name, category or value if a
+row about that product has a cell for it. It's only tested that what's stored is what was typed,
+that a valid entry is accepted, that saving a blank leaves a set-aside value, and that a made-up SKU
+isn't a deleted product's. So are how text becomes rows, which rows are skipped or warned of, and
+where a row's product is filed.
 
 **A child may narrow its parent's allowed values, but never widen them.** It's proved that in any
 tree, a child has just its parent's fields and its own, requires each if either does, and allows no
@@ -123,29 +95,42 @@ each gap once, and no other. A gap is a required field with no value that it all
 the "Set aside" column, a gap's wording, and turning those lists into CSV are only tested.
 
 **Where the proofs stop.** They cover calls that return, and take as given the code that says
-whether one field allows one value, how a value is shown or converted, whether two names match, and
-a category's path and ancestors. That code is only tested. So are splits' proposals, the counts in
-the tree, undo, saving, what the dialogs and exports pass to the rules, and all that's drawn.
+whether one field allows one value, how a value is rounded, shown or converted, whether two names
+match, and a category's path and ancestors. That code is only tested. So are splits' proposals, the
+counts in the tree, undo, saving, what the dialogs and exports pass to the rules, and all that's
+drawn.
 
 runs.tests takes long random runs of changes, with lists, numbers, limits and units, on both the
 catalog and a plain model that shares no code with it. After each change, it compares what's
 refused, where each product is, which values are in use, and what the preview said.
 
+## What the owner has settled
+
+- Filling a gap replaces the value that its field didn't allow, so that one doesn't return.
+- The revised catalog is for another system, so SKUs are written plainly. Conversions are rounded,
+  and "Set aside" isn't read back.
+- A row's path is obeyed, even from an old sheet.
+- A split doesn't reuse a subcategory.
+- A merge's kept fields may narrow other subcategories. Only Undo reverses a merge.
+- The parent's rule applies where a list meets a number.
+- Crowded means over 12, old saves aren't repaired, and an unsaved entry may go when you change
+  section.
+
 ## Where the brief is silent
 
 - Fields with the same name are the same field, whatever their case, so a field can't be renamed.
-- A value that its field doesn't allow is set aside too. Filling that gap replaces it.
+- A value that its field doesn't allow is set aside too.
 - If a move puts a category under a stricter parent, it gets the values that both allow, or the
   parent's if they share none or are of different kinds, such as a list and a number. Its own rule
   is kept for when it moves back.
 - A merge keeps the destination's fields, and can add the other's as optional ones. Subcategories
-  of the same name merge too. Only Undo reverses a merge.
+  of the same name merge too.
 - A bare number gets its field's unit when it's entered, or when that field is attached or gets a
   new unit, and never from a move or another edit of the field. It then acts just as one that was
   pasted with that unit. But if it was ever in use bare, as a shoe size is, a field that allows it
-  bare still gets it bare. A number from a save that didn't record that counts as having been.
+  bare still gets it bare. Older saves didn't record that, so their numbers count as used.
 - A number field rounds a value to six decimal places, halves away from zero, before it checks its
-  limits, which are rounded in the same way. The value keeps all its places, and any text shows them.
+  limits, which are rounded too. The value keeps all its places, and any text shows them.
 - `1,250` isn't read as a number, since it could mean two.
 - Values that include a code, such as 007 or an ISBN, suggest text or a list, and not a number.
 - A pasted row updates the product with its SKU, or if it has no SKU, its name. Blank cells change
