@@ -22,7 +22,9 @@ It opens on a sample shop. Try that, or choose **Start with my products**.
 3. **Drag a category onto another,** or choose Move or Merge. The preview lists the values that
    carry over, convert, return or are set aside, and the products that would become incomplete.
 4. **Split a crowded category** along one of the fields that divide it well.
-5. **Fill the gaps,** and export the revised catalog and the gaps that are left. Only a backup has
+5. **Rename, join or match** on the Fields tab, where suppliers have different words for one thing.
+   Renaming to a name that's in use joins the two. The old words are remembered for later sheets.
+6. **Fill the gaps,** and export the revised catalog and the gaps that are left. Only a backup has
    the fields' rules too.
 
 Ctrl+Z undoes the last 100 changes, until you reload or another tab makes one.
@@ -116,9 +118,29 @@ refused, where each product is, which values are in use, and what the preview sa
 - Crowded means over 12, old saves aren't repaired, and an unsaved entry may go when you change
   section.
 
+## Renaming, joining and matching
+
+Each covers the whole catalog, values that are set aside included, and is one Undo step. None may
+lose a value, let a child widen its parent, or stop a value that a move set aside from returning,
+unless a join outvoted it or changed its rule.
+
+- **A rename** follows a new field's naming rules, and may change just the case.
+- **A join** keeps each category's rule. Where both are attached, two lists are pooled, the new
+  name's values first, and otherwise the new name's rule stays. It's required if either was. A bare
+  number that had no field gets its new field's unit.
+- A product's two values become one if they're equal, ignoring case or as exact quantities.
+  Otherwise you choose which name's values win, and the loser is set aside under the old name.
+- **A match** replaces one whole value of a text or list field, ignoring case, in its lists and
+  products. After a join both fields' matches apply, and the new name's win a conflict.
+- **Old names and values are remembered,** in saves and backups too, until you forget them on the
+  Fields tab. A sheet's column or cell, or a typed value, is read as the current one. No other field
+  may take an old name, and no list of that field an old value, but you may rename or match back.
+- If a row's columns give one field different values, the current name's wins, or else the leftmost,
+  with a warning. Blank cells don't count.
+
 ## Where the brief is silent
 
-- Fields with the same name are the same field, whatever their case, so a field can't be renamed.
+- Fields with the same name are the same field, whatever their case.
 - A value that its field doesn't allow is set aside too.
 - If a move puts a category under a stricter parent, it gets the values that both allow, or the
   parent's if they share none or are of different kinds, such as a list and a number. Its own rule
@@ -138,7 +160,9 @@ refused, where each product is, which values are in use, and what the preview sa
   at any category whose name is unique. If it's the end of its product's path, and doesn't begin at
   a top-level category, the product stays. For a new product, that's the open category's path.
 - If a bare number changes nothing, and the product's field has a unit other than its value's, the
-  dialog names the product, the field and the value that stays. Giving a unit replaces it.
+  dialog names the product, the field and the value that stays. Giving a unit replaces it. If the
+  field is a number with no unit, and the value is set aside, typing the number replaces it.
+- The paste dialog only suggests attaching a field for a product that doesn't have it.
 - A new product with no SKU gets the P- number after the highest that the catalog has ever had,
   made up or pasted, in either case. That's saved, and goes with a backup. An older save goes on
   from the highest that it has. Undoing a paste frees its SKUs, and a new catalog starts at P-0001.
