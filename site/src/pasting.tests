@@ -2,7 +2,7 @@ import csv
 import test_tabs { css, open_tab }
 import ./app
 import ./steps {
-  add_field, add_products, exported, open_at, open_empty, preview_paste, progress, seen,
+  add_field, add_products, exported, open_at, open_empty, preview_paste, progress, seen, show,
 }
 
 with test_tabs
@@ -93,6 +93,24 @@ test "a bare number that leaves a wrong unit in place says so, and one with a un
   expect seen(tab, ".warnings li") == ""
   tab.click("Add to catalog")
   expect exported(tab)[1] == "D1,Desk,Desks,120 cm," and progress(tab) == "2 of 2 products complete"
+}
+
+test "a bare number that leaves a unit under a plain number says where to type it" {
+  set_time_limit(120s)
+  tab = open_empty()
+  add_products(tab, "SKU,Name,Category,Width\nD1,Desk,Desks,120 cm")
+  add_field(tab, "Desks", "Width", unit: "no unit")
+  preview_paste(tab, "SKU,Width,Price\nD1,120,99")
+  expect seen(tab, ".warnings li")
+    == "Row 2: Desk's Width stays 120 cm. Typing 120 on the Gaps tab replaces it."
+  expect seen(tab, ".waiting").ends_with(": Price. Attach those on the Fields tab.")
+  expect seen(tab, ".disallowed").ends_with("their field doesn't allow them: Width.")
+  tab.click("Add to catalog")
+
+  show(tab, "Gaps")
+  tab.type("Width of Desk", "120")
+  tab.press("enter")
+  expect exported(tab)[1] == "D1,Desk,Desks,120,Price: 99"
 }
 
 fn long_path(letter: Str, levels: Size) -> Text {

@@ -278,10 +278,19 @@ fn repeats_amount(listed: Product, value: Value) -> Bool {
 // If the value that stays isn't in its field's unit, repeating it may have been a correction.
 fn unit_warning(listed: Product, key: Key, fields: Fields) -> Text? {
   (applied, kept) = (try fields.get(key), try listed.values.get(key))
-  (unit, known) = (try applied.unit(), try Quantity.read(kept.text))
-  if known.unit == unit { return none }
-  example = Quantity { amount: known.amount, unit }.text()
-  "{listed.name}'s {applied.name} stays {kept.text}. Giving a unit, as in {example}, replaces it."
+  :numbers(range) = applied.allowed else return none
+  known = try Quantity.read(kept.text)
+  if known.unit == range.unit { return none }
+  stays = "{listed.name}'s {applied.name} stays {kept.text}."
+  example = Quantity { amount: known.amount, unit: range.unit }.text()
+  if range.unit != :plain { return "{stays} Giving a unit, as in {example}, replaces it." }
+
+  // A number that's in use here is in use bare, just as it was pasted.
+  if listed.uses(key, fields) { return none }
+
+  // An optional field has no gap to type it in.
+  place = if applied.is_required { "on the Gaps tab" } else { "in the product's own dialog" }
+  "{stays} Typing {example} {place} replaces it."
 }
 
 // Adds whichever of the path's categories are missing, or none if the last would be too deep.

@@ -1,5 +1,5 @@
 // What pasting some text would do, for showing before it's done.
-import ./audit { Finding }
+import ./audit { Entry, Finding }
 import ./catalog { Catalog }
 import ./change { Change, changed }
 import ./impact { Impact }
@@ -8,14 +8,16 @@ import ./refusal { Refusal }
 import ./sheet { Sheet, Unreadable }
 import ./taxonomy { CategoryId }
 
-// `arrivals` has the pasted products, by the paths of their categories.
+// `arrivals` has the pasted products, by the paths of their categories. A value of theirs is set
+// aside either because it has no field, or because its field doesn't allow it.
 pub data Plan {
   change: Change,
   report: Report,
   warnings: List<Text>,
   arrivals: Map<Text, List<Finding>>,
   new_categories: Int,
-  set_aside_labels: List<Text>,
+  fieldless_labels: List<Text>,
+  disallowed_labels: List<Text>,
   effect: Impact,
 }
 
@@ -41,13 +43,17 @@ fn plan(shop: Catalog, text: Str, home: CategoryId) -> Plan {
   after.note_uses()
   pasted = Set.of(report.added + report.updated)
   found = audit.findings(after).filter(finding => pasted.has(finding.sku))
+  (aside, schema) = (audit.set_aside(after, found), after.schema())
   Plan {
     change: :paste(rows, home),
     report,
     warnings: warnings + report.warnings,
     arrivals: found.group_by(finding => after.tree.path(finding.category)),
     new_categories: after.tree.categories.size - shop.tree.categories.size,
-    set_aside_labels: audit.set_aside(after, found).group_by(entry => entry.label).keys(),
+    fieldless_labels: labels_of(aside.filter(it => not schema[it.category].has(it.field_key))),
+    disallowed_labels: labels_of(aside.filter(it => schema[it.category].has(it.field_key))),
     effect: impact.between(shop, after),
   }
 }
+
+fn labels_of(entries: [Entry]) -> List<Text> { entries.group_by(entry => entry.label).keys() }

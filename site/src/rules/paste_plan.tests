@@ -55,7 +55,7 @@ test "a quote in the headings is warned of too, and so is each of a row's cells"
   expect made.warnings == ["Row 2's Care has 2 lines. A quote may be unclosed."]
 }
 
-test "under a field with a unit, a pasted number takes effect or gets a warning, and never both" {
+test "under a number field, a pasted number takes effect or gets a warning, and never both" {
   (had, unit, amount) = (each(Unit.all), each(Unit.all), each(120, 90))
   var shop = pasted(Catalog(), "SKU,Name,Category,Width\nD1,Desk,,120 {had.symbol}\nD2,Bench,Desks")
   shop = changed(shop, :attach(shop.products["D2"].category, number("Width", unit)))
@@ -63,11 +63,31 @@ test "under a field with a unit, a pasted number takes effect or gets a warning,
   // The field and the name that count are the ones that the row gives it.
   made = plan(shop, "SKU,Name,Category,WIDTH\nD1,Table,Desks,{amount}", root)
   stored = changed(shop, made.change).products["D1"].values["width"].text
-  if unit == :plain or Quantity.read(stored) == Quantity.read("{amount} {unit.symbol}") {
+  if Quantity.read(stored) == Quantity.read("{amount} {unit.symbol}") {
     expect made.warnings.is_empty()
+  } else if unit == :plain {
+    expect made.warnings
+      == ["Row 2: Table's Width stays {stored}. Typing 120 on the Gaps tab replaces it."]
   } else {
     expect made.warnings == [
       "Row 2: Table's Width stays {stored}. Giving a unit, as in 120 {unit.symbol}, replaces it.",
     ]
   }
+}
+
+test "an optional field has no gap, so its warning points to the product" {
+  var shop = pasted(Catalog(), "SKU,Name,Width\nD1,Desk,120 cm")
+  shop = changed(shop, :attach(root, number("Width", :plain, is_required: false)))
+  expect plan(shop, "SKU,Width\nD1,120", root).warnings
+    == ["Row 2: Desk's Width stays 120 cm. Typing 120 in the product's own dialog replaces it."]
+}
+
+test "a number that's in use bare gets no warning, though it has had a unit" {
+  var shop = pasted(Catalog(), "SKU,Name,Size\nS1,Clog,40")
+  for unit in [Unit.plain, :inch, :plain] {
+    shop = changed(shop, :attach(root, number("Size", unit)))
+  }
+
+  expect shop.products["S1"].values["size"].text == "40 in"
+  expect plan(shop, "SKU,Size\nS1,40", root).warnings.is_empty()
 }

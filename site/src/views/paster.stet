@@ -113,9 +113,14 @@ view PlanSummary(plan: Plan) {
       </li>
     }
   </ul>
-  if not plan.set_aside_labels.is_empty() {
+  if not plan.fieldless_labels.is_empty() {
     <p class="muted waiting">
-      "Some values will be set aside until a field allows them: {plan.set_aside_labels.join(", ")}. Attach those on the Fields tab."
+      "Some values will be set aside until a field allows them: {plan.fieldless_labels.join(", ")}. Attach those on the Fields tab."
+    </p>
+  }
+  if not plan.disallowed_labels.is_empty() {
+    <p class="muted disallowed">
+      "Some values will be set aside, since their field doesn't allow them: {plan.disallowed_labels.join(", ")}."
     </p>
   }
 }
