@@ -53,6 +53,12 @@ pub fn Catalog.labels(self) -> Set<Key> {
   labels
 }
 
+// Whether a field or a value has this key.
+pub fn Catalog.has_label(self, key: Key) -> Bool {
+  @tree.categories.any((_, category) => category.fields.has(key))
+    or @products.any((_, listed) => listed.values.has(key))
+}
+
 // Every category's fields, worked out once for a pass over many products.
 pub type Schema = Map<CategoryId, Fields>
 
@@ -81,6 +87,8 @@ pub fn Catalog.attach(edit self, id: CategoryId, own: Field) {
 }
 
 pub fn Catalog.detach(edit self, id: CategoryId, key: Key) { @tree.detach(id, key) }
+
+pub fn Catalog.set_fields(edit self, id: CategoryId, take own: Fields) { @tree.set_fields(id, own) }
 
 pub fn Catalog.move_category(edit self, id: CategoryId, parent: CategoryId) {
   claim identical(@products, old @products)

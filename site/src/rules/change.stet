@@ -7,6 +7,7 @@ import ./field { Field, Key, key_of, known_key }
 import ./merger { merged }
 import ./paste
 import ./product { Sku, Value }
+import ./renaming { Renaming }
 import ./sheet
 import ./taxonomy { CategoryId }
 
@@ -22,6 +23,7 @@ pub type Change =
   | rename_category(id: CategoryId, name: Text)
   | attach(id: CategoryId, own: Field)
   | detach(id: CategoryId, key: Key)
+  | rename_field(Renaming)
   | enter(skus: List<Sku>, label: Text, typed: Text)
   | edit_product(sku: Sku, name: Text, edits: List<Value>)
   | remove_products(skus: List<Sku>)
@@ -132,6 +134,7 @@ pub fn carried_out(before: Catalog, change: Change) -> Catalog {
     :rename_category(id, name) => after.rename_category(id, name)
     :attach(id, own) => attach(edit after, id, own)
     :detach(id, key) => after.detach(id, key)
+    :rename_field(wanted) => renaming.rename(edit after, wanted)
     :enter(skus, label, typed) => entry.fill(edit after, skus, label, typed)
     :edit_product(sku, name, edits) => entry.edit_product(edit after, sku, name, edits)
     :remove_products(skus) => after.remove_products(skus)

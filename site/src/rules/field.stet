@@ -34,6 +34,16 @@ pub fn is_listed(choices: [Text], value: Str) -> Bool {
   choices.any(choice => key_of(choice) == wanted)
 }
 
+// Keeps the first spelling of each.
+pub fn without_duplicates(choices: [Text]) -> List<Text> {
+  var kept = List<Text>(), keys = Set<Key>()
+  for choice in choices {
+    if keys.add(key_of(choice)) { kept.push(choice) }
+  }
+
+  kept
+}
+
 pub fn Range.admits(self, quantity: Quantity) -> Bool {
   if quantity.unit.dimension != @unit.dimension { return false }
   if @least is some(least) and quantity.magnitude() < least.magnitude() { return false }
@@ -149,6 +159,16 @@ pub fn Field.narrowed_by(self, own: Field) -> Field {
     allowed: @allowed.narrowed_by(own.allowed) else @allowed,
     is_required: @is_required or own.is_required,
   }
+}
+
+// What a category has once `other`, which it has too, is renamed to this one's name.
+pub fn Field.joined_by(self, other: Field) -> Field {
+  allowed: Allowed = match (@allowed, other.allowed) {
+    (:choices(first), :choices(more)) => :choices(without_duplicates(first + more))
+    else => @allowed
+  }
+
+  Field { name: @name, allowed, is_required: @is_required or other.is_required }
 }
 
 // The fields of a category that inherits some, and has its own attached.

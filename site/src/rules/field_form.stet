@@ -45,7 +45,7 @@ pub fn FieldForm.showing(shown: Field) -> FieldForm {
 // repeat.
 pub fn FieldForm.guess(name: Str, values: [Text]) -> FieldForm {
   quantities = values.filter_map(text => Quantity.read(text))
-  if quantities.size * 2 > values.size and not values.any(text => is_code(text)) {
+  if quantities.size * 2 > values.size and not values.any(text => units.is_code(text)) {
     used = quantities.map(it => it.unit).filter(unit => unit != :plain)
     commonest =
       used.group_by(unit => unit).values().max_by(group => group.size)?.first() else Unit.plain
@@ -57,21 +57,9 @@ pub fn FieldForm.guess(name: Str, values: [Text]) -> FieldForm {
   FieldForm { name, kind: if choices.size < values.size { :choice } else { :text }, choices }
 }
 
-// Digits that wouldn't survive as a number, such as 007 or an ISBN.
-fn is_code(text: Str) -> Bool {
-  text.bytes.all(byte => byte.is_digit()) and Quantity.read(text)?.text() != text
-}
-
 pub fn FieldForm.field(self) -> Field {
   name = unicode.trim(@name)
-  if name.is_empty() { fail Unfinished { message: "Give the field a name." } }
-  if sheet.is_reserved(name) {
-    fail Unfinished { message: "“{name}” is a column that every catalog has. Choose another name." }
-  }
-
-  if sheet.split_unit(name) is not none {
-    fail Unfinished { message: "Leave the unit out of the name, and choose it under “A number”." }
-  }
+  if name_problem(name) is some(message) { fail Unfinished { message } }
 
   allowed: Allowed = match @kind {
     :text => :any_text
@@ -83,6 +71,20 @@ pub fn FieldForm.field(self) -> Field {
   }
 
   Field { name, allowed, is_required: @is_required }
+}
+
+// Why no field can have this name, which is already trimmed.
+pub fn name_problem(name: Str) -> Text? {
+  if name.is_empty() { return "Give the field a name." }
+  if sheet.is_reserved(name) {
+    return "“{name}” is a column that every catalog has. Choose another name."
+  }
+
+  if sheet.split_unit(name) is not none {
+    return "Leave the unit out of the name, and choose it under “A number”."
+  }
+
+  none
 }
 
 fn FieldForm.range(self) -> Range {

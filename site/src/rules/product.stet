@@ -40,6 +40,11 @@ pub fn Value.measured_in(self, applied: Field) -> Value {
   Value { label: @label, text, bare: if @unused is none { @text } else { none } }
 }
 
+// Whether two values say the same thing, ignoring case or as exact quantities.
+pub fn is_same(one: Str, other: Str) -> Bool {
+  key_of(one) == key_of(other) or units.are_equal(one, other)
+}
+
 fn Value.note_use(edit self, applied: Field) {
   if @unused is not none and applied.allowed.admits(@text_for(applied)) { @unused = none }
 }

@@ -10,6 +10,7 @@ pub type Refusal =
   | blank_name
   | separator_in_name
   | name_taken(Text)
+  | unfit_field_name(problem: Text)
   | not_allowed(product: Text, label: Text, problem: Text)
   | widens(Widening, inherited: Field)
 
@@ -25,6 +26,7 @@ pub fn Refusal.message(self) -> Text {
       "A category's name can't have “>” in it, since that separates the levels of a path."
     :name_taken(name) =>
       "There's already a category called “{name}” there. Rename one, or merge the two."
+    :unfit_field_name(problem) => problem
     :not_allowed(product, label, problem) => "{label} of {product}: {problem}."
     :widens(widening, inherited) => explain(widening, inherited)
   }

@@ -134,6 +134,11 @@ pub fn Taxonomy.editable_field(self, id: CategoryId, key: Key) -> Field {
   Field { ..applied, allowed: applied.allowed.without_limits_of(inherited.allowed) }
 }
 
+// Each category's own rule for a field.
+pub fn Taxonomy.rules_for(self, key: Key) -> List<Field> {
+  @categories.filter_map((_, category) => category.fields.get(key))
+}
+
 // Whether attaching `own` would give the category's field a unit, or a different one.
 pub fn Taxonomy.would_set_unit(self, id: CategoryId, own: Field) -> Bool {
   own.unit() is some(unit) and @categories.get(id)?.fields.get(key_of(own.name))?.unit() != unit
@@ -205,6 +210,14 @@ pub fn Taxonomy.attach(edit self, id: CategoryId, own: Field) {
 pub fn Taxonomy.detach(edit self, id: CategoryId, key: Key) {
   if not @has(id) { fail Refusal.gone }
   @categories[id].fields.retain((other, _) => other != key)
+}
+
+// Replaces a category's own fields. If one is wider than its parent's, it's held back, as after a
+// move.
+pub fn Taxonomy.set_fields(edit self, id: CategoryId, take own: Fields) {
+  require @has(id)
+
+  @categories[id].fields = own
 }
 
 // Moves a category, with all that's below it. Its own fields aren't rewritten to suit the new

@@ -1,4 +1,5 @@
 // Numbers with units. They're read to six decimal places, and then compared exactly.
+import big { Nat }
 import json { Json }
 import unicode
 
@@ -43,9 +44,12 @@ pub fn Unit.read(text: Str) -> Unit? {
 
 // Reads text such as "120 cm", "1,5kg" or "4".
 pub fn Quantity.read(text: Str) -> Quantity? {
-  numeric = ascii_set("0123456789.,-")
-  digits = text.first_bytes(text.bytes.skip(0, numeric))
+  digits = digits_of(text)
   Quantity { amount: try read_amount(digits), unit: try Unit.read(try text.strip_prefix(digits)) }
+}
+
+fn digits_of(text: Str) -> Str {
+  text.first_bytes(text.bytes.skip(0, ascii_set("0123456789.,-")))
 }
 
 fn read_amount(digits: Str) -> Amount? {
@@ -70,6 +74,31 @@ fn rounded(number: Str) -> Amount? {
 // Whether a bare number is read with no rounding.
 pub fn is_exact(number: Str) -> Bool {
   Amount.read(unicode.trim(number).replace(",", ".")) is not none
+}
+
+// Digits that wouldn't survive as a number, such as 007 or an ISBN.
+pub fn is_code(text: Str) -> Bool {
+  text.bytes.all(byte => byte.is_digit()) and Quantity.read(text)?.text() != text
+}
+
+// Whether two texts are one quantity, to the last place that either is written with.
+pub fn are_equal(one: Str, other: Str) -> Bool {
+  (some(first), some(second)) = (Quantity.read(one), Quantity.read(other)) else return false
+  if first.unit.dimension != second.unit.dimension or is_code(one) or is_code(other) {
+    return false
+  }
+
+  places = max(one.size, other.size)
+  exact_magnitude(one, first.unit, places) == exact_magnitude(other, second.unit, places)
+}
+
+// Whether it's below zero, and its magnitude with the point moved by `places`.
+fn exact_magnitude(text: Str, unit: Unit, places: Size) -> (Bool, Nat) {
+  number = digits_of(text).replace(",", ".")
+  (whole, fraction) = number.cut('.')
+  digits = whole.replace("-", "") + (fraction else "").pad_end(places, fill: '0')
+  size = Nat.parse_decimal(digits, max_digits: digits.size) else panic("it was read as a number")
+  (whole.starts_with("-") and not size.is_zero(), size.mul(Nat.from_u64(u64(unit.steps))))
 }
 
 // Two quantities of one dimension compare as their magnitudes do.
