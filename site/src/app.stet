@@ -11,6 +11,7 @@ import ./views/naming { AddCategoryDialog, RenameDialog }
 import ./views/paster { PasteDialog }
 import ./views/product_editor { ProductDialog }
 import ./views/relocate { RelocateDialog }
+import ./views/reworder { RenameFieldDialog }
 import ./views/sidebar { Sidebar }
 import ./views/splitter { SplitDialog }
 import ./views/top_bar { TopBar }
@@ -60,6 +61,7 @@ view OpenDialog(request: dialogs.Request) {
       is_new={false}
     />
     :remove_field(id, key) => <RemoveFieldDialog id={id} field_key={key}/>
+    :rename_field(label) => <RenameFieldDialog label={label}/>
     :product(sku) => <ProductDialog sku={sku}/>
   }
 }

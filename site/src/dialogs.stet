@@ -1,7 +1,7 @@
 // Which dialog is open. There's one at most.
 import ./rules/catalog { Catalog }
 import ./rules/change { Change }
-import ./rules/field { Key }
+import ./rules/field { Key, key_of }
 import ./rules/field_form { FieldForm }
 import ./rules/product { Sku }
 import ./rules/relocation { Relocation }
@@ -17,6 +17,7 @@ pub type Request =
   | add_field(CategoryId, FieldForm)
   | edit_field(CategoryId, Key)
   | remove_field(CategoryId, Key)
+  | rename_field(label: Text)
   | product(Sku)
 
 var requested: Request? = none
@@ -48,6 +49,7 @@ fn Request.has_subject_in(self, shop: Catalog) -> Bool {
       shop.tree.has(id)
     :edit_field(id, key) | :remove_field(id, key) =>
       shop.tree.has(id) and shop.tree.fields(id).has(key)
+    :rename_field(label) => shop.has_label(key_of(label))
     :product(sku) => shop.products.has(sku)
     :relocate(:products(skus), _) => skus.all(sku => shop.products.has(sku))
   }

@@ -60,7 +60,7 @@ test "a removed field's values are set aside, and suggest it again" {
   tab.click("Remove Length")
   expect seen(tab, ".shares > span") == "4 set aside"
   tab.click("Remove")
-  expect seen(tab, ".suggestions button") == "Length (4)"
+  expect seen(tab, ".suggested") == "Length (4)"
   tab.click("Make a field for Length")
   expect seen(tab, ".shares > span") == "4 returned"
   tab.click("Save field")

@@ -60,3 +60,53 @@ pub fn exported(tab: BrowserTab) -> List<Text> {
   files = tab.downloads()
   files[files.size - 1].text().lines().map(line => Text(line))
 }
+
+pub fn add_list(tab: BrowserTab, category: Str, name: Str, choices: Str, is_required: Bool = true) {
+  go_to(tab, category)
+  show(tab, "Fields")
+  tab.click("New field…")
+  tab.type("Field name", name)
+  tab.type("Kind of value", "One of a list")
+  tab.type("Allowed values", choices)
+  if not is_required { tab.click("Required") }
+  tab.click("Save field")
+}
+
+pub fn move(tab: BrowserTab, category: Str, destination: Str) {
+  go_to(tab, category)
+  tab.click("Move…")
+  pick(tab, destination)
+  tab.click("Move")
+}
+
+// Leaves the dialog open.
+pub fn preview_rename(tab: BrowserTab, category: Str, from: Str, to: Str) {
+  go_to(tab, category)
+  show(tab, "Fields")
+  tab.click("Rename {from}")
+  tab.type("New name", to)
+}
+
+// What a rename or a match touches, and which products would become incomplete or complete.
+pub fn outlook(tab: BrowserTab) -> Text { seen(tab, ".reach, .verdict :is(h3, p, li)") }
+
+pub fn open_sofa_shop() -> BrowserTab {
+  tab = open_empty()
+  add_products(
+    tab,
+    "SKU,Name,Category,Colour,Color\nA1,Oslo,Sofas,Grey,\nA2,Bergen,Sofas,Green,\nB1,Loft,Couches,,Gray\nB2,Den,Couches,,Navy",
+  )
+  add_list(tab, "Sofas", "Colour", "Grey, Green")
+  add_list(tab, "Couches", "Color", "Gray, Navy")
+  tab
+}
+
+// Sofas has both Colour and an optional Color.
+pub fn open_merged_sofa_shop() -> BrowserTab {
+  tab = open_sofa_shop()
+  tab.click("Merge…")
+  pick(tab, "Sofas")
+  tab.click("Give Sofas these as optional fields: Color")
+  tab.click("Merge")
+  tab
+}

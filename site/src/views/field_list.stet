@@ -53,6 +53,13 @@ view FieldRow(id: CategoryId, field_key: Key, applied: Field) {
       >
         "{@verb}…"
       </button>
+      <button
+        class="ghost small"
+        aria-label="Rename {applied.name}"
+        on.click={dialogs.open(:rename_field(applied.name))}
+      >
+        "Rename…"
+      </button>
       if @sources.has(id) {
         <button
           class="ghost small"
@@ -103,18 +110,27 @@ view Suggestions(id: CategoryId) {
       <p class="muted">
         "Products here have these set aside. Attach a field, and they come back into use."
       </p>
-      <div class="row">
+      <div class="row unclaimed">
         for key, values in @unclaimed key key {
           label = values[0].label
-          <button
-            class="small"
-            aria-label="Make a field for {label}"
-            on.click={dialogs.open(
-              :add_field(id, FieldForm.guess(label, values.map(it => it.text)))
-            )}
-          >
-            <Icon name={icons.plus}/>"{label} ({values.size})"
-          </button>
+          <div class="row">
+            <button
+              class="small suggested"
+              aria-label="Make a field for {label}"
+              on.click={dialogs.open(
+                :add_field(id, FieldForm.guess(label, values.map(it => it.text)))
+              )}
+            >
+              <Icon name={icons.plus}/>"{label} ({values.size})"
+            </button>
+            <button
+              class="ghost small"
+              aria-label="Rename {label}"
+              on.click={dialogs.open(:rename_field(label))}
+            >
+              "Rename…"
+            </button>
+          </div>
         }
       </div>
     </section>

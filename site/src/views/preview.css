@@ -14,8 +14,8 @@
 
 .verdict.harmful { background: color-mix(in srgb, var(--gap-color) 14%, var(--background)) }
 .verdict h3 { display: flex; align-items: center; gap: 0.5rem; font-size: 1.05rem }
-.casualties, .mended { padding-inline-start: 1.6rem }
-.casualties { max-height: 9.75rem; overflow: auto; list-style: none; line-height: 24px }
+.casualties, .mended, .completed { padding-inline-start: 1.6rem }
+.casualties, .completed { max-height: 9.75rem; overflow: auto; list-style: none; line-height: 24px }
 .curb { font-size: 0.85rem; color: var(--muted-foreground) }
 
 .fates { display: grid; grid-template-columns: repeat(auto-fit, minmax(5.5rem, 1fr)); gap: 0.6rem }

@@ -36,7 +36,7 @@ pub view FieldPreview(forecast: Forecast, field_key: Key) {
 }
 
 // Which products would become incomplete or complete, or why the change is refused.
-pub view Verdict(forecast: Forecast) {
+pub view Verdict(forecast: Forecast, names_complete: Bool = false) {
   match forecast {
     :refused(reason) => <p class="alert danger" role="alert">{reason}</p>
     :allowed(effect) => {
@@ -55,6 +55,11 @@ pub view Verdict(forecast: Forecast) {
           <p class="mended">
             "{effect.newly_complete.size.with_noun("product", "products")} would become complete."
           </p>
+          if names_complete {
+            <ul class="completed">
+              for sku in effect.newly_complete row_height 24 { <li>{name_of(sku)}</li> }
+            </ul>
+          }
         }
       </div>
       for at, curb in effect.curbs key at {

@@ -1,0 +1,83 @@
+// The dialog for renaming a field, which may join it to another.
+import ../dialogs
+import ../rules/renaming { Renaming }
+import ../rules/rewording { Clash, Outlook }
+import ../workspace
+import ./modal { Modal }
+import ./preview { Verdict }
+
+pub view RenameFieldDialog(label: Text) {
+  var name: Text = label
+  var old_name_wins = false
+
+  live new_name: Text = @name.trim()
+  live wanted = Renaming { from: label, to: @name, old_name_wins: @old_name_wins }
+  live outlook = if @new_name == label {
+    none
+  } else {
+    some(rewording.outlook(workspace.shop, :rename_field(@wanted)))
+  }
+
+  live is_join = @outlook is some(:allowed(_)) and @wanted.is_join_in(workspace.shop)
+  live news = if @is_join { "Joined {label} to {@new_name}." } else { "Renamed {label} to {@new_name}." }
+
+  <Modal
+    title="Rename {label}"
+    accept={if @is_join { "Join" } else { "Rename" }}
+    is_ready={@outlook is some(:allowed(_))}
+    on.accept={dialogs.finish(:rename_field(@wanted), @news)}
+  >
+    <label>
+      "New name"
+      <input autofocus aria-label="New name" value={edit @name}/>
+      <small>"It's renamed in every category. To join it to another field, give it that one's name."</small>
+    </label>
+    if @is_join {
+      <p class="alert joining">"The catalog already has {@new_name}, so this joins the two."</p>
+    }
+    if @outlook is some(:allowed(plan)) and not plan.clashes.is_empty() {
+      <Clashes clashes={plan.clashes} from={label} to={@new_name} old_name_wins={edit @old_name_wins}/>
+    }
+    if @outlook is some(outlook) { <Reach outlook={outlook}/> }
+  </Modal>
+}
+
+view Clashes(clashes: [Clash], from: Str, to: Str, edit old_name_wins: Bool) {
+  <section class="stack clashes">
+    <h3>"{clashes.size.with_noun("product has", "products have")} two values"</h3>
+    <ul>
+      for clash in clashes row_height 24 {
+        <li>
+          {clash.name}
+          <span class="muted">" has {to} {clash.new_name_text} and {from} {clash.old_name_text}"</span>
+        </li>
+      }
+    </ul>
+    <div class="row" role="radiogroup" aria-label="Whose values win">
+      for (name, is_old) in [(to, false), (from, true)] key is_old {
+        <label>
+          <input
+            type="radio"
+            name="winner"
+            checked={@old_name_wins == is_old}
+            on.change={@old_name_wins = is_old}
+          />
+          "{name}'s values win"
+        </label>
+      }
+    </div>
+    <small>"The other value stays with its product, set aside as {from}."</small>
+  </section>
+}
+
+view Reach(outlook: Outlook) {
+  match outlook {
+    :refused(reason) => <Verdict forecast={:refused(reason)}/>
+    :allowed(plan) => {
+      <p class="reach">
+        "This touches {plan.products.with_noun("product", "products")} and {plan.categories.with_noun("category", "categories")}."
+      </p>
+      <Verdict forecast={:allowed(plan.effect)} names_complete={true}/>
+    }
+  }
+}
