@@ -11,7 +11,7 @@ import ./views/naming { AddCategoryDialog, RenameDialog }
 import ./views/paster { PasteDialog }
 import ./views/product_editor { ProductDialog }
 import ./views/relocate { RelocateDialog }
-import ./views/reworder { RenameFieldDialog }
+import ./views/reworder { MatchDialog, RenameFieldDialog }
 import ./views/sidebar { Sidebar }
 import ./views/splitter { SplitDialog }
 import ./views/top_bar { TopBar }
@@ -62,6 +62,7 @@ view OpenDialog(request: dialogs.Request) {
     />
     :remove_field(id, key) => <RemoveFieldDialog id={id} field_key={key}/>
     :rename_field(label) => <RenameFieldDialog label={label}/>
+    :match_value(label, start) => <MatchDialog label={label} start={start}/>
     :product(sku) => <ProductDialog sku={sku}/>
   }
 }

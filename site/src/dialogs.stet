@@ -18,6 +18,7 @@ pub type Request =
   | edit_field(CategoryId, Key)
   | remove_field(CategoryId, Key)
   | rename_field(label: Text)
+  | match_value(label: Text, start: Text)
   | product(Sku)
 
 var requested: Request? = none
@@ -49,7 +50,7 @@ fn Request.has_subject_in(self, shop: Catalog) -> Bool {
       shop.tree.has(id)
     :edit_field(id, key) | :remove_field(id, key) =>
       shop.tree.has(id) and shop.tree.fields(id).has(key)
-    :rename_field(label) => shop.has_label(key_of(label))
+    :rename_field(label) | :match_value(label, _) => shop.has_label(key_of(label))
     :product(sku) => shop.products.has(sku)
     :relocate(:products(skus), _) => skus.all(sku => shop.products.has(sku))
   }

@@ -110,3 +110,12 @@ pub fn open_merged_sofa_shop() -> BrowserTab {
   tab.click("Merge")
   tab
 }
+
+// Leaves the dialog open.
+pub fn preview_match(tab: BrowserTab, category: Str, label: Str, from: Str, to: Str) {
+  go_to(tab, category)
+  show(tab, "Fields")
+  tab.click("Match a value of {label}")
+  tab.type("This value", from)
+  tab.type("Means", to)
+}

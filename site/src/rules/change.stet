@@ -4,6 +4,7 @@ import unicode
 import ./catalog { Catalog }
 import ./entry
 import ./field { Field, Key, key_of, known_key }
+import ./matching { Match }
 import ./merger { merged }
 import ./paste
 import ./product { Sku, Value }
@@ -24,6 +25,7 @@ pub type Change =
   | attach(id: CategoryId, own: Field)
   | detach(id: CategoryId, key: Key)
   | rename_field(Renaming)
+  | match_value(Match)
   | enter(skus: List<Sku>, label: Text, typed: Text)
   | edit_product(sku: Sku, name: Text, edits: List<Value>)
   | remove_products(skus: List<Sku>)
@@ -135,6 +137,7 @@ pub fn carried_out(before: Catalog, change: Change) -> Catalog {
     :attach(id, own) => attach(edit after, id, own)
     :detach(id, key) => after.detach(id, key)
     :rename_field(wanted) => renaming.rename(edit after, wanted)
+    :match_value(wanted) => matching.carry_out(edit after, wanted)
     :enter(skus, label, typed) => entry.fill(edit after, skus, label, typed)
     :edit_product(sku, name, edits) => entry.edit_product(edit after, sku, name, edits)
     :remove_products(skus) => after.remove_products(skus)

@@ -1,6 +1,7 @@
 // A field, the values that it allows, and how a category narrows one that it inherits.
 import json { Json }
 import unicode
+import ./synonyms { Synonyms }
 import ./units { Quantity, Unit }
 
 // A name with its case and outer spaces ignored. Fields with the same key are the same field,
@@ -27,6 +28,18 @@ pub type Fields = Map<Key, Field>
 // It's none for a plain number, as it is for a text or a list.
 pub fn Field.unit(self) -> Unit? {
   if @allowed is :numbers(range) and range.unit != :plain { range.unit } else { none }
+}
+
+// It's empty unless the field is a list.
+pub fn Field.choices(self) -> List<Text> { if @allowed is :choices(choices) { choices } else { [] } }
+
+// Whether one of its values can be said to mean another.
+pub fn Field.can_match(self) -> Bool { @allowed is not :numbers(_) }
+
+pub fn Field.respelled(self, spellings: Synonyms) -> Field {
+  :choices(choices) = @allowed else return self
+  respelled = choices.map(choice => synonyms.current(spellings, choice))
+  Field { ..self, allowed: :choices(without_duplicates(respelled)) }
 }
 
 pub fn is_listed(choices: [Text], value: Str) -> Bool {

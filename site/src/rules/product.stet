@@ -4,6 +4,7 @@
 import json { Json }
 import unicode
 import ./field { Field, Fields, Key, key_of, known_key }
+import ./synonyms { Synonyms }
 import ./taxonomy { CategoryId }
 import ./units { Quantity, Unit }
 
@@ -38,6 +39,15 @@ pub fn Value.measured_in(self, applied: Field) -> Value {
   text = with_unit(@text, applied)
   if text == @text { return self }
   Value { label: @label, text, bare: if @unused is none { @text } else { none } }
+}
+
+// Its bare form is respelled too, since that's the one that a list would take back.
+pub fn Value.respelled(self, spellings: Synonyms) -> Value {
+  Value {
+    ..self,
+    text: synonyms.current(spellings, @text),
+    bare: @bare.map(bare => synonyms.current(spellings, bare)),
+  }
 }
 
 // Whether two values say the same thing, ignoring case or as exact quantities.

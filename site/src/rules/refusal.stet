@@ -8,6 +8,7 @@ pub type Refusal =
   | already_there
   | root_name
   | blank_name
+  | blank_value
   | separator_in_name
   | name_taken(Text)
   | unfit_field_name(problem: Text)
@@ -22,6 +23,7 @@ pub fn Refusal.message(self) -> Text {
     :already_there => "It's already there."
     :root_name => "That's the name of the top category."
     :blank_name => "Give it a name."
+    :blank_value => "Give both values."
     :separator_in_name =>
       "A category's name can't have “>” in it, since that separates the levels of a path."
     :name_taken(name) =>

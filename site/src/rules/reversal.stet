@@ -112,6 +112,7 @@ pub spec fn may_overwrite(step: Change, sku: Sku, key: Key) -> Bool {
       (row.sku.is_empty() or has_same_key(row.sku, sku)) and paste.has_cell_for(row, key)
     }
     :rename_field(wanted) => known_key(wanted.from) == key or known_key(wanted.to) == key
+    :match_value(wanted) => known_key(wanted.label) == key
     :remove_products(skus) => skus.has(sku)
     :replace(_) => true
     else => false

@@ -60,6 +60,15 @@ view FieldRow(id: CategoryId, field_key: Key, applied: Field) {
       >
         "Rename…"
       </button>
+      if applied.can_match() {
+        <button
+          class="ghost small"
+          aria-label="Match a value of {applied.name}"
+          on.click={dialogs.open(:match_value(applied.name, ""))}
+        >
+          "Match…"
+        </button>
+      }
       if @sources.has(id) {
         <button
           class="ghost small"

@@ -1,5 +1,6 @@
 // The gaps to fill, one at a time or several at once.
 import extra/data_table { DataTable, column }
+import ../dialogs
 import ../rules/audit { Entry }
 import ../rules/field { Field }
 import ../rules/product
@@ -22,6 +23,7 @@ pub view GapTable() {
     view cell(gap, name) {
       match name {
         "name" => <ProductLink sku={gap.sku} name={gap.name} path={gap.path}/>
+        "reason" => <Problem gap={gap}/>
         "fill" => <Filler gaps={[gap]} label="{gap.label} of {gap.name}"/>
         else => "{@table.cell_text(gap, name)}"
       }
@@ -40,6 +42,22 @@ pub view GapTable() {
       }
     }
   </DataTable>
+}
+
+view Problem(gap: Entry) {
+  live applied = workspace.schema.get(gap.category)?.get(gap.field_key)
+
+  <span>{gap.reason}</span>
+  if not gap.text.is_empty() and @applied?.allowed is some(:choices(_)) {
+    " "
+    <button
+      class="small"
+      aria-label="Match {gap.name}'s {gap.label}"
+      on.click={dialogs.open(:match_value(gap.label, gap.text))}
+    >
+      "Match…"
+    </button>
+  }
 }
 
 // Gives one value to some gaps, which are all in the same field.

@@ -1,10 +1,16 @@
-// The dialog for renaming a field, which may join it to another.
+// The dialogs for renaming a field, which may join it to another, and for matching its values.
+import widgets/combobox
 import ../dialogs
+import ../rules/field { key_of }
+import ../rules/matching { Match }
 import ../rules/renaming { Renaming }
 import ../rules/rewording { Clash, Outlook }
 import ../workspace
 import ./modal { Modal }
 import ./preview { Verdict }
+
+// Typing narrows them down.
+const max_suggestions = 50
 
 pub view RenameFieldDialog(label: Text) {
   var name: Text = label
@@ -68,6 +74,59 @@ view Clashes(clashes: [Clash], from: Str, to: Str, edit old_name_wins: Bool) {
     </div>
     <small>"The other value stays with its product, set aside as {from}."</small>
   </section>
+}
+
+pub view MatchDialog(label: Text, start: Text) {
+  var from: Text = start
+  var to = ""
+
+  live known = matching.known_values(workspace.shop, key_of(label))
+  live wanted = Match { label, from: @from, to: @to }
+  live outlook = if @from.is_blank() or @to.is_blank() {
+    none
+  } else {
+    some(rewording.outlook(workspace.shop, :match_value(@wanted)))
+  }
+
+  live refusing = @wanted.refusing_categories(workspace.tree).map(id => Text(workspace.tree.name(id)))
+
+  <Modal
+    title="Match a value of {label}"
+    accept="Match"
+    is_ready={@outlook is some(:allowed(_))}
+    on.accept={dialogs.finish(:match_value(@wanted), "Matched {@from.trim()} to {@to.trim()}.")}
+  >
+    <div class="match">
+      <Spelling label="This value" text={edit @from} known={@known} is_first={start.is_empty()}/>
+      <Spelling label="Means" text={edit @to} known={@known} is_first={not start.is_empty()}/>
+    </div>
+    <small>"It's replaced in every list and product. What it means may be a new spelling."</small>
+    if @outlook is some(outlook) { <Reach outlook={outlook}/> }
+    if @outlook is some(:allowed(_)) and not @refusing.is_empty() {
+      <p class="alert warning">
+        "{label} is a number in {@refusing.join(", ")}, which allows {@from.trim()} but not {@to.trim()}. So a value that this replaces won't be in use there, even after a move back."
+      </p>
+    }
+  </Modal>
+}
+
+view Spelling(label: Str, edit text: Text, known: [Text], is_first: Bool) {
+  live typed = key_of(@text)
+  live options = known.filter(it => key_of(it).contains(@typed)).first_items(max_suggestions)
+
+  <label>
+    {label}
+    <combobox.Combobox
+      aria-label={label}
+      autofocus={is_first}
+      text={@text}
+      options={@options}
+      on.input={@text = value}
+      on.pick={@text = value}
+    >
+      view row(option) { {option} }
+    </combobox.Combobox>
+  </label>
 }
 
 view Reach(outlook: Outlook) {

@@ -1,0 +1,128 @@
+import test_tabs { css, open_tab }
+import ./app
+import ./steps {
+  add_field, add_list, add_products, exported, go_to, move, open_empty, open_merged_sofa_shop,
+  open_sofa_shop, outlook, preview_match, preview_rename, progress, seen, show,
+}
+
+with test_tabs
+
+test "values that a move set aside return under their new name and spelling" {
+  set_time_limit(120s)
+  tab = open_tab("/")
+  move(tab, "Floor lamps", "Outdoor")
+  preview_rename(tab, "Lamps", "Power", "Wattage")
+  expect outlook(tab)
+    == "This touches 14 products and 2 categories. | No product would become incomplete"
+  tab.click("Rename")
+  preview_match(tab, "Lamps", "Material", "Walnut", "Black walnut")
+  expect outlook(tab)
+    == "This touches 6 products and 3 categories. | No product would become incomplete"
+  tab.click("Match")
+
+  tab.reload()
+  move(tab, "Floor lamps", "Lamps")
+  expect progress(tab) == "47 of 55 products complete"
+  for (category, row, due) in [
+    ("Desks", 5, "Oak | Black walnut | Pine | Steel"),
+    ("Outdoor", 5, "Teak | Steel | Glass | Rattan"),
+  ] {
+    go_to(tab, category)
+    show(tab, "Fields")
+    expect seen(tab, ".fields > :nth-child({row}) .steps > :last-child span.tag") == due
+  }
+
+  go_to(tab, "Floor lamps")
+  show(tab, "Products")
+  tab.click("Tripod lamp")
+  expect tab.value("Wattage") == "60 W" and tab.value("Material") == "Black walnut"
+}
+
+test "a join and a match leave one column, and are one Undo each" {
+  set_time_limit(120s)
+  tab = open_merged_sofa_shop()
+  before = exported(tab)
+  preview_rename(tab, "Sofas", "Color", "Colour")
+  tab.click("Join")
+  preview_match(tab, "Sofas", "Colour", "Gray", "Grey")
+  expect outlook(tab)
+    == "This touches 1 product and 1 category. | No product would become incomplete"
+  tab.click("Match")
+  expect seen(tab, ".fields .tag") == "Grey | Green | Navy"
+  expect exported(tab) == [
+    "SKU,Name,Category,Colour,Set aside",
+    "A1,Oslo,Sofas,Grey,",
+    "A2,Bergen,Sofas,Green,",
+    "B1,Loft,Sofas,Grey,",
+    "B2,Den,Sofas,Navy,",
+  ]
+
+  for _ in 0..2 { tab.click("Undo last change") }
+  expect exported(tab) == before and before[3] == "B1,Loft,Sofas,,Gray,"
+}
+
+test "a child's list is narrowed by the one that it's joined to, until it moves back" {
+  set_time_limit(120s)
+  tab = open_sofa_shop()
+  move(tab, "Couches", "Sofas")
+  preview_match(tab, "Couches", "Color", "Gray", "Grey")
+  tab.click("Match")
+  preview_rename(tab, "Couches", "Color", "Colour")
+  expect outlook(tab)
+    .ends_with("No product would become incomplete | 1 product would become complete. | Loft")
+  tab.click("Join")
+  expect seen(tab, ".steps > :last-child span.tag") == "Grey"
+  expect exported(tab)[4] == "B2,Den,Sofas > Couches,,Colour: Navy"
+  expect progress(tab) == "3 of 4 products complete"
+
+  move(tab, "Couches", "All products")
+  expect exported(tab)[2] == "B2,Den,Couches,Navy," and progress(tab) == "4 of 4 products complete"
+  go_to(tab, "Sofas")
+  show(tab, "Fields")
+  expect seen(tab, ".fields .tag") == "Grey | Green"
+}
+
+test "a value that isn't listed is matched from its gap" {
+  set_time_limit(120s)
+  tab = open_empty()
+  add_products(
+    tab,
+    "SKU,Name,Category,Finish,Coating\nT1,Table,Home,Oiled,\nT2,Tray,Home > Kitchen,,Painted",
+  )
+  add_list(tab, "Home", "Finish", "Oiled, Lacquered", is_required: false)
+  add_field(tab, "Kitchen", "Coating")
+  before = exported(tab)
+  preview_rename(tab, "Kitchen", "Coating", "Finish")
+  expect outlook(tab)
+    == "This touches 1 product and 1 category. | 1 product would become incomplete | Tray would lack Finish"
+  tab.click("Cancel")
+  expect exported(tab) == before
+
+  preview_rename(tab, "Kitchen", "Coating", "Finish")
+  tab.click("Join")
+  expect seen(tab, ".identity > *") == "Finish | Required"
+  expect exported(tab)[2] == "T2,Tray,Home > Kitchen,,Finish: Painted"
+  go_to(tab, "Home")
+  show(tab, "Fields")
+  expect seen(tab, ".identity > *") == "Finish | Optional"
+
+  show(tab, "Gaps")
+  tab.click("Match Tray's Finish")
+  expect tab.value("This value") == "Painted" and tab.is_focused("Means")
+  tab.type("Means", "lac")
+  tab.click(css("[role=option]", text: "Lacquered"))
+  expect outlook(tab).ends_with("1 product would become complete. | Tray")
+  tab.click("Match")
+  expect exported(tab)[2] == "T2,Tray,Home > Kitchen,Lacquered,"
+  expect progress(tab) == "2 of 2 products complete"
+}
+
+test "a match isn't offered for a number, or for a gap with no value" {
+  tab = open_tab("/")
+  go_to(tab, "Seating")
+  show(tab, "Fields")
+  expect tab.is_visible("Match a value of Brand") and not tab.is_visible("Match a value of Width")
+  show(tab, "Gaps")
+  expect tab.is_visible("Match Step stool's Material")
+    and seen(tab, "tbody td:nth-child(4) button") == "Match…"
+}
