@@ -1,9 +1,9 @@
 import csv
-import test_tabs { BrowserTab, open_tab }
+import test_tabs { BrowserTab, css, open_tab }
 import ./app
 import ./steps {
   add_field, add_products, exported, open_empty, open_merged_sofa_shop, outlook, preview_rename,
-  progress, seen,
+  progress, seen, show,
 }
 
 with test_tabs
@@ -63,6 +63,9 @@ test "values with no field are joined to one, and the new name's win" {
     "D3,Stool,Desks,50.8 cm,",
     "D4,Shelf,Desks,60 cm,",
   ]
+
+  add_products(tab, "SKU,Breadth (mm)\nD3,400")
+  expect exported(tab)[3] == "D3,Stool,Desks,40 cm,"
 }
 
 test "the old name's values win if that's chosen" {
@@ -75,4 +78,21 @@ test "the old name's values win if that's chosen" {
   expect csv.rows(exported(tab)[2], ',')[0]
     == ["D2", "Bench", "Desks", "", "Width: 200 cm; Breadth: 90 cm"]
   expect progress(tab) == "3 of 4 products complete"
+}
+
+test "an old name is shown with values that have no field, and after those have gone" {
+  set_time_limit(120s)
+  tab = open_empty()
+  add_products(tab, "SKU,Name,Category,Cost\nD1,Desk,Desks,99")
+  preview_rename(tab, "Desks", "Cost", "Price")
+  tab.click("Rename")
+  expect seen(tab, ".suggestions .old-word") == "Cost" and seen(tab, ".leftovers") == ""
+
+  show(tab, "Products")
+  tab.click(css("thead [type=checkbox]"))
+  tab.click("Delete selected")
+  show(tab, "Fields")
+  expect seen(tab, ".leftovers :is(strong, .old-word)") == "Price | Cost"
+  tab.click("Forget the name Cost")
+  expect seen(tab, ".leftovers") == ""
 }

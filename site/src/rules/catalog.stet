@@ -5,11 +5,13 @@ import ./numbering
 import ./refusal { Refusal }
 import ./product { Product, Sku }
 import ./taxonomy { CategoryId, Taxonomy }
+import ./vocabulary { Vocabulary }
 
 pub type Catalog {
   pub readonly tree: Taxonomy,
   pub readonly products: Map<Sku, Product>,
   highest_deleted: Sku = "P-0000",
+  pub vocabulary: Vocabulary = Vocabulary {},
 }
   // A product is listed once and names one category, so this puts it in exactly one.
   claim every _, listed in @products { @tree.has(listed.category) }
@@ -18,7 +20,7 @@ pub Catalog is Json
 
 pub fn Catalog.new() -> Catalog { Catalog { tree: Taxonomy(), products: Map() } }
 
-pub fn Catalog.is_empty(self) -> Bool { @products.is_empty() and @tree == Taxonomy() }
+pub fn Catalog.is_empty(self) -> Bool { @products.is_empty() and @tree == Taxonomy() and @vocabulary == Vocabulary {} }
 
 // The highest P- number that it has ever had.
 pub fn Catalog.highest_sku(self) -> Sku { numbering.highest(@highest_deleted, @products.keys()) }
@@ -39,9 +41,9 @@ pub fn Catalog.skus_within(self, id: CategoryId) -> List<Sku> {
   @products.keys().filter(sku => @tree.is_within(@products[sku].category, id))
 }
 
-// The keys of all its fields, and of the values that have no field.
+// The keys of all its fields, of the values that have no field, and of their old names.
 pub fn Catalog.labels(self) -> Set<Key> {
-  var labels = Set<Key>()
+  var labels = Set.of(@vocabulary.names.keys())
   for _, category in @tree.categories {
     for key, _ in category.fields { labels.add(key) }
   }
@@ -83,6 +85,7 @@ pub fn Catalog.rename_category(edit self, id: CategoryId, name: Str) { @tree.ren
 pub fn Catalog.attach(edit self, id: CategoryId, own: Field) {
   claim identical(@products, old @products)
 
+  @vocabulary.check(own)
   @tree.attach(id, own)
 }
 

@@ -26,6 +26,7 @@ pub type Change =
   | detach(id: CategoryId, key: Key)
   | rename_field(Renaming)
   | match_value(Match)
+  | forget_name(Text)
   | enter(skus: List<Sku>, label: Text, typed: Text)
   | edit_product(sku: Sku, name: Text, edits: List<Value>)
   | remove_products(skus: List<Sku>)
@@ -122,6 +123,10 @@ pub fn carried_out(before: Catalog, change: Change) -> Catalog {
   claim if succeeds and change is :paste(rows, _) { paste.is_paste_of(result, before, rows) }
 
   claim if succeeds and change is :attach(id, own) { is_measuring_of(result, before, id, own) }
+  claim if change is :forget_name(_) {
+    succeeds and identical(result.products, before.products) and identical(result.tree, before.tree)
+  }
+
   claim if succeeds and change is :add_category(_, _) | :rename_category(_, _) | :detach(_, _) {
     identical(result.products, before.products)
   }
@@ -138,6 +143,7 @@ pub fn carried_out(before: Catalog, change: Change) -> Catalog {
     :detach(id, key) => after.detach(id, key)
     :rename_field(wanted) => renaming.rename(edit after, wanted)
     :match_value(wanted) => matching.carry_out(edit after, wanted)
+    :forget_name(name) => after.vocabulary.forget_name(name)
     :enter(skus, label, typed) => entry.fill(edit after, skus, label, typed)
     :edit_product(sku, name, edits) => entry.edit_product(edit after, sku, name, edits)
     :remove_products(skus) => after.remove_products(skus)

@@ -246,7 +246,7 @@ fn Shelves.stock(
   listed.category = category
 
   fields = @schema.get_or_insert_by(listed.category, () => shop.tree.fields(listed.category))
-  var warnings = List<Text>()
+  var warnings = disagreements(row, fields)
   spec placed = listed
   for value in row.values {
     invariant every key: Key {
@@ -262,6 +262,20 @@ fn Shelves.stock(
 
   shop.put(sku, listed)
   warnings
+}
+
+// A warning for each cell that lost to a different value.
+fn disagreements(row: Row, fields: Fields) -> List<Text> {
+  row.outvoted.filter_map(loser => {
+    winner = try row.values.first_where(it => key_of(it.label) == key_of(loser.label))
+    (won, lost) = (in_field_unit(winner, fields), in_field_unit(loser, fields))
+    if product.is_same(won, lost) { return none }
+    "Row {row.number} has different values for {winner.label}, and {won} wins over {lost}."
+  })
+}
+
+fn in_field_unit(value: Value, fields: Fields) -> Text {
+  product.with_unit(value.text, fields.get(key_of(value.label)) else return value.text)
 }
 
 // Whether a bare number is one that the product has already. An old sheet's 40 meant 40 cm, and
@@ -283,7 +297,9 @@ fn unit_warning(listed: Product, key: Key, fields: Fields) -> Text? {
   if known.unit == range.unit { return none }
   stays = "{listed.name}'s {applied.name} stays {kept.text}."
   example = Quantity { amount: known.amount, unit: range.unit }.text()
-  if range.unit != :plain { return "{stays} Giving a unit, as in {example}, replaces it." }
+  if range.unit != :plain {
+    return "{stays} Giving a unit, as in {example}, replaces it."
+  }
 
   // A number that's in use here is in use bare, just as it was pasted.
   if listed.uses(key, fields) { return none }

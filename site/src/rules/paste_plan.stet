@@ -14,6 +14,7 @@ pub data Plan {
   change: Change,
   report: Report,
   warnings: List<Text>,
+  notes: List<Text>,
   arrivals: Map<Text, List<Finding>>,
   new_categories: Int,
   fieldless_labels: List<Text>,
@@ -37,17 +38,21 @@ pub fn read(shop: Catalog, text: Str, home: CategoryId) -> Reading {
 }
 
 fn plan(shop: Catalog, text: Str, home: CategoryId) -> Plan {
-  Sheet { rows, warnings } = Sheet.read(text, shop.labels())
+  Sheet { rows, warnings, notes } = Sheet.read(text, shop.labels(), shop.vocabulary)
   var after = copy shop
   report = paste.add_rows(edit after, rows, home)
   after.note_uses()
   pasted = Set.of(report.added + report.updated)
   found = audit.findings(after).filter(finding => pasted.has(finding.sku))
-  (aside, schema) = (audit.set_aside(after, found), after.schema())
+  schema = after.schema()
+
+  // A value that lost a join has an old name, which no field can take.
+  aside = audit.set_aside(after, found).filter(it => not shop.vocabulary.names.has(it.field_key))
   Plan {
     change: :paste(rows, home),
     report,
     warnings: warnings + report.warnings,
+    notes,
     arrivals: found.group_by(finding => after.tree.path(finding.category)),
     new_categories: after.tree.categories.size - shop.tree.categories.size,
     fieldless_labels: labels_of(aside.filter(it => not schema[it.category].has(it.field_key))),

@@ -1,4 +1,5 @@
 import ./field { Field, Widening }
+import ./synonyms { Synonym }
 
 // Why a change to the catalog can't be made.
 pub type Refusal =
@@ -12,6 +13,7 @@ pub type Refusal =
   | separator_in_name
   | name_taken(Text)
   | unfit_field_name(problem: Text)
+  | old_name(Synonym)
   | not_allowed(product: Text, label: Text, problem: Text)
   | widens(Widening, inherited: Field)
 
@@ -29,6 +31,7 @@ pub fn Refusal.message(self) -> Text {
     :name_taken(name) =>
       "There's already a category called “{name}” there. Rename one, or merge the two."
     :unfit_field_name(problem) => problem
+    :old_name(it) => "“{it.was}” is an old name of {it.now}. To use it again, forget it on the Fields tab."
     :not_allowed(product, label, problem) => "{label} of {product}: {problem}."
     :widens(widening, inherited) => explain(widening, inherited)
   }

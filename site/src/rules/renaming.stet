@@ -9,8 +9,10 @@ import ./refusal { Refusal }
 // `old_name_wins` decides for each product that has different values under the two names.
 pub data Renaming { from: Text, to: Text, old_name_wins: Bool = false }
 
+// A field that has gone still counts, for as long as its old words are remembered.
 pub fn Renaming.is_join_in(self, shop: Catalog) -> Bool {
-  key_of(@to) != key_of(@from) and shop.has_label(key_of(@to))
+  key = key_of(@to)
+  key != key_of(@from) and (shop.has_label(key) or shop.vocabulary.subjects().has(key))
 }
 
 // The keys are the same if only the name's case changes.
@@ -18,6 +20,7 @@ data Job { old_key: Key, new_key: Key, old_name: Text, new_name: Text, old_name_
 
 pub fn rename(edit shop: Catalog, wanted: Renaming) {
   job = Job.checked(wanted, shop)
+  shop.vocabulary.rename(job.old_name, job.new_name)
   old_schema = shop.schema()
   for id in shop.tree.categories.keys() {
     shop.set_fields(id, job.fields(shop.tree.categories[id].fields))

@@ -4,7 +4,9 @@ import unicode
 import ./builders
 import ./field { Key, key_of }
 import ./product { Value }
+import ./synonyms
 import ./units { Quantity, Unit }
+import ./vocabulary { Vocabulary }
 
 // The revised catalog has this column for people to read. It isn't a field.
 pub const set_aside_heading = "Set aside"
@@ -21,34 +23,39 @@ pub data TallCell { at: Int, column: Text, lines: Int }
 pub fn TallCell.text(self) -> Text { "{@column} has {@lines} lines" }
 
 // `number` is the one that a spreadsheet shows beside it. A blank cell gives no value. `tall_cells`
-// only covers its SKU, name and category.
+// only covers its SKU, name and category. Where several columns fill one field, `values` has the
+// cell that wins, and `outvoted` the others.
 pub data Row {
   number: Int,
   sku: Text,
   name: Text,
   path: List<Text>,
   values: List<Value>,
+  outvoted: List<Value>,
   has_stray_cells: Bool,
   tall_cells: List<TallCell>,
 }
 
-// `warnings` has every tall cell that its rows don't.
-pub data Sheet { rows: List<Row> = [], warnings: List<Text> = [] }
+// `warnings` has every tall cell that its rows don't. `notes` says which columns have old names.
+pub data Sheet { rows: List<Row> = [], warnings: List<Text> = [], notes: List<Text> = [] }
 
 pub data Unreadable { message: Text }
 
-data Column { at: Int, label: Text, unit: Unit }
+// `label` is the field's current name, and `old_name` is the heading's, if that's another.
+data Column { at: Int, label: Text, key: Key, unit: Unit, old_name: Text? }
 data Layout { sku: Int?, name: Int?, category: Int?, columns: List<Column>, headings: List<Text> }
 
 pub fn read(text: Str, labels: Set<Key> = Set()) -> List<Row> { Sheet.read(text, labels).rows }
 
 // A column with one of the catalog's `labels` is a value, even if it's called Title or Code.
-pub fn Sheet.read(text: Str, labels: Set<Key>) -> Sheet {
+pub fn Sheet.read(text: Str, labels: Set<Key>, words: Vocabulary = Vocabulary {}) -> Sheet {
   separator = separator_of(text)
   strict = repaired(text, separator)
   var reader = csv.reader(strict, separator)
   var found = Sheet {}
-  layout = read_headings(next_cells(edit reader) else return found, labels)
+  layout = read_headings(next_cells(edit reader) else return found, labels, words)
+  found.notes =
+    layout.columns.filter_map(it => it.old_name.map(name => "{name} is read as {it.label}."))
   found.warn(reader.row_number, layout.tall_cells(reader.row))
   while next_cells(edit reader) is some(cells) {
     tall = layout.tall_cells(reader.row)
@@ -123,7 +130,7 @@ pub fn split_unit(heading: Str) -> (Text, Unit)? {
   (label.trim(), try Unit.read(try rest.strip_suffix(")")))
 }
 
-fn read_headings(headings: List<Text>, labels: Set<Key>) -> Layout {
+fn read_headings(headings: List<Text>, labels: Set<Key>, words: Vocabulary) -> Layout {
   keys = headings.map(heading => key_of(heading))
   sku = find_heading(keys, sku_headings, labels)
   name = find_heading(keys, name_headings, labels)
@@ -141,14 +148,22 @@ fn read_headings(headings: List<Text>, labels: Set<Key>) -> Layout {
     }
 
     (label, unit) = split_unit(heading) else (heading, Unit.plain)
-    if is_reserved(label) or columns.any(other => key_of(other.label) == key_of(label)) {
+    if is_reserved(label)
+        or columns.any(other => key_of(other.old_name else other.label) == key_of(label)) {
       fail Unreadable { message: "Two columns are called “{label}”." }
     }
 
-    columns.push(Column { at, label, unit })
+    columns.push(Column(at, label, unit, words))
   }
 
+  // A field's first column wins, so the one with its current name goes before the others.
+  columns.sort_by(column => column.old_name is not none)
   Layout { sku, name, category, columns, headings }
+}
+
+fn Column.new(at: Int, name: Text, unit: Unit, words: Vocabulary) -> Column {
+  label = synonyms.current(words.names, name)
+  Column { at, label, key: key_of(label), unit, old_name: if label == name { none } else { name } }
 }
 
 // An earlier spelling wins over a later one.
@@ -179,17 +194,20 @@ fn line_count(cell: Str) -> Int {
 }
 
 fn Layout.row(self, number: Int, cells: [Text], tall_cells: List<TallCell>) -> Row {
-  values = @columns.map(column => Value {
-    label: column.label,
-    text: column.measured(cell_at(cells, column.at)),
-  })
+  var values = List<Value>(), outvoted = List<Value>(), filled = Set<Key>()
+  for column in @columns {
+    value = Value { label: column.label, text: column.measured(cell_at(cells, column.at)) }
+    if value.text.is_empty() { continue }
+    if filled.add(column.key) { values.push(value) } else { outvoted.push(value) }
+  }
 
   Row {
     number,
     sku: cell_at(cells, @sku),
     name: cell_at(cells, @name),
     path: read_path(cell_at(cells, @category)),
-    values: values.filter(value => not value.text.is_empty()),
+    values,
+    outvoted,
     has_stray_cells: @has_stray_cells(cells),
     tall_cells,
   }

@@ -1,8 +1,10 @@
 // Words that have been replaced, and what each means now. They're a field's old values, or the
 // catalog's old names.
+import json { Json }
 import ./field { Key, key_of }
 
 pub data Synonym { was: Text, now: Text }
+pub Synonym is Json
 
 // By the old word's key.
 pub type Synonyms = Map<Key, Synonym>
@@ -12,4 +14,19 @@ pub fn just(was: Text, now: Text) -> Synonyms { Map.of([was], it => (key_of(it),
 pub fn current(known: Synonyms, word: Str) -> Text {
   if known.is_empty() { return word }
   known.get(key_of(word))?.now else word
+}
+
+// Says that `was` has become `now`, and so has whatever meant `was`. If `now` is an old word, this
+// is going back to it. A word that's old already keeps its meaning.
+pub fn added(known: Synonyms, was: Text, now: Text) -> Synonyms {
+  (old_key, new_key) = (key_of(was), key_of(now))
+  var after = copy known
+  for _, edit it in after {
+    if [old_key, new_key].has(key_of(it.now)) { it.now = now }
+  }
+
+  if old_key == new_key { return after }
+  after.retain((key, _) => key != new_key)
+  _ = after.get_or_insert(old_key, Synonym { was, now })
+  after
 }

@@ -6,6 +6,7 @@ import ../rules/field { Field, Key }
 import ../rules/field_form { FieldForm }
 import ../rules/taxonomy { CategoryId }
 import ../workspace
+import ./old_words { Leftovers, OldWords }
 
 pub view FieldList(id: CategoryId) {
   <div class="stack">
@@ -27,6 +28,7 @@ pub view FieldList(id: CategoryId) {
       </ul>
     }
     <Suggestions id={id}/>
+    <Leftovers/>
   </div>
 }
 
@@ -79,6 +81,7 @@ view FieldRow(id: CategoryId, field_key: Key, applied: Field) {
         </button>
       }
     </div>
+    <OldWords field_key={field_key}/>
   </li>
 }
 
@@ -139,6 +142,7 @@ view Suggestions(id: CategoryId) {
             >
               "Rename…"
             </button>
+            <OldWords field_key={key}/>
           </div>
         }
       </div>

@@ -92,6 +92,7 @@ view PlanSummary(plan: Plan) {
     <div><dt>"New categories"</dt><dd>"{plan.new_categories.with_commas()}"</dd></div>
     <div><dt>"Rows skipped"</dt><dd>"{plan.report.skipped.size.with_commas()}"</dd></div>
   </dl>
+  if not plan.notes.is_empty() { <p class="old-columns">{plan.notes.join(" ")}</p> }
   if not plan.report.skipped.is_empty() {
     <ul class="skipped danger">
       for reason in plan.report.skipped row_height 22 { <li>{reason}</li> }
