@@ -57,7 +57,9 @@ test "a join and a match leave one column, and are one Undo each" {
     "B2,Den,Sofas,Navy,",
   ]
 
+  expect seen(tab, ".old-word") == "Color | Gray → Grey"
   for _ in 0..2 { tab.click("Undo last change") }
+  expect seen(tab, ".old-word") == ""
   expect exported(tab) == before and before[3] == "B1,Loft,Sofas,,Gray,"
 }
 

@@ -119,3 +119,13 @@ pub fn preview_match(tab: BrowserTab, category: Str, label: Str, from: Str, to: 
   tab.type("This value", from)
   tab.type("Means", to)
 }
+
+// Sofas has one Colour, in which Gray has been matched to Grey.
+pub fn open_matched_sofa_shop() -> BrowserTab {
+  tab = open_merged_sofa_shop()
+  preview_rename(tab, "Sofas", "Color", "Colour")
+  tab.click("Join")
+  preview_match(tab, "Sofas", "Colour", "Gray", "Grey")
+  tab.click("Match")
+  tab
+}

@@ -27,6 +27,7 @@ pub type Change =
   | rename_field(Renaming)
   | match_value(Match)
   | forget_name(Text)
+  | forget_value(key: Key, value: Text)
   | enter(skus: List<Sku>, label: Text, typed: Text)
   | edit_product(sku: Sku, name: Text, edits: List<Value>)
   | remove_products(skus: List<Sku>)
@@ -123,7 +124,7 @@ pub fn carried_out(before: Catalog, change: Change) -> Catalog {
   claim if succeeds and change is :paste(rows, _) { paste.is_paste_of(result, before, rows) }
 
   claim if succeeds and change is :attach(id, own) { is_measuring_of(result, before, id, own) }
-  claim if change is :forget_name(_) {
+  claim if change is :forget_name(_) | :forget_value(_, _) {
     succeeds and identical(result.products, before.products) and identical(result.tree, before.tree)
   }
 
@@ -144,6 +145,7 @@ pub fn carried_out(before: Catalog, change: Change) -> Catalog {
     :rename_field(wanted) => renaming.rename(edit after, wanted)
     :match_value(wanted) => matching.carry_out(edit after, wanted)
     :forget_name(name) => after.vocabulary.forget_name(name)
+    :forget_value(key, value) => after.vocabulary.forget_value(key, value)
     :enter(skus, label, typed) => entry.fill(edit after, skus, label, typed)
     :edit_product(sku, name, edits) => entry.edit_product(edit after, sku, name, edits)
     :remove_products(skus) => after.remove_products(skus)

@@ -79,7 +79,7 @@ fn enter(edit shop: Catalog, sku: Sku, label: Text, typed: Str) {
 
   var listed = shop.products.get(sku) else fail Refusal.gone
   fields = shop.tree.fields(listed.category)
-  listed.enter(label, typed, fields)
+  listed.enter(label, shop.vocabulary.current_value(key_of(label), typed), fields)
   if not unicode.trim(typed).is_empty() and listed.problem(key_of(label), fields) is some(problem) {
     fail Refusal.not_allowed(listed.name, label, problem)
   }

@@ -37,6 +37,7 @@ pub fn Field.choices(self) -> List<Text> { if @allowed is :choices(choices) { ch
 pub fn Field.can_match(self) -> Bool { @allowed is not :numbers(_) }
 
 pub fn Field.respelled(self, spellings: Synonyms) -> Field {
+  if spellings.is_empty() { return self }
   :choices(choices) = @allowed else return self
   respelled = choices.map(choice => synonyms.current(spellings, choice))
   Field { ..self, allowed: :choices(without_duplicates(respelled)) }

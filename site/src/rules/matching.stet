@@ -13,6 +13,7 @@ pub fn carry_out(edit shop: Catalog, wanted: Match) {
   (key, from, to) = (key_of(wanted.label), unicode.trim(wanted.from), unicode.trim(wanted.to))
   if not shop.tree.rules_for(key).any(rule => rule.can_match()) { fail Refusal.gone }
   if from.is_empty() or to.is_empty() { fail Refusal.blank_value }
+  shop.vocabulary.match_value(key, from, to)
   respell(edit shop, key, synonyms.just(from, to))
 }
 

@@ -14,6 +14,7 @@ pub type Refusal =
   | name_taken(Text)
   | unfit_field_name(problem: Text)
   | old_name(Synonym)
+  | old_value(Synonym)
   | not_allowed(product: Text, label: Text, problem: Text)
   | widens(Widening, inherited: Field)
 
@@ -32,6 +33,7 @@ pub fn Refusal.message(self) -> Text {
       "There's already a category called “{name}” there. Rename one, or merge the two."
     :unfit_field_name(problem) => problem
     :old_name(it) => "“{it.was}” is an old name of {it.now}. To use it again, forget it on the Fields tab."
+    :old_value(it) => "“{it.was}” is an old value that means {it.now}. To use it again, forget it on the Fields tab."
     :not_allowed(product, label, problem) => "{label} of {product}: {problem}."
     :widens(widening, inherited) => explain(widening, inherited)
   }

@@ -1,10 +1,11 @@
 // Renames a field throughout the catalog. If the new name is in use, that joins the two.
 import unicode
-import ./catalog { Catalog }
+import ./catalog { Catalog, Schema }
 import ./field { Field, Fields, Key, key_of }
 import ./field_form
 import ./product { Product, Value }
 import ./refusal { Refusal }
+import ./synonyms { Synonyms }
 
 // `old_name_wins` decides for each product that has different values under the two names.
 pub data Renaming { from: Text, to: Text, old_name_wins: Bool = false }
@@ -15,34 +16,48 @@ pub fn Renaming.is_join_in(self, shop: Catalog) -> Bool {
   key != key_of(@from) and (shop.has_label(key) or shop.vocabulary.subjects().has(key))
 }
 
-// The keys are the same if only the name's case changes.
-data Job { old_key: Key, new_key: Key, old_name: Text, new_name: Text, old_name_wins: Bool }
-
-pub fn rename(edit shop: Catalog, wanted: Renaming) {
-  job = Job.checked(wanted, shop)
-  shop.vocabulary.rename(job.old_name, job.new_name)
-  old_schema = shop.schema()
-  for id in shop.tree.categories.keys() {
-    shop.set_fields(id, job.fields(shop.tree.categories[id].fields))
-  }
-
-  (schema, rules) = (shop.schema(), shop.tree.rules_for(job.new_key))
-  for sku in shop.products.keys() {
-    listed = shop.products[sku]
-    shop.put(sku, job.product(listed, old_schema[listed.category], schema[listed.category], rules))
-  }
+// The keys are the same if only the name's case changes. `spellings` has both fields' matches in a
+// join, and is otherwise empty.
+data Job {
+  old_key: Key,
+  new_key: Key,
+  old_name: Text,
+  new_name: Text,
+  old_name_wins: Bool,
+  spellings: Synonyms,
 }
 
-fn Job.checked(wanted: Renaming, shop: Catalog) -> Job {
-  new_name = unicode.trim(wanted.to)
-  if not shop.has_label(key_of(wanted.from)) { fail Refusal.gone }
+pub fn rename(edit shop: Catalog, wanted: Renaming) {
+  (old_key, new_key, new_name) = (key_of(wanted.from), key_of(wanted.to), unicode.trim(wanted.to))
+  if not shop.has_label(old_key) { fail Refusal.gone }
   if field_form.name_problem(new_name) is some(problem) { fail Refusal.unfit_field_name(problem) }
-  Job {
-    old_key: key_of(wanted.from),
-    new_key: key_of(wanted.to),
+  is_join = wanted.is_join_in(shop)
+  shop.vocabulary.rename(wanted.from, new_name)
+  job = Job {
+    old_key,
+    new_key,
     old_name: wanted.from,
     new_name,
     old_name_wins: wanted.old_name_wins,
+    spellings: if is_join { shop.vocabulary.old_values_of(new_key) } else { Map() },
+  }
+
+  old_schema = shop.schema()
+  job.rename_rules(edit shop)
+  job.rename_values(edit shop, old_schema)
+}
+
+fn Job.rename_rules(self, edit shop: Catalog) {
+  for id in shop.tree.categories.keys() {
+    shop.set_fields(id, @fields(shop.tree.categories[id].fields))
+  }
+}
+
+fn Job.rename_values(self, edit shop: Catalog, old_schema: Schema) {
+  (schema, rules) = (shop.schema(), shop.tree.rules_for(@new_key))
+  for sku in shop.products.keys() {
+    listed = shop.products[sku]
+    shop.put(sku, @product(listed, old_schema[listed.category], schema[listed.category], rules))
   }
 }
 
@@ -52,7 +67,7 @@ fn Job.fields(self, own: Fields) -> Fields {
     rule = rule.joined_by(arriving)
   }
 
-  @rekeyed(own, Field { ..rule, name: @new_name })
+  @rekeyed(own, Field { ..rule.respelled(@spellings), name: @new_name })
 }
 
 // `applied` has the fields that the product has now, and `rules` is every rule of the new name's.
@@ -81,9 +96,9 @@ fn Job.product(self, listed: Product, had: Fields, applied: Fields, rules: [Fiel
   Product { ..listed, values }
 }
 
-// One of a product's values, under the new name.
+// One of a product's values, under the new name and spelling.
 fn Job.value(self, listed: Product, key: Key) -> Value? {
-  Value { ..try listed.values.get(key), label: @new_name }
+  Value { ..(try listed.values.get(key)).respelled(@spellings), label: @new_name }
 }
 
 // A bare number that had no field under `key` gets the unit of the one that it has now.

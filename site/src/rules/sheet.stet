@@ -62,7 +62,7 @@ pub fn Sheet.read(text: Str, labels: Set<Key>, words: Vocabulary = Vocabulary {}
     found.warn(reader.row_number, tall.filter(it => not layout.is_fixed(it.at)))
     fixed = tall.filter(it => layout.is_fixed(it.at))
     if cells.any(cell => not cell.is_empty()) or not fixed.is_empty() {
-      found.rows.push(layout.row(reader.row_number, cells, fixed))
+      found.rows.push(layout.row(reader.row_number, cells, fixed, words))
     }
   }
 
@@ -193,11 +193,12 @@ fn line_count(cell: Str) -> Int {
   1 + cell.replace("\r\n", "\n").bytes.count(byte => byte is '\n' | '\r')
 }
 
-fn Layout.row(self, number: Int, cells: [Text], tall_cells: List<TallCell>) -> Row {
+fn Layout.row(self, number: Int, cells: [Text], tall_cells: List<TallCell>, words: Vocabulary) -> Row {
   var values = List<Value>(), outvoted = List<Value>(), filled = Set<Key>()
   for column in @columns {
-    value = Value { label: column.label, text: column.measured(cell_at(cells, column.at)) }
-    if value.text.is_empty() { continue }
+    text = column.measured(cell_at(cells, column.at))
+    if text.is_empty() { continue }
+    value = Value { label: column.label, text: words.current_value(column.key, text) }
     if filled.add(column.key) { values.push(value) } else { outvoted.push(value) }
   }
 

@@ -1,9 +1,10 @@
 // Words that have been replaced, and what each means now. They're a field's old values, or the
 // catalog's old names.
 import json { Json }
+import unicode
 import ./field { Key, key_of }
 
-pub data Synonym { was: Text, now: Text }
+pub data Synonym { was: Text, now: Text } where not unicode.trim(now).is_empty()
 pub Synonym is Json
 
 // By the old word's key.
@@ -29,4 +30,15 @@ pub fn added(known: Synonyms, was: Text, now: Text) -> Synonyms {
   after.retain((key, _) => key != new_key)
   _ = after.get_or_insert(old_key, Synonym { was, now })
   after
+}
+
+// Both apply, except where one of `others` gives a word another meaning or would lead in a circle.
+pub fn pooled(preferred: Synonyms, others: Synonyms) -> Synonyms {
+  var both = copy preferred
+  for key, it in others {
+    now = current(both, it.now)
+    if not both.has(key) and key_of(now) != key { both = added(both, it.was, now) }
+  }
+
+  both
 }

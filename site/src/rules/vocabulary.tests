@@ -1,7 +1,10 @@
 import json
+import ./builders { choice }
 import ./catalog { Catalog }
 import ./change { changed }
+import ./matching { Match }
 import ./paste_plan { Plan }
+import ./product { Value }
 import ./renaming { Renaming }
 import ./small_shop { lamps }
 import ./taxonomy { root }
@@ -13,6 +16,21 @@ fn renamed(shop: Catalog, names: [Text]) -> Catalog {
   }
 
   after
+}
+
+// The matches are written as in "Gray>Grey Navy>Blue".
+fn matched(shop: Catalog, label: Text, matches: Str) -> Catalog {
+  var after = shop
+  for pair in matches.words() {
+    (from, some(to)) = pair.cut('>') else panic("it's a pair")
+    after = changed(after, :match_value(Match { label, from, to }))
+  }
+
+  after
+}
+
+fn old_values(shop: Catalog, key: Key) -> Text {
+  shop.vocabulary.old_values_of(key).map((_, it) => "{it.was}>{it.now}").join(" ")
 }
 
 fn planned(shop: Catalog, text: Str) -> Plan {
@@ -85,8 +103,73 @@ test "an old name fills its field, whatever else its heading could mean" {
 }
 
 test "old words are saved, and an older save has none" {
-  shop = renamed(small_shop.new(), ["Width", "Span"])
+  shop = matched(renamed(small_shop.new(), ["Width", "Span"]), "Bulb", "E27>Screw")
   expect json.decode<Catalog>(json.encode(shop)) == shop
   (older, some(_)) = json.encode(small_shop.new()).cut_text(`,"vocabulary"`) else panic("it's last")
   expect json.decode<Catalog>(older + "}") == small_shop.new()
+}
+
+test "old values follow later matches and renames, and can be matched back" {
+  (matches, due) = each(
+    ("E27>ES ES>Screw", "E27>Screw ES>Screw"),
+    ("E27>ES E14>ES ES>e27", "E14>e27 ES>e27"),
+    ("E27>ES ES>es", "E27>es"),
+    ("E27>e27", ""),
+  )
+  shop = renamed(matched(small_shop.new(), "Bulb", matches), ["Bulb", "Fitting"])
+  expect old_values(shop, "fitting") == due and old_values(shop, "bulb") == ""
+}
+
+test "an old value is refused by its field's lists and by other matches, until it's forgotten" {
+  shop = matched(small_shop.new(), "Bulb", "E27>Screw")
+  using: change.Change = each(
+    change.Change.attach(lamps, choice("BULB", ["E14", "e27"])),
+    :match_value(Match { label: "Bulb", from: "E14", to: "E27" }),
+    :match_value(Match { label: "Bulb", from: "E27", to: "E14" }),
+  )
+  expect changed(shop, using) fails Refusal.old_value(_)
+  expect changed(shop, :attach(lamps, choice("Spare", ["E27"]))) succeeds
+
+  forgotten = changed(shop, :forget_value("bulb", "E27"))
+  expect forgotten.vocabulary == Vocabulary {} and changed(forgotten, using) succeeds
+}
+
+test "an old value becomes the new one, however it's entered" {
+  shop = matched(small_shop.new(), "Bulb", "E27>Screw")
+  entering: change.Change = each(
+    planned(shop, "SKU,Bulb\nbud,e27").change,
+    :enter(["bud"], "Bulb", " e27 "),
+    :edit_product("bud", "bud", [Value { label: "Bulb", text: "E27" }]),
+  )
+  expect changed(shop, entering).products["bud"].values["bulb"].text == "Screw"
+  expect pasted(shop, "SKU,Room\nbud,E27").products["bud"].values["room"].text == "E27"
+}
+
+test "two columns that only differ by an old value get no warning" {
+  shop = renamed(matched(small_shop.new(), "Bulb", "E27>Screw"), ["Bulb", "Fitting"])
+  expect planned(shop, "SKU,Bulb,Fitting\nbud,E27,screw").warnings.is_empty()
+}
+
+test "after a join both fields' matches apply, and the new name's win a conflict" {
+  (old_matches, new_matches, due, list) = each(
+    ("a>b", "c>d", "c>d a>b", "b, d"),
+    ("a>b", "a>c", "a>c", "c, b, d"),
+    ("a>b", "b>a", "b>a", "a, c, d"),
+    ("a>b", "b>c", "b>c a>c", "c, d"),
+    ("b>c", "a>b", "a>c b>c", "c, d"),
+    ("b>c d>a", "a>b c>d", "a>d c>d b>d", "d"),
+  )
+  var shop = Catalog()
+  for name in ["Tint", "Hue"] { shop.attach(root, choice(name, ["a", "b", "c", "d"])) }
+  shop = pasted(shop, "SKU,Name,Tint,Hue\n1,One,a,\n2,Two,,b\n3,Three,c,\n4,Four,,d")
+  shop = renamed(matched(matched(shop, "Tint", old_matches), "Hue", new_matches), ["Tint", "Hue"])
+  expect old_values(shop, "hue") == due and shop.tree.fields(root)["hue"].allowed.text() == list
+  expect shop.products.all((_, it) => it.is_complete(shop.tree.fields(root)))
+}
+
+test "a product's two values are compared once the matches have been applied" {
+  var shop = pasted(Catalog(), "SKU,Name,Color,Colour\n1,One,Gray,Grey")
+  shop.attach(root, Field { name: "Colour" })
+  shop = renamed(matched(shop, "Colour", "Gray>Grey"), ["Color", "Colour"])
+  expect shop.products["1"].values.keys() == ["colour"]
 }

@@ -6,12 +6,25 @@ import ../workspace
 
 pub view OldWords(field_key: Key) {
   live names = workspace.shop.vocabulary.old_names_of(field_key)
+  live values = workspace.shop.vocabulary.old_values_of(field_key).values()
 
   if not @names.is_empty() {
     <div class="tags old-words">
       <small>"Old names"</small>
       for it in @names key it.was {
         <OldWord text={it.was} what="the name {it.was}" forgetting={:forget_name(it.was)}/>
+      }
+    </div>
+  }
+  if not @values.is_empty() {
+    <div class="tags old-words">
+      <small>"Old values"</small>
+      for it in @values key it.was {
+        <OldWord
+          text="{it.was} → {it.now}"
+          what="the value {it.was}"
+          forgetting={:forget_value(field_key, it.was)}
+        />
       }
     </div>
   }
