@@ -2,7 +2,7 @@
 // just its path, and a rule is the list of the few possible values that it allows.
 
 pub type Name = lamps | garden | shed
-pub type Label = size | bulb
+pub type Label = size | bulb | fit
 pub type Item = arc | bud | cone | dusk
 pub type Shelf = List<Name>
 
@@ -31,6 +31,11 @@ pub fn Mark.text(self) -> Text {
 fn Mark.size_as(self, kind: Kind) -> Int? {
   :number(figure, measure) = self else return none
   if measure.kind == kind { figure.amount * measure.size } else { none }
+}
+
+pub fn Mark.equals(self, other: Mark) -> Bool {
+  self == other
+    or Kind.all.any(kind => @size_as(kind) is some(size) and other.size_as(kind) == size)
 }
 
 pub fn Mark.given(self, unit: Measure) -> Mark {
@@ -79,11 +84,27 @@ fn Rule.narrowed_by(self, own: Rule) -> Rule {
   }
 }
 
-// `unit` is one that a bare number was given later.
-pub data Held { mark: Mark, unit: Measure = :bare, was_used_bare: Bool = false }
+// `earlier` is how a number stood, if it was in use before it got its unit. It's fresh if it was
+// entered bare, and has never been in use.
+pub data Held { mark: Mark, earlier: Mark? = none, is_fresh: Bool = false }
+
+fn Held.under(self, rule: Rule) -> Mark? {
+  [@earlier, @mark].filter_map(it => it).first_where(it => rule.allowed.has(it))
+}
+
+fn Held.given(self, unit: Measure) -> Held {
+  if @earlier is not none or @mark.given(unit) == @mark { return self }
+  Held { mark: @mark.given(unit), earlier: if @is_fresh { none } else { @mark } }
+}
+
 pub data Ware { shelf: Shelf, values: Map<Label, Held> = Map() }
 
-pub type PlainShop { rules: Map<Shelf, Map<Label, Rule>>, pub wares: Map<Item, Ware> = Map() }
+pub type PlainShop {
+  rules: Map<Shelf, Map<Label, Rule>>,
+  pub wares: Map<Item, Ware> = Map(),
+  old_names: Map<Label, Label> = Map(),
+  old_marks: Map<Label, Map<Mark, Mark>> = Map.of(Label.all, label => (label, Map<Mark, Mark>())),
+}
 
 pub data Refused {}
 
@@ -107,19 +128,14 @@ fn PlainShop.applied(self, shelf: Shelf, label: Label) -> Rule? {
 
 pub fn PlainShop.in_use(self, item: Item, label: Label) -> Mark? {
   ware = try @wares.get(item)
-  (held, rule) = (try ware.values.get(label), try @applied(ware.shelf, label))
-  if held.was_used_bare and rule.allowed.has(held.mark) { return held.mark }
-  full = held.mark.given(held.unit)
-  if rule.allowed.has(full) { full } else { none }
+  (try ware.values.get(label)).under(try @applied(ware.shelf, label))
 }
 
 // Follows each step.
 pub fn PlainShop.remember(edit self) {
   for item in @wares.keys() {
     for label in Label.all {
-      if @in_use(item, label) is some(:number(_, :bare)) {
-        @wares[item].values[label].was_used_bare = true
-      }
+      if @in_use(item, label) is not none { @wares[item].values[label].is_fresh = false }
     }
   }
 }
@@ -177,6 +193,8 @@ pub fn PlainShop.merge(edit self, from: Shelf, to: Shelf, keeps_fields: Bool) {
 
 pub fn PlainShop.attach(edit self, shelf: Shelf, label: Label, wish: Wish, is_required: Bool) {
   rule = wish.rule(is_required)
+  if @old_names.has(label) { fail Refused {} }
+  if rule.kind == :list and rule.allowed.any(it => @old_marks[label].has(it)) { fail Refused {} }
   if not shelf.is_empty() and @applied(shelf[..shelf.size - 1].list(), label) is some(outer) {
     if outer.kind != :text and outer.kind != rule.kind { fail Refused {} }
     if outer.is_required and not is_required { fail Refused {} }
@@ -191,7 +209,7 @@ pub fn PlainShop.attach(edit self, shelf: Shelf, label: Label, wish: Wish, is_re
 }
 
 fn PlainShop.give_unit(edit self, item: Item, label: Label, unit: Measure) {
-  if edit @wares[item].values.get(label) is some(held) and held.unit == :bare { held.unit = unit }
+  if edit @wares[item].values.get(label) is some(held) { held = held.given(unit) }
 }
 
 pub fn PlainShop.detach(edit self, shelf: Shelf, label: Label) { @rules[shelf].swap_remove(label) }
@@ -203,18 +221,20 @@ pub fn PlainShop.clear(edit self, item: Item, label: Label) {
 
 pub fn PlainShop.fill(edit self, item: Item, label: Label, mark: Mark) {
   if not @wares.has(item) { fail Refused {} }
-  @write(item, label, mark)
+  @write(item, label, followed(@old_marks[label], mark))
   if @applied(@wares[item].shelf, label) is not none and @in_use(item, label) is none {
     fail Refused {}
   }
 }
 
-pub fn PlainShop.paste(edit self, item: Item, shelf: Shelf?, label: Label, mark: Mark) {
+pub fn PlainShop.paste(edit self, item: Item, shelf: Shelf?, heading: Label, cell: Mark) {
+  label = followed(@old_names, heading)
+  mark = followed(@old_marks[label], cell)
   edit ware = @wares.get_or_insert(item, Ware { shelf: [] })
   if shelf is some(named) { ware.shelf = named }
   if mark is :number(figure, :bare)
       and ware.values.get(label) is some(held)
-      and held.mark.given(held.unit) is :number(known, unit)
+      and held.mark is :number(known, unit)
       and known == figure
       and unit != :bare {
     return
@@ -229,7 +249,7 @@ fn PlainShop.write(edit self, item: Item, label: Label, mark: Mark) {
 
   // Entering what's shown changes nothing.
   if @in_use(item, label) is some(used) {
-    if used == full { return }
+    if used == full and unit == :bare { return }
     if full is :number(_, measure)
         and measure == unit
         and used.size_as(unit.kind) == full.size_as(unit.kind) {
@@ -237,11 +257,127 @@ fn PlainShop.write(edit self, item: Item, label: Label, mark: Mark) {
     }
   }
 
-  if @wares[item].values.get(label) is some(held) and held.mark == mark and held.unit == :bare {
+  if @wares[item].values.get(label) is some(held) and held.mark == mark and held.earlier is none {
     @give_unit(item, label, unit)
   } else {
-    @wares[item].values[label] = Held { mark: full }
+    @wares[item].values[label] = Held { mark: full, is_fresh: full is :number(_, :bare) }
   }
+}
+
+// An old word leads to the one that replaced it, which may have been replaced in its turn.
+fn followed<T: Key + Copy>(links: Map<T, T>, word: T) -> T {
+  followed(links, links.get(word) else return word)
+}
+
+fn forget<T: Key + Copy>(edit links: Map<T, T>, word: T) {
+  links = Map.of(links.keys().filter(it => it != word), it => (it, followed(links, it)))
+}
+
+fn link<T: Key + Copy + Owned>(edit links: Map<T, T>, from: T, to: T) {
+  if from == to { return }
+  if links.has(to) and followed(links, to) != from { fail Refused {} }
+  links.retain((word, _) => word != to)
+  if not links.has(from) { links[from] = to }
+}
+
+pub fn PlainShop.forget(edit self, label: Label, mark: Mark?) {
+  if mark is some(it) { forget(edit @old_marks[label], it) } else { forget(edit @old_names, label) }
+}
+
+fn PlainShop.rules_for(self, label: Label) -> List<Rule> {
+  @rules.filter_map((_, own) => own.get(label))
+}
+
+pub fn PlainShop.match_mark(edit self, label: Label, from: Mark, to: Mark) {
+  if not @rules_for(label).any(rule => rule.kind is :text | :list) { fail Refused {} }
+  if @old_marks[label].has(from) { fail Refused {} }
+  link(edit @old_marks[label], from, to)
+  @respell(label, Map.of([from].filter(it => it != to), it => (it, to)))
+}
+
+fn PlainShop.respell(edit self, label: Label, links: Map<Mark, Mark>) {
+  for _, edit own in @rules {
+    if edit own.get(label) is some(rule) and rule.kind == :list {
+      rule.allowed = rule.allowed.map(it => followed(links, it))
+    }
+  }
+
+  for _, edit ware in @wares {
+    if edit ware.values.get(label) is some(held) {
+      held.mark = followed(links, held.mark)
+      held.earlier = held.earlier.map(it => followed(links, it))
+    }
+  }
+}
+
+fn PlainShop.has(self, label: Label) -> Bool {
+  not @rules_for(label).is_empty() or @wares.any((_, ware) => ware.values.has(label))
+}
+
+pub fn PlainShop.relabel(edit self, from: Label, to: Label, old_name_wins: Bool) {
+  if not @has(from) { fail Refused {} }
+  if from == to { return }
+  before = copy self
+  is_join = @has(to)
+    or not @old_marks[to].is_empty()
+    or @old_names.keys().any(it => followed(@old_names, it) == to)
+  link(edit @old_names, from, to)
+  for mark in before.old_marks[from].keys() {
+    meaning = followed(before.old_marks[from], mark)
+    if not @old_marks[to].has(mark) and followed(@old_marks[to], meaning) != mark {
+      @old_marks[to][mark] = meaning
+    }
+  }
+
+  @old_marks[from] = Map()
+  if is_join {
+    for label in [from, to] { @respell(label, copy @old_marks[to]) }
+  }
+
+  for _, edit own in @rules {
+    arriving = own.swap_remove(from) else continue
+    edit rule = own.get_or_insert(to, arriving)
+    if rule.kind == :list and arriving.kind == :list { rule.allowed.extend(arriving.allowed) }
+    rule.is_required = rule.is_required or arriving.is_required
+  }
+
+  for item in @wares.keys() { @join_values(item, from, to, old_name_wins, before) }
+}
+
+fn PlainShop.join_values(
+  edit self,
+  item: Item,
+  from: Label,
+  to: Label,
+  old_name_wins: Bool,
+  before: PlainShop,
+) {
+  (ware, rules) = (copy @wares[item], @rules_for(to))
+  labels = [to, from].filter(it => ware.values.has(it))
+  if labels.is_empty() { return }
+  unit = @applied(ware.shelf, to)?.unit else Measure.bare
+  units = labels.map(it => if before.applied(ware.shelf, it) is none { unit } else { Measure.bare })
+  entered = labels.map(it => ware.values[it])
+  measured = List.filled_by(labels.size, at => entered[at].given(units[at]))
+
+  edit values = @wares[item].values
+  values.swap_remove(from)
+  if as_one(entered, rules) is some(one) {
+    values[to] = one.given(if units.has(unit) { unit } else { :bare })
+  } else if as_one(measured, rules) is some(one) {
+    values[to] = one
+  } else {
+    values[to] = measured[if old_name_wins { 1 } else { 0 }]
+    values[from] = before.wares[item].values[if old_name_wins { to } else { from }]
+  }
+}
+
+// If they're all equal, it's the first that every rule allows if it allows any.
+fn as_one(all: [Held], rules: [Rule]) -> Held? {
+  if not all.all(it => it.mark.equals(all[0].mark)) { return none }
+  wanting = rules.filter(rule => all.any(it => it.under(rule) is not none))
+  kept = try all.first_where(it => wanting.all(rule => it.under(rule) is not none))
+  Held { ..kept, is_fresh: all.all(it => it.is_fresh) }
 }
 
 fn is_within(shelf: Shelf, top: Shelf) -> Bool {

@@ -121,13 +121,9 @@ fn covers(one: Value, other: Value, rules: [Field]) -> Bool {
   )
 }
 
-// If either was ever in use bare, the one that's kept may return bare.
+// A bare number has been in use if either of the two has.
 fn with_history_of(kept: Value, dropped: Value) -> Value {
-  Value {
-    ..kept,
-    bare: if kept.bare is none { dropped.bare } else { kept.bare },
-    unused: if dropped.unused is none { none } else { kept.unused },
-  }
+  Value { ..kept, unused: if dropped.unused is none { none } else { kept.unused } }
 }
 
 // Puts `entry` under the new key, in the place of the first that had either key.

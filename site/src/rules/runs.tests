@@ -8,10 +8,13 @@ import ./change { Change, Part, changed }
 import ./exports
 import ./field { Field }
 import ./impact { Fate, Impact }
+import ./matching { Match }
 import ./merger
 import ./plain_shop { Figure, Item, Label, Mark, Measure, Name, PlainShop, Refused, Shelf, Wish }
 import ./product { Value }
 import ./relocation { Relocation }
+import ./renaming { Renaming }
+import ./rewording
 import ./sheet
 import ./taxonomy { CategoryId, root }
 import ./units { Unit }
@@ -29,6 +32,12 @@ type Action =
   | clear
   | paste
   | remove
+  | relabel
+  | match_mark
+  | forget
+
+// The others have a test of their own.
+const plain_actions = Action.all.filter(it => it is not :relabel | :match_mark | :forget)
 
 // Each action uses the parts that it needs.
 data Step {
@@ -38,7 +47,9 @@ data Step {
   name: Name,
   item: Item,
   label: Label,
+  other_label: Label,
   mark: Mark,
+  other_mark: Mark,
   wish: Wish,
   is_ticked: Bool,
 }
@@ -69,15 +80,46 @@ fn draw_wish(edit rng: random.Rng) -> Wish {
 
 fn draw_step(edit rng: random.Rng, model: PlainShop) -> Step {
   Step {
-    action: pick(edit rng, Action.all[..] + [Action.add, :attach, :attach, :move, :paste]),
+    action: pick(edit rng, plain_actions + [Action.add, :attach, :attach, :move, :paste]),
     here: pick(edit rng, model.shelves()),
     there: pick(edit rng, model.shelves()),
     name: pick(edit rng, Name.all),
     item: pick(edit rng, Item.all),
-    label: pick(edit rng, Label.all),
+    label: pick(edit rng, [Label.size, :bulb]),
+    other_label: pick(edit rng, Label.all),
     mark: draw_mark(edit rng),
+    other_mark: draw_mark(edit rng),
     wish: draw_wish(edit rng),
     is_ticked: pick(edit rng, [true, false]),
+  }
+}
+
+// With so few marks, two values are often equal, and matches often meet.
+fn draw_rewording_step(edit rng: random.Rng, model: PlainShop) -> Step {
+  marks = [
+    Mark.screw,
+    :bayonet,
+    :number(:middle, :bare),
+    :number(:middle, :inch),
+    :number(:high, :centimeter),
+  ]
+  step = draw_step(edit rng, model)
+  (mark, other_mark) = (pick(edit rng, marks), pick(edit rng, marks))
+  Step {
+    ..step,
+    action: pick(edit rng, [
+      step.action,
+      step.action,
+      :paste,
+      :attach,
+      :relabel,
+      :match_mark,
+      :forget,
+    ]),
+    label: pick(edit rng, Label.all),
+    mark,
+    other_mark,
+    wish: pick(edit rng, [step.wish, :one_of(mark, other_mark)]),
   }
 }
 
@@ -103,6 +145,9 @@ fn Step.taken_on(self, before: PlainShop) -> PlainShop {
     :clear => model.clear(@item, @label)
     :paste => model.paste(@item, if @is_ticked { some(@there) } else { none }, @label, @mark)
     :remove => _ = model.wares.swap_remove(@item)
+    :relabel => model.relabel(@label, @other_label, @is_ticked)
+    :match_mark => model.match_mark(@label, @mark, @other_mark)
+    :forget => model.forget(@label, if @is_ticked { some(@mark) } else { none })
   }
 
   model.remember()
@@ -124,9 +169,19 @@ fn Step.change(self, shop: Catalog) -> Change {
     :clear => :edit_product(sku, sku, [Value { label: @label.name, text: " " }])
     :paste => {
       path = if @is_ticked { "All products > {path_of(@there)}" } else { "" }
-      :paste(sheet.read("SKU,Name,Category,{@label.name}\n{sku},{sku},{path},{@mark.text()}"), root)
+      text = "SKU,Name,Category,{@label.name}\n{sku},{sku},{path},{@mark.text()}"
+      :paste(sheet.Sheet.read(text, shop.labels(), shop.vocabulary).rows, root)
     }
     :remove => :remove_products([sku])
+    :relabel => :rename_field(Renaming {
+      from: @label.name,
+      to: @other_label.name,
+      old_name_wins: @is_ticked,
+    })
+    :match_mark =>
+      :match_value(Match { label: @label.name, from: @mark.text(), to: @other_mark.text() })
+    :forget if @is_ticked => :forget_value(@label.name, @mark.text())
+    :forget => :forget_name(@label.name)
   }
 }
 
@@ -165,7 +220,7 @@ fn expect_same_shop(shop: Catalog, model: PlainShop) {
     expect listed.values.size == ware.values.size
     for label, held in ware.values {
       value = listed.values[label.name]
-      expect value.text == held.mark.given(held.unit).text()
+      expect value.text == held.mark.text()
       expect listed.set_aside(fields).has(label.name) == (model.in_use(item, label) is none)
       if model.in_use(item, label) is some(mark) {
         expect value.text_for(fields[label.name]) == mark.text()
@@ -256,4 +311,73 @@ test "a bare number agrees with the plain shop, whatever puts it in use or gives
     shop = changed(shop, step.change(shop))
     expect_same_shop(shop, model)
   }
+}
+
+// Each value is still with its product, as itself, an equal or its match, in its field's unit.
+fn expect_nothing_lost(before: Catalog, after: Catalog, key: Text) {
+  for sku, was in before.products {
+    applied = after.tree.fields(was.category).get(key) else Field { name: key }
+    for _, earlier in was.values {
+      matched = after.vocabulary.current_value(key, earlier.text)
+      forms = [earlier.text, matched, product.with_unit(matched, applied)]
+      expect after.products[sku].values.any(
+        (_, now) => forms.any(it => product.is_same(it, now.text))
+      )
+    }
+  }
+}
+
+// A value that would stay in use through a rewording returns, if it was away for it. Being away
+// may only change which of two values a join outvotes.
+fn expect_return(shop: Catalog, step: Step, key: Text) {
+  (wanted, id) = (step.change(shop), id_of(step.here, shop))
+  home = shop.tree.parent(id) else return
+  away = changed(shop, :move(id, id_of(step.there, shop))) catch _ { return }
+  (stayed, returned) = (changed(shop, wanted), changed(changed(away, wanted), :move(id, home)))
+  for sku, was in shop.products {
+    (old_fields, fields) = (shop.tree.fields(was.category), stayed.tree.fields(was.category))
+    has_loser = [stayed, returned].any(it => it.products[sku].values.has(step.label.name))
+    if not was.uses(step.label.name, old_fields) or (key != step.label.name and has_loser) {
+      continue
+    }
+
+    // No match changes a number's rule, which may then refuse the value, as the README says.
+    value = was.values[step.label.name]
+    is_respelled = value.respelled(stayed.vocabulary.old_values_of(key)) != value
+    if is_respelled and not fields[key].can_match() { continue }
+    if stayed.products[sku].uses(key, fields) { expect returned.products[sku].uses(key, fields) }
+    if wanted is :rename_field(it) and not it.is_join_in(shop) {
+      expect returned.products[sku].shown(key, fields) == was.shown(step.label.name, old_fields)
+    }
+  }
+}
+
+test "renames, joins and matches agree with the plain shop, and lose nothing" (seed: u32) {
+  set_time_limit(120s)
+  var rng = random.new(seed), shop = Catalog(), model = PlainShop()
+  for _ in 0..150 {
+    step = draw_rewording_step(edit rng, model)
+    wanted = step.change(shop)
+    next = step.taken_on(model) catch _ {
+      expect change.objection(shop, wanted) is not none
+      continue
+    }
+
+    after = changed(shop, wanted)
+    if step.action is :relabel | :match_mark {
+      :allowed(plan) = rewording.outlook(shop, wanted) else panic("the plain shop accepts it")
+      expect_true_preview(plan.effect, model, next)
+      key = if step.action == :relabel { step.other_label.name } else { step.label.name }
+      losers = next.wares.keys()
+        .filter(it => key != step.label.name and next.wares[it].values.has(step.label))
+      expect plan.clashes.map(it => it.sku).sorted() == losers.map(it => Text(it.name)).sorted()
+      expect_nothing_lost(shop, after, key)
+      expect_return(shop, step, key)
+    }
+
+    (shop, model) = (after, next)
+    expect_same_shop(shop, model)
+  }
+
+  expect json.try_decode<Catalog>(json.encode(shop)) == shop
 }
