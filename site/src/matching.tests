@@ -128,3 +128,15 @@ test "a match isn't offered for a number, or for a gap with no value" {
   expect tab.is_visible("Match Step stool's Material")
     and seen(tab, "tbody td:nth-child(4) button") == "Match…"
 }
+
+test "a match warns of a category where the field is a number that would refuse it" {
+  set_time_limit(120s)
+  tab = open_empty()
+  add_products(tab, "SKU,Name,Category,Size\nS1,Clog,Shoes,40\nT1,Tee,Shirts,40")
+  add_field(tab, "Shoes", "Size", unit: "no unit")
+  add_list(tab, "Shirts", "Size", "S, M")
+  preview_match(tab, "Shirts", "Size", "40", "M")
+  expect outlook(tab).ends_with("Clog would lack Size | 1 product would become complete. | Tee")
+  expect seen(tab, "dialog .alert")
+    .starts_with("Size is a number in Shoes, which allows 40 but not M.")
+}

@@ -52,7 +52,7 @@ fn preview_breadth_as_width() -> BrowserTab {
 test "values with no field are joined to one, and the new name's win" {
   set_time_limit(120s)
   tab = preview_breadth_as_width()
-  expect seen(tab, ".clashes li") == "Bench has Width 90 cm and Breadth 200 cm"
+  expect seen(tab, ".clashes li") == "Bench has Width “90 cm” and Breadth “200 cm”"
   expect tab.is_checked("Width's values win")
   expect outlook(tab)
     == "This touches 4 products and 0 categories. | No product would become incomplete | 2 products would become complete. | Stool | Shelf"

@@ -9,7 +9,6 @@
   border-top: 1px solid var(--border);
 }
 
-.fields .old-words { grid-column: 2 / -1 }
 .identity { display: grid; overflow-wrap: anywhere }
 .buttons { display: grid; grid-template-columns: 1fr 1fr }
 .buttons button { justify-content: start }
@@ -24,5 +23,4 @@ del.tag { color: var(--muted-foreground); background: none }
 @media (max-width: 68rem) {
   .fields > li { grid-template-columns: minmax(0, 1fr) auto }
   .steps { grid-area: 2 / 1 / 3 / 3 }
-  .fields .old-words { grid-column: 1 / -1 }
 }

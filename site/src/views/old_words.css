@@ -1,3 +1,5 @@
+.old-words { grid-column: 2 / -1 }
+
 .old-word {
   display: inline-flex;
   align-items: center;
@@ -11,3 +13,7 @@
 .old-word button { display: grid; flex: none; place-items: center; width: 1.5rem; height: 1.5rem; color: var(--muted-foreground) }
 .old-word svg { width: 0.8rem; height: 0.8rem }
 .leftovers { display: grid; gap: 0.5rem }
+
+@media (max-width: 68rem) {
+  .old-words { grid-column: 1 / -1 }
+}

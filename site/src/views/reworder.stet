@@ -55,7 +55,7 @@ view Clashes(clashes: [Clash], from: Str, to: Str, edit old_name_wins: Bool) {
       for clash in clashes row_height 24 {
         <li>
           {clash.name}
-          <span class="muted">" has {to} {clash.new_name_text} and {from} {clash.old_name_text}"</span>
+          <span class="muted">" has {to} “{clash.new_name_text}” and {from} “{clash.old_name_text}”"</span>
         </li>
       }
     </ul>
@@ -112,7 +112,7 @@ pub view MatchDialog(label: Text, start: Text) {
 
 view Spelling(label: Str, edit text: Text, known: [Text], is_first: Bool) {
   live typed = key_of(@text)
-  live options = known.filter(it => key_of(it).contains(@typed)).first_items(max_suggestions)
+  live options = known.filter(it => it != @text and key_of(it).contains(@typed)).first_items(max_suggestions)
 
   <label>
     {label}
