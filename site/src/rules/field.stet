@@ -37,6 +37,16 @@ pub fn Field.choices(self) -> List<Text> { if @allowed is :choices(choices) { ch
 pub fn Field.can_match(self) -> Bool { @allowed is not :numbers(_) }
 
 pub fn Field.respelled(self, spellings: Synonyms) -> Field {
+  claim result.name == @name and result.is_required == @is_required
+  claim if spellings.is_empty() or @allowed is not :choices(_) { result == self }
+
+  // A list allows the match of each value that it allowed.
+  claim every value: Text {
+    if @can_match() and @allowed.admits(value) and synonyms.current(spellings, value) returns matched {
+      result.allowed.admits(matched)
+    }
+  }
+
   if spellings.is_empty() { return self }
   :choices(choices) = @allowed else return self
   respelled = choices.map(choice => synonyms.current(spellings, choice))
@@ -50,8 +60,17 @@ pub fn is_listed(choices: [Text], value: Str) -> Bool {
 
 // Keeps the first spelling of each.
 pub fn without_duplicates(choices: [Text]) -> List<Text> {
+  claim result.all_distinct(choice => known_key(choice))
+  claim every choice in result { choices.has(choice) }
+  claim every choice in choices { any kept in result { has_same_key(kept, choice) } }
+
   var kept = List<Text>(), keys = Set<Key>()
-  for choice in choices {
+  for at, choice in choices {
+    invariant kept.all_distinct(it => known_key(it))
+    invariant every it in kept { choices.has(it) and known_key(it) is some(key) and keys.has(key) }
+    invariant every key in keys { any it in kept { known_key(it) == key } }
+    invariant every done in choices[..at] { known_key(done) is some(key) and keys.has(key) }
+
     if keys.add(key_of(choice)) { kept.push(choice) }
   }
 
@@ -177,6 +196,15 @@ pub fn Field.narrowed_by(self, own: Field) -> Field {
 
 // What a category has once `other`, which it has too, is renamed to this one's name.
 pub fn Field.joined_by(self, other: Field) -> Field {
+  claim result.is_required == (@is_required or other.is_required)
+  claim if @allowed is :choices(_) and other.allowed is :choices(_) {
+    every value: Text {
+      result.allowed.admits(value) == (@allowed.admits(value) or other.allowed.admits(value))
+    }
+  } else {
+    result.allowed == @allowed
+  }
+
   allowed: Allowed = match (@allowed, other.allowed) {
     (:choices(first), :choices(more)) => :choices(without_duplicates(first + more))
     else => @allowed

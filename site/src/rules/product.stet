@@ -74,7 +74,7 @@ pub spec fn Value.stands_for(self, was: Value) -> Bool {
         or (was.unused is not none and is_measured(@bare else @text, was.text))))
 }
 
-spec fn is_measured(text: Text, bare: Text) -> Bool {
+pub spec fn is_measured(text: Text, bare: Text) -> Bool {
   any applied: Field {
     with_unit(bare, applied) returns _ and with_unit(bare, applied) == text
   }

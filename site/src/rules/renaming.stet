@@ -1,11 +1,13 @@
 // Renames a field throughout the catalog. If the new name is in use, that joins the two.
 import unicode
 import ./catalog { Catalog, Schema }
-import ./field { Field, Fields, Key, key_of }
+import ./field { Field, Fields, Key, key_of, known_key }
 import ./field_form
-import ./product { Product, Value }
+import ./product { Product, Sku, Value }
 import ./refusal { Refusal }
 import ./synonyms { Synonyms }
+
+part lemmas/renaming
 
 // `old_name_wins` decides for each product that has different values under the two names.
 pub data Renaming { from: Text, to: Text, old_name_wins: Bool = false }
@@ -23,11 +25,14 @@ data Job {
   new_key: Key,
   old_name: Text,
   new_name: Text,
+  is_join: Bool,
   old_name_wins: Bool,
   spellings: Synonyms,
 }
 
 pub fn rename(edit shop: Catalog, wanted: Renaming) {
+  claim if succeeds { is_renaming_of(shop, old shop, wanted) }
+
   (old_key, new_key, new_name) = (key_of(wanted.from), key_of(wanted.to), unicode.trim(wanted.to))
   if not shop.has_label(old_key) { fail Refusal.gone }
   if field_form.name_problem(new_name) is some(problem) { fail Refusal.unfit_field_name(problem) }
@@ -38,6 +43,7 @@ pub fn rename(edit shop: Catalog, wanted: Renaming) {
     new_key,
     old_name: wanted.from,
     new_name,
+    is_join,
     old_name_wins: wanted.old_name_wins,
     spellings: if is_join { shop.vocabulary.old_values_of(new_key) } else { Map() },
   }
@@ -48,46 +54,67 @@ pub fn rename(edit shop: Catalog, wanted: Renaming) {
 }
 
 fn Job.rename_rules(self, edit shop: Catalog) {
-  for id in shop.tree.categories.keys() {
-    shop.set_fields(id, @fields(shop.tree.categories[id].fields))
+  claim identical(shop.products, old shop.products)
+    and identical(shop.vocabulary, old shop.vocabulary)
+  claim shop.tree.has_shape_of(old shop.tree)
+  claim every id, was in (old shop).tree.categories {
+    @is_done_in(shop.tree.categories[id].fields, was.fields)
+  }
+
+  tree = copy shop.tree
+  for id, category in tree.categories {
+    invariant identical(shop.products, old shop.products) and shop.tree.has_shape_of(tree)
+    invariant identical(shop.vocabulary, old shop.vocabulary)
+    invariant every done, was in tree.categories {
+      _rest.has(done) or @is_done_in(shop.tree.categories[done].fields, was.fields)
+    }
+
+    shop.set_fields(id, @fields(category.fields))
   }
 }
 
 fn Job.rename_values(self, edit shop: Catalog, old_schema: Schema) {
-  (schema, rules) = (shop.schema(), shop.tree.rules_for(@new_key))
-  for sku in shop.products.keys() {
-    listed = shop.products[sku]
+  claim identical(shop.tree, old shop.tree) and identical(shop.vocabulary, old shop.vocabulary)
+  claim succeeds and every sku: Sku { shop.products.has(sku) == (old shop).products.has(sku) }
+  claim every sku, was in (old shop).products { @is_done_to(shop.products[sku], was) }
+
+  (products, schema, rules) = (copy shop.products, shop.schema(), shop.tree.rules_for(@new_key))
+  for sku, listed in products {
+    invariant identical(shop.tree, old shop.tree)
+      and identical(shop.vocabulary, old shop.vocabulary)
+    invariant every other: Sku { shop.products.has(other) == products.has(other) }
+    invariant every done, was in products {
+      _rest.has(done) or @is_done_to(shop.products[done], was)
+    }
+
     shop.put(sku, @product(listed, old_schema[listed.category], schema[listed.category], rules))
   }
 }
 
 fn Job.fields(self, own: Fields) -> Fields {
-  var rule = own.get(@new_key) else own.get(@old_key) else return own
-  if @new_key != @old_key and own.has(@new_key) and own.get(@old_key) is some(arriving) {
-    rule = rule.joined_by(arriving)
-  }
+  claim @is_done_in(result, own)
 
+  first = own.get(@new_key) else own.get(@old_key) else return own
+  has_both = @new_key != @old_key and own.has(@new_key) and own.has(@old_key)
+  rule = if has_both { first.joined_by(own[@old_key]) } else { first }
   @rekeyed(own, Field { ..rule.respelled(@spellings), name: @new_name })
 }
 
 // `applied` has the fields that the product has now, and `rules` is every rule of the new name's.
 fn Job.product(self, listed: Product, had: Fields, applied: Fields, rules: [Field]) -> Product {
-  (kept, loser): (Value, Value?) = match (@value(listed, @new_key), @value(listed, @old_key)) {
-    (some(resident), some(arriving)) if @new_key != @old_key => {
-      one = @measured(resident, @new_key, had, applied)
-      other = @measured(arriving, @old_key, had, applied)
-      if as_one(resident, arriving, rules) is some(both) {
-        (@measured(@measured(both, @new_key, had, applied), @old_key, had, applied), none)
-      } else if as_one(one, other, rules) is some(both) {
-        (both, none)
-      } else if @old_name_wins {
-        (other, listed.values[@new_key])
-      } else {
-        (one, listed.values[@old_key])
-      }
+  claim @is_done_to(result, listed)
+
+  resident = if @is_join { @candidate(listed, @new_key, had, applied) } else { none }
+  arriving = @candidate(listed, @old_key, had, applied)
+  (kept, loser): (Value, Value?) = match (resident, arriving) {
+    (some(one), some(other)) => if as_one(one, other, rules) is some(both) {
+      (both, none)
+    } else if @old_name_wins {
+      (other.measured(), listed.values[@new_key])
+    } else {
+      (one.measured(), listed.values[@old_key])
     }
-    (some(only), _) => (@measured(only, @new_key, had, applied), none)
-    (none, some(only)) => (@measured(only, @old_key, had, applied), none)
+    (some(only), none) | (none, some(only)) => (only.measured(), none)
     (none, none) => return listed
   }
 
@@ -96,40 +123,80 @@ fn Job.product(self, listed: Product, had: Fields, applied: Fields, rules: [Fiel
   Product { ..listed, values }
 }
 
-// One of a product's values, under the new name and spelling.
-fn Job.value(self, listed: Product, key: Key) -> Value? {
-  Value { ..(try listed.values.get(key)).respelled(@spellings), label: @new_name }
+// One of a product's values, under the new name and spelling. If it had no field, it's to get the
+// unit of `new_field`.
+data Candidate { value: Value, new_field: Field? }
+
+fn Job.candidate(self, listed: Product, key: Key, had: Fields, applied: Fields) -> Candidate? {
+  value = Value { ..(try listed.values.get(key)).respelled(@spellings), label: @new_name }
+  Candidate {
+    value,
+    new_field: if @is_join and not had.has(key) { applied.get(@new_key) } else { none },
+  }
 }
 
-// A bare number that had no field under `key` gets the unit of the one that it has now.
-fn Job.measured(self, value: Value, key: Key, had: Fields, applied: Fields) -> Value {
-  if not had.has(key) and applied.get(@new_key) is some(rule) { return value.measured_in(rule) }
-  value
+fn Candidate.measured(self) -> Value {
+  claim is_given_unit(result.text, @value.text)
+
+  @value.measured_in(@new_field else return @value)
 }
 
-// What two equal values become. A list can allow 1.2 m and not 120 cm, so it's whichever would be
-// in use wherever the other would. If neither would, both are needed.
-fn as_one(one: Value, other: Value, rules: [Field]) -> Value? {
+// What two values become if they're equal, either as they stand or with their units.
+fn as_one(one: Candidate, other: Candidate, rules: [Field]) -> Value? {
+  claim if result is some(both) {
+    says(both.text, one.value.text) and says(both.text, other.value.text)
+  }
+
+  value = better_of(one.value, other.value, rules)
+    else return better_of(one.measured(), other.measured(), rules)
+  Candidate {
+    value,
+    new_field: if one.new_field is none { other.new_field } else { one.new_field },
+  }.measured()
+}
+
+// A list can allow 1.2 m and not 120 cm, so of two equal values, it's whichever would be in use
+// wherever the other would. If neither would, both are needed.
+fn better_of(one: Value, other: Value, rules: [Field]) -> Value? {
+  claim if result is some(kept) {
+    are_alike(kept.text, one.text) and are_alike(kept.text, other.text)
+  }
+
   if not product.is_same(one.text, other.text) { return none }
-  if covers(one, other, rules) { return with_history_of(one, other) }
-  if covers(other, one, rules) { with_history_of(other, one) } else { none }
+
+  // A bare number has been in use if either of the two has.
+  unused = if other.unused is none { none } else { one.unused }
+  if covers(one, other, rules) { return Value { ..one, unused } }
+  if covers(other, one, rules) { Value { ..other, unused } } else { none }
 }
 
 fn covers(one: Value, other: Value, rules: [Field]) -> Bool {
-  rules.all(
-    rule => rule.allowed.admits(one.text_for(rule)) or not rule.allowed.admits(other.text_for(rule))
-  )
-}
-
-// A bare number has been in use if either of the two has.
-fn with_history_of(kept: Value, dropped: Value) -> Value {
-  Value { ..kept, unused: if dropped.unused is none { none } else { kept.unused } }
+  (one.text, one.bare) == (other.text, other.bare)
+    or rules.all(
+      rule => rule.allowed.admits(one.text_for(rule))
+        or not rule.allowed.admits(other.text_for(rule))
+    )
 }
 
 // Puts `entry` under the new key, in the place of the first that had either key.
 fn Job.rekeyed<T: Copy + Owned>(self, entries: Map<Key, T>, entry: T) -> Map<Key, T> {
+  claim identical(result.get(@new_key), some(entry))
+    and (@old_key == @new_key or not result.has(@old_key))
+  claim agree_elsewhere(result, entries, @old_key, @new_key)
+
   var renamed = Map<Key, T>()
   for key, other in entries {
+    invariant @old_key == @new_key or not renamed.has(@old_key)
+    invariant every any_key: Key {
+      any_key == @old_key
+        or any_key == @new_key
+        or if _rest.has(any_key) {
+          not renamed.has(any_key)
+        } else {
+          identical(renamed.get(any_key), entries.get(any_key))
+        }
+    }
+
     renamed[if key == @old_key { @new_key } else { key }] = other
   }
 

@@ -216,6 +216,7 @@ pub fn Taxonomy.detach(edit self, id: CategoryId, key: Key) {
 // move.
 pub fn Taxonomy.set_fields(edit self, id: CategoryId, take own: Fields) {
   require @has(id)
+  claim @has_shape_of(old self)
 
   @categories[id].fields = own
 }
