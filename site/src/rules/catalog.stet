@@ -20,7 +20,9 @@ pub Catalog is Json
 
 pub fn Catalog.new() -> Catalog { Catalog { tree: Taxonomy(), products: Map() } }
 
-pub fn Catalog.is_empty(self) -> Bool { @products.is_empty() and @tree == Taxonomy() and @vocabulary == Vocabulary {} }
+pub fn Catalog.is_empty(self) -> Bool {
+  @products.is_empty() and @tree == Taxonomy() and @vocabulary == Vocabulary {}
+}
 
 // The highest P- number that it has ever had.
 pub fn Catalog.highest_sku(self) -> Sku { numbering.highest(@highest_deleted, @products.keys()) }

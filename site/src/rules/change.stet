@@ -124,8 +124,14 @@ pub fn carried_out(before: Catalog, change: Change) -> Catalog {
   claim if succeeds and change is :paste(rows, _) { paste.is_paste_of(result, before, rows) }
 
   claim if succeeds and change is :attach(id, own) { is_measuring_of(result, before, id, own) }
-  claim if succeeds and change is :rename_field(wanted) { renaming.is_renaming_of(result, before, wanted) }
-  claim if succeeds and change is :match_value(wanted) { matching.is_matching_of(result, before, wanted) }
+  claim if succeeds and change is :rename_field(wanted) {
+    renaming.is_renaming_of(result, before, wanted)
+  }
+
+  claim if succeeds and change is :match_value(wanted) {
+    matching.is_matching_of(result, before, wanted)
+  }
+
   claim if change is :forget_name(_) | :forget_value(_, _) {
     succeeds and identical(result.products, before.products) and identical(result.tree, before.tree)
   }

@@ -31,7 +31,9 @@ pub fn Field.unit(self) -> Unit? {
 }
 
 // It's empty unless the field is a list.
-pub fn Field.choices(self) -> List<Text> { if @allowed is :choices(choices) { choices } else { [] } }
+pub fn Field.choices(self) -> List<Text> {
+  if @allowed is :choices(choices) { choices } else { [] }
+}
 
 // Whether one of its values can be said to mean another.
 pub fn Field.can_match(self) -> Bool { @allowed is not :numbers(_) }
@@ -42,7 +44,9 @@ pub fn Field.respelled(self, spellings: Synonyms) -> Field {
 
   // A list allows the match of each value that it allowed.
   claim every value: Text {
-    if @can_match() and @allowed.admits(value) and synonyms.current(spellings, value) returns matched {
+    if @can_match()
+        and @allowed.admits(value)
+        and synonyms.current(spellings, value) returns matched {
       result.allowed.admits(matched)
     }
   }
@@ -62,13 +66,21 @@ pub fn is_listed(choices: [Text], value: Str) -> Bool {
 pub fn without_duplicates(choices: [Text]) -> List<Text> {
   claim result.all_distinct(choice => known_key(choice))
   claim every choice in result { choices.has(choice) }
-  claim every choice in choices { any kept in result { has_same_key(kept, choice) } }
+  claim every choice in choices {
+    any kept in result { has_same_key(kept, choice) }
+  }
 
   var kept = List<Text>(), keys = Set<Key>()
   for at, choice in choices {
     invariant kept.all_distinct(it => known_key(it))
-    invariant every it in kept { choices.has(it) and known_key(it) is some(key) and keys.has(key) }
-    invariant every key in keys { any it in kept { known_key(it) == key } }
+    invariant every it in kept {
+      choices.has(it) and known_key(it) is some(key) and keys.has(key)
+    }
+
+    invariant every key in keys {
+      any it in kept { known_key(it) == key }
+    }
+
     invariant every done in choices[..at] { known_key(done) is some(key) and keys.has(key) }
 
     if keys.add(key_of(choice)) { kept.push(choice) }

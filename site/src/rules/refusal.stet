@@ -32,7 +32,8 @@ pub fn Refusal.message(self) -> Text {
     :name_taken(name) =>
       "There's already a category called “{name}” there. Rename one, or merge the two."
     :unfit_field_name(problem) => problem
-    :old_name(it) => "“{it.was}” is an old name of {it.now}. To use it again, forget it on the Fields tab."
+    :old_name(it) =>
+      "“{it.was}” is an old name of {it.now}. To use it again, forget it on the Fields tab."
     :old_value(it) => "“{it.was}” is an old value that means {it.now}. To use it again, forget it on the Fields tab."
     :not_allowed(product, label, problem) => "{label} of {product}: {problem}."
     :widens(widening, inherited) => explain(widening, inherited)

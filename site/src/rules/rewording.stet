@@ -25,7 +25,11 @@ pub fn outlook(shop: Catalog, change: Change) -> Outlook {
   var effect = impact.between(shop, after), clashes = List<Clash>()
   if change is :rename_field(wanted) {
     // A rule that was held back under its old name is no news.
-    if wanted.is_join_in(shop) { clashes = clashes_of(wanted, shop, after) } else { effect.curbs = [] }
+    if wanted.is_join_in(shop) {
+      clashes = clashes_of(wanted, shop, after)
+    } else {
+      effect.curbs = []
+    }
   }
 
   :allowed(Rewording {
@@ -45,10 +49,12 @@ fn touched_products(before: Catalog, after: Catalog, effect: Impact, clashes: [C
 // Only a loser is left under the old name.
 fn clashes_of(wanted: Renaming, before: Catalog, after: Catalog) -> List<Clash> {
   (old_key, new_key) = (key_of(wanted.from), key_of(wanted.to))
-  before.products.filter((sku, _) => after.products[sku].values.has(old_key)).map((sku, was) => Clash {
-    sku,
-    name: was.name,
-    old_name_text: was.values[old_key].text,
-    new_name_text: was.values[new_key].text,
-  })
+  before.products
+    .filter((sku, _) => after.products[sku].values.has(old_key))
+    .map((sku, was) => Clash {
+      sku,
+      name: was.name,
+      old_name_text: was.values[old_key].text,
+      new_name_text: was.values[new_key].text,
+    })
 }

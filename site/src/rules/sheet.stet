@@ -193,7 +193,13 @@ fn line_count(cell: Str) -> Int {
   1 + cell.replace("\r\n", "\n").bytes.count(byte => byte is '\n' | '\r')
 }
 
-fn Layout.row(self, number: Int, cells: [Text], tall_cells: List<TallCell>, words: Vocabulary) -> Row {
+fn Layout.row(
+  self,
+  number: Int,
+  cells: [Text],
+  tall_cells: List<TallCell>,
+  words: Vocabulary,
+) -> Row {
   var values = List<Value>(), outvoted = List<Value>(), filled = Set<Key>()
   for column in @columns {
     text = column.measured(cell_at(cells, column.at))

@@ -10,7 +10,9 @@ pub Synonym is Json
 // By the old word's key.
 pub type Synonyms = Map<Key, Synonym>
 
-pub fn just(was: Text, now: Text) -> Synonyms { Map.of([was], it => (key_of(it), Synonym { was, now })) }
+pub fn just(was: Text, now: Text) -> Synonyms {
+  Map.of([was], it => (key_of(it), Synonym { was, now }))
+}
 
 pub fn current(known: Synonyms, word: Str) -> Text {
   if known.is_empty() { return word }

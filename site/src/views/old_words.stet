@@ -46,7 +46,8 @@ view OldWord(text: Str, what: Str, forgetting: Change) {
 
 // Old words outlast their field's last rule and value, and have to be found to be forgotten.
 pub view Leftovers() {
-  live gone = workspace.shop.vocabulary.subjects().filter((key, _) => not workspace.shop.has_label(key))
+  live gone =
+    workspace.shop.vocabulary.subjects().filter((key, _) => not workspace.shop.has_label(key))
 
   if not @gone.is_empty() {
     <section class="leftovers">

@@ -25,7 +25,11 @@ pub view RenameFieldDialog(label: Text) {
   }
 
   live is_join = @outlook is some(:allowed(_)) and @wanted.is_join_in(workspace.shop)
-  live news = if @is_join { "Joined {label} to {@new_name}." } else { "Renamed {label} to {@new_name}." }
+  live news = if @is_join {
+    "Joined {label} to {@new_name}."
+  } else {
+    "Renamed {label} to {@new_name}."
+  }
 
   <Modal
     title="Rename {label}"
@@ -36,13 +40,20 @@ pub view RenameFieldDialog(label: Text) {
     <label>
       "New name"
       <input autofocus aria-label="New name" value={edit @name}/>
-      <small>"It's renamed in every category. To join it to another field, give it that one's name."</small>
+      <small>
+        "It's renamed in every category. To join it to another field, give it that one's name."
+      </small>
     </label>
     if @is_join {
       <p class="alert joining">"The catalog already has {@new_name}, so this joins the two."</p>
     }
     if @outlook is some(:allowed(plan)) and not plan.clashes.is_empty() {
-      <Clashes clashes={plan.clashes} from={label} to={@new_name} old_name_wins={edit @old_name_wins}/>
+      <Clashes
+        clashes={plan.clashes}
+        from={label}
+        to={@new_name}
+        old_name_wins={edit @old_name_wins}
+      />
     }
     if @outlook is some(outlook) { <Reach outlook={outlook}/> }
   </Modal>
@@ -55,7 +66,9 @@ view Clashes(clashes: [Clash], from: Str, to: Str, edit old_name_wins: Bool) {
       for clash in clashes row_height 24 {
         <li>
           {clash.name}
-          <span class="muted">" has {to} “{clash.new_name_text}” and {from} “{clash.old_name_text}”"</span>
+          <span class="muted">
+            " has {to} “{clash.new_name_text}” and {from} “{clash.old_name_text}”"
+          </span>
         </li>
       }
     </ul>
@@ -88,7 +101,8 @@ pub view MatchDialog(label: Text, start: Text) {
     some(rewording.outlook(workspace.shop, :match_value(@wanted)))
   }
 
-  live refusing = @wanted.refusing_categories(workspace.tree).map(id => Text(workspace.tree.name(id)))
+  live refusing =
+    @wanted.refusing_categories(workspace.tree).map(id => Text(workspace.tree.name(id)))
 
   <Modal
     title="Match a value of {label}"
@@ -112,7 +126,8 @@ pub view MatchDialog(label: Text, start: Text) {
 
 view Spelling(label: Str, edit text: Text, known: [Text], is_first: Bool) {
   live typed = key_of(@text)
-  live options = known.filter(it => it != @text and key_of(it).contains(@typed)).first_items(max_suggestions)
+  live options =
+    known.filter(it => it != @text and key_of(it).contains(@typed)).first_items(max_suggestions)
 
   <label>
     {label}
