@@ -129,6 +129,7 @@ pub fn Catalog.merge(edit self, id: CategoryId, heir: CategoryId, keeps_fields: 
 
 pub fn Catalog.move_products(edit self, skus: [Sku], to: CategoryId) {
   claim @keeps_products_of(old self) and identical(@tree, old @tree)
+  claim succeeds == @tree.has(to)
   claim if succeeds {
     every sku, was in old @products {
       @products[sku].category == (if skus.has(sku) { to } else { was.category })

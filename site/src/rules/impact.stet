@@ -197,6 +197,11 @@ fn outcomes(before: Catalog, after: Catalog) -> List<Outcome> {
 
     now = after.products.get(sku) else continue
     (old_fields, new_fields) = (old_schema[was.category], new_schema[now.category])
+    prove identical(before.products.get(sku), some(was))
+    prove before.tree.fields(was.category) returns _
+      and identical(before.tree.fields(was.category), old_fields)
+    prove after.tree.fields(now.category) returns _
+      and identical(after.tree.fields(now.category), new_fields)
     has_moved = before.tree.lineage(was.category) != after.tree.lineage(now.category)
     if not has_moved and was == now and old_fields == new_fields {
       prove every key: Key { may_omit(before, after, sku, key) } by {
