@@ -11,6 +11,15 @@ It's written in Stet, whose pages are experimental, and has only been tried in C
     stet test           # runs the tests, which need Chromium
     stet release        # writes the site to site/dist
 
+## Open questions
+
+A match respells lists and values, and no other rule. In two rare cases, that keeps a value from
+returning when a move is reversed, just as it would have set the value aside had it stayed:
+- The field is a number in the value's old category, and the match is, say, from 40 to M. The dialog
+  warns of this, and names the category. Should such a match be refused?
+- The old category's list shared no value with its parent's, so the parent's applied. If the match
+  gives them one in common, that's all that the category then allows.
+
 ## Using it
 
 It opens on a sample shop. Try that, or choose **Start with my products**.
@@ -59,11 +68,29 @@ are kept as they were entered, and the fields only decide which are in use. It's
   The one trace is that a bare number which was in use while it was away has lost its mark.
 - A value that was in use is in use again, and shown as it was, after any run of changes that ends
   with its product in the same category, under the same ancestors, with the same rules for that
-  field. That leaves out a run that types or pastes over the value, deletes the product or replaces
-  the catalog. A pasted row with no SKU counts as pasting over each of its fields.
+  field. That leaves out a run that types or pastes over the value, renames, joins or matches that
+  field, deletes the product or replaces the catalog. A pasted row with no SKU counts as pasting
+  over each of its fields.
 
 Which numbers get that mark, and which get a unit, is only tested. So is what attaching or removing
 a field, or adding or renaming a category, does to the tree.
+
+**Renaming, joining and matching lose no value.** It's proved that none of them moves or loses a
+product or a category, or touches another field's rules or values, and that:
+- A rename that isn't a join changes just the name, of each rule and each value.
+- After a join, each value is under the old name as it was, or else the new name has it, its match
+  or an equal, perhaps with a unit. Each category that had either rule has just the new name's,
+  which is required if either was.
+- A match respells that field's lists and values, and a list then allows the match of each value
+  that it allowed.
+- If you move a category, rename a field without joining it, and move the category back, each value
+  of that field is in use just if it was, and is shown as it was. With a match in place of the
+  rename, it's in use if every rule that it came under was text or a list that allowed it.
+- Forgetting an old name or value changes no product and no rule.
+
+It's only tested that they're accepted, which values are equal, which one wins, which unit a number
+gets, which rule a join keeps, that a value returns after a join, and that a match replaces just the
+one value and leaves no duplicate. So is all that's remembered, and how sheets and entries use it.
 
 **Entering values touches nothing else.** It's proved that filling gaps, editing a product or
 deleting some leaves every other product and value as it was, including those that are set aside.
@@ -75,9 +102,9 @@ isn't a deleted product's. So are how text becomes rows, which rows are skipped 
 where a row's product is filed.
 
 **A child may narrow its parent's allowed values, but never widen them.** It's proved that in any
-tree, a child has just its parent's fields and its own, requires each if either does, and allows no
-value that the parent doesn't. If their rules are of one kind and share a value, it allows exactly
-what both do. That the editor refuses a wider field is only tested.
+tree, so after any join or match too, a child has just its parent's fields and its own, requires
+each if either does, and allows no value that the parent doesn't. If their rules are of one kind and
+share a value, it allows exactly what both do. That the editor refuses a wider field is only tested.
 
 **A preview says exactly what would happen.** It's proved of the preview that each dialog asks for,
 a paste's included:
@@ -88,8 +115,8 @@ a paste's included:
   carry over is to stay in use, in the same unit, which a value that's pasted over may do too.
 - A destination's badge, which is counted on a cut-down catalog, has its preview's number.
 
-Its wording is only tested, as are the fields that it says a product would lack, and its notes on
-rules that a new parent holds back.
+Its wording is only tested, as are the fields that it says a product would lack, its notes on rules
+that a new parent holds back, what it says a rename or a match touches, and a join's two values.
 
 **The results are whole.** It's proved that the revised catalog has exactly one row for each
 product, with its name, its category and each value that's in use, and that the list of gaps has
@@ -102,9 +129,9 @@ match, and a category's path and ancestors. That code is only tested. So are spl
 counts in the tree, undo, saving, what the dialogs and exports pass to the rules, and all that's
 drawn.
 
-runs.tests takes long random runs of changes, with lists, numbers, limits and units, on both the
-catalog and a plain model that shares no code with it. After each change, it compares what's
-refused, where each product is, which values are in use, and what the preview said.
+runs.tests takes long random runs of changes, with lists, numbers, limits, units, joins and matches,
+on both the catalog and a plain model that shares no code with it. After each change, it compares
+what's refused, where each product is, which values are in use, and what the preview said.
 
 ## What the owner has settled
 
@@ -141,6 +168,20 @@ unless a join outvoted it or changed its rule.
 ## Where the brief is silent
 
 - Fields with the same name are the same field, whatever their case.
+- In a join, quantities are compared to their last place, and a code such as 007 isn't 7. Of two
+  equal values, the new name's is kept, unless a rule allows only the other. If one rule allows only
+  1.2 m and another only 120 cm, they count as different, so that neither is lost.
+- A join's losers are values with no field, which later renames and matches of the field leave
+  alone. You can rename them, or forget the old name and attach a field. Renaming them leaves the
+  old name with its field, and renaming that field back joins it to them again.
+- A match from an old value is refused, and so is one to an old value, unless that's matching back.
+  A change of case isn't remembered.
+- After a join, one field's match can lead on to the other's. A match of the old name's is dropped
+  if the new name's give that value another meaning, or if it would lead in a circle.
+- A change touches the categories whose own rules it changes, and the products whose values it
+  changes or that its preview names.
+- Old words outlast their field's last rule and value. They're then listed at the foot of the Fields
+  tab, and apply to the next field of that name.
 - A value that its field doesn't allow is set aside too.
 - If a move puts a category under a stricter parent, it gets the values that both allow, or the
   parent's if they share none or are of different kinds, such as a list and a number. Its own rule
@@ -174,7 +215,7 @@ unless a join outvoted it or changed its rule.
   as products, and if a value swallowed them, they're kept as its text. A name that really has two
   lines can't be pasted, and cells that a quote joins within one line get no warning.
 - ID or Code can stand for SKU, and Product name, Product or Title for Name, unless the catalog has
-  a field or value of that name. In a sheet of one column, commas are part of the text.
+  a field, a value or an old name like that. In a sheet of one column, commas are part of the text.
 - A category is crowded above 12 products of its own, which you can change. A field divides it well
   if at most three quarters of them stay together.
 - A top-level category is at level 1. A pasted row that would make one deeper than level 100 is
@@ -187,10 +228,10 @@ unless a join outvoted it or changed its rule.
 ## The code
 
 site/src/rules has the rules and their claims, with no vars or views: start at catalog.stet and
-change.stet. There, reversal.stet, badges.stet and lemmas/ are only proofs. site/src/workspace.stet
-and dialogs.stet have the state, and site/src/views draws it.
+change.stet. There, reversal.stet, homecoming.stet, badges.stet and lemmas/ are only proofs.
+site/src/workspace.stet and dialogs.stet have the state, and site/src/views draws it.
 
 It uses Stet's look, icons, tree_view, data_table, undo, uploads, dialog, toasts, tabs, menus,
-tooltips, shortcuts and MultiSelect. It leaves two parts that might have fitted:
+tooltips, shortcuts, Combobox and MultiSelect. It leaves two parts that might have fitted:
 - extra/panes, since on a phone the tree and the category have to scroll as one page.
 - data_table's grid, which edits a record's fixed fields, where a product's depend on its category.
