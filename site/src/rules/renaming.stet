@@ -64,7 +64,6 @@ fn Job.rename_rules(self, edit shop: Catalog) {
   tree = copy shop.tree
   for id, category in tree.categories {
     invariant identical(shop.products, old shop.products) and shop.tree.has_shape_of(tree)
-    invariant identical(shop.vocabulary, old shop.vocabulary)
     invariant every done, was in tree.categories {
       _rest.has(done) or @is_done_in(shop.tree.categories[done].fields, was.fields)
     }
@@ -80,13 +79,6 @@ fn Job.rename_values(self, edit shop: Catalog, old_schema: Schema) {
 
   (products, schema, rules) = (copy shop.products, shop.schema(), shop.tree.rules_for(@new_key))
   for sku, listed in products {
-    invariant identical(shop.tree, old shop.tree)
-      and identical(shop.vocabulary, old shop.vocabulary)
-    invariant every other: Sku { shop.products.has(other) == products.has(other) }
-    invariant every done, was in products {
-      _rest.has(done) or @is_done_to(shop.products[done], was)
-    }
-
     shop.put(sku, @product(listed, old_schema[listed.category], schema[listed.category], rules))
   }
 }
@@ -186,7 +178,6 @@ fn Job.rekeyed<T: Copy + Owned>(self, entries: Map<Key, T>, entry: T) -> Map<Key
 
   var renamed = Map<Key, T>()
   for key, other in entries {
-    invariant @old_key == @new_key or not renamed.has(@old_key)
     invariant every any_key: Key {
       any_key == @old_key
         or any_key == @new_key

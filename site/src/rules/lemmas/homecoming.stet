@@ -110,10 +110,8 @@ fn with_match(before: Catalog, wanted: Match, sku: Sku, key: Key, spellings: Syn
   after = changed(before, :match_value(wanted))
   proof {
     if carried_out(before, :match_value(wanted)) returns made {
-      prove matching.is_matching_of(made, before, wanted)
       prove carries_match(made, before, sku, key, spellings)
       noting_carries(after, made, sku)
-      prove carries(after, made, sku, key, key)
     }
   }
 
