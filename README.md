@@ -13,12 +13,11 @@ It's written in Stet, whose pages are experimental, and has only been tried in C
 
 ## Open questions
 
-A match respells lists and values, and no other rule. In two rare cases, that keeps a value from
-returning when a move is reversed, just as it would have set the value aside had it stayed:
-- The field is a number in the value's old category, and the match is, say, from 40 to M. The dialog
-  warns of this, and names the category. Should such a match be refused?
-- The old category's list shared no value with its parent's, so the parent's applied. If the match
-  gives them one in common, that's all that the category then allows.
+- A gap's value may be missing from a parent's list as well, as Bamboo is from both Tables' and
+  Furniture's. A child can't widen its parent, and the gap has to go, so Allow adds it to both, and
+  the dialog names both. Should it be refused there instead?
+- A remembered match from a number, such as 40 to M, also applies where the field only becomes a
+  number later, by a new rule or a join. It stays until you forget it. Should those be refused too?
 
 ## Using it
 
@@ -33,8 +32,8 @@ It opens on a sample shop. Try that, or choose **Start with my products**.
 4. **Split a crowded category** along one of the fields that divide it well.
 5. **Rename, join or match** on the Fields tab, where suppliers have different words for one thing.
    Renaming to a name that's in use joins the two. The old words are remembered for later sheets.
-6. **Fill the gaps,** and export the revised catalog and the gaps that are left. Only a backup has
-   the fields' rules too.
+6. **Fill the gaps,** or allow a value that its list lacks. Export the revised catalog and the gaps
+   that are left. Only a backup has the fields' rules too.
 
 Ctrl+Z undoes the last 100 changes, until you reload or another tab makes one.
 
@@ -142,6 +141,7 @@ what's refused, where each product is, which values are in use, and what the pre
 - A split doesn't reuse a subcategory.
 - A merge's kept fields may narrow other subcategories. Only Undo reverses a merge.
 - The parent's rule applies where a list meets a number.
+- A match may give a child's list its first value in common with its parent's, and so narrow it.
 - Crowded means over 12, old saves aren't repaired, and an unsaved entry may go when you change
   section.
 
@@ -149,7 +149,7 @@ what's refused, where each product is, which values are in use, and what the pre
 
 Each covers the whole catalog, values that are set aside included, and is one Undo step. None may
 lose a value, let a child widen its parent, or stop a value that a move set aside from returning,
-unless a join outvoted it or changed its rule.
+unless a join outvoted it or changed its rule, or a match narrowed its list.
 
 - **A rename** follows a new field's naming rules, and may change just the case.
 - **A join** keeps each category's rule. Where both are attached, two lists are pooled, the new
@@ -159,11 +159,30 @@ unless a join outvoted it or changed its rule.
   Otherwise you choose which name's values win, and the loser is set aside under the old name.
 - **A match** replaces one whole value of a text or list field, ignoring case, in its lists and
   products. After a join both fields' matches apply, and the new name's win a conflict.
+- A match from a value that reads as a number, with a unit or without, is refused if the field is a
+  number in any category, even one whose rule is held back. The dialog names those categories. A
+  match that's already remembered stays until you forget it.
 - **Old names and values are remembered,** in saves and backups too, until you forget them on the
   Fields tab. A sheet's column or cell, or a typed value, is read as the current one. No other field
   may take an old name, and no list of that field an old value, but you may rename or match back.
 - If a row's columns give one field different values, the current name's wins, or else the leftmost,
   with a warning. Blank cells don't count.
+
+## Allowing a value
+
+A gap whose value isn't in its field's list has **Allow…**, which is one Undo step. Afterward that
+gap is gone, and the product has the value in use. It moves no product, rewrites no value, and
+touches no other field. It isn't offered for a number field, or for a gap with no value.
+
+- The value goes, as the product spells it, at the end of the list that its category uses: its own,
+  or else the one that it inherits. Every product there with that value, in any case, then uses it.
+- Each list above that lacks it gets it too, and a list that has it stays as it is. A subcategory
+  still shows its values in its parent's order and spelling.
+- A list that's wholly held back, since it shares no value with its parent's, isn't in use and gets
+  nothing. If it has the value already, that's now their first in common, which narrows it as a
+  match would. That's the only way that Allow can make a product incomplete.
+- The dialog first names each list, and the products that would become complete or incomplete.
+- An old value is refused, as it is by the field's editor, until you forget it.
 
 ## Where the brief is silent
 
