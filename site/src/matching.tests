@@ -2,7 +2,7 @@ import test_tabs { css, open_tab }
 import ./app
 import ./steps {
   add_field, add_list, add_products, exported, go_to, move, open_empty, open_merged_sofa_shop,
-  open_sofa_shop, outlook, preview_match, preview_rename, progress, seen, show,
+  open_size_shop, open_sofa_shop, outlook, preview_match, preview_rename, progress, seen, show,
 }
 
 with test_tabs
@@ -129,14 +129,16 @@ test "a match isn't offered for a number, or for a gap with no value" {
     and seen(tab, "tbody td:nth-child(4) button") == "Match…"
 }
 
-test "a match warns of a category where the field is a number that would refuse it" {
+test "a match from a number is refused, and names the category where the field is a number" {
   set_time_limit(120s)
-  tab = open_empty()
-  add_products(tab, "SKU,Name,Category,Size\nS1,Clog,Shoes,40\nT1,Tee,Shirts,40")
-  add_field(tab, "Shoes", "Size", unit: "no unit")
-  add_list(tab, "Shirts", "Size", "S, M")
+  tab = open_size_shop(each("no unit", "inches"))
   preview_match(tab, "Shirts", "Size", "40", "M")
-  expect outlook(tab).ends_with("Clog would lack Size | 1 product would become complete. | Tee")
+  expect tab.is_disabled("Match")
   expect seen(tab, "dialog .alert")
-    .starts_with("Size is a number in Shoes, which allows 40 but not M.")
+    == "Size is a number in Shoes, so “40” can't be matched to another value."
+
+  tab.type("This value", "Medium")
+  expect outlook(tab).ends_with("1 product would become complete. | Vest")
+  tab.click("Match")
+  expect progress(tab) == "2 of 3 products complete"
 }

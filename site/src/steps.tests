@@ -129,3 +129,15 @@ pub fn open_matched_sofa_shop() -> BrowserTab {
   tab.click("Match")
   tab
 }
+
+// Size is a number in Shoes, and a list in Shirts that lacks both of its products' values.
+pub fn open_size_shop(shoe_unit: Str) -> BrowserTab {
+  tab = open_empty()
+  add_products(
+    tab,
+    "SKU,Name,Category,Size\nS1,Clog,Shoes,40\nT1,Tee,Shirts,40\nT2,Vest,Shirts,Medium",
+  )
+  add_field(tab, "Shoes", "Size", unit: shoe_unit)
+  add_list(tab, "Shirts", "Size", "S, M")
+  tab
+}

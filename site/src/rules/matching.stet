@@ -5,7 +5,8 @@ import ./field { Fields, Key, key_of, known_key }
 import ./product { Product, Sku }
 import ./refusal { Refusal }
 import ./synonyms { Synonyms }
-import ./taxonomy { CategoryId, Taxonomy }
+import ./taxonomy { Taxonomy }
+import ./units { Quantity }
 
 // In the field called `label`, `from` means `to`.
 pub data Match { label: Text, from: Text, to: Text }
@@ -18,6 +19,11 @@ pub fn carry_out(edit shop: Catalog, wanted: Match) {
   (key, from, to) = (key_of(wanted.label), unicode.trim(wanted.from), unicode.trim(wanted.to))
   if not shop.tree.rules_for(key).any(rule => rule.can_match()) { fail Refusal.gone }
   if from.is_empty() or to.is_empty() { fail Refusal.blank_value }
+  numeric = number_categories(shop.tree, key)
+  if Quantity.read(from) is not none and not numeric.is_empty() {
+    fail Refusal.matches_number(wanted.label, from, numeric)
+  }
+
   shop.vocabulary.match_value(key, from, to)
   spellings = wanted.spellings()
   respell_rules(edit shop, key, spellings)
@@ -111,16 +117,14 @@ fn respell_values(edit shop: Catalog, key: Key, spellings: Synonyms) {
   }
 }
 
-// A field can be a number in some categories, and no match changes those rules. These are the ones
-// that allow the old value and not the new.
-pub fn Match.refusing_categories(self, tree: Taxonomy) -> List<CategoryId> {
-  (key, from, to) = (key_of(@label), unicode.trim(@from), unicode.trim(@to))
-  tree.categories.keys().filter(
-    id => tree.categories[id].fields.get(key) is some(rule)
-      and not rule.can_match()
-      and rule.allowed.admits(from)
-      and not rule.allowed.admits(to)
-  )
+// The names of the categories whose own rule for a field is a number. One that's held back counts,
+// since a move can bring it into force again.
+fn number_categories(tree: Taxonomy, key: Key) -> List<Text> {
+  tree.categories.filter_map((_, it) => if it.fields.get(key)?.allowed is some(:numbers(_)) {
+    some(it.name)
+  } else {
+    none
+  })
 }
 
 // Each value that the field's lists or products have, in order of the alphabet.

@@ -1,7 +1,8 @@
+import json
 import ./builders { choice, number }
 import ./change { changed }
 import ./field { Field }
-import ./small_shop { garden, indoor, lamps, stock }
+import ./small_shop { garden, indoor, lamps, lanterns, stock }
 import ./taxonomy { root }
 
 fn matched(shop: Catalog, label: Text, from: Text, to: Text) -> Catalog {
@@ -49,18 +50,39 @@ test "a number that got a unit while it was away returns as its match" {
   stock(edit shop, "eve", lamps, [("Size", "40")])
   shop =
     changed(changed(shop, :move_products(["eve"], garden)), :attach(garden, number("Size", :inch)))
-  expect Match { label: "Size", from: "40", to: "Large" }.refusing_categories(shop.tree).is_empty()
-  shop = matched(shop, "Size", "40", "Large")
+  expect matched(shop, "Size", "40", "Large") fails Refusal.matches_number(_, _, _)
+  shop = matched(changed(shop, :detach(garden, "size")), "Size", "40", "Large")
+  shop = changed(shop, :attach(garden, number("Size", :inch)))
   expect shop.products["eve"].shown("size", shop.tree.fields(garden)) == "40 in"
   expect shop.products["eve"].shown("size", shop.tree.fields(lamps)) == "Large"
 }
 
-test "a category where the field is a number is named, if it would refuse the new value" {
+test "a match from a number is refused, naming each category where the field is a number" {
   var shop = small_shop.new()
   shop.attach(lamps, choice("Size", ["40", "Large"]))
-  shop.attach(garden, number("Size", :plain))
-  refusing = ["Large", "41"].map(
-    to => Match { label: "Size", from: "40", to }.refusing_categories(shop.tree)
-  )
-  expect refusing == [[garden], []]
+  shop.attach(garden, number("Size", each(units.Unit.plain, :inch), most: 10))
+  shop.attach(lanterns, shop.tree.fields(garden)["size"])
+  wanted = Match { label: "Size", from: each(" 40", "1,5", "40 KG"), to: each("Large", "41") }
+  expect change.objection(shop, :match_value(wanted))
+    == "Size is a number in Garden, Lanterns, so “{wanted.from.trim()}” can't be matched to another value."
+  expect lists(matched(shop, "Size", "Large", "41"), "size")[0] == "40, 41"
+  expect matched(shop, "Bulb", "40", "E27") succeeds
+}
+
+test "a number's rule counts while a parent's list holds it back" {
+  var shop = small_shop.new()
+  shop.attach(lamps, number("Size", :plain))
+  shop.attach(garden, choice("Size", ["S", "M"]))
+  shop = changed(shop, :move(lamps, garden))
+  expect matched(shop, "Size", "40", "M") fails Refusal.matches_number(_, _, ["Lamps"])
+}
+
+test "a match from a number that's already remembered stays until it's forgotten" {
+  var shop = small_shop.new()
+  shop.attach(garden, choice("Size", ["S", "M"]))
+  shop = changed(matched(shop, "Size", "40", "M"), :attach(lamps, number("Size", :plain)))
+  shop = json.decode<Catalog>(json.encode(shop))
+  expect changed(shop, :enter(["dusk"], "Size", "40")).products["dusk"].values["size"].text == "M"
+  shop = changed(changed(shop, :forget_value("size", "40")), :enter(["arc"], "Size", "40"))
+  expect shop.products["arc"].values["size"].text == "40"
 }

@@ -290,6 +290,10 @@ fn PlainShop.rules_for(self, label: Label) -> List<Rule> {
 
 pub fn PlainShop.match_mark(edit self, label: Label, from: Mark, to: Mark) {
   if not @rules_for(label).any(rule => rule.kind is :text | :list) { fail Refused {} }
+  if from is :number(_, _) and @rules_for(label).any(rule => rule.kind is not :text | :list) {
+    fail Refused {}
+  }
+
   if @old_marks[label].has(from) { fail Refused {} }
   link(edit @old_marks[label], from, to)
   @respell(label, Map.of([from].filter(it => it != to), it => (it, to)))

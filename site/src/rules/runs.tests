@@ -341,10 +341,10 @@ fn expect_return(shop: Catalog, step: Step, key: Text) {
       continue
     }
 
-    // No match changes a number's rule, which may then refuse the value, as the README says.
+    // A join applies remembered matches, and a number's rule may then refuse the value.
     value = was.values[step.label.name]
     is_respelled = value.respelled(stayed.vocabulary.old_values_of(key)) != value
-    if is_respelled and not fields[key].can_match() { continue }
+    if step.action == :relabel and is_respelled and not fields[key].can_match() { continue }
     if stayed.products[sku].uses(key, fields) { expect returned.products[sku].uses(key, fields) }
     if wanted is :rename_field(it) and not it.is_join_in(shop) {
       expect returned.products[sku].shown(key, fields) == was.shown(step.label.name, old_fields)

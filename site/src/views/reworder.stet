@@ -101,9 +101,6 @@ pub view MatchDialog(label: Text, start: Text) {
     some(rewording.outlook(workspace.shop, :match_value(@wanted)))
   }
 
-  live refusing =
-    @wanted.refusing_categories(workspace.tree).map(id => Text(workspace.tree.name(id)))
-
   <Modal
     title="Match a value of {label}"
     accept="Match"
@@ -116,11 +113,6 @@ pub view MatchDialog(label: Text, start: Text) {
     </div>
     <small>"It's replaced in every list and product. What it means may be a new spelling."</small>
     if @outlook is some(outlook) { <Reach outlook={outlook}/> }
-    if @outlook is some(:allowed(_)) and not @refusing.is_empty() {
-      <p class="alert warning">
-        "{label} is a number in {@refusing.join(", ")}, which allows {@from.trim()} but not {@to.trim()}. So a value that this replaces won't be in use there, even after a move back."
-      </p>
-    }
   </Modal>
 }
 
