@@ -1,6 +1,7 @@
 // Everything that the catalog's keeper can do. A preview and the real thing both go through
 // `changed`, so they can't disagree.
 import unicode
+import ./allowing
 import ./catalog { Catalog }
 import ./entry
 import ./field { Field, Key, key_of, known_key }
@@ -26,6 +27,7 @@ pub type Change =
   | detach(id: CategoryId, key: Key)
   | rename_field(Renaming)
   | match_value(Match)
+  | allow_value(sku: Sku, key: Key)
   | forget_name(Text)
   | forget_value(key: Key, value: Text)
   | enter(skus: List<Sku>, label: Text, typed: Text)
@@ -152,6 +154,7 @@ pub fn carried_out(before: Catalog, change: Change) -> Catalog {
     :detach(id, key) => after.detach(id, key)
     :rename_field(wanted) => renaming.rename(edit after, wanted)
     :match_value(wanted) => matching.carry_out(edit after, wanted)
+    :allow_value(sku, key) => allowing.allow(edit after, sku, key)
     :forget_name(name) => after.vocabulary.forget_name(name)
     :forget_value(key, value) => after.vocabulary.forget_value(key, value)
     :enter(skus, label, typed) => entry.fill(edit after, skus, label, typed)

@@ -29,10 +29,13 @@ pub fn Vocabulary.subjects(self) -> Map<Key, Text> {
 pub fn Vocabulary.check(self, own: Field) {
   key = key_of(own.name)
   if @names.get(key) is some(it) { fail Refusal.old_name(it) }
+  for choice in own.choices() { @check_value(key, choice) }
+}
+
+// No list of a field may take one of its old values.
+pub fn Vocabulary.check_value(self, key: Key, choice: Str) {
   known = @values.get(key) else return
-  for choice in own.choices() {
-    if known.get(key_of(choice)) is some(it) { fail Refusal.old_value(it) }
-  }
+  if known.get(key_of(choice)) is some(it) { fail Refusal.old_value(it) }
 }
 
 // Only the field that had an old name may go back to it.
