@@ -299,6 +299,25 @@ pub fn PlainShop.match_mark(edit self, label: Label, from: Mark, to: Mark) {
   @respell(label, Map.of([from].filter(it => it != to), it => (it, to)))
 }
 
+// Every list that limits the product gets its value. One that shares nothing with those above it
+// limits nothing.
+pub fn PlainShop.allow(edit self, item: Item, label: Label) {
+  ware = copy (@wares.get(item) else fail Refused {})
+  mark = (ware.values.get(label) else fail Refused {}).mark
+  if @applied(ware.shelf, label)?.kind != Kind.list { fail Refused {} }
+  if @in_use(item, label) is not none or @old_marks[label].has(mark) { fail Refused {} }
+  before = copy self
+  for shelf, edit own in @rules {
+    if is_within(ware.shelf, shelf)
+        and edit own.get(label) is some(rule)
+        and rule.kind == :list
+        and before.applied(shelf, label) is some(applied)
+        and applied.allowed.all(it => rule.allowed.has(it)) {
+      rule.allowed.push(mark)
+    }
+  }
+}
+
 fn PlainShop.respell(edit self, label: Label, links: Map<Mark, Mark>) {
   for _, edit own in @rules {
     if edit own.get(label) is some(rule) and rule.kind == :list {

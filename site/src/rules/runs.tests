@@ -35,9 +35,10 @@ type Action =
   | relabel
   | match_mark
   | forget
+  | allow
 
-// The others have a test of their own.
-const plain_actions = Action.all.filter(it => it is not :relabel | :match_mark | :forget)
+// The others have tests of their own.
+const plain_actions = Action.all.filter(it => it is not :relabel | :match_mark | :forget | :allow)
 
 // Each action uses the parts that it needs.
 data Step {
@@ -123,6 +124,17 @@ fn draw_rewording_step(edit rng: random.Rng, model: PlainShop) -> Step {
   }
 }
 
+// With one field, and many moves, its lists are often nested and often clash.
+fn draw_allowing_step(edit rng: random.Rng, model: PlainShop) -> Step {
+  step = draw_rewording_step(edit rng, model)
+  Step {
+    ..step,
+    action: pick(edit rng, [step.action, :add, :move, :attach, :attach, :paste, :allow, :allow]),
+    label: :size,
+    other_label: :size,
+  }
+}
+
 fn Step.taken_on(self, before: PlainShop) -> PlainShop {
   var model = before
   match @action {
@@ -148,6 +160,7 @@ fn Step.taken_on(self, before: PlainShop) -> PlainShop {
     :relabel => model.relabel(@label, @other_label, @is_ticked)
     :match_mark => model.match_mark(@label, @mark, @other_mark)
     :forget => model.forget(@label, if @is_ticked { some(@mark) } else { none })
+    :allow => model.allow(@item, @label)
   }
 
   model.remember()
@@ -182,6 +195,7 @@ fn Step.change(self, shop: Catalog) -> Change {
       :match_value(Match { label: @label.name, from: @mark.text(), to: @other_mark.text() })
     :forget if @is_ticked => :forget_value(@label.name, @mark.text())
     :forget => :forget_name(@label.name)
+    :allow => :allow_value(sku, @label.name)
   }
 }
 
@@ -380,4 +394,38 @@ test "renames, joins and matches agree with the plain shop, and lose nothing" (s
   }
 
   expect json.try_decode<Catalog>(json.encode(shop)) == shop
+}
+
+// Whether some category's list shares no value with its parent's.
+fn has_clash(shop: Catalog, key: Text) -> Bool {
+  shop.tree.categories.any(
+    (id, it) => it.fields.get(key) is some(own)
+      and shop.tree.inherited_field(id, key) is some(inherited)
+      and not own.choices().is_empty()
+      and not own.choices().any(choice => inherited.allowed.admits(choice))
+  )
+}
+
+test "allowing agrees with the plain shop, and only a clash lets it set a value aside" (seed: u32) {
+  set_time_limit(120s)
+  var rng = random.new(seed), shop = Catalog(), model = PlainShop()
+  for _ in 0..120 {
+    step = draw_allowing_step(edit rng, model)
+    wanted = step.change(shop)
+    next = step.taken_on(model) catch _ {
+      expect change.objection(shop, wanted) is not none
+      continue
+    }
+
+    after = changed(shop, wanted)
+    if wanted is :allow_value(sku, key) {
+      :allowed(effect) = impact.forecast(shop, wanted) else panic("the plain shop accepts it")
+      expect_true_preview(effect, model, next)
+      expect effect.outcomes.any(it => it.sku == sku and it.fate == :returned)
+      expect has_clash(shop, key) or effect.outcomes.all(it => it.fate != :set_aside)
+    }
+
+    (shop, model) = (after, next)
+    expect_same_shop(shop, model)
+  }
 }
