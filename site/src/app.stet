@@ -5,6 +5,7 @@ import widgets/toasts
 import widgets/tooltips
 import ./dialogs
 import ./rules/field_form { FieldForm }
+import ./views/allower { AllowDialog }
 import ./views/category { CategoryPage }
 import ./views/field_editor { FieldDialog, RemoveFieldDialog }
 import ./views/naming { AddCategoryDialog, RenameDialog }
@@ -63,6 +64,7 @@ view OpenDialog(request: dialogs.Request) {
     :remove_field(id, key) => <RemoveFieldDialog id={id} field_key={key}/>
     :rename_field(label) => <RenameFieldDialog label={label}/>
     :match_value(label, start) => <MatchDialog label={label} start={start}/>
+    :allow_value(sku, key) => <AllowDialog sku={sku} field_key={key}/>
     :product(sku) => <ProductDialog sku={sku}/>
   }
 }

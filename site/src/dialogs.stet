@@ -1,4 +1,5 @@
 // Which dialog is open. There's one at most.
+import ./rules/allowing
 import ./rules/catalog { Catalog }
 import ./rules/change { Change }
 import ./rules/field { Key, key_of }
@@ -19,6 +20,7 @@ pub type Request =
   | remove_field(CategoryId, Key)
   | rename_field(label: Text)
   | match_value(label: Text, start: Text)
+  | allow_value(Sku, Key)
   | product(Sku)
 
 var requested: Request? = none
@@ -51,6 +53,7 @@ fn Request.has_subject_in(self, shop: Catalog) -> Bool {
     :edit_field(id, key) | :remove_field(id, key) =>
       shop.tree.has(id) and shop.tree.fields(id).has(key)
     :rename_field(label) | :match_value(label, _) => shop.has_label(key_of(label))
+    :allow_value(sku, key) => allowing.unlisted_value(shop, sku, key) is not none
     :product(sku) => shop.products.has(sku)
     :relocate(:products(skus), _) => skus.all(sku => shop.products.has(sku))
   }

@@ -126,7 +126,7 @@ test "a match isn't offered for a number, or for a gap with no value" {
   expect tab.is_visible("Match a value of Brand") and not tab.is_visible("Match a value of Width")
   show(tab, "Gaps")
   expect tab.is_visible("Match Step stool's Material")
-    and seen(tab, "tbody td:nth-child(4) button") == "Match…"
+    and seen(tab, "tbody td:nth-child(4) button") == "Match… | Allow…"
 }
 
 test "a match from a number is refused, and names the category where the field is a number" {

@@ -57,6 +57,14 @@ view Problem(gap: Entry) {
     >
       "Match…"
     </button>
+    " "
+    <button
+      class="small"
+      aria-label="Allow {gap.name}'s {gap.label}"
+      on.click={dialogs.open(:allow_value(gap.sku, gap.field_key))}
+    >
+      "Allow…"
+    </button>
   }
 }
 
