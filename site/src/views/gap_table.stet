@@ -50,21 +50,22 @@ view Problem(gap: Entry) {
   <span>{gap.reason}</span>
   if not gap.text.is_empty() and @applied?.allowed is some(:choices(_)) {
     " "
-    <button
-      class="small"
-      aria-label="Match {gap.name}'s {gap.label}"
-      on.click={dialogs.open(:match_value(gap.label, gap.text))}
-    >
-      "Match…"
-    </button>
-    " "
-    <button
-      class="small"
-      aria-label="Allow {gap.name}'s {gap.label}"
-      on.click={dialogs.open(:allow_value(gap.sku, gap.field_key))}
-    >
-      "Allow…"
-    </button>
+    <span class="remedies">
+      <button
+        class="small"
+        aria-label="Match {gap.name}'s {gap.label}"
+        on.click={dialogs.open(:match_value(gap.label, gap.text))}
+      >
+        "Match…"
+      </button>
+      <button
+        class="small"
+        aria-label="Allow {gap.name}'s {gap.label}"
+        on.click={dialogs.open(:allow_value(gap.sku, gap.field_key))}
+      >
+        "Allow…"
+      </button>
+    </span>
   }
 }
 
