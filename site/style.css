@@ -82,6 +82,7 @@
 small { color: var(--muted-foreground) }
 .row { --gap: 0.5rem }
 .toasts { --toasts-inset: auto auto 1rem 1rem }
+.toasts, .reach { overflow-wrap: anywhere }
 
 /* A dialog hangs from the top, so that its controls stay put as its preview grows. */
 dialog.modal { width: min(34rem, 100vw - 1rem); max-width: none; max-height: none; margin: 4dvh auto auto; padding: 0 }
@@ -98,4 +99,8 @@ dialog.modal.roomy { width: min(62rem, 100vw - 1rem) }
   [role="tablist"] { gap: 0.6rem }
   [role="tab"] { gap: 0.2rem; font-size: 0.8rem }
   .app > main { padding: 1rem 0.75rem 4rem }
+
+  /* A tall dialog's buttons are at the foot of the screen, so toasts go to the top instead. The
+     height, which overrides the widget's own, keeps a long one off a short dialog's buttons. */
+  .modal .toasts { --toasts-inset: -0.25rem auto auto 1rem; max-height: 7rem !important; overflow: auto }
 }

@@ -1,7 +1,8 @@
 import test_tabs { BrowserTab, css, open_tab }
 import ./app
 import ./steps {
-  add_products, exported, go_to, move, open_size_shop, outlook, preview_match, progress, seen, show,
+  add_products, exported, go_to, move, open_size_shop, outlook, pick, preview_match, progress, seen,
+  show,
 }
 
 with test_tabs
@@ -148,4 +149,35 @@ test "the dialog closes if an Undo or another tab takes its gap away" {
   preview_allow(other, "Seating", "Step stool's Material")
   other.click("Allow")
   expect tab.count(css("dialog")) == 0 and materials(tab, "Furniture") == "{furniture} | Bamboo"
+}
+
+fn is_clear_of_toasts(tab: BrowserTab) -> Bool {
+  toasts = tab.bounding_box(css(".toasts"))
+  tab.bounding_boxes(css(".modal footer button"))
+    .all(it => it.y >= toasts.y + toasts.height or it.y + it.height <= toasts.y)
+}
+
+test "on a phone, the Undo toast stays clear of a tall dialog's buttons" {
+  set_time_limit(120s)
+  tab = open_tab("/")
+  tab.resize(390, 700)
+  preview_allow(tab, "Seating", "Step stool's Material")
+  tab.click("Allow")
+  go_to(tab, "Lamps")
+  tab.click("Move…")
+  pick(tab, "Outdoor")
+  expect tab.is_visible("Allowed Bamboo in Material.") and is_clear_of_toasts(tab)
+  tab.click("Undo")
+  expect progress(tab) == "47 of 55 products complete"
+}
+
+test "so does a long toast, of a short dialog's" {
+  set_time_limit(120s)
+  tab = open_tab("/")
+  add_products(tab, "SKU,Material\nSE-118,{"Bamboo and ".repeat(30)}cork")
+  tab.resize(390, 700)
+  preview_allow(tab, "Seating", "Step stool's Material")
+  tab.click("Allow")
+  tab.click("Rename category")
+  expect tab.is_visible("Undo") and is_clear_of_toasts(tab)
 }
