@@ -114,6 +114,25 @@ test "a value that's allowed while it's away still returns, and stays in that li
   expect materials(tab, "Outdoor") == "Teak | Steel | Glass | Rattan | Walnut"
 }
 
+test "a value with a comma is one value, and the field's editor keeps it so" {
+  set_time_limit(120s)
+  tab = open_tab("/")
+  add_products(tab, "SKU,Material\nST-401,\"Oak, oiled\"")
+  preview_allow(tab, "Storage", "Library bookcase's Material")
+  tab.click("Allow")
+  expect materials(tab, "Furniture") == "{furniture} | Oak, oiled"
+
+  tab.click("Edit Material")
+  tab.click("Save field")
+  expect tab.count(css("dialog")) == 0 and materials(tab, "Furniture") == "{furniture} | Oak, oiled"
+
+  tab.click("Edit Material")
+  tab.type("Allowed values", "Cork,")
+  tab.click("Save field")
+  expect materials(tab, "Furniture") == "{furniture} | Oak, oiled | Cork"
+  expect progress(tab) == "47 of 55 products complete"
+}
+
 test "only a gap whose value isn't listed has Allow" {
   tab = open_tab("/")
   show(tab, "Gaps")

@@ -1,6 +1,6 @@
 import test_tabs { BrowserTab, css }
 import ./app
-import ./steps { go_to, open_at, progress, seen, show }
+import ./steps { go_to, move, open_at, progress, seen, show }
 
 with test_tabs
 
@@ -74,4 +74,20 @@ test "the editor only promises a unit to bare numbers if saving would give them 
   expect seen(tab, ".limits + small") == "Other units are converted."
   tab.type("Unit", "feet")
   expect seen(tab, ".limits + small").ends_with("no unit are taken as feet.")
+}
+
+test "a category's own rule can be saved as it is, which is no change, unless it's held back" {
+  set_time_limit(120s)
+  tab = open_fields("Desks")
+  for name in ["Height", "Material"] {
+    tab.click("Edit {name}")
+    tab.click("Save field")
+  }
+
+  expect tab.count(css("dialog")) == 0 and tab.is_disabled("Undo last change")
+
+  move(tab, "Desks", "Outdoor")
+  show(tab, "Fields")
+  tab.click("Edit Material")
+  expect tab.is_disabled("Save field")
 }

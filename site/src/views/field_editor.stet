@@ -20,6 +20,9 @@ pub view FieldDialog(id: CategoryId, start: FieldForm, is_new: Bool) {
   live own = workspace.tree.categories[id].fields.get(@field_key)
   live sets_unit = workspace.tree.would_set_unit(id, builders.number(@form.name, @form.unit))
   live is_untouched = if is_new { @form.name.is_blank() } else { @form == start }
+
+  // Saving an untouched form mustn't copy the parent's rule, or replace one that's held back.
+  live is_own_rule = @own is some(rule) and FieldForm.showing(rule) == @form
   live forecast: Forecast = if is_new and @own is some(twin) {
     :refused("{@category} already has a field called {twin.name}.")
   } else {
@@ -34,7 +37,7 @@ pub view FieldDialog(id: CategoryId, start: FieldForm, is_new: Bool) {
   <Modal
     title="{if is_new { "New field" } else { start.name }} in {@category}"
     accept="Save field"
-    is_ready={not @is_untouched and @forecast is :allowed(_)}
+    is_ready={(not @is_untouched or @is_own_rule) and @forecast is :allowed(_)}
     on.accept={save()}
   >
     if is_new {
