@@ -48,8 +48,15 @@ pub fn changed(before: Catalog, change: Change) -> Catalog {
     carried_out(before, change) returns _ and result.has_uses_noted()
   }
 
+  claim if succeeds and change is :allow_value(sku, key) { allowing.is_in_use(result, sku, key) }
+
   var after = carried_out(before, change)
+  spec unnoted = after
   after.note_uses()
+  proof {
+    if change is :allow_value(sku, key) { allowing.noting_keeps_use(after, unnoted, sku, key) }
+  }
+
   after
 }
 
@@ -131,7 +138,11 @@ pub fn carried_out(before: Catalog, change: Change) -> Catalog {
   }
 
   claim if succeeds and change is :match_value(wanted) {
-    matching.is_matching_of(result, before, wanted)
+    matching.is_matching_of(result, before, wanted) and not wanted.replaces_a_number(before.tree)
+  }
+
+  claim if succeeds and change is :allow_value(sku, key) {
+    allowing.is_allowing_of(result, before, sku, key) and allowing.is_in_use(result, sku, key)
   }
 
   claim if change is :forget_name(_) | :forget_value(_, _) {

@@ -58,6 +58,8 @@ pub fn Field.respelled(self, spellings: Synonyms) -> Field {
 }
 
 pub fn is_listed(choices: [Text], value: Str) -> Bool {
+  claim result == (any choice in choices { known_key(choice) == known_key(value) })
+
   wanted = key_of(value)
   choices.any(choice => key_of(choice) == wanted)
 }

@@ -36,8 +36,7 @@ pub fn Refusal.message(self) -> Text {
     :old_name(it) =>
       "“{it.was}” is an old name of {it.now}. To use it again, forget it on the Fields tab."
     :old_value(it) => "“{it.was}” is an old value that means {it.now}. To use it again, forget it on the Fields tab."
-    :matches_number(label, value, categories) =>
-      "{label} is a number in {categories.join(", ")}, so “{value}” can't be matched to another value."
+    :matches_number(label, value, categories) => "{label} is a number in {categories.join(", ")}, so “{value}” can't be matched to another value."
     :not_allowed(product, label, problem) => "{label} of {product}: {problem}."
     :widens(widening, inherited) => explain(widening, inherited)
   }

@@ -36,7 +36,9 @@ pub view AllowDialog(sku: Sku, field_key: Key) {
   </Modal>
 }
 
-fn possessive(name: Str) -> Text { if name.ends_with("s") { "{name}'" } else { "{name}'s" } }
+fn possessive(name: Str) -> Text {
+  if name.ends_with("s") { "{name}'" } else { "{name}'s" }
+}
 
 // As in "a, b and c".
 fn in_words(items: [Text]) -> Text {
