@@ -81,7 +81,7 @@ product or a category, or touches another field's rules or values, and that:
   or an equal, perhaps with a unit. Each category that had either rule has just the new name's,
   which is required if either was.
 - A match respells that field's lists and values, and a list then allows the match of each value
-  that it allowed.
+  that it allowed. One from a number is refused if any category's rule for the field is a number.
 - If you move a category, rename a field without joining it, and move the category back, each value
   of that field is in use just if it was, and is shown as it was. With a match in place of the
   rename, it's in use if every rule that it came under was text or a list that allowed it.
@@ -89,7 +89,17 @@ product or a category, or touches another field's rules or values, and that:
 
 It's only tested that they're accepted, which values are equal, which one wins, which unit a number
 gets, which rule a join keeps, that a value returns after a join, and that a match replaces just the
-one value and leaves no duplicate. So is all that's remembered, and how sheets and entries use it.
+one value and leaves no duplicate. So are the categories that a refusal names, all that's
+remembered, and how sheets and entries use it.
+
+**An allowed value is in use.** It's proved that once a value has been allowed, its product uses it,
+so that gap is gone, and so does each other product in that category that has it in any case. No
+product moves, no value is rewritten, and no other field changes. The only rules that change are
+lists at or above the product's category that lacked the value, and each just gains it at its end.
+
+It's only tested that it's offered and accepted for just the right gaps, that the dialog names the
+lists, that products in other categories come to use it, and that it only sets a value aside where a
+list was wholly held back.
 
 **Entering values touches nothing else.** It's proved that filling gaps, editing a product or
 deleting some leaves every other product and value as it was, including those that are set aside.
@@ -101,9 +111,10 @@ isn't a deleted product's. So are how text becomes rows, which rows are skipped 
 where a row's product is filed.
 
 **A child may narrow its parent's allowed values, but never widen them.** It's proved that in any
-tree, so after any join or match too, a child has just its parent's fields and its own, requires
-each if either does, and allows no value that the parent doesn't. If their rules are of one kind and
-share a value, it allows exactly what both do. That the editor refuses a wider field is only tested.
+tree, so after a join, match or Allow too, a child has just its parent's fields and its own,
+requires each if either does, and allows no value that the parent doesn't. If their rules are of one
+kind and share a value, it allows exactly what both do. That the editor refuses a wider field is
+only tested.
 
 **A preview says exactly what would happen.** It's proved of the preview that each dialog asks for,
 a paste's included:
@@ -123,14 +134,14 @@ each gap once, and no other. A gap is a required field with no value that it all
 the "Set aside" column, a gap's wording, and turning those lists into CSV are only tested.
 
 **Where the proofs stop.** They cover calls that return, and take as given the code that says
-whether one field allows one value, how a value is rounded, shown or converted, whether two names
-match, and a category's path and ancestors. That code is only tested. So are splits' proposals, the
-counts in the tree, undo, saving, what the dialogs and exports pass to the rules, and all that's
-drawn.
+whether one field allows one value, how a number is read, rounded, shown or converted, whether two
+names match, and a category's path and ancestors. That code is only tested. So are splits'
+proposals, the counts in the tree, undo, saving, what the dialogs and exports pass to the rules, and
+all that's drawn.
 
-runs.tests takes long random runs of changes, with lists, numbers, limits, units, joins and matches,
-on both the catalog and a plain model that shares no code with it. After each change, it compares
-what's refused, where each product is, which values are in use, and what the preview said.
+runs.tests takes long random runs of changes, with lists, numbers, limits, units, joins, matches and
+allowed values, on both the catalog and a plain model that shares no code with it. After each one,
+it compares what's refused, where each product is, which values are in use, and the preview.
 
 ## What the owner has settled
 
@@ -240,6 +251,9 @@ touches no other field. It isn't offered for a number field, or for a gap with n
 - A top-level category is at level 1. A pasted row that would make one deeper than level 100 is
   skipped, and changes nothing. Nothing else has that limit, and a row may name a deeper category
   that's already there.
+- A category's own rule can be saved as it is, which changes nothing. An inherited one, or one
+  that's held back, has to be edited first.
+- On a narrow screen, toasts move to the top while a dialog is open, to keep clear of its buttons.
 - The map draws twelve levels below the open category.
 - A browser stores about 5 MB, and the page says so if a save fails. It has been tried with 3,000
   products.
