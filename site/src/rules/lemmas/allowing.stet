@@ -90,6 +90,8 @@ proof fn narrowing_gains(outer_now: Field, outer: Field, own_now: Field, own: Fi
 
   if outer.narrowed_by(own) returns was and outer_now.narrowed_by(own_now) returns now {
     narrowing_a_list(outer, own)
+
+    // The lists narrow in the same way afterward, so the two results can be compared.
     narrowing_a_list(outer_now, own_now)
     if outer.allowed is :choices(_) {
       lists_gain(
