@@ -44,8 +44,9 @@ that exists, and that the categories form one tree, with no loops. A saved catal
 both as it's read.
 
 **Moves, merges and splits do what they say.** It's proved, of the function that the page calls:
-- A move gives one category a new parent, and changes nothing else. It's accepted unless it would
-  break the tree, go nowhere, or leave a path unclear, as two siblings of one name would.
+- A move gives one category a new parent, and rewrites no product, name or rule. It's accepted
+  unless it would break the tree, go nowhere, or leave a path unclear, as two siblings of one name
+  would.
 - Moving products to a category that exists is accepted, and moves those products and no others.
 - A merge puts a category's products and subcategories in its destination. A subcategory's products
   stay in it, or go to the one of the same name that it merges with. No other product moves. A merge
@@ -59,29 +60,31 @@ keeps, and that subcategories of one name always merge.
 **A value whose field no longer applies is set aside, and returns if the move is reversed.** Values
 are kept as they were entered, and the fields only decide which are in use. It's proved that:
 - No move, merge, split or removal of a field loses a product, or loses or rewrites a value.
-  Attaching a field adds no unit but its own. Where it does, it keeps the bare number too, unless
-  that's marked as never having been in use, and then it doesn't.
-- Each change ends by taking that mark off just the numbers that are in use.
+- Attaching a field changes no value, except that it may give its unit to a bare number, which is
+  one with no unit. The bare form is kept too, but only if it counts as having been in use.
+- Each change records which bare numbers are now in use.
 - A category can be moved straight back, unless its old parent has another of its name. Then every
   product and every category's fields are as they were. So they are when products are moved back.
-  The one trace is that a bare number which was in use while it was away has lost its mark.
-- A value that was in use is in use again, and shown as it was, after any run of changes that ends
-  with its product in the same category, under the same ancestors, with the same rules for that
-  field. That leaves out a run that types or pastes over the value, renames, joins or matches that
-  field, deletes the product or replaces the catalog. A pasted row with no SKU counts as pasting
-  over each of its fields.
+  The one trace is that a bare number which was in use while it was away now counts as used.
+- You can do other work in between. A value that was in use is in use again, and shown as it was,
+  once its product is back in the same category, under the same ancestors, with the same rules for
+  that field. That doesn't cover work that types or pastes over the value, renames, joins or matches
+  that field, deletes the product or replaces the catalog. Nor does it cover pasting a row that has
+  a cell for that field and no SKU.
 
-Which numbers get that mark, and which get a unit, is only tested. So is what attaching or removing
-a field, or adding or renaming a category, does to the tree.
+It's only tested that a new bare number starts out as unused, and which numbers get a unit. So is
+what attaching or removing a field, or adding or renaming a category, does to the tree.
 
 **Renaming, joining and matching lose no value.** It's proved that none of them moves or loses a
 product or a category, or touches another field's rules or values, and that:
 - A rename that isn't a join changes just the name, of each rule and each value.
-- After a join, each value is under the old name as it was, or else the new name has it, its match
-  or an equal, perhaps with a unit. Each category that had either rule has just the new name's,
-  which is required if either was.
+- A join leaves each value under the old name as it was, or puts it under the new name. There it may
+  gain a unit, give way to an equal value, or be replaced by a match that either field remembers.
+  Each category that had either field has just the new one, which is required if either was.
 - A match respells that field's lists and values, and a list then allows the match of each value
-  that it allowed. One from a number is refused if any category's rule for the field is a number.
+  that it allowed.
+- A new match from a number is refused if any category's rule for the field is a number. One that's
+  already remembered can still replace a number, in a join, a paste or an entry.
 - If you move a category, rename a field without joining it, and move the category back, each value
   of that field is in use just if it was, and is shown as it was. With a match in place of the
   rename, it's in use if every rule that it came under was text or a list that allowed it.
@@ -89,53 +92,62 @@ product or a category, or touches another field's rules or values, and that:
 
 It's only tested that they're accepted, which values are equal, which one wins, which unit a number
 gets, which rule a join keeps, that a value returns after a join, and that a match replaces just the
-one value and leaves no duplicate. So are the categories that a refusal names, all that's
-remembered, and how sheets and entries use it.
+one value and leaves no duplicate. So are the categories that a refusal names, which old names and
+values are remembered, that other changes keep them, and how sheets and entries use them.
 
 **An allowed value is in use.** It's proved that once a value has been allowed, its product uses it,
-so that gap is gone, and so does each other product in that category that has it in any case. No
-product moves, no value is rewritten, and no other field changes. The only rules that change are
-lists at or above the product's category that lacked the value, and each just gains it at its end.
+so that gap is gone. Each other product in that category that has it, in capitals or not, uses it
+too. No product moves, no value is rewritten, and no other field changes. The only rules that change
+are lists at or above the product's category that lacked the value, and each gains it at its end.
 
 It's only tested that it's offered and accepted for just the right gaps, that the dialog names the
-lists, that products in other categories come to use it, and that it only sets a value aside where a
-list was wholly held back.
+lists, and what it does to products in other categories. Rarely, it can set another product's value
+aside, as "Allowing a value" explains below.
 
-**Entering values touches nothing else.** It's proved that filling gaps, editing a product or
-deleting some leaves every other product and value as it was, including those that are set aside.
-A value that's accepted on the Gaps tab does fill its gap. A paste removes no product, alters no
-category, adds none deeper than level 100, and only changes a product's name, category or value if a
-row about that product has a cell for it. It's only tested that what's stored is what was typed,
-that a valid entry is accepted, that saving a blank leaves a set-aside value, and that a made-up SKU
-isn't a deleted product's. So are how text becomes rows, which rows are skipped or warned of, and
-where a row's product is filed.
+**Entering values touches nothing else.** It's proved that:
+- Filling gaps, editing a product or deleting some leaves every other product and value as it was,
+  including those that are set aside.
+- A value that's accepted on the Gaps tab does fill its gap.
+- A paste removes no product, alters no category, and adds none deeper than level 100. It only
+  changes a product's name, category or value if a row about that product has a cell for it.
 
-**A child may narrow its parent's allowed values, but never widen them.** It's proved that in any
-tree, so after a join, match or Allow too, a child has just its parent's fields and its own,
-requires each if either does, and allows no value that the parent doesn't. If their rules are of one
-kind and share a value, it allows exactly what both do. That the editor refuses a wider field is
-only tested.
+It isn't proved that a paste adds or updates anything. That's only tested, and REVIEWS.md has cases
+where a cell is ignored or loses its unit. Also only tested are how text becomes rows, which rows
+are skipped or warned of, and where a row's product is filed. Tests alone check that a valid entry
+is accepted and stored as it was typed, that saving a blank leaves a set-aside value, and that a
+made-up SKU isn't a deleted product's.
 
-**A preview says exactly what would happen.** It's proved of the preview that each dialog asks for,
-a paste's included:
+**A child may narrow its parent's allowed values, but never widen them.** It's proved that after
+any change, a child has just its parent's fields and its own, requires each if either does, and
+allows no value that the parent doesn't. If their rules are of one kind and share a value, it allows
+exactly what both do. That the editor refuses a wider field is only tested.
+
+**A preview says exactly which products would become incomplete.** It's proved of the preview that
+each dialog asks for, a paste's included:
 - If it offers a change, that's accepted, and gives the catalog that it describes.
-- It lists just the products that would become incomplete, and those that would become complete.
-- Each value that it says would carry over, convert, return, be set aside or be missing would. It
-  names each once, and only leaves out those that carry over in a product that doesn't move. To
-  carry over is to stay in use, in the same unit, which a value that's pasted over may do too.
-- A destination's badge, which is counted on a cut-down catalog, has its preview's number.
+- Of the products that you already have, it finds just those that would become incomplete, and those
+  that would become complete.
+- It's right about which values would carry over, convert, return, be set aside or be missing. It
+  has each once, and only leaves out those that carry over in a product that doesn't move. To carry
+  over is to stay in use, in the same unit.
+- The count beside each destination is the number that its preview would give.
 
-Its wording is only tested, as are the fields that it says a product would lack, its notes on rules
-that a new parent holds back, what it says a rename or a match touches, and a join's two values.
+Only the dialogs for moving, merging, and saving or removing a field show that list of values. So a
+join, a match or Allow can set an optional value aside without naming it, and a paste doesn't show
+the values that it replaces.
+
+A preview's wording and the values that it quotes are only tested. So are the fields that it says a
+product would lack, its notes on rules that a parent holds back, a paste's counts and its new
+products' gaps, what it says a rename or a match touches, and a join's two values.
 
 **The results are whole.** It's proved that the revised catalog has exactly one row for each
 product, with its name, its category and each value that's in use, and that the list of gaps has
 each gap once, and no other. A gap is a required field with no value that it allows. The headings,
 the "Set aside" column, a gap's wording, and turning those lists into CSV are only tested.
 
-**Where the proofs stop.** They cover calls that return, and take as given the code that says
-whether one field allows one value, how a number is read, rounded, shown or converted, whether two
-names match, and a category's path and ancestors. That code is only tested. So are splits'
+**Where the proofs stop.** They don't rule out a crash or a hang. They take as given the code that
+says whether one field allows one value, how a number is read, rounded, shown or converted, whether
+two names match, and a category's path and ancestors. That code is only tested. So are splits'
 proposals, the counts in the tree, undo, saving, what the dialogs and exports pass to the rules, and
 all that's drawn.
 
