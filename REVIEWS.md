@@ -65,3 +65,62 @@ Each of these may be deliberate, but could hurt.
 - **Allow reaches beyond the product's category** (README.md's first open question). In the sample
   shop, give Harvest table Bamboo, and allow it. Furniture's list would get it too, which completes
   Step stool. The dialog says both.
+
+## 2027-01-08, a second review, of 8265038
+
+I looked where the first review didn't, on the release build in Chromium. The code is the same, so
+its two bugs still stand. Sheets are written as above, and each case starts from an empty catalog.
+
+**What held.** Sheets with semicolons, tabs, quotes or a byte order mark. Selecting and then
+searching, before a move or a delete. Half-typed gaps, through a sort and an Undo. Ctrl+Z in text
+boxes and dialogs, and the toast's Undo under an open dialog. Double clicks, real drags, and typing
+or pasting a list. A merge among nested categories of one name. Splits on negative, tiny, huge and
+tied numbers in mixed units. Pasting an export twice after a move, and opening a backup twice.
+
+### Bugs, worst first
+
+**1. After a save has failed, Undo erases what another tab has saved since.**
+- Input: paste `SKU,Name / A,a`. Then add a sheet that's too large to save. Mine had 1,000 products,
+  each with a Note of 6,000 letters, and the page said that it couldn't be saved. Open a second tab,
+  and paste `SKU,Name / B,b` there, which is saved and outlasts a reload. Go back to the first tab,
+  and undo the large paste.
+- Right answer: B is still there, or the page asks first. README.md says that Undo only lasts until
+  another tab makes a change.
+- What it did: Undo was still offered, and saved a catalog of just A, with no warning. B left the
+  second tab too, where Undo was then disabled. After a reload, the revised catalog has only A.
+
+**2. Narrowing a long list makes the Move dialog freeze the page for minutes.**
+- Input: paste 1,000 products with the columns `SKU,Name,Category,Brand`, spread evenly over five
+  departments of 20 shelves each, as in `Dept 0 > Shelf 0-0`. On All products, make Brand a list of
+  300 values, Brand 000 to Brand 299, of which the products use the first 290. On each department,
+  choose Narrow… and untick Brand 299. Open Shelf 0-0, which has ten products, and choose Move….
+- Right answer: a preview within seconds, as there is before the narrowing, when the dialog and all
+  its badges take under a second. Narrowing a list and previewing a move are what the page is for,
+  and this shop is a third of the size that README.md says has been tried.
+- What it did: the page froze twelve times in a row, for 15 to 21 seconds each, and the last badge
+  came after 236 seconds. Clicks wait on those freezes, so picking a destination is slow too.
+- With just one department narrowed, the badges took about a minute. With all five narrowed and a
+  list of 100, they took about 40 seconds. Those two were timed while other runs shared the machine.
+
+### For the owner to decide
+
+- **1.250 is read as one and a quarter, even in a sheet with decimal commas.** Paste
+  `SKU;Name;Weight (g) / A;Pan;1.250 / B;Lid;312,5`, and make Weight a number in grams. With no
+  warning, the pan is complete at 1.25 g. `1,250` isn't read as a number, since it could mean two.
+- **A second row of headings becomes a product, and the rows under it go by the first.** Paste
+  `SKU,Name,Width,Height / A,Oslo,200,80 / SKU,Name,Height,Width / B,Loft,85,210`. With no warning,
+  there's a product called Name, and Loft's width and height are swapped.
+- **A paste can overwrite a different product, and only says "Updated 1".** Paste
+  `Name,Category,Price / Classic,Mugs,8`, and then `Name,Category,Price / Classic,Shirts,25`. The
+  mug is gone, as README.md's rule on names allows. So is the product x7Ab once a sheet has X7aB,
+  and README.md doesn't say that every SKU's case is ignored.
+- **A split has at most eight parts, which nothing says.** With 12 brands of ten shoes each, and
+  Brand as any text, the dialog says that 40 products stay "with a rare value or none", though their
+  brands are as common as the rest. With 33 such brands, it says that no field divides them well.
+- **A match can set an optional value aside, and say that it touches no product.** Paste
+  `SKU,Name,Category,Colour / A,Oslo,Home,Grey / B,Loft,Sofas,Navy`. Make Colour an optional list of
+  Grey and Navy on Home, and of just Gray on Sofas. Move Sofas under Home, and match Gray to Grey.
+  The dialog says "This touches 0 products", but Loft's Navy leaves the revised catalog's column.
+  The narrowing is settled, and README.md says that the value isn't named.
+- **More cells lose their heading's unit,** as in the first review's bug 2: `~40`, `<1`, `1.2E-3`,
+  `−5` with a true minus sign, and `1 250` with the narrow space that French sheets use.
