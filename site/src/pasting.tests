@@ -2,7 +2,8 @@ import csv
 import test_tabs { css, open_tab }
 import ./app
 import ./steps {
-  add_field, add_products, exported, open_at, open_empty, preview_paste, progress, seen, show,
+  add_field, add_list, add_products, exported, move, open_at, open_empty, preview_paste, progress,
+  seen, show,
 }
 
 with test_tabs
@@ -111,6 +112,46 @@ test "a bare number that leaves a unit under a plain number says where to type i
   tab.type("Width of Desk", "120")
   tab.press("enter")
   expect exported(tab)[1] == "D1,Desk,Desks,120,Price: 99"
+}
+
+test "under a list, a pasted number replaces a value that looks like it with a unit" {
+  set_time_limit(120s)
+  (choices, mended) = each(("9, 10, 9W, 10W", ""), ("9, 10", "2 products would become complete."))
+  tab = open_empty()
+  add_products(tab, "SKU,Name,Category,Size\nS1,Clog,Shoes,10W\nS2,Boot,Shoes,9W")
+  add_list(tab, "Shoes", "Size", choices)
+  preview_paste(tab, "SKU,Size\nS1,10\nS2,10")
+  expect seen(tab, ".mended") == mended and seen(tab, ".warnings li") == ""
+  tab.click("Add to catalog")
+  expect exported(tab)[1..] == ["S1,Clog,Shoes,10,", "S2,Boot,Shoes,10,"]
+  expect progress(tab) == "2 of 2 products complete"
+}
+
+test "so it does under any text" {
+  set_time_limit(120s)
+  tab = open_empty()
+  add_products(tab, "SKU,Name,Category,Model\nM1,Tank,Misc,500L\nM2,Rod,Misc,120 cm")
+  add_field(tab, "Misc", "Model")
+  add_products(tab, "SKU,Model\nM1,500\nM2,120")
+  expect exported(tab)[1..] == ["M1,Tank,Misc,500,", "M2,Rod,Misc,120,"]
+}
+
+test "with no field, a bare number leaves the unit that it had, and the dialog says so" {
+  set_time_limit(120s)
+  tab = open_empty()
+  add_products(tab, "SKU,Name,Category,Width\nD1,Desk,Office > Desks,120")
+  add_field(tab, "Office", "Width", unit: "centimeters")
+  move(tab, "Desks", "All products")
+  preview_paste(tab, "SKU,Width\nD1,120")
+  expect seen(tab, ".warnings li")
+    == "Row 2: Desk's Width stays 120 cm. It has no field here, so 120 is taken to mean that."
+  tab.click("Add to catalog")
+
+  move(tab, "Desks", "Office")
+  expect exported(tab)[1] == "D1,Desk,Office > Desks,120 cm,"
+  expect progress(tab) == "1 of 1 product complete"
+  preview_paste(tab, "SKU,Width\nD1,120")
+  expect seen(tab, ".stats dd") == "0 | 1 | 0 | 0" and seen(tab, ".warnings li") == ""
 }
 
 fn long_path(letter: Str, levels: Size) -> Text {
