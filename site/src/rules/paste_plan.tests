@@ -1,4 +1,4 @@
-import ./builders { number }
+import ./builders { choice, number }
 import ./field { Field }
 import ./field_form { FieldForm }
 import ./small_shop
@@ -90,4 +90,54 @@ test "a number that's in use bare gets no warning, though it has had a unit" {
 
   expect shop.products["S1"].values["size"].text == "40 in"
   expect plan(shop, "SKU,Size\nS1,40", root).warnings.is_empty()
+}
+
+// Values that are easy to take for one another.
+fn lookalikes() -> List<Text> {
+  ["10", "010", "10.0", "9"].flat_map(amount => ["", "W", " cm", " in"].map(it => amount + it))
+    + ["wide"]
+}
+
+// Clog has that Size and no field. If it's well traveled, it has been under two number fields.
+fn shop_with_clog(size: Text, is_well_traveled: Bool) -> Catalog {
+  var shop = pasted(Catalog(), "SKU,Name,Size\nS1,Clog,{size}")
+  if is_well_traveled {
+    for unit in [Unit.plain, :inch] { shop = changed(shop, :attach(root, number("Size", unit))) }
+  }
+
+  changed(shop, :detach(root, "size"))
+}
+
+test "a cell gives a product what it gives a new one, or else the dialog names what stays" {
+  set_time_limit(120s)
+  rule: Field? = each(
+    some(Field { name: "Size" }),
+    choice("Size", lookalikes()),
+    choice("Size", ["10"]),
+    number("Size", :plain),
+    number("Size", :centimeter),
+    number("Size", :watt, most: 9),
+    none,
+  )
+  var shop = shop_with_clog(each(lookalikes()), each(false, true))
+  shoes = shop.add_category(root, "Shoes")
+  if rule is some(own) { shop.attach(shoes, own) }
+  fields = shop.tree.fields(shoes)
+
+  for cell in lookalikes() {
+    made = plan(shop, "SKU,Name,Category,Size\nS1,,Shoes,{cell}\nS2,Mule,Shoes,{cell}", root)
+    after = changed(shop, made.change)
+    (clog, mule) = (after.products["S1"], after.products["S2"])
+    if made.warnings is [warning] {
+      expect rule?.can_match() != true and warning.contains("Clog's Size stays")
+      expect clog.values["size"].text == shop.products["S1"].values["size"].text
+    } else {
+      expect made.warnings.is_empty() and clog.shown("size", fields) == mule.shown("size", fields)
+      (kept, due) = (clog.values["size"].text, mule.values["size"].text)
+      is_same_number = rule?.can_match() == false
+        and Quantity.read(due) is some(amount)
+        and Quantity.read(kept) == amount
+      expect clog.uses("size", fields) or kept == due or is_same_number
+    }
+  }
 }

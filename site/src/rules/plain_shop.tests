@@ -230,9 +230,11 @@ pub fn PlainShop.fill(edit self, item: Item, label: Label, mark: Mark) {
 pub fn PlainShop.paste(edit self, item: Item, shelf: Shelf?, heading: Label, cell: Mark) {
   label = followed(@old_names, heading)
   mark = followed(@old_marks[label], cell)
-  edit ware = @wares.get_or_insert(item, Ware { shelf: [] })
-  if shelf is some(named) { ware.shelf = named }
-  if mark is :number(figure, :bare)
+  _ = @wares.get_or_insert(item, Ware { shelf: [] })
+  if shelf is some(named) { @wares[item].shelf = named }
+  ware = @wares[item]
+  if @applied(ware.shelf, label)?.kind is not some(:text | :list)
+      and mark is :number(figure, :bare)
       and ware.values.get(label) is some(held)
       and held.mark is :number(known, unit)
       and known == figure
