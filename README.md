@@ -239,12 +239,15 @@ touches no other field. It isn't offered for a number field, or for a gap with n
 - `1,250` isn't read as a number, since it could mean two.
 - Values that include a code, such as 007 or an ISBN, suggest text or a list, and not a number.
 - A pasted row updates the product with its SKU, or if it has no SKU, its name. Blank cells change
-  nothing, and nor does a bare number that the product already has in some unit. A path can begin
-  at any category whose name is unique. If it's the end of its product's path, and doesn't begin at
-  a top-level category, the product stays. For a new product, that's the open category's path.
-- If a bare number changes nothing, and the product's field has a unit other than its value's, the
-  dialog names the product, the field and the value that stays. Giving a unit replaces it. If the
-  field is a number with no unit, and the value is set aside, typing the number replaces it.
+  nothing. A path can begin at any category whose name is unique. If it's the end of its product's
+  path, and doesn't begin at a top-level category, the product stays. For a new product, that's the
+  open category's path.
+- Where a row leaves its product under a list or any text, a filled cell replaces the value, whatever
+  that looks like. Under a number field, or with no field, a bare number that the product already
+  has in some unit changes nothing.
+- The dialog then names the product, the field and the value that stays, unless that's just what the
+  cell means under its field. Giving a unit replaces it. If the field is a number with no unit,
+  typing the number does.
 - The paste dialog only suggests attaching a field for a product that doesn't have it.
 - A new product with no SKU gets the P- number after the highest that the catalog has ever had,
   made up or pasted, in either case. That's saved, and goes with a backup. An older save goes on

@@ -253,9 +253,9 @@ fn Shelves.stock(
       has_cell_for(row, key) or identical(listed.values.get(key), placed.values.get(key))
     }
 
-    if not repeats_amount(listed, value) {
+    if not repeats_amount(listed, value, fields) {
       listed.enter(value.label, value.text, fields)
-    } else if unit_warning(listed, key_of(value.label), fields) is some(warning) {
+    } else if unit_warning(listed, value, fields) is some(warning) {
       warnings.push("Row {row.number}: {warning}")
     }
   }
@@ -279,10 +279,13 @@ fn in_field_unit(value: Value, fields: Fields) -> Text {
 }
 
 // Whether a bare number is one that the product has already. An old sheet's 40 meant 40 cm, and
-// mustn't become 40 in because the product has moved since.
-fn repeats_amount(listed: Product, value: Value) -> Bool {
+// mustn't become 40 in because the product has moved since. A list or any text has no units, so
+// there 10W and 10 are just two values.
+fn repeats_amount(listed: Product, value: Value, fields: Fields) -> Bool {
+  key = key_of(value.label)
+  if fields.get(key)?.allowed is some(:any_text | :choices(_)) { return false }
   bare = Quantity.read(value.text) else return false
-  kept = listed.values.get(key_of(value.label)) else return false
+  kept = listed.values.get(key) else return false
   bare.unit == :plain
     and Quantity.read(kept.text) is some(known)
     and known.unit != :plain
@@ -290,8 +293,14 @@ fn repeats_amount(listed: Product, value: Value) -> Bool {
 }
 
 // If the value that stays isn't in its field's unit, repeating it may have been a correction.
-fn unit_warning(listed: Product, key: Key, fields: Fields) -> Text? {
-  (applied, kept) = (try fields.get(key), try listed.values.get(key))
+fn unit_warning(listed: Product, cell: Value, fields: Fields) -> Text? {
+  key = key_of(cell.label)
+  kept = try listed.values.get(key)
+  applied = fields.get(key) else {
+    stays = "{listed.name}'s {kept.label} stays {kept.text}."
+    return "{stays} It has no field here, so {cell.text} is taken to mean that."
+  }
+
   :numbers(range) = applied.allowed else return none
   known = try Quantity.read(kept.text)
   if known.unit == range.unit { return none }
