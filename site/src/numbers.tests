@@ -86,3 +86,33 @@ test "a number field rounds to six places before its limits, whether that's past
   tab.press("enter")
   expect exported(tab)[4] == "P-0003,D,Desks,39.999999 in,"
 }
+
+test "a barcode keeps its leading zeros in a number field, even after a reload" {
+  set_time_limit(120s)
+  tab = open_empty()
+  add_products(tab, "SKU,Name,UPC\nS1,Clog,885909950805")
+  add_field(tab, "All products", "UPC", unit: "no unit")
+  add_products(tab, "SKU,Name,UPC\nS2,Mule,036000291452")
+  for _ in 0..2 {
+    expect progress(tab) == "2 of 2 products complete"
+    show(tab, "Products")
+    expect seen(tab, "tbody td:last-child") == "885909950805 | 036000291452"
+    expect exported(tab)[2] == "S2,Mule,All products,036000291452,"
+    tab.reload()
+  }
+}
+
+test "only digits with no unit are shown as they were entered, and limits go by their amount" {
+  set_time_limit(120s)
+  tab = open_empty()
+  add_products(
+    tab,
+    "SKU,Name,Category,Pack,Width\nA,Pins,Boxes,007,08\nB,Nails,Boxes,012,8\nC,Tacks,Boxes,0.50,8",
+  )
+  add_field(tab, "Boxes", "Pack", unit: "no unit", most: "10")
+  add_field(tab, "Boxes", "Width", unit: "centimeters")
+  expect exported(tab)[1..]
+    == ["A,Pins,Boxes,007,8 cm,", "B,Nails,Boxes,,8 cm,Pack: 012", "C,Tacks,Boxes,0.5,8 cm,"]
+  show(tab, "Gaps")
+  expect seen(tab, "tbody td:nth-child(4)") == "012 is more than 10"
+}
