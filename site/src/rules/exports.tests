@@ -1,7 +1,12 @@
-import ./change { changed }
+import json
+import ./builders { number }
+import ./change { Change, changed }
+import ./product { Value }
+import ./renaming { Renaming }
 import ./sample
 import ./small_shop { garden, lamps }
 import ./taxonomy { root }
+import ./units
 
 fn cells(text: Str) -> List<Text> { csv.rows(text, ',').map(row => row.join("|")) }
 
@@ -42,4 +47,28 @@ test "no text in a cell splits, joins or changes a row" (pairs: List<(Text, Text
   rows = awkward + pairs.map(pair => [pair.0, pair.1].list())
   read = csv.rows(csv_of(["SKU", "Name"], rows), ',')
   expect read[1..].map(row => row.map(cell => csv.unescape_formula(cell))) == rows
+}
+
+type Zeros = Size where it <= 20
+
+test "digits reach the revised catalog as they were entered, however that was" (
+  amount: u32,
+  zeros: Zeros,
+  earlier_zeros: Zeros,
+) {
+  (code, earlier) = ("{"0".repeat(zeros)}{amount}", "{"0".repeat(earlier_zeros)}{amount}")
+  limit = units.Amount(Int(amount))
+  attaching = Change.attach(root, number("UPC", :plain, least: limit, most: limit))
+  entering = each(
+    Change.paste(sheet.read("SKU,UPC\nS1,{code}"), root),
+    :enter(["S1"], "UPC", code),
+    :edit_product("S1", "Clog", [Value { label: "UPC", text: code }]),
+  )
+
+  var shop = changed(Catalog(), :paste(sheet.read("SKU,Name,UPC\nS1,Clog,{earlier}"), root))
+  for step in each([attaching, entering], [entering, attaching]) { shop = changed(shop, step) }
+  shop = changed(shop, :rename_field(Renaming { from: "UPC", to: "Barcode" }))
+  shop = json.decode<Catalog>(json.encode(shop))
+  expect cells(catalog_csv(shop))[1] == "S1|Clog|All products|{code}|"
+  expect changed(shop, :paste(sheet.read(catalog_csv(shop)), root)) == shop
 }

@@ -156,6 +156,14 @@ pub fn Product.set_aside(self, fields: Fields) -> List<Key> {
 pub fn Product.shown(self, key: Key, fields: Fields) -> Text? {
   claim (result is not none) == @uses(key, fields)
 
+  // Digits may be a code, so a field that has no unit or spelling to give them leaves them alone.
+  claim if result is some(told)
+      and fields[key].unit() is none
+      and fields[key].allowed is not :choices(_) {
+    entered = @values[key].text_for(fields[key])
+    told == entered or not entered.bytes.all(byte => byte.is_digit())
+  }
+
   if not @uses(key, fields) { return none }
   text = @values[key].text_for(fields[key])
   match fields[key].allowed {
