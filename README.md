@@ -236,6 +236,8 @@ touches no other field. It isn't offered for a number field, or for a gap with n
   bare still gets it bare. Older saves didn't record that, so their numbers count as used.
 - A number field rounds a value to six decimal places, halves away from zero, before it checks its
   limits, which are rounded too. The value keeps all its places, and any text shows them.
+- In a number field with no unit, an allowed value that's all digits is shown and exported as it was
+  entered, as 007 is. Limits go by its amount, and any other number is tidied, as 0.50 is to 0.5.
 - `1,250` isn't read as a number, since it could mean two.
 - Values that include a code, such as 007 or an ISBN, suggest text or a list, and not a number.
 - A pasted row updates the product with its SKU, or if it has no SKU, its name. Blank cells change

@@ -302,19 +302,18 @@ fn unit_warning(listed: Product, cell: Value, fields: Fields) -> Text? {
   }
 
   :numbers(range) = applied.allowed else return none
-  known = try Quantity.read(kept.text)
-  if known.unit == range.unit { return none }
-  stays = "{listed.name}'s {applied.name} stays {kept.text}."
-  example = Quantity { amount: known.amount, unit: range.unit }.text()
+  if Quantity.read(kept.text)?.unit == range.unit { return none }
+  example = product.shown_in(product.with_unit(cell.text, applied), range.unit)
+  stays = "{listed.name}'s {applied.name} stays {kept.text_for(applied)}."
   if range.unit != :plain {
     return "{stays} Giving a unit, as in {example}, replaces it."
   }
 
-  // A number that's in use here is in use bare, just as it was pasted.
-  if listed.uses(key, fields) { return none }
+  // A number that's in use here is in use bare, and may be just as it was pasted.
+  if listed.shown(key, fields) == example { return none }
 
-  // An optional field has no gap to type it in.
-  place = if applied.is_required { "on the Gaps tab" } else { "in the product's own dialog" }
+  is_gap = listed.gaps(fields).has(key)
+  place = if is_gap { "on the Gaps tab" } else { "in the product's own dialog" }
   "{stays} Typing {example} {place} replaces it."
 }
 

@@ -82,7 +82,7 @@ test "an optional field has no gap, so its warning points to the product" {
     == ["Row 2: Desk's Width stays 120 cm. Typing 120 in the product's own dialog replaces it."]
 }
 
-test "a number that's in use bare gets no warning, though it has had a unit" {
+test "a number that's in use bare, though it has had a unit, is only warned of if it's shown otherwise" {
   var shop = pasted(Catalog(), "SKU,Name,Size\nS1,Clog,40")
   for unit in [Unit.plain, :inch, :plain] {
     shop = changed(shop, :attach(root, number("Size", unit)))
@@ -90,6 +90,8 @@ test "a number that's in use bare gets no warning, though it has had a unit" {
 
   expect shop.products["S1"].values["size"].text == "40 in"
   expect plan(shop, "SKU,Size\nS1,40", root).warnings.is_empty()
+  expect plan(shop, "SKU,Size\nS1,040", root).warnings
+    == ["Row 2: Clog's Size stays 40. Typing 040 in the product's own dialog replaces it."]
 }
 
 // Values that are easy to take for one another.

@@ -169,8 +169,14 @@ pub fn Product.shown(self, key: Key, fields: Fields) -> Text? {
   match fields[key].allowed {
     :any_text => text
     :choices(choices) => choices.first_where(choice => key_of(choice) == key_of(text))
-    :numbers(range) => Quantity.read(text)?.converted(range.unit)?.text() else text
+    :numbers(range) => shown_in(text, range.unit)
   }
+}
+
+// How a number field shows a value that it allows. Digits alone may be a code, such as 007.
+pub fn shown_in(text: Str, unit: Unit) -> Text {
+  if unit == :plain and units.is_digits(text) { return text }
+  Quantity.read(text)?.converted(unit)?.text() else text
 }
 
 // Blank text clears a value that's in use. One that's set aside is shown as blank already, and

@@ -76,10 +76,10 @@ pub fn is_exact(number: Str) -> Bool {
   Amount.read(unicode.trim(number).replace(",", ".")) is not none
 }
 
+pub fn is_digits(text: Str) -> Bool { text.bytes.all(byte => byte.is_digit()) }
+
 // Digits that wouldn't survive as a number, such as 007 or an ISBN.
-pub fn is_code(text: Str) -> Bool {
-  text.bytes.all(byte => byte.is_digit()) and Quantity.read(text)?.text() != text
-}
+pub fn is_code(text: Str) -> Bool { is_digits(text) and Quantity.read(text)?.text() != text }
 
 // Whether two texts are one quantity, to the last place that either is written with.
 pub fn are_equal(one: Str, other: Str) -> Bool {
