@@ -142,3 +142,59 @@ test "a match from a number is refused, and names the category where the field i
   tab.click("Match")
   expect progress(tab) == "2 of 3 products complete"
 }
+
+const forget_it = "Forgetting that match on the Fields tab lets you go on."
+
+test "a join that would bring a number under a remembered match is refused, until that's forgotten" {
+  set_time_limit(120s)
+  tab = open_empty()
+  add_products(tab, "SKU,Name,Category,Size,Fit\nS1,Clog,Shoes,40,\nT1,Tee,Shirts,,40")
+  add_field(tab, "Shoes", "Size", unit: "no unit")
+  add_list(tab, "Shirts", "Fit", "S, M")
+  preview_match(tab, "Shirts", "Fit", "40", "M")
+  tab.click("Match")
+  for (category, from, to) in [("Shoes", "Size", "Fit"), ("Shirts", "Fit", "Size")] {
+    preview_rename(tab, category, from, to)
+    expect seen(tab, "dialog .alert")
+      == "A remembered match would replace a number: 40 → M in Fit. {forget_it}"
+    expect tab.is_disabled("Rename")
+    tab.click("Cancel")
+  }
+
+  tab.click("Forget the value 40")
+  preview_rename(tab, "Shirts", "Fit", "Size")
+  tab.click("Join")
+  expect exported(tab)[1..] == ["T1,Tee,Shirts,M,", "S1,Clog,Shoes,40,"]
+  expect progress(tab) == "2 of 2 products complete"
+}
+
+test "a field can't become a number while it remembers a match from one" {
+  set_time_limit(120s)
+  tab = open_empty()
+  add_products(tab, "SKU,Name,Category,Size\nT1,Tee,Shirts,40\nT2,Vest,Shirts,Medium")
+  add_list(tab, "Shirts", "Size", "S, M")
+  for from in ["40", "Medium"] {
+    preview_match(tab, "Shirts", "Size", from, "M")
+    tab.click("Match")
+  }
+
+  add_products(tab, "SKU,Name,Category,Size\nS1,Clog,Shoes,41")
+  go_to(tab, "Shoes")
+  tab.click("Make a field for Size")
+  for unit in ["no unit", "inches"] {
+    tab.type("Unit", unit)
+    expect seen(tab, "dialog .alert")
+      == "A remembered match would replace a number: 40 → M in Size. {forget_it}"
+    expect tab.is_disabled("Save field")
+  }
+
+  tab.type("Kind of value", "Any text")
+  expect tab.is_enabled("Save field")
+  tab.click("Cancel")
+
+  tab.click("Forget the value 40")
+  add_field(tab, "Shoes", "Size", unit: "no unit")
+  add_products(tab, "SKU,Name,Category,Size\nS2,Mule,Shoes,40\nT3,Polo,Shirts,Medium")
+  expect exported(tab)[3..] == ["T3,Polo,Shirts,M,", "S1,Clog,Shoes,41,", "S2,Mule,Shoes,40,"]
+  expect progress(tab) == "5 of 5 products complete"
+}
