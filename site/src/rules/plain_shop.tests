@@ -203,6 +203,7 @@ pub fn PlainShop.attach(edit self, shelf: Shelf, label: Label, wish: Wish, is_re
 
   is_new_unit = rule.unit != :bare and @rules[shelf].get(label)?.unit != rule.unit
   @rules[shelf][label] = rule
+  if @matches_a_number(label) and @is_a_number(label) { fail Refused {} }
   for item in @wares.keys() {
     if is_new_unit and is_within(@wares[item].shelf, shelf) { @give_unit(item, label, rule.unit) }
   }
@@ -290,12 +291,24 @@ fn PlainShop.rules_for(self, label: Label) -> List<Rule> {
   @rules.filter_map((_, own) => own.get(label))
 }
 
+fn PlainShop.is_a_number(self, label: Label) -> Bool {
+  @rules_for(label).any(rule => rule.kind is not :text | :list)
+}
+
+fn PlainShop.matches_a_number(self, label: Label) -> Bool {
+  @old_marks[label].keys().any(mark => mark is :number(_, _))
+}
+
+// The product's value, if both it and its field are numbers.
+fn PlainShop.number_of(self, item: Item, label: Label) -> Mark? {
+  (rule, held) = (try @applied(@wares[item].shelf, label), try @wares[item].values.get(label))
+  mark = held.under(rule) else held.mark
+  if rule.kind is not :text | :list and mark is :number(_, _) { mark } else { none }
+}
+
 pub fn PlainShop.match_mark(edit self, label: Label, from: Mark, to: Mark) {
   if not @rules_for(label).any(rule => rule.kind is :text | :list) { fail Refused {} }
-  if from is :number(_, _) and @rules_for(label).any(rule => rule.kind is not :text | :list) {
-    fail Refused {}
-  }
-
+  if from is :number(_, _) and @is_a_number(label) { fail Refused {} }
   if @old_marks[label].has(from) { fail Refused {} }
   link(edit @old_marks[label], from, to)
   @respell(label, Map.of([from].filter(it => it != to), it => (it, to)))
@@ -366,7 +379,12 @@ pub fn PlainShop.relabel(edit self, from: Label, to: Label, old_name_wins: Bool)
     rule.is_required = rule.is_required or arriving.is_required
   }
 
-  for item in @wares.keys() { @join_values(item, from, to, old_name_wins, before) }
+  if @matches_a_number(to) and @is_a_number(to) { fail Refused {} }
+  for item in @wares.keys() {
+    numbers = [from, to].filter_map(label => before.number_of(item, label))
+    if numbers.any(mark => @old_marks[to].has(mark)) { fail Refused {} }
+    @join_values(item, from, to, old_name_wins, before)
+  }
 }
 
 fn PlainShop.join_values(

@@ -11,7 +11,7 @@ import ./impact { Fate, Impact }
 import ./matching { Match }
 import ./merger
 import ./plain_shop { Figure, Item, Label, Mark, Measure, Name, PlainShop, Refused, Shelf, Wish }
-import ./product { Value }
+import ./product { Product, Value }
 import ./relocation { Relocation }
 import ./renaming { Renaming }
 import ./rewording
@@ -394,6 +394,43 @@ test "renames, joins and matches agree with the plain shop, and lose nothing" (s
   }
 
   expect json.try_decode<Catalog>(json.encode(shop)) == shop
+}
+
+// The keys of a product's values that are numbers.
+fn numbers_of(listed: Product) -> List<Text> {
+  listed.values.filter((_, it) => units.Quantity.read(it.text) is not none).keys()
+}
+
+test "whatever is accepted, a remembered match never replaces a number where the field is one" (
+  seed: u32,
+) {
+  set_time_limit(120s)
+  var rng = random.new(seed), shop = Catalog(), model = PlainShop()
+  for _ in 0..150 {
+    // Every value is entered as a number, and matched to a word.
+    drawn = draw_rewording_step(edit rng, model)
+    mark = pick(edit rng, [Mark.number(:middle, :bare), :number(:middle, :inch)])
+    step = Step { ..drawn, mark, other_mark: :screw }
+    after = changed(shop, step.change(shop)) catch _ { continue }
+    for _, fields in after.schema() {
+      for key, applied in fields {
+        if applied.allowed is :numbers(_) {
+          expect after.vocabulary.current_value(key, mark.text()) == mark.text()
+        }
+      }
+    }
+
+    if step.action is :relabel | :match_mark {
+      for sku, was in shop.products {
+        (fields, now) = (shop.tree.fields(was.category), numbers_of(after.products[sku]))
+        for key in numbers_of(was).filter(it => fields.get(it)?.can_match() == false) {
+          expect now.has(key) or (key == step.label.name and now.has(step.other_label.name))
+        }
+      }
+    }
+
+    (shop, model) = (after, step.taken_on(model))
+  }
 }
 
 // Whether some category's list shares no value with its parent's.
