@@ -11,14 +11,6 @@ It's written in Stet, whose pages are experimental, and has only been tried in C
     stet test           # runs the tests, which need Chromium
     stet release        # writes the site to site/dist
 
-## Open questions
-
-- A gap's value may be missing from a parent's list as well, as Bamboo is from both Tables' and
-  Furniture's. A child can't widen its parent, and the gap has to go, so Allow adds it to both, and
-  the dialog names both. Should it be refused there instead?
-- A remembered match from a number, such as 40 to M, also applies where the field only becomes a
-  number later, by a new rule or a join. It stays until you forget it. Should those be refused too?
-
 ## Using it
 
 It opens on a sample shop. Try that, or choose **Start with my products**.
@@ -83,8 +75,7 @@ product or a category, or touches another field's rules or values, and that:
   Each category that had either field has just the new one, which is required if either was.
 - A match respells that field's lists and values, and a list then allows the match of each value
   that it allowed.
-- A new match from a number is refused if any category's rule for the field is a number. One that's
-  already remembered can still replace a number, in a join, a paste or an entry.
+- A new match from a number is refused if any category's rule for the field is a number.
 - If you move a category, rename a field without joining it, and move the category back, each value
   of that field is in use just if it was, and is shown as it was. With a match in place of the
   rename, it's in use if every rule that it came under was text or a list that allowed it.
@@ -165,6 +156,7 @@ it compares what's refused, where each product is, which values are in use, and 
 - A merge's kept fields may narrow other subcategories. Only Undo reverses a merge.
 - The parent's rule applies where a list meets a number.
 - A match may give a child's list its first value in common with its parent's, and so narrow it.
+- Allow adds its value to the lists above too, and names them.
 - Crowded means over 12, old saves aren't repaired, and an unsaved entry may go when you change
   section.
 
@@ -183,8 +175,13 @@ unless a join outvoted it or changed its rule, or a match narrowed its list.
 - **A match** replaces one whole value of a text or list field, ignoring case, in its lists and
   products. After a join both fields' matches apply, and the new name's win a conflict.
 - A match from a value that reads as a number, with a unit or without, is refused if the field is a
-  number in any category, even one whose rule is held back. The dialog names those categories. A
-  match that's already remembered stays until you forget it.
+  number in any category, even one whose rule is held back. The dialog names those categories.
+- Nor can a field that remembers such a match become a number, by a new rule or a join. A join that
+  drops the only number rule is refused too, if the match would replace a number that's under it.
+  The dialog names those matches, and forgetting them lets you go on.
+- An older save that has both still opens, and there the match goes on replacing the number until
+  you forget it. Anything in it can be changed, except that that field can't be joined to another.
+- The page can't tell that a value with no field is a shoe size, so a match still replaces that.
 - **Old names and values are remembered,** in saves and backups too, until you forget them on the
   Fields tab. A sheet's column or cell, or a typed value, is read as the current one. No other field
   may take an old name, and no list of that field an old value, but you may rename or match back.

@@ -1,5 +1,5 @@
 import json { Json }
-import ./field { Field, Fields, Key }
+import ./field { Field, Fields, Key, key_of }
 import ./merger { Merger, merged }
 import ./numbering
 import ./refusal { Refusal }
@@ -63,6 +63,12 @@ pub fn Catalog.has_label(self, key: Key) -> Bool {
     or @products.any((_, listed) => listed.values.has(key))
 }
 
+// Whether a field has both a number rule and a remembered match from a number, which would replace
+// that number wherever it's entered.
+pub fn Catalog.matches_numbers(self, key: Key) -> Bool {
+  not @vocabulary.number_matches(key).is_empty() and @tree.has_number_rule(key)
+}
+
 // Every category's fields, worked out once for a pass over many products.
 pub type Schema = Map<CategoryId, Fields>
 
@@ -87,8 +93,13 @@ pub fn Catalog.rename_category(edit self, id: CategoryId, name: Str) { @tree.ren
 pub fn Catalog.attach(edit self, id: CategoryId, own: Field) {
   claim identical(@products, old @products)
 
+  key = key_of(own.name)
   @vocabulary.check(own)
+
+  // An older save may have both already.
+  had_both = @matches_numbers(key)
   @tree.attach(id, own)
+  if @matches_numbers(key) and not had_both { fail @vocabulary.refusal_of_numbers([own.name]) }
 }
 
 pub fn Catalog.detach(edit self, id: CategoryId, key: Key) { @tree.detach(id, key) }

@@ -36,11 +36,7 @@ pub spec fn Match.replaces_a_number(self, tree: Taxonomy) -> Bool {
   known_key(@label) is some(key)
     and Quantity.read(unicode.trim(@from)) returns _
     and Quantity.read(unicode.trim(@from)) is not none
-    and has_number_rule(tree, key)
-}
-
-spec fn has_number_rule(tree: Taxonomy, key: Key) -> Bool {
-  any _, category in tree.categories { category.fields.get(key)?.allowed is some(:numbers(_)) }
+    and tree.has_number_rule(key)
 }
 
 // That field's rules and values have the one value respelled, and nothing else differs.
@@ -130,10 +126,9 @@ fn respell_values(edit shop: Catalog, key: Key, spellings: Synonyms) {
   }
 }
 
-// The names of the categories whose own rule for a field is a number. One that's held back counts,
-// since a move can bring it into force again.
+// The names of the categories whose own rule for a field is a number.
 fn number_categories(tree: Taxonomy, key: Key) -> List<Text> {
-  claim result.is_empty() != has_number_rule(tree, key)
+  claim result.is_empty() != tree.has_number_rule(key)
 
   numeric = tree.categories.keys()
     .filter(id => tree.categories[id].fields.get(key)?.allowed is some(:numbers(_)))

@@ -16,6 +16,7 @@ pub type Refusal =
   | old_name(Synonym)
   | old_value(Synonym)
   | matches_number(label: Text, value: Text, categories: List<Text>)
+  | remembers_numbers(matches: List<(Text, Synonym)>)
   | not_allowed(product: Text, label: Text, problem: Text)
   | widens(Widening, inherited: Field)
 
@@ -37,6 +38,11 @@ pub fn Refusal.message(self) -> Text {
       "“{it.was}” is an old name of {it.now}. To use it again, forget it on the Fields tab."
     :old_value(it) => "“{it.was}” is an old value that means {it.now}. To use it again, forget it on the Fields tab."
     :matches_number(label, value, categories) => "{label} is a number in {categories.join(", ")}, so “{value}” can't be matched to another value."
+    :remembers_numbers(matches) => {
+      named = matches.map(((label, it)) => "{it.was} → {it.now} in {label}").join("; ")
+      those = if matches.size == 1 { "that match" } else { "those matches" }
+      "A remembered match would replace a number: {named}. Forgetting {those} on the Fields tab lets you go on."
+    }
     :not_allowed(product, label, problem) => "{label} of {product}: {problem}."
     :widens(widening, inherited) => explain(widening, inherited)
   }

@@ -37,6 +37,7 @@ pub fn rename(edit shop: Catalog, wanted: Renaming) {
   if not shop.has_label(old_key) { fail Refusal.gone }
   if field_form.name_problem(new_name) is some(problem) { fail Refusal.unfit_field_name(problem) }
   is_join = wanted.is_join_in(shop)
+  old_words = copy shop.vocabulary
   shop.vocabulary.rename(wanted.from, new_name)
   job = Job {
     old_key,
@@ -50,7 +51,25 @@ pub fn rename(edit shop: Catalog, wanted: Renaming) {
 
   old_schema = shop.schema()
   job.rename_rules(edit shop)
+  if is_join and (shop.matches_numbers(new_key) or job.replaces_a_number(shop, old_schema)) {
+    fail old_words.refusal_of_numbers([wanted.from, new_name])
+  }
+
   job.rename_values(edit shop, old_schema)
+}
+
+// Where a category has both fields, a number's rule may give way just as a match reaches its
+// values.
+fn Job.replaces_a_number(self, shop: Catalog, old_schema: Schema) -> Bool {
+  matches = shop.vocabulary.number_matches(@new_key)
+  shop.products.any(
+    (_, listed) => [@old_key, @new_key].any(
+      key => old_schema[listed.category].get(key) is some(applied)
+        and applied.allowed is :numbers(_)
+        and listed.values.get(key) is some(value)
+        and matches.has(key_of(value.text_for(applied)))
+    )
+  )
 }
 
 fn Job.rename_rules(self, edit shop: Catalog) {

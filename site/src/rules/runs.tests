@@ -347,7 +347,10 @@ fn expect_return(shop: Catalog, step: Step, key: Text) {
   (wanted, id) = (step.change(shop), id_of(step.here, shop))
   home = shop.tree.parent(id) else return
   away = changed(shop, :move(id, id_of(step.there, shop))) catch _ { return }
-  (stayed, returned) = (changed(shop, wanted), changed(changed(away, wanted), :move(id, home)))
+
+  // The move may put a value under a number's rule, where a join may not match it.
+  reworded = changed(away, wanted) catch :remembers_numbers(_) { return }
+  (stayed, returned) = (changed(shop, wanted), changed(reworded, :move(id, home)))
   for sku, was in shop.products {
     (old_fields, fields) = (shop.tree.fields(was.category), stayed.tree.fields(was.category))
     has_loser = [stayed, returned].any(it => it.products[sku].values.has(step.label.name))
@@ -424,7 +427,9 @@ test "whatever is accepted, a remembered match never replaces a number where the
       for sku, was in shop.products {
         (fields, now) = (shop.tree.fields(was.category), numbers_of(after.products[sku]))
         for key in numbers_of(was).filter(it => fields.get(it)?.can_match() == false) {
-          expect now.has(key) or (key == step.label.name and now.has(step.other_label.name))
+          // A join may leave it under either name.
+          names: List<Text> = [step.label.name, step.other_label.name]
+          expect now.has(key) or (names.has(key) and names.any(it => now.has(it)))
         }
       }
     }

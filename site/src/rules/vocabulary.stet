@@ -3,6 +3,7 @@ import json { Json }
 import ./field { Field, Key, key_of }
 import ./refusal { Refusal }
 import ./synonyms { Synonym, Synonyms }
+import ./units { Quantity }
 
 // `values` goes by the key of the field's current name.
 pub data Vocabulary { names: Synonyms = Map(), values: Map<Key, Synonyms> = Map() }
@@ -13,6 +14,18 @@ pub fn Vocabulary.old_names_of(self, key: Key) -> List<Synonym> {
 }
 
 pub fn Vocabulary.old_values_of(self, key: Key) -> Synonyms { @values.get(key) else Map() }
+
+// A field's matches from values that read as numbers.
+pub fn Vocabulary.number_matches(self, key: Key) -> Synonyms {
+  @old_values_of(key).filter((_, it) => Quantity.read(it.was) is not none)
+}
+
+// Names the matches that have to be forgotten before these fields can be numbers.
+pub fn Vocabulary.refusal_of_numbers(self, labels: [Text]) -> Refusal {
+  :remembers_numbers(
+    labels.flat_map(label => @number_matches(key_of(label)).map((_, it) => (label, it)))
+  )
+}
 
 // What a pasted or typed value becomes.
 pub fn Vocabulary.current_value(self, key: Key, text: Str) -> Text {
