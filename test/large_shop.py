@@ -141,6 +141,59 @@ def move_a_shelf(page):
     page.click("Move", "Undo last change")
 
 
+def take_every_other_step(page):
+    for category in ["All products", "Dept 1", "Shelf 1-1"]:
+        page.do("goTo", category)
+        for section in ["Map", "Products", "Gaps", "Set aside", "Fields"]:
+            page.do("show", section)
+
+    page.click("Split…", "Cancel")
+    page.do("goTo", "Dept 0")
+    assert page.badges("Move…", 84)["Dept 1"] == 4
+    page.do("pick", "Dept 1")
+    page.click("Cancel")
+    assert page.badges("Merge…", 85)["Dept 1"] == 4
+    page.do("pick", "Dept 1")
+    page.click("Merge")
+    page.do("show", "Gaps")
+    page.click("Allow Item 0's Brand", "Cancel", "Undo last change", "Redo", "Undo last change")
+
+    page.do("goTo", "All products")
+    page.do("show", "Products")
+    page.click("Item 0")
+    page.do("type", "Brand", "Brand 289")
+    page.click("Save product", "Undo last change")
+    page.step("all('thead [type=checkbox]')[0].click(), drawn()")
+    page.click("Select all 1,000")
+    assert page.badges("Move selected…", 106)["Dept 1"] == 4
+    page.do("pick", "Dept 1")
+    page.click("Cancel")
+
+    page.do("show", "Fields")
+    page.click("Match a value of Brand")
+    page.do("type", "This value", "Brand 001")
+    page.do("type", "Means", "Acme")
+    page.click("Match", "Rename Brand")
+    page.do("type", "New name", "Maker")
+    page.click("Rename", "Undo last change", "Undo last change")
+    page.click("Export", "Revised catalog (CSV)", "Export", "Gaps to fill (CSV)", "Paste products")
+    page.do("type", "Rows", "\n".join(["SKU,Brand"] + [f"S{i},BRAND 289" for i in range(1000)]))
+    page.click("Add to catalog", "Undo last change")
+
+
+def narrow_every_shelf(page):
+    """Gives each shelf its department's list as its own, in the save, and loads that."""
+    shop = json.loads(page.run("localStorage.catalog"))
+    categories = dict(shop["tree"]["categories"])
+    for category in categories.values():
+        if category["depth"] == 2:
+            category["fields"] = categories[category["parent"]]["fields"]
+
+    page.run(f"localStorage.catalog = {json.dumps(json.dumps(shop))}")
+    page.call("Page.navigate", url=page.run("location.href"))
+    page.do("goTo", "All products")
+
+
 class Files(http.server.SimpleHTTPRequestHandler):
     def log_message(self, *_):
         pass
@@ -160,6 +213,9 @@ def main():
         page = Page(f"http://127.0.0.1:{server.server_port}/", profile)
         try:
             stock_shop(page)
+            move_a_shelf(page)
+            take_every_other_step(page)
+            narrow_every_shelf(page)
             move_a_shelf(page)
         finally:
             page.chromium.terminate()
