@@ -9,6 +9,7 @@ It's written in Stet, whose pages are experimental, and has only been tried in C
     stet run --watch    # serves it, and prints its address
     stet prove          # proves the claims
     stet test           # runs the tests, which need Chromium
+    stet test --scripts # also times a large shop in Chromium, which needs Python 3
     stet release        # writes the site to site/dist
 
 ## Using it
@@ -271,6 +272,8 @@ touches no other field. It isn't offered for a number field, or for a gap with n
 - The map draws twelve levels below the open category.
 - A browser stores about 5 MB, and the page says so if a save fails. It has been tried with 3,000
   products.
+- With 1,000 products and a list of 300 values that five departments narrow, a move's preview and
+  badges come within five seconds, and any other step within two. test/large_shop.py times that.
 
 ## The code
 

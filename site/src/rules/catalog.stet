@@ -77,9 +77,18 @@ pub fn Catalog.schema(self) -> Schema {
     @tree.fields(id) returns _ and result.has(id) and identical(result[id], @tree.fields(id))
   }
 
-  var schema = Schema()
-  for id, _ in @tree.categories { schema[id] = @tree.fields(id) }
-  schema
+  @tree.fields_of(@tree.categories.keys())
+}
+
+// The part of it that the products need, which is small if they're few.
+pub fn Catalog.stocked_schema(self) -> Schema {
+  claim every _, listed in @products {
+    @tree.fields(listed.category) returns _
+      and result.has(listed.category)
+      and identical(result[listed.category], @tree.fields(listed.category))
+  }
+
+  @tree.fields_of(@products.map((_, listed) => listed.category))
 }
 
 pub fn Catalog.add_category(edit self, parent: CategoryId, name: Str) -> CategoryId {

@@ -61,8 +61,13 @@ pub fn is_listed(choices: [Text], value: Str) -> Bool {
   claim result == (any choice in choices { known_key(choice) == known_key(value) })
 
   wanted = key_of(value)
-  choices.any(choice => key_of(choice) == wanted)
+
+  // Most values are spelled as their list spells them, and that's much quicker to find.
+  choices.has(value) or choices.any(choice => key_of(choice) == wanted)
 }
+
+// For looking up a whole list's values in another, where `is_listed` would take quadratic time.
+fn keys_of(choices: [Text]) -> Set<Key> { Set.of(choices.map(choice => key_of(choice))) }
 
 // Keeps the first spelling of each.
 pub fn without_duplicates(choices: [Text]) -> List<Text> {
@@ -146,7 +151,8 @@ pub fn Allowed.narrowed_by(self, own: Allowed) -> Allowed? {
     (:any_text, _) => own
     (_, :any_text) => self
     (:choices(outer), :choices(inner)) => {
-      shared = outer.filter(choice => is_listed(inner, choice))
+      listed = keys_of(inner)
+      shared = outer.filter(choice => listed.has(key_of(choice)))
       if shared.is_empty() { none } else { Allowed.choices(shared) }
     }
     (:numbers(outer), :numbers(inner)) if outer.unit.dimension == inner.unit.dimension => {
@@ -275,7 +281,8 @@ pub fn Field.widening(self, parent: Field) -> Widening? {
   match (parent.allowed, @allowed) {
     (:any_text, _) => {}
     (:choices(outer), :choices(inner)) => {
-      extra = inner.filter(choice => not is_listed(outer, choice))
+      listed = keys_of(outer)
+      extra = inner.filter(choice => not listed.has(key_of(choice)))
       if not extra.is_empty() { return :choices(extra) }
     }
     (:numbers(outer), :numbers(inner)) if outer.unit.dimension == inner.unit.dimension => {

@@ -158,7 +158,8 @@ pub spec fn completeness(shop: Catalog, sku: Sku) -> Bool? {
 fn newly_incomplete(before: Catalog, after: Catalog) -> List<Sku> {
   claim result == casualties(before, after)
 
-  (old_schema, new_schema, skus) = (before.schema(), after.schema(), before.products.keys())
+  (old_schema, new_schema) = (before.stocked_schema(), after.stocked_schema())
+  skus = before.products.keys()
   var harmed = List<Sku>()
   for at, sku in skus {
     invariant harmed == skus[..at].filter(it => loses_completeness(before, after, it))

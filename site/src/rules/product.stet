@@ -168,7 +168,10 @@ pub fn Product.shown(self, key: Key, fields: Fields) -> Text? {
   text = @values[key].text_for(fields[key])
   match fields[key].allowed {
     :any_text => text
-    :choices(choices) => choices.first_where(choice => key_of(choice) == key_of(text))
+    :choices(choices) => {
+      wanted = key_of(text)
+      choices.first_where(choice => key_of(choice) == wanted)
+    }
     :numbers(range) => shown_in(text, range.unit)
   }
 }
