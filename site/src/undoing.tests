@@ -1,7 +1,10 @@
 import json
+import random
 import test_tabs { BrowserTab, css, open_tab }
 import ./app
 import ./rules/catalog { Catalog }
+import ./rules/product { Product }
+import ./rules/taxonomy { root }
 import ./steps { add_products, open_empty, progress, seen }
 
 with test_tabs
@@ -48,4 +51,58 @@ test "with no other tab, Undo takes back a paste that was too large, and saving 
   add_products(tab, "SKU,Name\nD,d")
   tab.reload()
   expect saved_skus(tab) == ["A", "D"] and progress(tab) == "2 of 2 products complete"
+}
+
+type Action = add | add_unsaved | undo | redo | reload | add_unheard
+
+// What a tab could undo and redo, as long as nobody else has saved since it was loaded.
+data Seat { tab: BrowserTab, undos: Int = 0, redos: Int = 0, is_alone: Bool = true }
+
+fn shown_count(tab: BrowserTab) -> Int { tab.count(css(".box .square")) }
+
+// A frozen tab doesn't hear of a save.
+fn save_unheard(tab: BrowserTab, sku: Text) {
+  var shop = json.decode<Catalog>(tab.stored(:local, "catalog") else "")
+  shop.put(sku, Product { name: sku, category: root })
+  tab.store(:local, "catalog", json.encode(shop), is_heard: false)
+}
+
+test "in any run of two tabs, Undo and Redo only ever take back or restore a tab's own work" (
+  seed: u32,
+) {
+  set_time_limit(180s)
+  var rng = random.new(seed), seats = [Seat { tab: open_empty() }, Seat { tab: open_tab("/") }]
+  seats[0].tab.reload()
+  actions = Action.all[..] + [Action.add, :add_unsaved, :undo, :undo, :redo]
+  for number in 0..24 {
+    (at, action) = (rng.below(2), actions[rng.below(actions.size)])
+    Seat { tab, undos, redos, is_alone } = copy seats[at]
+    (saved, shown) = (saved_skus(tab), shown_count(tab))
+    match action {
+      :add | :add_unsaved => {
+        tab.set_storage_full(action == :add_unsaved)
+        add_products(tab, "SKU,Name\n{at}-{number},Mat")
+        tab.set_storage_full(false)
+        seats[at] = Seat { tab, undos: undos + 1, is_alone }
+      }
+      :undo | :redo => {
+        tab.press(if action == :undo { "ctrl+z" } else { "ctrl+shift+z" })
+        expect saved_skus(tab).filter(sku => not sku.starts_with("{at}-"))
+          == saved.filter(sku => not sku.starts_with("{at}-"))
+        gain = if action == :undo { -min(undos, 1) } else { min(redos, 1) }
+        if is_alone { expect shown_count(tab) == shown + gain }
+        seats[at] = Seat { tab, undos: undos + gain, redos: redos - gain, is_alone }
+      }
+      :reload => {
+        tab.reload()
+        seats[at] = Seat { tab }
+      }
+      :add_unheard => {
+        save_unheard(tab, "unheard-{number}")
+        seats[at].is_alone = false
+      }
+    }
+
+    if saved_skus(tab) != saved { seats[1 - at].is_alone = false }
+  }
 }
