@@ -28,7 +28,9 @@ It opens on a sample shop. Try that, or choose **Start with my products**.
 6. **Fill the gaps,** or allow a value that its list lacks. Export the revised catalog and the gaps
    that are left. Only a backup has the fields' rules too.
 
-Ctrl+Z undoes the last 100 changes, until you reload or another tab makes one.
+Ctrl+Z undoes the last 100 changes, until you reload or another tab makes one. Undo and Redo never
+replace what another tab has saved since. If this tab has work that it couldn't save, they refuse
+and say why, and the work stays on the screen, so that you can export a backup.
 
 ## The rules, and what's proved
 

@@ -1,9 +1,8 @@
 import json
 import random
-import test_tabs { BrowserTab, css, open_tab }
+import test_tabs { BrowserTab, css, open_blank_tab, open_tab }
 import ./app
 import ./rules/catalog { Catalog }
-import ./rules/product { Product }
 import ./rules/taxonomy { root }
 import ./steps { add_products, open_empty, progress, seen }
 
@@ -11,9 +10,11 @@ with test_tabs
 
 const overtaken = "Another tab has saved since, so Undo and Redo would erase its work."
 
-fn saved_skus(tab: BrowserTab) -> List<Text> {
-  json.decode<Catalog>(tab.stored(:local, "catalog") else "").products.keys()
+fn saved_shop(tab: BrowserTab) -> Catalog {
+  json.decode<Catalog>(tab.stored(:local, "catalog") else "")
 }
+
+fn saved_skus(tab: BrowserTab) -> List<Text> { saved_shop(tab).products.keys() }
 
 // A is saved, and then come 1,000 products that are too large to be.
 fn open_overfull() -> BrowserTab {
@@ -58,37 +59,44 @@ type Action = add | add_unsaved | undo | redo | reload | add_unheard
 // What a tab could undo and redo, as long as nobody else has saved since it was loaded.
 data Seat { tab: BrowserTab, undos: Int = 0, redos: Int = 0, is_alone: Bool = true }
 
-fn shown_count(tab: BrowserTab) -> Int { tab.count(css(".box .square")) }
+fn shown_count(tab: BrowserTab) -> Int { tab.count(css(".categories .name")) }
+
+fn saved_names(tab: BrowserTab) -> List<Text> {
+  saved_shop(tab).tree.categories.map((_, it) => it.name)
+}
 
 // A frozen tab doesn't hear of a save.
-fn save_unheard(tab: BrowserTab, sku: Text) {
-  var shop = json.decode<Catalog>(tab.stored(:local, "catalog") else "")
-  shop.put(sku, Product { name: sku, category: root })
+fn save_unheard(tab: BrowserTab, name: Text) {
+  var shop = saved_shop(tab)
+  _ = shop.add_category(root, name)
   tab.store(:local, "catalog", json.encode(shop), is_heard: false)
 }
 
-test "in any run of two tabs, Undo and Redo only ever take back or restore a tab's own work" (
-  seed: u32,
-) {
-  set_time_limit(180s)
-  var rng = random.new(seed), seats = [Seat { tab: open_empty() }, Seat { tab: open_tab("/") }]
-  seats[0].tab.reload()
+test "in any run of two tabs, Undo and Redo only ever take back or restore a tab's own work" {
+  set_time_limit(300s)
+
+  // A run takes some seconds in Chromium, which is too long for hundreds of generated seeds.
+  seed = each(0..8)
+  open_blank_tab().store(:local, "catalog", json.encode(Catalog()))
+  var rng = random.new(seed), seats = [Seat { tab: open_tab("/") }, Seat { tab: open_tab("/") }]
   actions = Action.all[..] + [Action.add, :add_unsaved, :undo, :undo, :redo]
   for number in 0..24 {
     (at, action) = (rng.below(2), actions[rng.below(actions.size)])
     Seat { tab, undos, redos, is_alone } = copy seats[at]
-    (saved, shown) = (saved_skus(tab), shown_count(tab))
+    (saved, shown) = (saved_names(tab), shown_count(tab))
     match action {
       :add | :add_unsaved => {
         tab.set_storage_full(action == :add_unsaved)
-        add_products(tab, "SKU,Name\n{at}-{number},Mat")
+        tab.click("New category…")
+        tab.paste("Category name", "{at}-{number}")
+        tab.press("enter")
         tab.set_storage_full(false)
         seats[at] = Seat { tab, undos: undos + 1, is_alone }
       }
       :undo | :redo => {
         tab.press(if action == :undo { "ctrl+z" } else { "ctrl+shift+z" })
-        expect saved_skus(tab).filter(sku => not sku.starts_with("{at}-"))
-          == saved.filter(sku => not sku.starts_with("{at}-"))
+        expect saved_names(tab).filter(name => not name.starts_with("{at}-"))
+          == saved.filter(name => not name.starts_with("{at}-"))
         gain = if action == :undo { -min(undos, 1) } else { min(redos, 1) }
         if is_alone { expect shown_count(tab) == shown + gain }
         seats[at] = Seat { tab, undos: undos + gain, redos: redos - gain, is_alone }
@@ -103,6 +111,6 @@ test "in any run of two tabs, Undo and Redo only ever take back or restore a tab
       }
     }
 
-    if saved_skus(tab) != saved { seats[1 - at].is_alone = false }
+    if saved_names(tab) != saved { seats[1 - at].is_alone = false }
   }
 }

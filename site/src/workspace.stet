@@ -9,6 +9,8 @@ import ./rules/change { Change, changed }
 import ./rules/sample
 import ./rules/taxonomy { CategoryId, root }
 
+const catalog_key = "catalog"
+
 // Each step is a whole catalog.
 const max_undo_steps = 100
 
@@ -20,8 +22,10 @@ Preferences is Json
 var history = undo.History<Catalog>.new(max_steps: max_undo_steps)
 var chosen: CategoryId = root
 
-// An Undo from before another tab's change would erase that change.
-live saved = storage.slot("catalog", sample.shop(), on.outside_change: @history.clear())
+live saved = storage.slot(catalog_key, sample.shop(), on.outside_change: follow_other_tab())
+
+// What was stored when this tab last saved or loaded the catalog.
+var own_save = stored_text()
 
 live preferences = storage.slot("preferences", Preferences {})
 
@@ -57,6 +61,7 @@ pub fn apply(change: Change, news: Str) -> ignorable Bool {
     return false
   }
 
+  note_save()
   if before != @shop {
     @history.record(before)
     announce(news)
@@ -73,12 +78,44 @@ action announce(news: Text) {
 }
 
 pub fn step_back() {
-  var restored = copy @shop
-  if @history.undo(edit restored) { @saved.set(restored) }
   announce.stop()
+  if not @can_undo or not may_restore() { return }
+  var restored = copy @shop
+  @history.undo(edit restored)
+  restore(restored)
 }
 
 pub fn step_forward() {
+  if not @can_redo or not may_restore() { return }
   var restored = copy @shop
-  if @history.redo(edit restored) { @saved.set(restored) }
+  @history.redo(edit restored)
+  restore(restored)
 }
+
+// Restoring a step replaces whatever is stored. The slot doesn't tell of another tab's save if this
+// one has unsaved work or was frozen, so this looks for itself, and says why if it can't go on.
+fn may_restore() -> Bool {
+  if stored_text() == @own_save { return true }
+  toasts.show(
+    "Another tab has saved since, so Undo and Redo would erase its work. To keep what's here, export a backup before you reload.",
+    kind: :error,
+  )
+  false
+}
+
+fn restore(step: Catalog) {
+  @saved.set(step)
+  note_save()
+}
+
+fn note_save() {
+  if not @saved.has_failed { @own_save = stored_text() }
+}
+
+// An Undo from before another tab's change would erase that change.
+fn follow_other_tab() {
+  @history.clear()
+  @own_save = stored_text()
+}
+
+fn stored_text() -> Text? { Storage.get(:local, catalog_key) }
