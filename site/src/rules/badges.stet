@@ -2,7 +2,7 @@
 // as the preview, which is worked out on all of it. The page doesn't call any of this.
 import ./catalog { Catalog }
 import ./change { carried_out, changed }
-import ./impact { casualties, count_newly_incomplete, forecast, loses_completeness }
+import ./impact { Baseline, casualties, forecast, loses_completeness }
 import ./merger
 import ./product { Sku }
 import ./relocation { Relocation }
@@ -17,7 +17,7 @@ pub fn badge_matches_preview(
   claim result
 
   (part, wanted) = (what.affected_part(shop, keeps_fields), what.to(to, keeps_fields))
-  badge = count_newly_incomplete(part, wanted)
+  badge = Baseline(part).count_newly_incomplete(wanted)
   preview = forecast(shop, wanted)
   :allowed(effect) = preview else return badge is none
   proof {

@@ -77,18 +77,35 @@ pub fn Catalog.schema(self) -> Schema {
     @tree.fields(id) returns _ and result.has(id) and identical(result[id], @tree.fields(id))
   }
 
-  @tree.fields_of(@tree.categories.keys())
+  var schema = Schema()
+  for id, _ in @tree.categories { schema[id] = @tree.fields(id) }
+  schema
 }
 
 // The part of it that the products need, which is small if they're few.
 pub fn Catalog.stocked_schema(self) -> Schema {
-  claim every _, listed in @products {
-    @tree.fields(listed.category) returns _
-      and result.has(listed.category)
-      and identical(result[listed.category], @tree.fields(listed.category))
+  claim @is_stocked_schema(result)
+
+  var schema = Schema()
+  for _, listed in @products {
+    invariant every id, known in schema {
+      @tree.has(id) and @tree.fields(id) returns _ and identical(known, @tree.fields(id))
+    }
+
+    invariant every sku, done in @products { _rest.has(sku) or schema.has(done.category) }
+
+    if not schema.has(listed.category) { schema[listed.category] = @tree.fields(listed.category) }
   }
 
-  @tree.fields_of(@products.map((_, listed) => listed.category))
+  schema
+}
+
+pub spec fn Catalog.is_stocked_schema(self, schema: Schema) -> Bool {
+  every _, listed in @products {
+    @tree.fields(listed.category) returns _
+      and schema.has(listed.category)
+      and identical(schema[listed.category], @tree.fields(listed.category))
+  }
 }
 
 pub fn Catalog.add_category(edit self, parent: CategoryId, name: Str) -> CategoryId {

@@ -67,7 +67,28 @@ pub fn is_listed(choices: [Text], value: Str) -> Bool {
 }
 
 // For looking up a whole list's values in another, where `is_listed` would take quadratic time.
-fn keys_of(choices: [Text]) -> Set<Key> { Set.of(choices.map(choice => key_of(choice))) }
+fn keys_of(choices: [Text]) -> Set<Key> {
+  claim every choice in choices { known_key(choice) is some(key) and result.has(key) }
+  claim every key in result {
+    any choice in choices { known_key(choice) == key }
+  }
+
+  Set.of(choices.map(choice => key_of(choice)))
+}
+
+// Those of `choices` that `others` lists too.
+fn shared_with(choices: [Text], others: [Text]) -> List<Text> {
+  claim every kept in result {
+    choices.has(kept) and any other in others { has_same_key(kept, other) }
+  }
+
+  claim every choice in choices {
+    result.has(choice) or every other in others { not has_same_key(choice, other) }
+  }
+
+  listed = keys_of(others)
+  choices.filter(choice => listed.has(key_of(choice)))
+}
 
 // Keeps the first spelling of each.
 pub fn without_duplicates(choices: [Text]) -> List<Text> {
@@ -151,8 +172,7 @@ pub fn Allowed.narrowed_by(self, own: Allowed) -> Allowed? {
     (:any_text, _) => own
     (_, :any_text) => self
     (:choices(outer), :choices(inner)) => {
-      listed = keys_of(inner)
-      shared = outer.filter(choice => listed.has(key_of(choice)))
+      shared = shared_with(outer, inner)
       if shared.is_empty() { none } else { Allowed.choices(shared) }
     }
     (:numbers(outer), :numbers(inner)) if outer.unit.dimension == inner.unit.dimension => {

@@ -44,28 +44,39 @@ pub fn forecast(shop: Catalog, change: Change) -> Forecast {
   :allowed(between(shop, after))
 }
 
+// A catalog that many changes are to be tried on, with its own fields worked out just once.
+pub type Baseline { pub readonly shop: Catalog, schema: Schema }
+  claim @shop.is_stocked_schema(@schema)
+
+pub fn Baseline.new(shop: Catalog) -> Baseline {
+  claim identical(result.shop, shop)
+
+  Baseline { shop, schema: shop.stocked_schema() }
+}
+
 // It's none if the change would be refused.
-pub fn count_newly_incomplete(shop: Catalog, change: Change) -> Int? {
-  claim if changed(shop, change) returns after {
-    result is some(count) and count == casualties(shop, after).size
+pub fn Baseline.count_newly_incomplete(self, change: Change) -> Int? {
+  claim if changed(@shop, change) returns after {
+    result is some(count) and count == casualties(@shop, after).size
   } else {
     result is none
   }
 
-  after = changed(shop, change) catch _ { return none }
-  newly_incomplete(shop, after).size
+  after = changed(@shop, change) catch _ { return none }
+  newly_incomplete(@shop, @schema, after, after.stocked_schema()).size
 }
 
 pub fn between(before: Catalog, after: Catalog) -> Impact {
   claim result.describes(before, after)
 
   earlier_curbs = curbs(before.tree)
-  (harmed, schema) = (newly_incomplete(before, after), after.schema())
+  (old_schema, schema) = (before.stocked_schema(), after.stocked_schema())
+  harmed = newly_incomplete(before, old_schema, after, schema)
   Impact {
     outcomes: outcomes(before, after),
     newly_incomplete: harmed,
     new_gaps: Map.of(harmed, sku => (sku, gap_names(after.products[sku], schema))),
-    newly_complete: newly_incomplete(after, before),
+    newly_complete: newly_incomplete(after, schema, before, old_schema),
     curbs: curbs(after.tree).filter(curb => not earlier_curbs.has(curb)),
   }
 }
@@ -155,10 +166,15 @@ pub spec fn completeness(shop: Catalog, sku: Sku) -> Bool? {
   if listed.is_complete(fields) returns _ { some(listed.is_complete(fields)) } else { none }
 }
 
-fn newly_incomplete(before: Catalog, after: Catalog) -> List<Sku> {
+fn newly_incomplete(
+  before: Catalog,
+  old_schema: Schema,
+  after: Catalog,
+  new_schema: Schema,
+) -> List<Sku> {
+  proved require before.is_stocked_schema(old_schema) and after.is_stocked_schema(new_schema)
   claim result == casualties(before, after)
 
-  (old_schema, new_schema) = (before.stocked_schema(), after.stocked_schema())
   skus = before.products.keys()
   var harmed = List<Sku>()
   for at, sku in skus {

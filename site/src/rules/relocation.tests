@@ -1,4 +1,4 @@
-import ./impact { count_newly_incomplete }
+import ./impact { Baseline }
 import ./sample
 
 test "the affected part gives the same count as the whole catalog" {
@@ -13,6 +13,7 @@ test "the affected part gives the same count as the whole catalog" {
   part = what.affected_part(shop, keeps_fields)
   for destination in what.destinations(shop) {
     wanted = what.to(destination, keeps_fields)
-    expect count_newly_incomplete(part, wanted) == count_newly_incomplete(shop, wanted)
+    expect Baseline(part).count_newly_incomplete(wanted)
+      == Baseline(shop).count_newly_incomplete(wanted)
   }
 }

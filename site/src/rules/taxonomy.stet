@@ -84,38 +84,6 @@ pub fn Taxonomy.fields(self, id: CategoryId) -> Fields {
   field.inherit(@fields(parent), category.fields)
 }
 
-// The same for several categories and those above them, each of which is only worked out once.
-pub fn Taxonomy.fields_of(self, ids: [CategoryId]) -> Map<CategoryId, Fields> {
-  require every id in ids { @has(id) }
-  claim @are_fields(result) and every id in ids { result.has(id) }
-
-  var known = Map<CategoryId, Fields>()
-  for id in ids { @add_fields(edit known, id) }
-  known
-}
-
-fn Taxonomy.add_fields(self, edit known: Map<CategoryId, Fields>, id: CategoryId) {
-  require @has(id)
-  proved require @are_fields(known)
-  decreases @categories[id].depth
-  claim @are_fields(known) and known.has(id) and every other, _ in old known { known.has(other) }
-
-  if known.has(id) { return }
-  category = @categories[id]
-  if category.parent is some(parent) {
-    @add_fields(edit known, parent)
-    known[id] = field.inherit(known[parent], category.fields)
-  } else {
-    known[id] = category.fields
-  }
-}
-
-pub spec fn Taxonomy.are_fields(self, known: Map<CategoryId, Fields>) -> Bool {
-  every id, fields in known {
-    @has(id) and @fields(id) returns _ and identical(fields, @fields(id))
-  }
-}
-
 // In any tree, however it came about, a child has each of its parent's fields. It's required if the
 // parent's is, and allows no value that the parent's doesn't.
 pub proof fn a_child_never_widens(
@@ -171,8 +139,8 @@ pub fn Taxonomy.rules_for(self, key: Key) -> List<Field> {
   @categories.filter_map((_, category) => category.fields.get(key))
 }
 
-// Whether any category's own rule for a field is a number. One that's held back counts, since a
-// move can bring it into force again.
+// Whether any category's own rule for a field is a number. One that's held back counts, since a move
+// can bring it into force again.
 pub fn Taxonomy.has_number_rule(self, key: Key) -> Bool {
   @categories.any((_, category) => category.fields.get(key)?.allowed is some(:numbers(_)))
 }

@@ -2,7 +2,7 @@
 import icons { Icon }
 import extra/tree_view
 import ../dialogs
-import ../rules/impact
+import ../rules/impact { Baseline }
 import ../rules/merger
 import ../rules/relocation { Relocation }
 import ../rules/taxonomy { CategoryId }
@@ -110,9 +110,10 @@ view Destinations(what: Relocation, keeps_fields: Bool, edit picked: CategoryId?
     restart on @affected, keeps_fields
 
     @costs.clear()
+    baseline = Baseline(@affected)
     var since_pause = 0
     for id in what.destinations(@affected) {
-      if impact.count_newly_incomplete(@affected, what.to(id, keeps_fields)) is some(cost) {
+      if baseline.count_newly_incomplete(what.to(id, keeps_fields)) is some(cost) {
         @costs[id] = cost
       }
 
