@@ -36,7 +36,11 @@ pub spec fn Match.replaces_a_number(self, tree: Taxonomy) -> Bool {
   known_key(@label) is some(key)
     and Quantity.read(unicode.trim(@from)) returns _
     and Quantity.read(unicode.trim(@from)) is not none
-    and tree.has_number_rule(key)
+    and has_number_rule(tree, key)
+}
+
+spec fn has_number_rule(tree: Taxonomy, key: Key) -> Bool {
+  any _, category in tree.categories { category.fields.get(key)?.allowed is some(:numbers(_)) }
 }
 
 // That field's rules and values have the one value respelled, and nothing else differs.
@@ -126,9 +130,10 @@ fn respell_values(edit shop: Catalog, key: Key, spellings: Synonyms) {
   }
 }
 
-// The names of the categories whose own rule for a field is a number.
+// The names of the categories whose own rule for a field is a number. One that's held back counts,
+// since a move can bring it into force again.
 fn number_categories(tree: Taxonomy, key: Key) -> List<Text> {
-  claim result.is_empty() != tree.has_number_rule(key)
+  claim result.is_empty() != has_number_rule(tree, key)
 
   numeric = tree.categories.keys()
     .filter(id => tree.categories[id].fields.get(key)?.allowed is some(:numbers(_)))

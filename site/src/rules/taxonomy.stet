@@ -139,12 +139,6 @@ pub fn Taxonomy.rules_for(self, key: Key) -> List<Field> {
   @categories.filter_map((_, category) => category.fields.get(key))
 }
 
-// Whether any category's own rule for a field is a number. One that's held back counts, since a move
-// can bring it into force again.
-pub fn Taxonomy.has_number_rule(self, key: Key) -> Bool {
-  @categories.any((_, category) => category.fields.get(key)?.allowed is some(:numbers(_)))
-}
-
 // Whether attaching `own` would give the category's field a unit, or a different one.
 pub fn Taxonomy.would_set_unit(self, id: CategoryId, own: Field) -> Bool {
   own.unit() is some(unit) and @categories.get(id)?.fields.get(key_of(own.name))?.unit() != unit
