@@ -54,6 +54,27 @@ test "with no other tab, Undo takes back a paste that was too large, and saving 
   expect saved_skus(tab) == ["A", "D"] and progress(tab) == "2 of 2 products complete"
 }
 
+test "further work in a tab that has been overtaken doesn't bring Undo or Redo back" {
+  set_time_limit(180s)
+  first = open_empty()
+  add_products(first, "SKU,Name\nA,a")
+  first.set_storage_full(true)
+  for name in ["x", "y"] { add_products(first, "SKU,Name\nA,{name}") }
+  first.click("Undo last change")
+  first.set_storage_full(false)
+  second = open_tab("/")
+  add_products(second, "SKU,Name\nB,b")
+  saved = saved_shop(second)
+  first.click("Redo")
+
+  // These change nothing, go back to what this tab last saved, and change something else.
+  add_products(first, "SKU,Name\nA,{each("x", "a", "z")}")
+  for keys in ["ctrl+z", "ctrl+z", "ctrl+shift+z"] {
+    first.press(keys)
+    expect saved_shop(second) == saved
+  }
+}
+
 type Action = add | add_unsaved | undo | redo | reload | add_unheard
 
 // What a tab could undo and redo, as long as nobody else has saved since it was loaded.
