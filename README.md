@@ -29,8 +29,8 @@ It opens on a sample shop. Try that, or choose **Start with my products**.
    that are left. Only a backup has the fields' rules too.
 
 Ctrl+Z undoes the last 100 changes, until you reload or another tab makes one. Undo and Redo never
-replace what another tab has saved since. If this tab has work that it couldn't save, they refuse
-and say why, and the work stays on the screen, so that you can export a backup.
+replace what another tab has saved since. They're disabled then, or if this tab has work that it
+couldn't save, they refuse and say why. That work stays on the screen, so you can export a backup.
 
 ## The rules, and what's proved
 
@@ -84,6 +84,9 @@ product or a category, or touches another field's rules or values, and that:
   rename, it's in use if every rule that it came under was text or a list that allowed it.
 - Forgetting an old name or value changes no product and no rule.
 
+That no field gets both a number rule and a remembered match from a number is checked each time a
+rule is saved or two fields are joined. That no other change does so is only tested.
+
 It's only tested that they're accepted, which values are equal, which one wins, which unit a number
 gets, which rule a join keeps, that a value returns after a join, and that a match replaces just the
 one value and leaves no duplicate. So are the categories that a refusal names, which old names and
@@ -105,11 +108,11 @@ aside, as "Allowing a value" explains below.
 - A paste removes no product, alters no category, and adds none deeper than level 100. It only
   changes a product's name, category or value if a row about that product has a cell for it.
 
-It isn't proved that a paste adds or updates anything. That's only tested, and REVIEWS.md has cases
-where a cell is ignored or loses its unit. Also only tested are how text becomes rows, which rows
-are skipped or warned of, and where a row's product is filed. Tests alone check that a valid entry
-is accepted and stored as it was typed, that saving a blank leaves a set-aside value, and that a
-made-up SKU isn't a deleted product's.
+It isn't proved that a paste adds or updates anything. It's only tested that each cell takes effect,
+or else the dialog names the value that stays. Also only tested are how text becomes rows, which
+rows are skipped or warned of, and where a row's product is filed. Tests alone check that a valid
+entry is accepted and stored as it was typed, that saving a blank leaves a set-aside value, and that
+a made-up SKU isn't a deleted product's.
 
 **A child may narrow its parent's allowed values, but never widen them.** It's proved that after
 any change, a child has just its parent's fields and its own, requires each if either does, and
@@ -136,14 +139,16 @@ products' gaps, what it says a rename or a match touches, and a join's two value
 
 **The results are whole.** It's proved that the revised catalog has exactly one row for each
 product, with its name, its category and each value that's in use, and that the list of gaps has
-each gap once, and no other. A gap is a required field with no value that it allows. The headings,
-the "Set aside" column, a gap's wording, and turning those lists into CSV are only tested.
+each gap once, and no other. A gap is a required field with no value that it allows. Under any text
+or a number with no unit, a value in use that's all digits is shown and listed just as it's stored.
+The headings, the "Set aside" column, a gap's wording, and turning those lists into CSV are only
+tested.
 
 **Where the proofs stop.** They don't rule out a crash or a hang. They take as given the code that
 says whether one field allows one value, how a number is read, rounded, shown or converted, whether
 two names match, and a category's path and ancestors. That code is only tested. So are splits'
-proposals, the counts in the tree, undo, saving, what the dialogs and exports pass to the rules, and
-all that's drawn.
+proposals, the counts in the tree, undo, saving, speed, what the dialogs and exports pass to the
+rules, and all that's drawn.
 
 runs.tests takes long random runs of changes, with lists, numbers, limits, units, joins, matches and
 allowed values, on both the catalog and a plain model that shares no code with it. After each one,
@@ -152,8 +157,8 @@ it compares what's refused, where each product is, which values are in use, and 
 ## What the owner has settled
 
 - Filling a gap replaces the value that its field didn't allow, so that one doesn't return.
-- The revised catalog is for another system, so SKUs are written plainly. Conversions are rounded,
-  and "Set aside" isn't read back.
+- The revised catalog is for another system, so SKUs are written plainly, but for the ' that
+  "Limits" describes. Conversions are rounded, and "Set aside" isn't read back.
 - A row's path is obeyed, even from an old sheet.
 - A split doesn't reuse a subcategory.
 - A merge's kept fields may narrow other subcategories. Only Undo reverses a merge.
@@ -184,7 +189,6 @@ unless a join outvoted it or changed its rule, or a match narrowed its list.
   The dialog names those matches, and forgetting them lets you go on.
 - An older save that has both still opens, and there the match goes on replacing the number until
   you forget it. Anything in it can be changed, except that that field can't be joined to another.
-- The page can't tell that a value with no field is a shoe size, so a match still replaces that.
 - **Old names and values are remembered,** in saves and backups too, until you forget them on the
   Fields tab. A sheet's column or cell, or a typed value, is read as the current one. No other field
   may take an old name, and no list of that field an old value, but you may rename or match back.
@@ -206,6 +210,24 @@ touches no other field. It isn't offered for a number field, or for a gap with n
   match would. That's the only way that Allow can make a product incomplete.
 - The dialog first names each list, and the products that would become complete or incomplete.
 - An old value is refused, as it is by the field's editor, until you forget it.
+
+## Limits
+
+- The page can't tell that a value with no field is a shoe size, so a match still replaces that.
+- A heading's unit, as in `Width (in)`, only goes to a cell that's a number, or is made of digits,
+  plain spaces and `. , + - – / x ×`. So `23 1/2` and `40-60` get it. With no warning, `23½`,
+  `40 to 60`, `~40`, `<1`, `1.2E-3`, `−5` with a true minus sign and `1 250` with a narrow space
+  don't.
+- A join compares even text as quantities, so 2.1 and 2.10 become one value, and the dialog doesn't
+  list them. Nor is there a warning if a row has them in two columns for one field.
+- Exports put a ' before a cell that a spreadsheet might run, as in `'-A1`, `'+Halle` and `'-18 mm`.
+  This page reads those back without it, but another system may keep it.
+- `1.250` is one and a quarter, even in a sheet with decimal commas.
+- Only the first row is read as headings. A second row of them becomes a product, and the rows below
+  it still go by the first.
+- The case of SKUs is ignored, so a row for X7aB updates x7Ab.
+- A split has at most eight parts, for the commonest values. The dialog calls the others rare, even
+  if they're as common, and with very many values it may find no field that divides well.
 
 ## Where the brief is silent
 
@@ -244,9 +266,9 @@ touches no other field. It isn't offered for a number field, or for a gap with n
   nothing. A path can begin at any category whose name is unique. If it's the end of its product's
   path, and doesn't begin at a top-level category, the product stays. For a new product, that's the
   open category's path.
-- Where a row leaves its product under a list or any text, a filled cell replaces the value, whatever
-  that looks like. Under a number field, or with no field, a bare number that the product already
-  has in some unit changes nothing.
+- Where a row leaves its product under a list or any text, a filled cell replaces the value,
+  whatever that looks like. Under a number field, or with no field, a bare number that the product
+  already has in some unit changes nothing.
 - The dialog then names the product, the field and the value that stays, unless that's just what the
   cell means under its field. Giving a unit replaces it. If the field is a number with no unit,
   typing the number does.
@@ -272,6 +294,7 @@ touches no other field. It isn't offered for a number field, or for a gap with n
   that's held back, has to be edited first.
 - On a narrow screen, toasts move to the top while a dialog is open, to keep clear of its buttons.
 - The map draws twelve levels below the open category.
+- If another tab saves while this one has unsaved work, this one saves no more until it's reloaded.
 - A browser stores about 5 MB, and the page says so if a save fails. It has been tried with 3,000
   products.
 - With 1,000 products and a list of 300 values that five departments narrow, a move's preview and
