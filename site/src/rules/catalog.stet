@@ -66,7 +66,8 @@ pub fn Catalog.has_label(self, key: Key) -> Bool {
 // Whether a field has both a number rule and a remembered match from a number, which would replace
 // that number wherever it's entered. A rule that's held back counts, since a move can revive it.
 pub fn Catalog.matches_numbers(self, key: Key) -> Bool {
-  not @vocabulary.number_matches(key).is_empty() and @tree.rules_for(key).any(rule => rule.allowed is :numbers(_))
+  not @vocabulary.number_matches(key).is_empty()
+    and @tree.rules_for(key).any(rule => rule.allowed is :numbers(_))
 }
 
 // Every category's fields, worked out once for a pass over many products.
