@@ -1,7 +1,6 @@
 import ./builders { choice, number }
 import ./change { changed }
 import ./impact
-import ./matching { Match }
 import ./sample
 import ./sheet
 import ./small_shop { garden, indoor, lamps, lanterns, stock }
@@ -86,8 +85,10 @@ test "a number that got a unit while it was away is allowed as its gap shows it"
 test "an old value is refused until it's forgotten" {
   var shop = small_shop.new()
   shop.attach(lamps, choice("Size", ["Large"]))
-  shop = changed(shop, :match_value(Match { label: "Size", from: "40 in", to: "Large" }))
   shop.attach(lanterns, number("Size", :inch))
+
+  // Only an older save can have both that rule and this match.
+  shop.vocabulary.match_value("size", "40 in", "Large")
   shop = changed(changed(shop, :enter(["dusk"], "Size", "40")), :move_products(["dusk"], lamps))
   expect allowed(shop, "dusk", "size") fails Refusal.old_value(_)
   shop = changed(shop, :forget_value("size", "40 in"))
