@@ -1,7 +1,7 @@
 import json
 import test_tabs { css, open_tab }
 import ./rules/sample
-import ./steps { add_products, go_to, open_at, pick, seen, show }
+import ./steps { add_products, go_to, open_at, open_empty, pick, seen, show }
 
 with test_tabs
 
@@ -23,6 +23,13 @@ test "the map has a square for each product, and a tag for each field" {
   expect tab.texts(css(".inherited .tag"))
     == ["Brand", "Width cm", "Depth cm", "Height cm", "Material"]
   expect tab.texts(css(".box .tag.narrowed")) == ["Material", "Height cm", "Material", "Shape"]
+}
+
+test "the map draws 120 of a category's products, and counts the rest" {
+  set_time_limit(120s)
+  tab = open_empty()
+  add_products(tab, "Name\n{List.filled_by(125, at => "Item {at}").join("\n")}")
+  expect tab.count(css(".box .square")) == 120 and seen(tab, ".squares small") == "and 5 more"
 }
 
 test "a category is added, renamed and, while it's empty, deleted" {

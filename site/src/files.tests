@@ -1,4 +1,4 @@
-import test_tabs { BrowserTab, css, open_tab }
+import test_tabs { BrowserTab, css, open_blank_tab, open_tab }
 import ./app
 import ./steps { add_products, exported, open_empty, preview_paste, progress, seen, show }
 
@@ -52,6 +52,23 @@ test "a backup is restored once that's confirmed, and another file changes nothi
   expect progress(tab) == "47 of 55 products complete"
 }
 
+test "the sample shop only replaces a catalog once that's confirmed, and one Undo brings it back" {
+  set_time_limit(120s)
+  tab = open_empty()
+  add_products(tab, "SKU,Name\nA,a")
+  for (answer, due) in [("Cancel", "1 of 1 product"), ("Replace", "47 of 55 products")] {
+    expect exported(tab)[1..] == ["A,a,All products,"]
+    tab.click("Open")
+    tab.click("The sample shop")
+    expect tab.is_visible("Replace this catalog?")
+    tab.click(answer)
+    expect progress(tab) == "{due} complete"
+  }
+
+  tab.click("Undo last change")
+  expect exported(tab)[1..] == ["A,a,All products,"]
+}
+
 test "work goes on when the browser can't save it" {
   tab = open_tab("/")
   tab.set_storage_full(true)
@@ -62,6 +79,18 @@ test "work goes on when the browser can't save it" {
   tab.click("Save product")
   expect progress(tab) == "43 of 55 products complete"
   expect seen(tab, "[role=alert]").contains("couldn't be saved")
+}
+
+// As the page wrote it in January 2027, with a value in each state and old words of both kinds.
+const earlier_save = `{"tree":{"categories":[[0,{"name":"All products","depth":0,"fields":{"colour":{"name":"Colour","allowed":{"choices":["Grey"]},"is_required":true}}}],[1,{"name":"Shoes","parent":0,"depth":1,"fields":{"size":{"name":"Size","allowed":{"numbers":{"unit":"inch","most":{"amount":50.000000,"unit":"inch"}}},"is_required":true}}}]]},"products":{"S1":{"name":"Clog","category":1,"values":{"size":{"label":"Size","text":"40 in","bare":"40"},"colour":{"label":"Colour","text":"Grey"},"pack":{"label":"Pack","text":"6","unused":{}}}}},"highest_deleted":"P-0007","vocabulary":{"names":{"tint":{"was":"Tint","now":"Colour"}},"values":{"colour":{"gray":{"was":"Gray","now":"Grey"}}}}}`
+
+test "an earlier version's save opens, and nothing in it is lost" {
+  open_blank_tab().store(:local, "catalog", earlier_save)
+  tab = open_tab("/")
+  expect exported(tab)[1..] == ["S1,Clog,Shoes,Grey,40 in,Pack: 6"]
+  tab.click("Export")
+  tab.click("Backup, with fields (JSON)")
+  expect tab.downloads()[1].text() == earlier_save
 }
 
 test "a saved catalog that can't be read is reported" {

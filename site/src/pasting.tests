@@ -185,3 +185,52 @@ test "on a small screen, each of the dialog's lists has room for its line" {
     expect tab.bounding_box(css(list)).height >= tab.bounding_box(css("{list} li")).height
   }
 }
+
+test "a path only begins at a nested category that was there before the paste" {
+  set_time_limit(120s)
+  (desk, stool) = ("Desk,Furniture > Tables", "Stool,Tables")
+  (pastes, new_categories, path) = each(
+    (["{desk}\n{stool}"].list(), "3", "Tables"),
+    ([Text(desk), stool].list(), "0", "Furniture > Tables"),
+  )
+  tab = open_empty()
+  for rows in pastes[..pastes.size - 1] { add_products(tab, "Name,Category\n{rows}") }
+  preview_paste(tab, "Name,Category\n{pastes[pastes.size - 1]}")
+  expect tab.texts(css(".stats dd"))[2] == new_categories
+  tab.click("Add to catalog")
+  expect exported(tab)[1..] == ["P-0001,Desk,Furniture > Tables,", "P-0002,Stool,{path},"]
+}
+
+test "a heading's unit only goes to a cell of plain figures, and the others get no warning" {
+  set_time_limit(120s)
+  tab = open_empty()
+  preview_paste(
+    tab,
+    "SKU,Name,Width (in)\nA,Shelf,23 1/2\nB,Rack,23½\nC,Rail,40 to 60\nD,Rod,40-60",
+  )
+  expect seen(tab, ".stats dd") == "4 | 0 | 0 | 0" and seen(tab, ".warnings li, .skipped li") == ""
+  tab.click("Add to catalog")
+  add_field(tab, "All products", "Width")
+  expect exported(tab)[1..] == [
+    "A,Shelf,All products,23 1/2 in,",
+    "B,Rack,All products,23½,",
+    "C,Rail,All products,40 to 60,",
+    "D,Rod,All products,40-60 in,",
+  ]
+}
+
+test "a dropped file that isn't UTF-8 is refused, until one that is takes its place" {
+  tab = open_empty()
+  tab.click("Paste products")
+  tab.add_file("old.csv", "text/csv", concat(["Name\nCaf", [u8(233)]]))
+  tab.drop_files("Rows", ["old.csv"])
+  expect seen(tab, "dialog .alert")
+    == "old.csv can't be read. Save it as “CSV UTF-8”, or paste its cells."
+  expect tab.is_disabled("Add to catalog")
+
+  tab.add_file("new.csv", "text/csv", "Name\nCafé".bytes)
+  tab.drop_files("Rows", ["new.csv"])
+  expect seen(tab, "dialog .alert") == "" and seen(tab, ".stats dd") == "1 | 0 | 0 | 0"
+  tab.click("Add to catalog")
+  expect exported(tab)[1..] == ["P-0001,Café,All products,"]
+}

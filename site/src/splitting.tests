@@ -1,6 +1,6 @@
 import test_tabs { BrowserTab, css, open_tab }
 import ./app
-import ./steps { go_to, open_at, progress, seen, show }
+import ./steps { add_field, add_products, go_to, open_at, open_empty, progress, seen, show }
 
 with test_tabs
 
@@ -74,4 +74,19 @@ test "each part keeps the name that was typed for it, in whatever order they're 
     tab.click("Split by {label}")
     expect tab.value("Name for {part}") == "{label} {part}"
   }
+}
+
+test "a split has at most eight parts, and products with the other values stay complete" {
+  set_time_limit(120s)
+  tab = open_empty()
+  rows = List.filled_by(20, at => "Shoe {at},Shoes,Brand {at % 10}")
+  add_products(tab, "Name,Category,Brand\n{rows.join("\n")}")
+  add_field(tab, "Shoes", "Brand")
+  tab.click("Split…")
+  expect seen(tab, ".proposal > :is(strong, small)") == "Brand | 58%"
+  expect tab.texts(css(".part strong")) == List.filled(8, Text("2 products"))
+  expect seen(tab, ".staying") == "4 products stay in Shoes, with a rare value or none."
+  tab.click("Split")
+  expect tab.texts(css(".categories .name"))[2..] == List.filled_by(8, at => "Brand {at}")
+  expect progress(tab) == "20 of 20 products complete"
 }

@@ -16,6 +16,16 @@ fn saved_shop(tab: BrowserTab) -> Catalog {
 
 fn saved_skus(tab: BrowserTab) -> List<Text> { saved_shop(tab).products.keys() }
 
+test "Undo takes back the last 100 changes, and no more" {
+  set_time_limit(300s)
+  tab = open_empty()
+  add_products(tab, "SKU,Name\nA,a")
+  for number in 1..=101 { add_products(tab, "SKU,Name\nA,n{number}") }
+  for _ in 0..100 { tab.click("Undo last change") }
+  expect tab.is_visible("n1") and saved_shop(tab).products["A"].name == "n1"
+  expect tab.is_disabled("Undo last change")
+}
+
 // A is saved, and then come 1,000 products that are too large to be.
 fn open_overfull() -> BrowserTab {
   tab = open_empty()
