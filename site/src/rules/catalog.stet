@@ -1,6 +1,7 @@
 import json { Json }
 import ./field { Field, Fields, Key, key_of }
 import ./merger { Merger, merged }
+import ./number_guard
 import ./numbering
 import ./refusal { Refusal }
 import ./product { Product, Sku }
@@ -63,13 +64,6 @@ pub fn Catalog.has_label(self, key: Key) -> Bool {
     or @products.any((_, listed) => listed.values.has(key))
 }
 
-// Whether a field has both a number rule and a remembered match from a number, which would replace
-// that number wherever it's entered. A rule that's held back counts, since a move can revive it.
-pub fn Catalog.matches_numbers(self, key: Key) -> Bool {
-  not @vocabulary.number_matches(key).is_empty()
-    and @tree.rules_for(key).any(rule => rule.allowed is :numbers(_))
-}
-
 // Every category's fields, worked out once for a pass over many products.
 pub type Schema = Map<CategoryId, Fields>
 
@@ -120,13 +114,12 @@ pub fn Catalog.rename_category(edit self, id: CategoryId, name: Str) { @tree.ren
 pub fn Catalog.attach(edit self, id: CategoryId, own: Field) {
   claim identical(@products, old @products)
 
-  key = key_of(own.name)
   @vocabulary.check(own)
 
-  // An older save may have both already.
-  had_both = @matches_numbers(key)
+  // The guard needs the rules as they were, but a reason of the tree's is the one to give first.
+  guard_refusal = number_guard.refusal_of_rule(self, own)
   @tree.attach(id, own)
-  if @matches_numbers(key) and not had_both { fail @vocabulary.refusal_of_numbers([own.name]) }
+  if guard_refusal is some(refusal) { fail refusal }
 }
 
 pub fn Catalog.detach(edit self, id: CategoryId, key: Key) { @tree.detach(id, key) }

@@ -7,6 +7,7 @@ import ./entry
 import ./field { Field, Key, key_of, known_key }
 import ./matching { Match }
 import ./merger { merged }
+import ./number_guard
 import ./paste
 import ./product { Sku, Value }
 import ./renaming { Renaming }
@@ -138,7 +139,8 @@ pub fn carried_out(before: Catalog, change: Change) -> Catalog {
   }
 
   claim if succeeds and change is :match_value(wanted) {
-    matching.is_matching_of(result, before, wanted) and not wanted.replaces_a_number(before.tree)
+    matching.is_matching_of(result, before, wanted)
+      and not number_guard.forbids(wanted, before.tree)
   }
 
   claim if succeeds and change is :allow_value(sku, key) {

@@ -2,6 +2,7 @@
 import unicode
 import ./catalog { Catalog }
 import ./field { Fields, Key, key_of, known_key }
+import ./number_guard
 import ./product { Product, Sku }
 import ./refusal { Refusal }
 import ./synonyms { Synonyms }
@@ -15,32 +16,17 @@ pub fn Match.spellings(self) -> Synonyms { synonyms.just(unicode.trim(@from), un
 
 pub fn carry_out(edit shop: Catalog, wanted: Match) {
   claim if succeeds { is_matching_of(shop, old shop, wanted) }
-  claim if succeeds { not wanted.replaces_a_number(old shop.tree) }
+  claim if succeeds { not number_guard.forbids(wanted, old shop.tree) }
 
   (key, from, to) = (key_of(wanted.label), unicode.trim(wanted.from), unicode.trim(wanted.to))
   if not shop.tree.rules_for(key).any(rule => rule.can_match()) { fail Refusal.gone }
   if from.is_empty() or to.is_empty() { fail Refusal.blank_value }
-  numeric = number_categories(shop.tree, key)
-  if Quantity.read(from) is not none and not numeric.is_empty() {
-    fail Refusal.matches_number(wanted.label, from, numeric)
-  }
+  if number_guard.refusal_of_match(shop, wanted) is some(refusal) { fail refusal }
 
   shop.vocabulary.match_value(key, from, to)
   spellings = wanted.spellings()
   respell_rules(edit shop, key, spellings)
   respell_values(edit shop, key, spellings)
-}
-
-// It's from a value that reads as a number, and some category's rule for the field is a number.
-pub spec fn Match.replaces_a_number(self, tree: Taxonomy) -> Bool {
-  known_key(@label) is some(key)
-    and Quantity.read(unicode.trim(@from)) returns _
-    and Quantity.read(unicode.trim(@from)) is not none
-    and has_number_rule(tree, key)
-}
-
-spec fn has_number_rule(tree: Taxonomy, key: Key) -> Bool {
-  any _, category in tree.categories { category.fields.get(key)?.allowed is some(:numbers(_)) }
 }
 
 // That field's rules and values have the one value respelled, and nothing else differs.
@@ -128,16 +114,6 @@ fn respell_values(edit shop: Catalog, key: Key, spellings: Synonyms) {
     if listed.values.get(key) is some(value) { listed.values[key] = value.respelled(spellings) }
     shop.put(sku, listed)
   }
-}
-
-// The names of the categories whose own rule for a field is a number. One that's held back counts,
-// since a move can bring it into force again.
-fn number_categories(tree: Taxonomy, key: Key) -> List<Text> {
-  claim result.is_empty() != has_number_rule(tree, key)
-
-  numeric = tree.categories.keys()
-    .filter(id => tree.categories[id].fields.get(key)?.allowed is some(:numbers(_)))
-  numeric.map(id => tree.categories[id].name)
 }
 
 // Each value that the field's lists or products have, in order of the alphabet.

@@ -51,7 +51,9 @@ test "a number that got a unit while it was away returns as its match" {
   stock(edit shop, "eve", lamps, [("Size", "40")])
   shop =
     changed(changed(shop, :move_products(["eve"], garden)), :attach(garden, number("Size", :inch)))
-  expect matched(shop, "Size", "40", "Large") fails Refusal.matches_number(_, _, _)
+  expect matched(shop, "Size", "40", "Large") fails Refusal.would_replace_number(
+    :new_match(_, _, _)
+  )
   shop = matched(changed(shop, :detach(garden, "size")), "Size", "40", "Large")
   shop = changed(changed(shop, :forget_value("size", "40")), :attach(garden, number("Size", :inch)))
   expect shop.products["eve"].shown("size", shop.tree.fields(garden)) == "40 in"
@@ -75,7 +77,9 @@ test "a number's rule counts while a parent's list holds it back" {
   shop.attach(lamps, number("Size", :plain))
   shop.attach(garden, choice("Size", ["S", "M"]))
   shop = changed(shop, :move(lamps, garden))
-  expect matched(shop, "Size", "40", "M") fails Refusal.matches_number(_, _, ["Lamps"])
+  expect matched(shop, "Size", "40", "M") fails Refusal.would_replace_number(:new_match(_, _, [
+    "Lamps",
+  ]))
 }
 
 fn joined(shop: Catalog, from: Text, to: Text) -> Catalog {
@@ -109,7 +113,7 @@ test "an older save opens and can be changed, but no other field may join the on
     :rename_field(Renaming { from: "Size", to: "Fit" }),
   )
   expect changed(shop, step) succeeds
-  expect joined(shop, "Width", "Size") fails Refusal.remembers_numbers(_)
+  expect joined(shop, "Width", "Size") fails Refusal.would_replace_number(:remembered(_))
 }
 
 test "a refusal names each match from a number, and forgetting those is enough" {
@@ -125,10 +129,10 @@ test "a refusal names each match from a number, and forgetting those is enough" 
   shop = changed(changed(shop, :detach(indoor, "room")), :remove_products(["arc", "bud"]))
   expect change.objection(shop, :attach(root, number("Room", :plain)))
     == "A remembered match would replace a number: 5 w → Hall in Room; 1,5 → Study in Room. Forgetting those matches on the Fields tab lets you go on."
-  expect joined(shop, "Width", "Room") fails Refusal.remembers_numbers([_, _])
+  expect joined(shop, "Width", "Room") fails Refusal.would_replace_number(:remembered([_, _]))
 
   shop = joined(shop, "Bulb", "Room")
-  expect joined(shop, "Room", "Width") fails Refusal.remembers_numbers([_, _])
+  expect joined(shop, "Room", "Width") fails Refusal.would_replace_number(:remembered([_, _]))
   for value in ["5 W", "1,5"] { shop = changed(shop, :forget_value("room", value)) }
   expect joined(shop, "Room", "Width").vocabulary.old_values_of("width").size == 1
 }
@@ -141,7 +145,7 @@ test "a join that drops the only number rule is refused just if a match would re
   stock(edit shop, "eve", lamps, [("Size", size)])
   shop = matched(shop, "Fit", "40", "M")
   if size == "40" {
-    expect joined(shop, "Size", "Fit") fails Refusal.remembers_numbers([("Fit", _)])
+    expect joined(shop, "Size", "Fit") fails Refusal.would_replace_number(:remembered([("Fit", _)]))
   } else {
     expect joined(shop, "Size", "Fit").products["eve"].values["fit"].text == "41"
   }

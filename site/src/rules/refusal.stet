@@ -1,4 +1,5 @@
 import ./field { Field, Widening }
+import ./number_guard { Threat }
 import ./synonyms { Synonym }
 
 // Why a change to the catalog can't be made.
@@ -15,8 +16,7 @@ pub type Refusal =
   | unfit_field_name(problem: Text)
   | old_name(Synonym)
   | old_value(Synonym)
-  | matches_number(label: Text, value: Text, categories: List<Text>)
-  | remembers_numbers(matches: List<(Text, Synonym)>)
+  | would_replace_number(Threat)
   | not_allowed(product: Text, label: Text, problem: Text)
   | widens(Widening, inherited: Field)
 
@@ -37,12 +37,7 @@ pub fn Refusal.message(self) -> Text {
     :old_name(it) =>
       "“{it.was}” is an old name of {it.now}. To use it again, forget it on the Fields tab."
     :old_value(it) => "“{it.was}” is an old value that means {it.now}. To use it again, forget it on the Fields tab."
-    :matches_number(label, value, categories) => "{label} is a number in {categories.join(", ")}, so “{value}” can't be matched to another value."
-    :remembers_numbers(matches) => {
-      named = matches.map(((label, it)) => "{it.was} → {it.now} in {label}").join("; ")
-      those = if matches.size == 1 { "that match" } else { "those matches" }
-      "A remembered match would replace a number: {named}. Forgetting {those} on the Fields tab lets you go on."
-    }
+    :would_replace_number(threat) => threat.message()
     :not_allowed(product, label, problem) => "{label} of {product}: {problem}."
     :widens(widening, inherited) => explain(widening, inherited)
   }

@@ -3,6 +3,7 @@ import unicode
 import ./catalog { Catalog, Schema }
 import ./field { Field, Fields, Key, key_of, known_key }
 import ./field_form
+import ./number_guard
 import ./product { Product, Sku, Value }
 import ./refusal { Refusal }
 import ./synonyms { Synonyms }
@@ -36,9 +37,14 @@ pub fn rename(edit shop: Catalog, wanted: Renaming) {
   (old_key, new_key, new_name) = (key_of(wanted.from), key_of(wanted.to), unicode.trim(wanted.to))
   if not shop.has_label(old_key) { fail Refusal.gone }
   if field_form.name_problem(new_name) is some(problem) { fail Refusal.unfit_field_name(problem) }
-  is_join = wanted.is_join_in(shop)
-  old_words = copy shop.vocabulary
-  shop.vocabulary.rename(wanted.from, new_name)
+  words = shop.vocabulary.renamed(wanted.from, new_name)
+  (is_join, old_schema) = (wanted.is_join_in(shop), shop.schema())
+  spellings = if is_join { words.old_values_of(new_key) } else { Synonyms() }
+  if is_join
+      and number_guard.refusal_of_join(shop, old_schema, wanted, spellings) is some(refusal) {
+    fail refusal
+  }
+
   job = Job {
     old_key,
     new_key,
@@ -46,30 +52,17 @@ pub fn rename(edit shop: Catalog, wanted: Renaming) {
     new_name,
     is_join,
     old_name_wins: wanted.old_name_wins,
-    spellings: if is_join { shop.vocabulary.old_values_of(new_key) } else { Map() },
+    spellings,
   }
 
-  old_schema = shop.schema()
+  shop.vocabulary = words
   job.rename_rules(edit shop)
-  if is_join and (shop.matches_numbers(new_key) or job.replaces_a_number(shop, old_schema)) {
-    fail old_words.refusal_of_numbers([wanted.from, new_name])
-  }
-
   job.rename_values(edit shop, old_schema)
 }
 
-// Where a category has both fields, a number's rule may give way just as a match reaches its
-// values.
-fn Job.replaces_a_number(self, shop: Catalog, old_schema: Schema) -> Bool {
-  matches = shop.vocabulary.number_matches(@new_key)
-  shop.products.any(
-    (_, listed) => [@old_key, @new_key].any(
-      key => old_schema[listed.category].get(key) is some(applied)
-        and applied.allowed is :numbers(_)
-        and listed.values.get(key) is some(value)
-        and matches.has(key_of(value.text_for(applied)))
-    )
-  )
+// Of a category's own rules for the two names, the one whose kind it keeps.
+pub fn leading_rule(own: Fields, old_key: Key, new_key: Key) -> read Field? {
+  own.get(if own.has(new_key) { new_key } else { old_key })
 }
 
 fn Job.rename_rules(self, edit shop: Catalog) {
@@ -105,7 +98,7 @@ fn Job.rename_values(self, edit shop: Catalog, old_schema: Schema) {
 fn Job.fields(self, own: Fields) -> Fields {
   claim @is_done_in(result, own)
 
-  first = own.get(@new_key) else own.get(@old_key) else return own
+  first = leading_rule(own, @old_key, @new_key) else return own
   has_both = @new_key != @old_key and own.has(@new_key) and own.has(@old_key)
   rule = if has_both { first.joined_by(own[@old_key]) } else { first }
   @rekeyed(own, Field { ..rule.respelled(@spellings), name: @new_name })

@@ -349,7 +349,7 @@ fn expect_return(shop: Catalog, step: Step, key: Text) {
   away = changed(shop, :move(id, id_of(step.there, shop))) catch _ { return }
 
   // The move may put a value under a number's rule, where a join may not match it.
-  reworded = changed(away, wanted) catch :remembers_numbers(_) { return }
+  reworded = changed(away, wanted) catch :would_replace_number(:remembered(_)) { return }
   (stayed, returned) = (changed(shop, wanted), changed(reworded, :move(id, home)))
   for sku, was in shop.products {
     (old_fields, fields) = (shop.tree.fields(was.category), stayed.tree.fields(was.category))

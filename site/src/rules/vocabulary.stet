@@ -3,7 +3,6 @@ import json { Json }
 import ./field { Field, Key, key_of }
 import ./refusal { Refusal }
 import ./synonyms { Synonym, Synonyms }
-import ./units { Quantity }
 
 // `values` goes by the key of the field's current name.
 pub data Vocabulary { names: Synonyms = Map(), values: Map<Key, Synonyms> = Map() }
@@ -14,18 +13,6 @@ pub fn Vocabulary.old_names_of(self, key: Key) -> List<Synonym> {
 }
 
 pub fn Vocabulary.old_values_of(self, key: Key) -> Synonyms { @values.get(key) else Map() }
-
-// A field's matches from values that read as numbers.
-pub fn Vocabulary.number_matches(self, key: Key) -> Synonyms {
-  @old_values_of(key).filter((_, it) => Quantity.read(it.was) is not none)
-}
-
-// Names the matches that have to be forgotten before these fields can be numbers.
-pub fn Vocabulary.refusal_of_numbers(self, labels: [Text]) -> Refusal {
-  :remembers_numbers(
-    labels.flat_map(label => @number_matches(key_of(label)).map((_, it) => (label, it)))
-  )
-}
 
 // What a pasted or typed value becomes.
 pub fn Vocabulary.current_value(self, key: Key, text: Str) -> Text {
@@ -52,17 +39,17 @@ pub fn Vocabulary.check_value(self, key: Key, choice: Str) {
 }
 
 // Only the field that had an old name may go back to it.
-pub fn Vocabulary.rename(edit self, from: Text, to: Text) {
+pub fn Vocabulary.renamed(self, from: Text, to: Text) -> Vocabulary {
   (old_key, new_key) = (key_of(from), key_of(to))
   if old_key != new_key and @names.get(new_key) is some(it) and key_of(it.now) != old_key {
     fail Refusal.old_name(it)
   }
 
-  @names = synonyms.added(@names, from, to)
-  if old_key == new_key { return }
-  both = synonyms.pooled(@old_values_of(new_key), @old_values_of(old_key))
-  @set_values(old_key, Map())
-  @set_values(new_key, both)
+  var words = Vocabulary { ..self, names: synonyms.added(@names, from, to) }
+  if old_key == new_key { return words }
+  words.set_values(old_key, Map())
+  words.set_values(new_key, synonyms.pooled(@old_values_of(new_key), @old_values_of(old_key)))
+  words
 }
 
 // Neither may be an old value, unless this is going back to one.
