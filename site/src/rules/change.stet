@@ -13,6 +13,7 @@ import ./product { Sku, Value }
 import ./renaming { Renaming }
 import ./sheet
 import ./taxonomy { CategoryId }
+import ./units
 
 // A new subcategory, which narrows one field and takes some of its parent's products.
 pub data Part { name: Text, narrowed: Field, skus: List<Sku> }
@@ -228,11 +229,11 @@ pub spec fn part_with(sku: Sku, parts: [Part]) -> Part? {
 fn attach(edit shop: Catalog, id: CategoryId, own: Field) {
   claim if succeeds { is_measuring_of(shop, old shop, id, own) }
 
-  sets_unit = shop.tree.would_set_unit(id, own)
+  key = key_of(own.name)
+  sets_unit = shop.tree.would_set_unit(id, key, own.unit())
   shop.attach(id, own)
   if not sets_unit { return }
 
-  key = key_of(own.name)
   spec attached = shop.tree
   skus = shop.skus_within(id)
   for at, sku in skus {
@@ -264,8 +265,8 @@ pub spec fn is_measuring_of(after: Catalog, before: Catalog, id: CategoryId, own
               and now.keeps_value_of(was, key)
               and was.values.get(key) is some(bare)
               and (bare.unused is none or now.values.get(key)?.bare == bare.bare)
-              and product.with_unit(bare.text, own) returns _
-              and now.values.get(key)?.text == product.with_unit(bare.text, own))
+              and units.with_unit(bare.text, own.unit()) returns _
+              and now.values.get(key)?.text == units.with_unit(bare.text, own.unit()))
         }
     }
 }

@@ -25,9 +25,9 @@ pub Field is Json
 
 pub type Fields = Map<Key, Field>
 
-// It's none for a plain number, as it is for a text or a list.
-pub fn Field.unit(self) -> Unit? {
-  if @allowed is :numbers(range) and range.unit != :plain { range.unit } else { none }
+// A text or a list has no unit, just as a plain number hasn't.
+pub fn Field.unit(self) -> Unit {
+  if @allowed is :numbers(range) { range.unit } else { :plain }
 }
 
 // It's empty unless the field is a list.

@@ -1,8 +1,6 @@
 // A field as it's being typed, and a first guess at one from the values that products have.
 import unicode
-import ./builders
 import ./field { Allowed, Field, Range, key_of }
-import ./product
 import ./sheet
 import ./units { Quantity, Unit }
 
@@ -98,7 +96,7 @@ fn FieldForm.range(self) -> Range {
 
 fn FieldForm.limit(self, typed: Str) -> Quantity? {
   if typed.is_blank() { return none }
-  text = product.with_unit(typed.trim(), builders.number(@name, @unit))
+  text = units.with_unit(typed.trim(), @unit)
   if Quantity.read(text) is some(limit) and limit.unit.dimension == @unit.dimension { return limit }
   fail Unfinished {
     message: "The limit “{typed}” can't be read as {Range { unit: @unit }.text()}.",

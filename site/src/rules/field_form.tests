@@ -1,4 +1,5 @@
 import ./builders { choice, number }
+import ./product
 
 test "a field is guessed from its values" {
   expect FieldForm.guess("Weight", ["2", "3", "1 lb", "2 kg", "5kg", "n/a"]).field()

@@ -275,7 +275,7 @@ fn disagreements(row: Row, fields: Fields) -> List<Text> {
 }
 
 fn in_field_unit(value: Value, fields: Fields) -> Text {
-  product.with_unit(value.text, fields.get(key_of(value.label)) else return value.text)
+  units.with_unit(value.text, fields.get(key_of(value.label))?.unit() else :plain)
 }
 
 // Whether a bare number is one that the product has already. An old sheet's 40 meant 40 cm, and
@@ -303,7 +303,7 @@ fn unit_warning(listed: Product, cell: Value, fields: Fields) -> Text? {
 
   :numbers(range) = applied.allowed else return none
   if Quantity.read(kept.text)?.unit == range.unit { return none }
-  example = product.shown_in(product.with_unit(cell.text, applied), range.unit)
+  example = product.shown_in(units.with_unit(cell.text, range.unit), range.unit)
   stays = "{listed.name}'s {applied.name} stays {kept.text_for(applied)}."
   if range.unit != :plain {
     return "{stays} Giving a unit, as in {example}, replaces it."

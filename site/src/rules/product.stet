@@ -36,7 +36,7 @@ pub fn Value.measured_in(self, applied: Field) -> Value {
   claim @unused is none or result.bare == @bare
 
   if @bare is not none { return self }
-  text = with_unit(@text, applied)
+  text = units.with_unit(@text, applied.unit())
   if text == @text { return self }
   Value { label: @label, text, bare: if @unused is none { @text } else { none } }
 }
@@ -75,8 +75,8 @@ pub spec fn Value.stands_for(self, was: Value) -> Bool {
 }
 
 pub spec fn is_measured(text: Text, bare: Text) -> Bool {
-  any applied: Field {
-    with_unit(bare, applied) returns _ and with_unit(bare, applied) == text
+  any unit: Unit {
+    units.with_unit(bare, unit) returns _ and units.with_unit(bare, unit) == text
   }
 }
 
@@ -158,7 +158,7 @@ pub fn Product.shown(self, key: Key, fields: Fields) -> Text? {
 
   // Digits may be a code, so a field that has no unit or spelling to give them leaves them alone.
   claim if result is some(told)
-      and fields[key].unit() is none
+      and fields[key].unit() == :plain
       and fields[key].allowed is not :choices(_) {
     entered = @values[key].text_for(fields[key])
     told == entered or not entered.bytes.all(byte => byte.is_digit())
@@ -215,7 +215,7 @@ pub fn Product.enter(edit self, label: Str, typed: Str, fields: Fields) {
   }
 
   // A conversion may be rounded, so entering it again mustn't replace the exact original.
-  full = with_unit(text, applied)
+  full = units.with_unit(text, applied.unit())
   if @shown(key, fields) == full { return }
 
   @values[key] = if @values.get(key) is some(kept) and kept.text == text and kept.bare is none {
@@ -225,17 +225,6 @@ pub fn Product.enter(edit self, label: Str, typed: Str, fields: Fields) {
   }
 
   @values[key].note_use(applied)
-}
-
-// Writes the field's unit after a bare number. Otherwise a move could turn 120 cm into 120 mm.
-pub fn with_unit(text: Str, applied: Field) -> Text {
-  if applied.unit() is some(unit) and Quantity.read(text) is some(bare) and bare.unit == :plain {
-    // Rounding is for a number field to do, so the text keeps all its places.
-    if not units.is_exact(text) { return "{text} {unit.symbol}" }
-    return Quantity { amount: bare.amount, unit }.text()
-  }
-
-  text
 }
 
 // Says why a field that applies doesn't allow the product's value, as in "2 m is more than 90 cm".

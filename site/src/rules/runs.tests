@@ -333,7 +333,7 @@ fn expect_nothing_lost(before: Catalog, after: Catalog, key: Text) {
     applied = after.tree.fields(was.category).get(key) else Field { name: key }
     for _, earlier in was.values {
       matched = after.vocabulary.current_value(key, earlier.text)
-      forms = [earlier.text, matched, product.with_unit(matched, applied)]
+      forms = [earlier.text, matched, units.with_unit(matched, applied.unit())]
       expect after.products[sku].values.any(
         (_, now) => forms.any(it => product.is_same(it, now.text))
       )

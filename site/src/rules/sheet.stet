@@ -1,7 +1,6 @@
 // Reads the rows that someone copied from a spreadsheet, or a CSV file.
 import csv
 import unicode
-import ./builders
 import ./field { Key, key_of }
 import ./product { Value }
 import ./synonyms
@@ -222,9 +221,7 @@ fn Layout.row(
 
 // The heading isn't kept, so even figures that aren't one number, such as 10-12, take its unit.
 fn Column.measured(self, cell: Str) -> Text {
-  if Quantity.read(cell) is not none {
-    return product.with_unit(cell, builders.number(@label, @unit))
-  }
+  if Quantity.read(cell) is not none { return units.with_unit(cell, @unit) }
 
   is_figures = cell.chars.any(it => it.is_digit())
     and cell.chars.all(it => it.is_digit() or " .,+-–/x×".contains("{it}"))

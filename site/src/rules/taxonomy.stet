@@ -3,6 +3,7 @@ import json { Json }
 import unicode
 import ./field { Field, Fields, Key, key_of, known_key }
 import ./refusal { Refusal }
+import ./units { Unit }
 
 pub type CategoryId = Int
 
@@ -139,9 +140,9 @@ pub fn Taxonomy.rules_for(self, key: Key) -> List<Field> {
   @categories.filter_map((_, category) => category.fields.get(key))
 }
 
-// Whether attaching `own` would give the category's field a unit, or a different one.
-pub fn Taxonomy.would_set_unit(self, id: CategoryId, own: Field) -> Bool {
-  own.unit() is some(unit) and @categories.get(id)?.fields.get(key_of(own.name))?.unit() != unit
+// Whether a rule in this unit would give the category's own field a unit, or a different one.
+pub fn Taxonomy.would_set_unit(self, id: CategoryId, key: Key, unit: Unit) -> Bool {
+  unit != :plain and @categories.get(id)?.fields.get(key)?.unit() != unit
 }
 
 // The fields that apply in `id`, and not in `other`.

@@ -72,8 +72,19 @@ fn rounded(number: Str) -> Amount? {
 }
 
 // Whether a bare number is read with no rounding.
-pub fn is_exact(number: Str) -> Bool {
+fn is_exact(number: Str) -> Bool {
   Amount.read(unicode.trim(number).replace(",", ".")) is not none
+}
+
+// Writes a unit after a number that has none, and leaves any other text as it is.
+pub fn with_unit(text: Str, unit: Unit) -> Text {
+  if unit != :plain and Quantity.read(text) is some(bare) and bare.unit == :plain {
+    // Rounding is for a number field to do, so the text keeps all its places.
+    if not is_exact(text) { return "{text} {unit.symbol}" }
+    return Quantity { amount: bare.amount, unit }.text()
+  }
+
+  text
 }
 
 pub fn is_digits(text: Str) -> Bool { text.bytes.all(byte => byte.is_digit()) }

@@ -1,7 +1,6 @@
 // The dialogs for attaching, narrowing and removing a field.
 import widgets/combobox
 import ../dialogs
-import ../rules/builders
 import ../rules/field { Field, Key, is_listed, key_of }
 import ../rules/field_form { FieldForm, Kind }
 import ../rules/impact { Forecast }
@@ -18,7 +17,7 @@ pub view FieldDialog(id: CategoryId, start: FieldForm, is_new: Bool) {
   live field_key = key_of(@form.name)
   live inherited = workspace.tree.inherited_field(id, @field_key)
   live own = workspace.tree.categories[id].fields.get(@field_key)
-  live sets_unit = workspace.tree.would_set_unit(id, builders.number(@form.name, @form.unit))
+  live sets_unit = workspace.tree.would_set_unit(id, @field_key, @form.unit)
   live is_untouched = if is_new { @form.name.is_blank() } else { @form == start }
 
   // Saving an untouched form mustn't copy the parent's rule, or replace one that's held back.

@@ -3,7 +3,7 @@ import extra/data_table { DataTable, column }
 import ../dialogs
 import ../rules/audit { Entry }
 import ../rules/field { Field }
-import ../rules/product
+import ../rules/units
 import ../workspace
 import ./product_editor { ProductLink }
 import ./value_input { ValueInput }
@@ -75,7 +75,7 @@ view Filler(gaps: List<Entry>, label: Str) {
 
   fn fill(applied: Field) {
     // The products' categories may have different units, and the one that's shown is the one meant.
-    text = product.with_unit(@typed.trim(), applied)
+    text = units.with_unit(@typed.trim(), applied.unit())
     news = "Filled {gaps.size.with_noun("gap", "gaps")} in {applied.name}."
     if workspace.apply(:enter(gaps.map(gap => gap.sku), applied.name, text), news) { @typed = "" }
   }
