@@ -2,8 +2,9 @@
 import fields
 import ./catalog { Catalog }
 import ./field { Key }
-import ./product { Sku, Value }
+import ./product { Sku }
 import ./taxonomy { CategoryId }
+import ./value { Value }
 
 part lemmas/audit
 

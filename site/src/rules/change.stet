@@ -9,11 +9,12 @@ import ./matching { Match }
 import ./merger { merged }
 import ./number_guard
 import ./paste
-import ./product { Sku, Value }
+import ./product { Sku }
 import ./renaming { Renaming }
 import ./sheet
 import ./taxonomy { CategoryId }
 import ./units
+import ./value { Value }
 
 // A new subcategory, which narrows one field and takes some of its parent's products.
 pub data Part { name: Text, narrowed: Field, skus: List<Sku> }

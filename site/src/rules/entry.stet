@@ -2,8 +2,9 @@
 import unicode
 import ./catalog { Catalog }
 import ./field { Key, key_of, known_key }
-import ./product { Sku, Value }
+import ./product { Sku }
 import ./refusal { Refusal }
+import ./value { Value }
 
 pub fn fill(edit shop: Catalog, skus: [Sku], label: Text, typed: Text) {
   claim is_filling_of(shop, old shop, skus, label)

@@ -1,5 +1,6 @@
 import ./change { changed }
 import ./small_shop
+import ./value { Value }
 
 fn values(shop: Catalog, sku: Sku) -> Text {
   shop.products[sku].values.map((_, it) => it.text).join(", ")

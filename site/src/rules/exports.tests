@@ -1,12 +1,12 @@
 import json
 import ./builders { number }
 import ./change { Change, changed }
-import ./product { Value }
 import ./renaming { Renaming }
 import ./sample
 import ./small_shop { garden, lamps }
 import ./taxonomy { root }
 import ./units
+import ./value { Value }
 
 fn cells(text: Str) -> List<Text> { csv.rows(text, ',').map(row => row.join("|")) }
 

@@ -2,10 +2,11 @@
 import ./catalog { Catalog, Schema }
 import ./field { Fields, Key, has_same_key, key_of, known_key }
 import ./numbering
-import ./product { Product, Sku, Value }
+import ./product { Product, Sku }
 import ./sheet { Row }
 import ./taxonomy { CategoryId, Taxonomy, root }
 import ./units { Quantity }
+import ./value { Value, is_same }
 
 part lemmas/paste
 
@@ -269,7 +270,7 @@ fn disagreements(row: Row, fields: Fields) -> List<Text> {
   row.outvoted.filter_map(loser => {
     winner = try row.values.first_where(it => key_of(it.label) == key_of(loser.label))
     (won, lost) = (in_field_unit(winner, fields), in_field_unit(loser, fields))
-    if product.is_same(won, lost) { return none }
+    if is_same(won, lost) { return none }
     "Row {row.number} has different values for {winner.label}, and {won} wins over {lost}."
   })
 }
@@ -284,12 +285,7 @@ fn in_field_unit(value: Value, fields: Fields) -> Text {
 fn repeats_amount(listed: Product, value: Value, fields: Fields) -> Bool {
   key = key_of(value.label)
   if fields.get(key)?.allowed is some(:any_text | :choices(_)) { return false }
-  bare = Quantity.read(value.text) else return false
-  kept = listed.values.get(key) else return false
-  bare.unit == :plain
-    and Quantity.read(kept.text) is some(known)
-    and known.unit != :plain
-    and known.amount == bare.amount
+  listed.values.get(key) is some(kept) and kept.is_repeated_bare_by(value.text)
 }
 
 // If the value that stays isn't in its field's unit, repeating it may have been a correction.

@@ -4,81 +4,11 @@
 import json { Json }
 import unicode
 import ./field { Field, Fields, Key, key_of, known_key }
-import ./synonyms { Synonyms }
 import ./taxonomy { CategoryId }
 import ./units { Quantity, Unit }
+import ./value { Value }
 
 pub type Sku = Text
-
-// Marks a bare number that has never been in use. A Bool would take up room in every saved value.
-pub data Unused {}
-
-// `label` names the value while no field does. If a number was in use before it got its unit,
-// `bare` is how it stood until then.
-pub data Value { label: Text, text: Text, bare: Text? = none, unused: Unused? = none }
-
-fn Value.entered(label: Str, text: Str) -> Value {
-  is_bare = Quantity.read(text)?.unit == Unit.plain
-  Value { label, text, unused: if is_bare { Unused {} } else { none } }
-}
-
-// A field that allows the bare number gets that, so a unit that was given while the product was
-// elsewhere doesn't stop a value from returning.
-pub fn Value.text_for(self, applied: Field) -> Str {
-  if @bare is some(bare) and applied.allowed.admits(bare) { bare } else { @text }
-}
-
-// Says that a bare number was measured in the field's unit.
-pub fn Value.measured_in(self, applied: Field) -> Value {
-  claim result.stands_for(self)
-
-  // A number that was never in use can't be had without its unit again.
-  claim @unused is none or result.bare == @bare
-
-  if @bare is not none { return self }
-  text = units.with_unit(@text, applied.unit())
-  if text == @text { return self }
-  Value { label: @label, text, bare: if @unused is none { @text } else { none } }
-}
-
-// Its bare form is respelled too, since that's the one that a list would take back.
-pub fn Value.respelled(self, spellings: Synonyms) -> Value {
-  Value {
-    ..self,
-    text: synonyms.current(spellings, @text),
-    bare: @bare.map(bare => synonyms.current(spellings, bare)),
-  }
-}
-
-// Whether two values say the same thing, ignoring case or as exact quantities.
-pub fn is_same(one: Str, other: Str) -> Bool {
-  key_of(one) == key_of(other) or units.are_equal(one, other)
-}
-
-fn Value.note_use(edit self, applied: Field) {
-  if @unused is not none and applied.allowed.admits(@text_for(applied)) { @unused = none }
-}
-
-// It's the same value, though it may have been in use since.
-pub spec fn Value.is_still(self, was: Value) -> Bool {
-  self == was or self == Value { ..was, unused: none }
-}
-
-// It may also have been given a unit. Only an unused number can have lost its bare form then.
-pub spec fn Value.stands_for(self, was: Value) -> Bool {
-  @is_still(was)
-    or (@label == was.label
-      and was.bare is none
-      and @unused is none
-      and (@bare == was.text
-        or (was.unused is not none and is_measured(@bare else @text, was.text))))
-}
-
-pub spec fn is_measured(text: Text, bare: Text) -> Bool {
-  any unit: Unit {
-    units.with_unit(bare, unit) returns _ and units.with_unit(bare, unit) == text
-  }
-}
 
 pub data Product { name: Text, category: CategoryId, values: Map<Key, Value> = Map() }
 pub Product is Json
@@ -196,35 +126,19 @@ pub fn Product.enter(edit self, label: Str, typed: Str, fields: Fields) {
 
   claim unicode.trim(typed).is_empty() or @values.has(key_of(label))
 
-  key = key_of(label)
-  text = unicode.trim(typed)
+  (key, text) = (key_of(label), unicode.trim(typed))
   if text.is_empty() {
     if @uses(key, fields) { @values.retain((other, _) => other != key) }
-    return
-  }
-
-  applied = fields.get(key) else {
-    // A number that's entered again has still been in use.
-    @values[key] = if @values.get(key) is some(kept) and kept.text == text {
-      Value { label, text, unused: kept.unused }
-    } else {
-      Value.entered(label, text)
+  } else if fields.get(key) is some(applied) {
+    // A conversion may be rounded, so entering it again mustn't replace the exact original.
+    if @shown(key, fields) is some(shown) and shown == units.with_unit(text, applied.unit()) {
+      return
     }
 
-    return
-  }
-
-  // A conversion may be rounded, so entering it again mustn't replace the exact original.
-  full = units.with_unit(text, applied.unit())
-  if @shown(key, fields) == full { return }
-
-  @values[key] = if @values.get(key) is some(kept) and kept.text == text and kept.bare is none {
-    kept.measured_in(applied)
+    @values[key] = Value.entered_under(applied, label, text, @values.get(key))
   } else {
-    Value.entered(label, full)
+    @values[key] = Value.entered_with_no_field(label, text, @values.get(key))
   }
-
-  @values[key].note_use(applied)
 }
 
 // Says why a field that applies doesn't allow the product's value, as in "2 m is more than 90 cm".

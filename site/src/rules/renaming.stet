@@ -4,9 +4,10 @@ import ./catalog { Catalog, Schema }
 import ./field { Field, Fields, Key, key_of, known_key }
 import ./field_form
 import ./number_guard
-import ./product { Product, Sku, Value }
+import ./product { Product, Sku }
 import ./refusal { Refusal }
 import ./synonyms { Synonyms }
+import ./value { Value, is_measured, is_same }
 
 part lemmas/renaming
 
@@ -124,6 +125,7 @@ fn Job.product(self, listed: Product, had: Fields, applied: Fields, rules: [Fiel
 
   var values = @rekeyed(listed.values, kept)
   if loser is some(outvoted) { values[@old_key] = Value { ..outvoted, label: @old_name } }
+
   Product { ..listed, values }
 }
 
@@ -166,7 +168,7 @@ fn better_of(one: Value, other: Value, rules: [Field]) -> Value? {
     are_alike(kept.text, one.text) and are_alike(kept.text, other.text)
   }
 
-  if not product.is_same(one.text, other.text) { return none }
+  if not is_same(one.text, other.text) { return none }
 
   // A bare number has been in use if either of the two has.
   unused = if other.unused is none { none } else { one.unused }

@@ -4,6 +4,7 @@ import ./sheet
 import ./small_shop { garden, indoor, lamps }
 import ./taxonomy { CategoryId, root }
 import ./units
+import ./value { is_same }
 
 const desks = 1
 const rugs = 2
@@ -102,9 +103,9 @@ test "of two that differ, the loser stays under the old name" {
 }
 
 test "any two quantities can be compared" (one: Text, other: Text) {
-  expect product.is_same(one, other) == product.is_same(other, one)
+  expect is_same(one, other) == is_same(other, one)
   figure = each("5.", ".5", "-.5", "5,", "-5", "00.50", "1.2345678901234567890123")
-  expect product.is_same("{figure} m", "{figure}m") == (units.Quantity.read(figure) is not none)
+  expect is_same("{figure} m", "{figure}m") == (units.Quantity.read(figure) is not none)
 }
 
 test "a bare number gets the unit if it had no field, under whichever name" {

@@ -11,13 +11,14 @@ import ./impact { Fate, Impact }
 import ./matching { Match }
 import ./merger
 import ./plain_shop { Figure, Item, Label, Mark, Measure, Name, PlainShop, Refused, Shelf, Wish }
-import ./product { Product, Value }
+import ./product { Product }
 import ./relocation { Relocation }
 import ./renaming { Renaming }
 import ./rewording
 import ./sheet
 import ./taxonomy { CategoryId, root }
 import ./units { Unit }
+import ./value { Value, is_same }
 
 type Action =
   | add
@@ -334,9 +335,7 @@ fn expect_nothing_lost(before: Catalog, after: Catalog, key: Text) {
     for _, earlier in was.values {
       matched = after.vocabulary.current_value(key, earlier.text)
       forms = [earlier.text, matched, units.with_unit(matched, applied.unit())]
-      expect after.products[sku].values.any(
-        (_, now) => forms.any(it => product.is_same(it, now.text))
-      )
+      expect after.products[sku].values.any((_, now) => forms.any(it => is_same(it, now.text)))
     }
   }
 }

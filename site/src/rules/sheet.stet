@@ -2,9 +2,9 @@
 import csv
 import unicode
 import ./field { Key, key_of }
-import ./product { Value }
 import ./synonyms
 import ./units { Quantity, Unit }
+import ./value { Value }
 import ./vocabulary { Vocabulary }
 
 // The revised catalog has this column for people to read. It isn't a field.

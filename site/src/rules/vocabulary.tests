@@ -4,10 +4,10 @@ import ./catalog { Catalog }
 import ./change { changed }
 import ./matching { Match }
 import ./paste_plan { Plan }
-import ./product { Value }
 import ./renaming { Renaming }
 import ./small_shop { lamps }
 import ./taxonomy { root }
+import ./value { Value }
 
 fn renamed(shop: Catalog, names: [Text]) -> Catalog {
   var after = shop

@@ -1,7 +1,8 @@
 import ../dialogs
 import ../rules/change { Change }
 import ../rules/field { Key }
-import ../rules/product { Sku, Value }
+import ../rules/product { Sku }
+import ../rules/value { Value }
 import ../workspace
 import ./modal { Modal }
 import ./value_input { ValueInput }

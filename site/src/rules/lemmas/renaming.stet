@@ -119,12 +119,10 @@ spec fn says(kept: Text, text: Text) -> Bool {
   }
 }
 
-spec fn is_given_unit(full: Text, text: Text) -> Bool {
-  full == text or product.is_measured(full, text)
-}
+spec fn is_given_unit(full: Text, text: Text) -> Bool { full == text or is_measured(full, text) }
 
 spec fn are_alike(one: Text, other: Text) -> Bool {
   one == other
-    or (product.is_same(one, other) returns _ and product.is_same(one, other))
-    or (product.is_same(other, one) returns _ and product.is_same(other, one))
+    or (is_same(one, other) returns _ and is_same(one, other))
+    or (is_same(other, one) returns _ and is_same(other, one))
 }
