@@ -3,6 +3,7 @@ import ./field { Field, Fields, Key, key_of }
 import ./merger { Merger, merged }
 import ./number_guard
 import ./numbering
+import ./partial_schema { PartialSchema }
 import ./refusal { Refusal }
 import ./product { Product, Sku }
 import ./taxonomy { CategoryId, Taxonomy }
@@ -64,7 +65,8 @@ pub fn Catalog.has_label(self, key: Key) -> Bool {
     or @products.any((_, listed) => listed.values.has(key))
 }
 
-// Every category's fields, worked out once for a pass over many products.
+// Every category's fields, worked out once for a pass over many products. Where that's too slow,
+// there's `PartialSchema`.
 pub type Schema = Map<CategoryId, Fields>
 
 pub fn Catalog.schema(self) -> Schema {
@@ -75,32 +77,6 @@ pub fn Catalog.schema(self) -> Schema {
   var schema = Schema()
   for id, _ in @tree.categories { schema[id] = @tree.fields(id) }
   schema
-}
-
-// The part of it that the products need, which is small if they're few.
-pub fn Catalog.stocked_schema(self) -> Schema {
-  claim @is_stocked_schema(result)
-
-  var schema = Schema()
-  for _, listed in @products {
-    invariant every id, known in schema {
-      @tree.has(id) and @tree.fields(id) returns _ and identical(known, @tree.fields(id))
-    }
-
-    invariant every sku, done in @products { _rest.has(sku) or schema.has(done.category) }
-
-    if not schema.has(listed.category) { schema[listed.category] = @tree.fields(listed.category) }
-  }
-
-  schema
-}
-
-pub spec fn Catalog.is_stocked_schema(self, schema: Schema) -> Bool {
-  every _, listed in @products {
-    @tree.fields(listed.category) returns _
-      and schema.has(listed.category)
-      and identical(schema[listed.category], @tree.fields(listed.category))
-  }
 }
 
 pub fn Catalog.add_category(edit self, parent: CategoryId, name: Str) -> CategoryId {
@@ -195,13 +171,10 @@ pub fn Catalog.note_uses(edit self) {
   claim @is_noting_of(old self)
   claim @has_uses_noted()
 
-  var schema = Schema()
+  var schema = PartialSchema()
   for _, edit listed in @products {
     invariant @products.keys() == (old @products).keys()
-    invariant every id, known in schema {
-      @tree.has(id) and @tree.fields(id) returns _ and identical(known, @tree.fields(id))
-    }
-
+    invariant schema.is_true_of(@tree)
     invariant every sku, was in old @products {
       @products.get(sku) is some(now)
         and now.is_still(was)
@@ -209,8 +182,8 @@ pub fn Catalog.note_uses(edit self) {
     }
 
     if not listed.has_unused() { continue }
-    if not schema.has(listed.category) { schema[listed.category] = @tree.fields(listed.category) }
-    listed = listed.with_uses_noted(schema[listed.category])
+    schema.include(@tree, listed.category)
+    listed = listed.with_uses_noted(schema.fields(listed.category))
   }
 }
 

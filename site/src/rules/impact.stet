@@ -1,7 +1,8 @@
 // What a change would do, found by comparing the catalog before it with the one after.
-import ./catalog { Catalog, Schema }
+import ./catalog { Catalog }
 import ./change { Change, changed }
 import ./field { Field, Fields, Key }
+import ./partial_schema { PartialSchema }
 import ./product { Product, Sku }
 import ./taxonomy { Taxonomy }
 import ./units { Quantity }
@@ -45,13 +46,13 @@ pub fn forecast(shop: Catalog, change: Change) -> Forecast {
 }
 
 // A catalog that many changes are to be tried on, with its own fields worked out just once.
-pub type Baseline { pub readonly shop: Catalog, schema: Schema }
-  claim @shop.is_stocked_schema(@schema)
+pub type Baseline { pub readonly shop: Catalog, schema: PartialSchema }
+  claim @schema.covers(@shop)
 
 pub fn Baseline.new(shop: Catalog) -> Baseline {
   claim identical(result.shop, shop)
 
-  Baseline { shop, schema: shop.stocked_schema() }
+  Baseline { shop, schema: PartialSchema.stocked(shop) }
 }
 
 // It's none if the change would be refused.
@@ -63,17 +64,17 @@ pub fn Baseline.count_newly_incomplete(self, change: Change) -> Int? {
   }
 
   after = changed(@shop, change) catch _ { return none }
-  newly_incomplete(@shop, @schema, after, after.stocked_schema()).size
+  newly_incomplete(@shop, @schema, after, PartialSchema.stocked(after)).size
 }
 
 pub fn between(before: Catalog, after: Catalog) -> Impact {
   claim result.describes(before, after)
 
   earlier_curbs = curbs(before.tree)
-  (old_schema, schema) = (before.stocked_schema(), after.stocked_schema())
+  (old_schema, schema) = (PartialSchema.stocked(before), PartialSchema.stocked(after))
   harmed = newly_incomplete(before, old_schema, after, schema)
   Impact {
-    outcomes: outcomes(before, after),
+    outcomes: outcomes(before, old_schema, after, schema),
     newly_incomplete: harmed,
     new_gaps: Map.of(harmed, sku => (sku, gap_names(after.products[sku], schema))),
     newly_complete: newly_incomplete(after, schema, before, old_schema),
@@ -168,11 +169,11 @@ pub spec fn completeness(shop: Catalog, sku: Sku) -> Bool? {
 
 fn newly_incomplete(
   before: Catalog,
-  old_schema: Schema,
+  old_schema: PartialSchema,
   after: Catalog,
-  new_schema: Schema,
+  new_schema: PartialSchema,
 ) -> List<Sku> {
-  proved require before.is_stocked_schema(old_schema) and after.is_stocked_schema(new_schema)
+  proved require old_schema.covers(before) and new_schema.covers(after)
   claim result == casualties(before, after)
 
   skus = before.products.keys()
@@ -182,8 +183,8 @@ fn newly_incomplete(
 
     was = before.products[sku]
     is_harmed = after.products.get(sku) is some(now)
-      and was.is_complete(old_schema[was.category])
-      and not now.is_complete(new_schema[now.category])
+      and was.is_complete(old_schema.fields(was.category))
+      and not now.is_complete(new_schema.fields(now.category))
     prove is_harmed == loses_completeness(before, after, sku)
     if is_harmed { harmed.push(sku) }
   }
@@ -191,16 +192,21 @@ fn newly_incomplete(
   harmed
 }
 
-fn gap_names(listed: Product, schema: Schema) -> List<Text> {
-  fields = schema[listed.category]
+fn gap_names(listed: Product, schema: PartialSchema) -> List<Text> {
+  fields = schema.fields(listed.category)
   listed.gaps(fields).map(key => fields[key].name)
 }
 
 // Covers the products that move, and those whose fields change under them.
-fn outcomes(before: Catalog, after: Catalog) -> List<Outcome> {
+fn outcomes(
+  before: Catalog,
+  old_schema: PartialSchema,
+  after: Catalog,
+  new_schema: PartialSchema,
+) -> List<Outcome> {
+  proved require old_schema.covers(before) and new_schema.covers(after)
   claim are_outcomes(result, before, after)
 
-  (old_schema, new_schema) = (before.schema(), after.schema())
   var found = List<Outcome>()
   for sku, was in before.products {
     invariant every outcome in found {
@@ -213,7 +219,8 @@ fn outcomes(before: Catalog, after: Catalog) -> List<Outcome> {
     }
 
     now = after.products.get(sku) else continue
-    (old_fields, new_fields) = (old_schema[was.category], new_schema[now.category])
+    old_fields = old_schema.fields(was.category)
+    new_fields = new_schema.fields(now.category)
     prove identical(before.products.get(sku), some(was))
     prove before.tree.fields(was.category) returns _
       and identical(before.tree.fields(was.category), old_fields)

@@ -1,7 +1,8 @@
 // Brings a sheet's rows into the catalog.
-import ./catalog { Catalog, Schema }
+import ./catalog { Catalog }
 import ./field { Fields, Key, has_same_key, key_of, known_key }
 import ./numbering
+import ./partial_schema { PartialSchema }
 import ./product { Product, Sku }
 import ./sheet { Row }
 import ./taxonomy { CategoryId, Taxonomy, root }
@@ -213,7 +214,7 @@ fn Index.new_sku(edit self) -> Sku {
 type Shelves {
   known: Taxonomy,
   by_path: Map<List<Text>, CategoryId> = Map(),
-  schema: Schema = Map(),
+  schema: PartialSchema = PartialSchema(),
 }
 
 // Where a path puts a product that's in `current`.
@@ -246,7 +247,8 @@ fn Shelves.stock(
   if not row.name.is_empty() { listed.name = row.name }
   listed.category = category
 
-  fields = @schema.get_or_insert_by(listed.category, () => shop.tree.fields(listed.category))
+  @schema.include(shop.tree, category)
+  fields = @schema.fields(category)
   var warnings = disagreements(row, fields)
   spec placed = listed
   for value in row.values {
