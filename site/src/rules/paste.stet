@@ -1,8 +1,9 @@
 // Brings a sheet's rows into the catalog.
 import ./catalog { Catalog }
 import ./field { Fields, Key, has_same_key, key_of, known_key }
-import ./numbering
 import ./partial_schema { PartialSchema }
+import ./paste/finding { Index }
+import ./paste/skipping { Skip }
 import ./product { Product, Sku }
 import ./sheet { Row }
 import ./taxonomy { CategoryId, Taxonomy, root }
@@ -35,16 +36,17 @@ pub fn add_rows(edit shop: Catalog, rows: [Row], home: CategoryId) -> Report {
     invariant adds_nothing_too_deep(shop.tree, old shop.tree)
 
     spec so_far = shop
-    (known, category) = {
-      found = index.product_for(row, first_rows)
-      current = if found is some(it) { shop.products[it].category } else { home }
-      (found, shelves.category_for(edit shop, row.path, current))
-    } catch Skipped(skipped) {
-      report.skipped.push("Row {row.number} {skipped.reason}.")
+    found = index.find(row)
+    category = {
+      skipping.check(row, found, first_rows)
+      current = if found is :one(known) { shop.products[known].category } else { home }
+      shelves.category_for(edit shop, row.path, current)
+    } catch Skip(skip) {
+      report.skipped.push(skip.message(row))
       continue
     }
 
-    sku = known else index.enroll(row)
+    sku = if found is :one(known) { known } else { index.enroll(row) }
     first_rows[sku] = row.number
     if shop.products.has(sku) { report.updated.push(sku) } else { report.added.push(sku) }
     report.warnings.append(shelves.stock(edit shop, sku, row, category))
@@ -84,129 +86,6 @@ pub spec fn has_cell_for(row: Row, key: Key) -> Bool {
   opaque
 
   any value in row.values { known_key(value.label) == key }
-}
-
-data Skipped { reason: Text }
-
-// Finds the product that a row is about. `taken` has the SKUs that a new product mustn't be given.
-type Index {
-  by_sku: Map<Key, Sku> = Map(),
-  by_name: Map<Key, List<Sku>> = Map(),
-  taken: Set<Key>,
-  last_sku: Sku,
-}
-
-// It knows each of the catalog's products, and none by another's SKU or name.
-spec fn Index.covers(self, shop: Catalog) -> Bool {
-  @is_true_of(shop) and every sku, _ in shop.products { @knows(sku) }
-}
-
-spec fn Index.knows(self, sku: Sku) -> Bool {
-  known_key(sku) is some(key) and @by_sku.has(key) and @taken.has(key)
-}
-
-spec fn Index.is_true_of(self, shop: Catalog) -> Bool {
-  (every key, sku in @by_sku { known_key(sku) == key }) and every key, namesakes in @by_name {
-    every sku in namesakes {
-      if shop.products.get(sku) is some(listed) { known_key(listed.name) == key }
-    }
-  }
-}
-
-fn Index.new(shop: Catalog, rows: [Row]) -> Index {
-  claim result.covers(shop)
-
-  var index = Index {
-    taken: Set.of(rows.map(row => key_of(row.sku))),
-    last_sku: shop.highest_sku(),
-  }
-
-  for sku, listed in shop.products {
-    invariant index.is_true_of(shop)
-    invariant every done, _ in shop.products { _rest.has(done) or index.knows(done) }
-
-    index.add(sku, listed.name)
-  }
-
-  index
-}
-
-fn Index.add(edit self, sku: Sku, name: Str) {
-  claim @knows(sku) and every other: Sku {
-    if (old self).knows(other) { @knows(other) }
-  }
-
-  claim every shop: Catalog {
-    if (old self).is_true_of(shop) and (shop.products.get(sku)?.name else name) == name {
-      @is_true_of(shop)
-    }
-  }
-
-  @by_sku[key_of(sku)] = sku
-  @by_name.get_or_insert(key_of(name), []).push(sku)
-  @taken.add(key_of(sku))
-}
-
-// It's none if the row's product is new.
-fn Index.product_for(self, row: Row, first_rows: Map<Sku, Int>) -> Sku? {
-  claim every shop: Catalog {
-    if @covers(shop)
-        and succeeds
-        and result is some(sku)
-        and shop.products.get(sku) is some(listed) {
-      is_about(row, sku, listed)
-    }
-  }
-
-  claim if succeeds and result is none { row.sku.is_empty() or not @knows(row.sku) }
-
-  if not row.tall_cells.is_empty() {
-    cells = row.tall_cells.map(it => "its {it.text()}").join(" and ")
-    fail Skipped { reason: "is skipped, since {cells}. {sheet.quote_hint}" }
-  }
-
-  if row.has_stray_cells {
-    fail Skipped { reason: "has a cell with no heading above it" }
-  }
-
-  if @find(row) is some(known) {
-    first = first_rows.get(known) else return known
-    fail Skipped { reason: "is the same product as row {first}" }
-  }
-
-  if row.name.is_empty() { fail Skipped { reason: "has no name" } }
-  none
-}
-
-fn Index.enroll(edit self, row: Row) -> Sku {
-  claim every shop: Catalog {
-    if (old self).covers(shop) and (row.sku.is_empty() or not (old self).knows(row.sku)) {
-      @covers(shop) and not shop.products.has(result)
-    }
-  }
-
-  sku = if row.sku.is_empty() { @new_sku() } else { row.sku }
-  @add(sku, row.name)
-  sku
-}
-
-fn Index.find(self, row: Row) -> Sku? {
-  if not row.sku.is_empty() { return @by_sku.get(key_of(row.sku)) }
-  namesakes = try @by_name.get(key_of(row.name))
-  if namesakes.size > 1 {
-    fail Skipped { reason: "needs a SKU, since several products have its name" }
-  }
-
-  namesakes.first()
-}
-
-fn Index.new_sku(edit self) -> Sku {
-  claim not @knows(result) and identical(self, Index { ..old self, last_sku: @last_sku })
-
-  loop {
-    @last_sku = numbering.next(@last_sku)
-    if not @taken.has(key_of(@last_sku)) { return @last_sku }
-  }
 }
 
 // Remembers each path's category and its fields, since many rows share them. `known` is the tree
@@ -329,11 +208,7 @@ fn category_at(edit shop: Catalog, path: [Text], known: Taxonomy) -> CategoryId 
     invariant adds_nothing_too_deep(shop.tree, old shop.tree)
 
     child = shop.tree.child_named(id, name)
-    if child is none and level > max_level {
-      fail Skipped {
-        reason: "is too deep, since it would make a category deeper than level {max_level}",
-      }
-    }
+    if child is none and level > max_level { fail Skip.too_deep(max_level) }
 
     id = child else shop.add_category(id, name)
   }
