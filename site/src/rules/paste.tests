@@ -1,6 +1,7 @@
 import json
 import ./change { changed }
 import ./small_shop { garden, lamps, lanterns }
+import ./taxonomy { root }
 
 fn pasted(text: Str) -> (Catalog, Report) {
   var shop = small_shop.new()

@@ -11,7 +11,7 @@
 // 4. If it was still unused then, it's just as if it had been entered with that unit. Otherwise
 //    `bare` keeps how it stood, and any field that allows that gets it. So a shoe size that was
 //    given a unit while it was away still returns.
-// 5. An old sheet goes on giving it bare. paste.stet says when that leaves its unit alone.
+// 5. An old sheet goes on giving it bare. paste/cells.stet says when that leaves its unit alone.
 import ./field { Field, key_of }
 import ./synonyms { Synonyms }
 import ./units { Quantity, Unit }
