@@ -45,7 +45,7 @@ fn lacks(tree: Taxonomy, id: CategoryId, key: Key, value: Text) -> Bool {
   inherited.allowed.narrowed_by(own.allowed) is not none
 }
 
-pub fn allow(edit shop: Catalog, sku: Sku, key: Key) {
+pub fn carry_out(edit shop: Catalog, sku: Sku, key: Key) {
   claim if succeeds { is_allowing_of(shop, old shop, sku, key) }
   claim if succeeds { is_in_use(shop, sku, key) }
 

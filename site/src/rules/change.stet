@@ -2,9 +2,10 @@
 // `changed`, so they can't disagree.
 import unicode
 import ./allowing
+import ./attaching
 import ./catalog { Catalog }
 import ./entry
-import ./field { Field, Key, key_of, known_key }
+import ./field { Field, Key }
 import ./matching { Match }
 import ./merger { merged }
 import ./number_guard
@@ -12,12 +13,9 @@ import ./paste
 import ./product { Sku }
 import ./renaming { Renaming }
 import ./sheet
+import ./splitting { Part }
 import ./taxonomy { CategoryId }
-import ./units
 import ./value { Value }
-
-// A new subcategory, which narrows one field and takes some of its parent's products.
-pub data Part { name: Text, narrowed: Field, skus: List<Sku> }
 
 pub type Change =
   | move(id: CategoryId, parent: CategoryId)
@@ -110,7 +108,9 @@ pub fn carried_out(before: Catalog, change: Change) -> Catalog {
     merged(before.tree, id, heir, keeps_fields) returns _
   }
 
-  claim if succeeds and change is :split(id, parts) { is_split_of(result, before, id, parts) }
+  claim if succeeds and change is :split(id, parts) {
+    splitting.is_split_of(result, before, id, parts)
+  }
 
   // The other changes leave alone every product and value that they don't name.
   claim if succeeds and change is :enter(skus, label, typed) {
@@ -135,7 +135,10 @@ pub fn carried_out(before: Catalog, change: Change) -> Catalog {
 
   claim if succeeds and change is :paste(rows, _) { paste.is_paste_of(result, before, rows) }
 
-  claim if succeeds and change is :attach(id, own) { is_measuring_of(result, before, id, own) }
+  claim if succeeds and change is :attach(id, own) {
+    attaching.is_measuring_of(result, before, id, own)
+  }
+
   claim if succeeds and change is :rename_field(wanted) {
     renaming.is_renaming_of(result, before, wanted)
   }
@@ -161,15 +164,15 @@ pub fn carried_out(before: Catalog, change: Change) -> Catalog {
   match change {
     :move(id, parent) => after.move_category(id, parent)
     :merge(id, heir, keeps_fields) => after.merge(id, heir, keeps_fields)
-    :split(id, parts) => split(edit after, id, parts)
+    :split(id, parts) => splitting.carry_out(edit after, id, parts)
     :move_products(skus, to) => after.move_products(skus, to)
     :add_category(parent, name) => _ = after.add_category(parent, name)
     :rename_category(id, name) => after.rename_category(id, name)
-    :attach(id, own) => attach(edit after, id, own)
+    :attach(id, own) => attaching.carry_out(edit after, id, own)
     :detach(id, key) => after.detach(id, key)
-    :rename_field(wanted) => renaming.rename(edit after, wanted)
+    :rename_field(wanted) => renaming.carry_out(edit after, wanted)
     :match_value(wanted) => matching.carry_out(edit after, wanted)
-    :allow_value(sku, key) => allowing.allow(edit after, sku, key)
+    :allow_value(sku, key) => allowing.carry_out(edit after, sku, key)
     :forget_name(name) => after.vocabulary.forget_name(name)
     :forget_value(key, value) => after.vocabulary.forget_value(key, value)
     :enter(skus, label, typed) => entry.fill(edit after, skus, label, typed)
@@ -186,88 +189,4 @@ pub fn carried_out(before: Catalog, change: Change) -> Catalog {
 pub fn objection(shop: Catalog, change: Change) -> Text? {
   _ = changed(shop, change) catch refused { return refused.message() }
   none
-}
-
-fn split(edit shop: Catalog, id: CategoryId, parts: [Part]) {
-  claim shop.keeps_products_of(old shop)
-  claim if succeeds { is_split_of(shop, old shop, id, parts) }
-
-  for at, part in parts {
-    invariant shop.keeps_products_of(old shop)
-    invariant is_split_of(shop, old shop, id, parts[..at])
-
-    child = shop.add_category(id, part.name)
-    shop.attach(child, part.narrowed)
-    shop.move_products(part.skus, child)
-  }
-}
-
-// A product that a part lists is in a new child of `id`, which has that part's name and field.
-// Every other product, and every category that there was, is where it was.
-pub spec fn is_split_of(after: Catalog, before: Catalog, id: CategoryId, parts: [Part]) -> Bool {
-  after.tree.extends(before.tree) and every sku, was in before.products {
-    after.products.get(sku) is some(now)
-      and if part_with(sku, parts) is some(part) {
-        not before.tree.has(now.category)
-          and after.tree.categories.get(now.category) is some(child)
-          and child.parent == id
-          and child.name == unicode.trim(part.name)
-          and child.has_own(part.narrowed)
-      } else {
-        now.category == was.category
-      }
-  }
-}
-
-// The last part that lists a product.
-pub spec fn part_with(sku: Sku, parts: [Part]) -> Part? {
-  last = try parts.last()
-  if last.skus.has(sku) { last } else { part_with(sku, parts[..parts.size - 1]) }
-}
-
-// Giving a field its unit also says what the bare numbers under it were measured in. Any other edit
-// of the field says nothing about them.
-fn attach(edit shop: Catalog, id: CategoryId, own: Field) {
-  claim if succeeds { is_measuring_of(shop, old shop, id, own) }
-
-  key = key_of(own.name)
-  sets_unit = shop.tree.would_set_unit(id, key, own.unit())
-  shop.attach(id, own)
-  if not sets_unit { return }
-
-  spec attached = shop.tree
-  skus = shop.skus_within(id)
-  for at, sku in skus {
-    invariant every later in at..skus.size {
-      identical(shop.products.get(skus[later]), (old shop).products.get(skus[later]))
-    }
-
-    invariant identical(shop.tree, attached) and is_measuring_of(shop, old shop, id, own)
-
-    var listed = shop.products[sku]
-    value = listed.values.get(key) else continue
-    listed.values[key] = value.measured_in(own)
-    shop.put(sku, listed)
-  }
-}
-
-// The products are as they were, except that under `id` a value for that field may have been given
-// its unit, and no other. One that was never in use keeps no bare form.
-pub spec fn is_measuring_of(after: Catalog, before: Catalog, id: CategoryId, own: Field) -> Bool {
-  (every sku: Sku { after.products.has(sku) == before.products.has(sku) })
-    and every sku, was in before.products {
-      after.products.get(sku) is some(now)
-        and now.name == was.name
-        and now.category == was.category
-        and every key: Key {
-          identical(now.values.get(key), was.values.get(key))
-            or (known_key(own.name) == key
-              and after.tree.is_within(now.category, id)
-              and now.keeps_value_of(was, key)
-              and was.values.get(key) is some(bare)
-              and (bare.unused is none or now.values.get(key)?.bare == bare.bare)
-              and units.with_unit(bare.text, own.unit()) returns _
-              and now.values.get(key)?.text == units.with_unit(bare.text, own.unit()))
-        }
-    }
 }

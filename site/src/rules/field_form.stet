@@ -1,6 +1,6 @@
 // A field as it's being typed, and a first guess at one from the values that products have.
 import unicode
-import ./field { Allowed, Field, Range, key_of }
+import ./field { Allowed, Field, Range, key_of, without_duplicates }
 import ./sheet
 import ./units { Quantity, Unit }
 
@@ -50,7 +50,7 @@ pub fn FieldForm.guess(name: Str, values: [Text]) -> FieldForm {
     return FieldForm { name, kind: :number, unit: commonest }
   }
 
-  choices = distinct(values)
+  choices = as_choices(values)
   if choices.size > max_guessed_choices { return FieldForm { name } }
   FieldForm { name, kind: if choices.size < values.size { :choice } else { :text }, choices }
 }
@@ -61,10 +61,11 @@ pub fn FieldForm.field(self) -> Field {
 
   allowed: Allowed = match @kind {
     :text => :any_text
-    :choice if distinct(@choices).is_empty() => fail Unfinished {
-      message: "Allow at least one value.",
+    :choice => {
+      choices = as_choices(@choices)
+      if choices.is_empty() { fail Unfinished { message: "Allow at least one value." } }
+      :choices(choices)
     }
-    :choice => :choices(distinct(@choices))
     :number => :numbers(@range())
   }
 
@@ -103,8 +104,8 @@ fn FieldForm.limit(self, typed: Str) -> Quantity? {
   }
 }
 
-// Keeps the first spelling of each.
-fn distinct(values: [Text]) -> List<Text> {
-  groups = values.group_by(text => key_of(text)).filter((key, _) => not key.is_empty())
-  groups.map((_, group) => Text(unicode.trim(group[0])))
+// What's typed or pasted may have blanks, duplicates and outer spaces.
+fn as_choices(values: [Text]) -> List<Text> {
+  filled = without_duplicates(values).filter(text => not key_of(text).is_empty())
+  filled.map(text => Text(unicode.trim(text)))
 }

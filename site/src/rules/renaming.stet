@@ -32,7 +32,7 @@ data Job {
   spellings: Synonyms,
 }
 
-pub fn rename(edit shop: Catalog, wanted: Renaming) {
+pub fn carry_out(edit shop: Catalog, wanted: Renaming) {
   claim if succeeds { is_renaming_of(shop, old shop, wanted) }
 
   (old_key, new_key, new_name) = (key_of(wanted.from), key_of(wanted.to), unicode.trim(wanted.to))

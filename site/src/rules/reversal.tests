@@ -4,6 +4,7 @@ import ./field { Field }
 import ./sample
 import ./sheet
 import ./small_shop { stock }
+import ./splitting
 import ./taxonomy { root }
 
 const footwear = 1
@@ -89,7 +90,7 @@ test "a value returns after every other kind of work" {
     :edit_product("boot", "Snow boot", []),
     :paste(sheet.read("SKU,Size,Color\nboot,,Red"), root),
     :split(shoes, [
-      change.Part { name: "Sale", narrowed: Field { name: "Color" }, skus: ["boot"] },
+      splitting.Part { name: "Sale", narrowed: Field { name: "Color" }, skus: ["boot"] },
     ]),
     :rename_category(sale, "Outlet"),
     :merge(sale, shoes, true),

@@ -4,7 +4,7 @@ import random
 import ./badges
 import ./builders
 import ./catalog { Catalog }
-import ./change { Change, Part, changed }
+import ./change { Change, changed }
 import ./exports
 import ./field { Field }
 import ./impact { Fate, Impact }
@@ -16,6 +16,7 @@ import ./relocation { Relocation }
 import ./renaming { Renaming }
 import ./rewording
 import ./sheet
+import ./splitting { Part }
 import ./taxonomy { CategoryId, root }
 import ./units { Unit }
 import ./value { Value, is_same }

@@ -3,7 +3,7 @@ import icons { Icon }
 import ../dialogs
 import ../rules/audit { Finding }
 import ../rules/field { Field }
-import ../rules/split
+import ../rules/splitting
 import ../rules/taxonomy { CategoryId }
 import ../workspace
 
@@ -83,7 +83,7 @@ view CategoryBox(id: CategoryId, level: Int = 0) {
 }
 
 view Crowding(id: CategoryId) {
-  live proposals = split.proposals(workspace.shop, id)
+  live proposals = splitting.proposals(workspace.shop, id)
 
   <button class="plain crowding" on.click={dialogs.open(:split(id))}>
     <Icon name={icons.split}/>

@@ -1,9 +1,9 @@
 // The dialog that offers ways to split a category.
 import ../dialogs
-import ../rules/change { Change, Part }
+import ../rules/change { Change }
 import ../rules/field { Key }
 import ../rules/impact
-import ../rules/split { Proposal }
+import ../rules/splitting { Part, Proposal }
 import ../rules/taxonomy { CategoryId }
 import ../workspace
 import ./modal { Modal }
@@ -17,7 +17,7 @@ pub view SplitDialog(id: CategoryId) {
   // The names that were typed, by their field and the proposed names that they replace.
   var new_names = Map<(Key, Text), Text>()
 
-  live proposals = split.proposals(workspace.shop, id)
+  live proposals = splitting.proposals(workspace.shop, id)
   live chosen = @proposals.first_where(it => it.key == @chosen_key) else @proposals.first()
   live parts: List<Part> = if @chosen is some(chosen) {
     chosen.parts.map(it => Part { ..it, name: @new_names.get((chosen.key, it.name)) else it.name })

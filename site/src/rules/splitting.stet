@@ -1,6 +1,6 @@
-// Proposes ways to divide a crowded category along one of its fields.
+// Divides a crowded category along one of its fields, and proposes ways to do that.
+import unicode
 import ./catalog { Catalog }
-import ./change { Part }
 import ./field { Field, Key, Range, key_of }
 import ./product { Sku }
 import ./taxonomy { CategoryId }
@@ -8,6 +8,46 @@ import ./units { Amount, Quantity, Unit }
 
 const max_parts = 8
 const min_part_size = 2
+
+// A new subcategory, which narrows one field and takes some of its parent's products.
+pub data Part { name: Text, narrowed: Field, skus: List<Sku> }
+
+pub fn carry_out(edit shop: Catalog, id: CategoryId, parts: [Part]) {
+  claim shop.keeps_products_of(old shop)
+  claim if succeeds { is_split_of(shop, old shop, id, parts) }
+
+  for at, part in parts {
+    invariant shop.keeps_products_of(old shop)
+    invariant is_split_of(shop, old shop, id, parts[..at])
+
+    child = shop.add_category(id, part.name)
+    shop.attach(child, part.narrowed)
+    shop.move_products(part.skus, child)
+  }
+}
+
+// A product that a part lists is in a new child of `id`, which has that part's name and field.
+// Every other product, and every category that there was, is where it was.
+pub spec fn is_split_of(after: Catalog, before: Catalog, id: CategoryId, parts: [Part]) -> Bool {
+  after.tree.extends(before.tree) and every sku, was in before.products {
+    after.products.get(sku) is some(now)
+      and if part_with(sku, parts) is some(part) {
+        not before.tree.has(now.category)
+          and after.tree.categories.get(now.category) is some(child)
+          and child.parent == id
+          and child.name == unicode.trim(part.name)
+          and child.has_own(part.narrowed)
+      } else {
+        now.category == was.category
+      }
+  }
+}
+
+// The last part that lists a product.
+pub spec fn part_with(sku: Sku, parts: [Part]) -> Part? {
+  last = try parts.last()
+  if last.skus.has(sku) { last } else { part_with(sku, parts[..parts.size - 1]) }
+}
 
 // `score` is the percentage of pairs of products that would go to different subcategories. It's
 // highest when the parts are even, and few products stay behind.
