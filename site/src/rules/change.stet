@@ -1,5 +1,6 @@
 // Everything that the catalog's keeper can do. A preview and the real thing both go through
-// `changed`, so they can't disagree.
+// `changed`, or for a paste through a function that's proved to equal it, so they can't disagree.
+// A change that's more than one of Catalog's methods has a file of its own, with its spec.
 import unicode
 import ./allowing
 import ./attaching
@@ -59,6 +60,23 @@ pub fn changed(before: Catalog, change: Change) -> Catalog {
   }
 
   after
+}
+
+// A paste's preview needs the report on its rows too, which `changed` drops. Calling both would
+// paste the whole sheet twice for each key that's typed.
+pub fn changed_by_paste(
+  before: Catalog,
+  rows: List<sheet.Row>,
+  home: CategoryId,
+) -> (Catalog, paste.Report) {
+  claim if succeeds {
+    changed(before, :paste(rows, home)) returns after and identical(result.0, after)
+  }
+
+  var after = copy before
+  report = paste.add_rows(edit after, rows, home)
+  after.note_uses()
+  (after, report)
 }
 
 pub fn carried_out(before: Catalog, change: Change) -> Catalog {

@@ -32,9 +32,11 @@ pub data Impact {
   curbs: List<Curb>,
 }
 
-pub type Forecast = allowed(Impact) | refused(reason: Text)
+// What a dialog shows before its change is made. Most need just the Impact, and rewording.stet and
+// paste_plan.stet each add more to that.
+pub type Forecast<T> = allowed(T) | refused(reason: Text)
 
-pub fn forecast(shop: Catalog, change: Change) -> Forecast {
+pub fn forecast(shop: Catalog, change: Change) -> Forecast<Impact> {
   claim if changed(shop, change) returns after {
     result is :allowed(effect) and effect.describes(shop, after)
   } else {

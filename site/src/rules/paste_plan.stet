@@ -2,7 +2,7 @@
 import ./audit { Entry, Finding }
 import ./catalog { Catalog }
 import ./change { Change, changed }
-import ./impact { Impact }
+import ./impact { Forecast, Impact }
 import ./paste { Report }
 import ./refusal { Refusal }
 import ./sheet { Sheet, Unreadable }
@@ -22,26 +22,22 @@ pub data Plan {
   effect: Impact,
 }
 
-pub type Reading = planned(Plan) | unreadable(reason: Text)
-
-pub fn read(shop: Catalog, text: Str, home: CategoryId) -> Reading {
-  claim if result is :planned(made) {
+pub fn forecast(shop: Catalog, text: Str, home: CategoryId) -> Forecast<Plan> {
+  claim if result is :allowed(made) {
     changed(shop, made.change) returns after and made.effect.describes(shop, after)
   }
 
-  Reading.planned(plan(shop, text, home)) catch e {
+  Forecast.allowed(plan(shop, text, home)) catch e {
     match e {
-      Unreadable(problem) => :unreadable(problem.message)
-      Refusal(refused) => :unreadable("One of the categories can't be made. {refused.message()}")
+      Unreadable(problem) => :refused(problem.message)
+      Refusal(refused) => :refused("One of the categories can't be made. {refused.message()}")
     }
   }
 }
 
 fn plan(shop: Catalog, text: Str, home: CategoryId) -> Plan {
   Sheet { rows, warnings, notes } = Sheet.read(text, shop.labels(), shop.vocabulary)
-  var after = copy shop
-  report = paste.add_rows(edit after, rows, home)
-  after.note_uses()
+  (after, report) = change.changed_by_paste(shop, rows, home)
   pasted = Set.of(report.added + report.updated)
   found = audit.findings(after).filter(finding => pasted.has(finding.sku))
   schema = after.schema()

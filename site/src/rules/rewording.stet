@@ -2,7 +2,7 @@
 import ./catalog { Catalog }
 import ./change { Change, changed }
 import ./field { key_of }
-import ./impact { Impact }
+import ./impact { Forecast, Impact }
 import ./product { Sku }
 import ./renaming { Renaming }
 
@@ -12,9 +12,7 @@ pub data Clash { key sku: Sku, name: Text, old_name_text: Text, new_name_text: T
 // `products` and `categories` count those that it touches.
 pub data Rewording { products: Int, categories: Int, clashes: List<Clash>, effect: Impact }
 
-pub type Outlook = allowed(Rewording) | refused(reason: Text)
-
-pub fn outlook(shop: Catalog, change: Change) -> Outlook {
+pub fn forecast(shop: Catalog, change: Change) -> Forecast<Rewording> {
   claim if changed(shop, change) returns after {
     result is :allowed(plan) and plan.effect.describes(shop, after)
   } else {

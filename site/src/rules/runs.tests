@@ -382,7 +382,7 @@ test "renames, joins and matches agree with the plain shop, and lose nothing" (s
 
     after = changed(shop, wanted)
     if step.action is :relabel | :match_mark {
-      :allowed(plan) = rewording.outlook(shop, wanted) else panic("the plain shop accepts it")
+      :allowed(plan) = rewording.forecast(shop, wanted) else panic("the plain shop accepts it")
       expect_true_preview(plan.effect, model, next)
       key = if step.action == :relabel { step.other_label.name } else { step.label.name }
       losers = next.wares.keys()

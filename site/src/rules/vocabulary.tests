@@ -34,7 +34,7 @@ fn old_values(shop: Catalog, key: Key) -> Text {
 }
 
 fn planned(shop: Catalog, text: Str) -> Plan {
-  :planned(plan) = paste_plan.read(shop, text, root) else panic("it can be read")
+  :allowed(plan) = paste_plan.forecast(shop, text, root) else panic("it can be read")
   plan
 }
 
@@ -92,7 +92,7 @@ test "of a row's columns for one field, the current name's wins, or else the lef
 
 test "two columns of one old name are still refused" {
   shop = renamed(small_shop.new(), ["Width", "Span"])
-  expect paste_plan.read(shop, "SKU,Width,width\narc,1,2", root) is :unreadable(_)
+  expect paste_plan.forecast(shop, "SKU,Width,width\narc,1,2", root) is :refused(_)
 }
 
 test "an old name fills its field, whatever else its heading could mean" {

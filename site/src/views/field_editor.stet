@@ -3,7 +3,7 @@ import widgets/combobox
 import ../dialogs
 import ../rules/field { Field, Key, is_listed, key_of }
 import ../rules/field_form { FieldForm, Kind }
-import ../rules/impact { Forecast }
+import ../rules/impact { Forecast, Impact }
 import ../rules/taxonomy { CategoryId }
 import ../rules/units { Unit }
 import ../workspace
@@ -22,7 +22,7 @@ pub view FieldDialog(id: CategoryId, start: FieldForm, is_new: Bool) {
 
   // Saving an untouched form mustn't copy the parent's rule, or replace one that's held back.
   live is_own_rule = @own is some(rule) and FieldForm.showing(rule) == @form
-  live forecast: Forecast = if is_new and @own is some(twin) {
+  live forecast: Forecast<Impact> = if is_new and @own is some(twin) {
     :refused("{@category} already has a field called {twin.name}.")
   } else {
     impact.forecast(workspace.shop, :attach(id, @form.field())) catch e { :refused(e.message) }

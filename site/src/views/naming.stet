@@ -4,6 +4,7 @@ import ../rules/change { Change }
 import ../rules/taxonomy { CategoryId }
 import ../workspace
 import ./modal { Modal }
+import ./preview { Objection }
 
 pub view AddCategoryDialog(parent: CategoryId) {
   var name = ""
@@ -52,7 +53,7 @@ view NameDialog(
     <label>"Category name" <input autofocus value={edit @name}/></label>
     children()
     if not @name.is_blank() and @objection is some(reason) {
-      <p class="alert danger" role="alert">{reason}</p>
+      <Objection reason={reason}/>
     }
   </Modal>
 }

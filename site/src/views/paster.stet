@@ -5,7 +5,7 @@ import ../rules/paste_plan { Plan }
 import ../rules/taxonomy { CategoryId }
 import ../workspace
 import ./modal { Modal }
-import ./preview { Verdict }
+import ./preview { Consequences, Objection }
 
 const example = """
   Name,Category,Brand,Width (cm),Depth (cm),Height (cm),Material,Bulb type
@@ -18,8 +18,8 @@ pub view PasteDialog(home: CategoryId) {
   var text = ""
   var unread_file: Text? = none
 
-  live reading = paste_plan.read(workspace.shop, @text, home)
-  live count = if @reading is :planned(plan) {
+  live forecast = paste_plan.forecast(workspace.shop, @text, home)
+  live count = if @forecast is :allowed(plan) {
     plan.report.added.size + plan.report.updated.size
   } else {
     0
@@ -34,7 +34,7 @@ pub view PasteDialog(home: CategoryId) {
   }
 
   fn confirm() {
-    :planned(plan) = @reading else return
+    :allowed(plan) = @forecast else return
     dialogs.finish(plan.change, "Pasted {@count.with_noun("product", "products")}.")
   }
 
@@ -78,9 +78,9 @@ pub view PasteDialog(home: CategoryId) {
         "{name} can't be read. Save it as “CSV UTF-8”, or paste its cells."
       </p>
     }
-    match @reading {
-      :unreadable(reason) => <p class="alert danger" role="alert">{reason}</p>
-      :planned(plan) => if not @text.is_blank() { <PlanSummary plan={plan}/> }
+    match @forecast {
+      :refused(reason) => <Objection reason={reason}/>
+      :allowed(plan) => if not @text.is_blank() { <PlanSummary plan={plan}/> }
     }
   </Modal>
 }
@@ -103,7 +103,7 @@ view PlanSummary(plan: Plan) {
       for at, warning in plan.warnings key at row_height 22 { <li>{warning}</li> }
     </ul>
   }
-  if not plan.report.updated.is_empty() { <Verdict forecast={:allowed(plan.effect)}/> }
+  if not plan.report.updated.is_empty() { <Consequences effect={plan.effect}/> }
   <ul class="arrivals">
     for path, found in plan.arrivals key path {
       incomplete = found.count(finding => not finding.gaps.is_empty())

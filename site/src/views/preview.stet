@@ -5,7 +5,7 @@ import ../rules/impact { Fate, Forecast, Impact, Outcome }
 import ../rules/product { Sku }
 import ../workspace
 
-pub view Preview(forecast: Forecast) {
+pub view Preview(forecast: Forecast<Impact>) {
   <div class="stack preview">
     <Verdict forecast={forecast}/>
     if forecast is :allowed(effect) and not effect.outcomes.is_empty() {
@@ -27,7 +27,7 @@ pub view Preview(forecast: Forecast) {
 }
 
 // The same for a change to one field, which leaves the others as they are.
-pub view FieldPreview(forecast: Forecast, field_key: Key) {
+pub view FieldPreview(forecast: Forecast<Impact>, field_key: Key) {
   <Verdict forecast={forecast}/>
   if forecast is :allowed(effect) {
     outcomes = effect.outcomes.filter(it => it.key == field_key)
@@ -35,40 +35,47 @@ pub view FieldPreview(forecast: Forecast, field_key: Key) {
   }
 }
 
-// Which products would become incomplete or complete, or why the change is refused.
-pub view Verdict(forecast: Forecast, names_complete: Bool = false) {
+// What an allowed change would do, or why it's refused.
+pub view Verdict(forecast: Forecast<Impact>, names_complete: Bool = false) {
   match forecast {
-    :refused(reason) => <p class="alert danger" role="alert">{reason}</p>
-    :allowed(effect) => {
-      <div class="verdict" class.harmful={not effect.newly_incomplete.is_empty()}>
-        <h3 role="status">
-          if effect.newly_incomplete.is_empty() {
-            <Icon name={icons.circle_check}/>
-            "No product would become incomplete"
-          } else {
-            <Icon name={icons.triangle_alert}/>
-            "{effect.newly_incomplete.size.with_noun("product", "products")} would become incomplete"
-          }
-        </h3>
-        if not effect.newly_incomplete.is_empty() { <Casualties effect={effect}/> }
-        if not effect.newly_complete.is_empty() {
-          <p class="mended">
-            "{effect.newly_complete.size.with_noun("product", "products")} would become complete."
-          </p>
-          if names_complete {
-            <ul class="completed">
-              for sku in effect.newly_complete row_height 24 { <li>{name_of(sku)}</li> }
-            </ul>
-          }
-        }
-      </div>
-      for at, curb in effect.curbs key at {
-        <p class="curb">
-          <Icon name={icons.funnel}/>
-          " {curb.category} can't widen its parent's {curb.applied.name}, so there it would be {if curb.applied.is_required { "required" } else { "optional" }}: {curb.applied.allowed.text()}."
-        </p>
+    :refused(reason) => <Objection reason={reason}/>
+    :allowed(effect) => <Consequences effect={effect} names_complete={names_complete}/>
+  }
+}
+
+pub view Objection(reason: Str) {
+  <p class="alert danger" role="alert">{reason}</p>
+}
+
+// Which products would become incomplete or complete, and which rules would be held back.
+pub view Consequences(effect: Impact, names_complete: Bool = false) {
+  <div class="verdict" class.harmful={not effect.newly_incomplete.is_empty()}>
+    <h3 role="status">
+      if effect.newly_incomplete.is_empty() {
+        <Icon name={icons.circle_check}/>
+        "No product would become incomplete"
+      } else {
+        <Icon name={icons.triangle_alert}/>
+        "{effect.newly_incomplete.size.with_noun("product", "products")} would become incomplete"
+      }
+    </h3>
+    if not effect.newly_incomplete.is_empty() { <Casualties effect={effect}/> }
+    if not effect.newly_complete.is_empty() {
+      <p class="mended">
+        "{effect.newly_complete.size.with_noun("product", "products")} would become complete."
+      </p>
+      if names_complete {
+        <ul class="completed">
+          for sku in effect.newly_complete row_height 24 { <li>{name_of(sku)}</li> }
+        </ul>
       }
     }
+  </div>
+  for at, curb in effect.curbs key at {
+    <p class="curb">
+      <Icon name={icons.funnel}/>
+      " {curb.category} can't widen its parent's {curb.applied.name}, so there it would be {if curb.applied.is_required { "required" } else { "optional" }}: {curb.applied.allowed.text()}."
+    </p>
   }
 }
 

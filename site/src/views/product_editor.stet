@@ -5,6 +5,7 @@ import ../rules/product { Sku }
 import ../rules/value { Value }
 import ../workspace
 import ./modal { Modal }
+import ./preview { Objection }
 import ./value_input { ValueInput }
 
 pub view ProductLink(sku: Sku, name: Str, path: Str = "") {
@@ -52,7 +53,7 @@ pub view ProductDialog(sku: Sku) {
         </label>
       }
     </div>
-    if @objection is some(reason) { <p class="alert danger" role="alert">{reason}</p> }
+    if @objection is some(reason) { <Objection reason={reason}/> }
     if not @listed.set_aside(@fields).is_empty() {
       <section class="set-aside">
         <h3>"Set aside"</h3>

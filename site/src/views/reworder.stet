@@ -2,12 +2,13 @@
 import widgets/combobox
 import ../dialogs
 import ../rules/field { key_of }
+import ../rules/impact { Forecast }
 import ../rules/matching { Match }
 import ../rules/renaming { Renaming }
-import ../rules/rewording { Clash, Outlook }
+import ../rules/rewording { Clash, Rewording }
 import ../workspace
 import ./modal { Modal }
-import ./preview { Verdict }
+import ./preview { Consequences, Objection }
 
 // Typing narrows them down.
 const max_suggestions = 50
@@ -18,13 +19,13 @@ pub view RenameFieldDialog(label: Text) {
 
   live new_name: Text = @name.trim()
   live wanted = Renaming { from: label, to: @name, old_name_wins: @old_name_wins }
-  live outlook = if @new_name == label {
+  live forecast = if @new_name == label {
     none
   } else {
-    some(rewording.outlook(workspace.shop, :rename_field(@wanted)))
+    some(rewording.forecast(workspace.shop, :rename_field(@wanted)))
   }
 
-  live is_join = @outlook is some(:allowed(_)) and @wanted.is_join_in(workspace.shop)
+  live is_join = @forecast is some(:allowed(_)) and @wanted.is_join_in(workspace.shop)
   live news = if @is_join {
     "Joined {label} to {@new_name}."
   } else {
@@ -34,7 +35,7 @@ pub view RenameFieldDialog(label: Text) {
   <Modal
     title="Rename {label}"
     accept={if @is_join { "Join" } else { "Rename" }}
-    is_ready={@outlook is some(:allowed(_))}
+    is_ready={@forecast is some(:allowed(_))}
     on.accept={dialogs.finish(:rename_field(@wanted), @news)}
   >
     <label>
@@ -47,7 +48,7 @@ pub view RenameFieldDialog(label: Text) {
     if @is_join {
       <p class="alert joining">"The catalog already has {@new_name}, so this joins the two."</p>
     }
-    if @outlook is some(:allowed(plan)) and not plan.clashes.is_empty() {
+    if @forecast is some(:allowed(plan)) and not plan.clashes.is_empty() {
       <Clashes
         clashes={plan.clashes}
         from={label}
@@ -55,7 +56,7 @@ pub view RenameFieldDialog(label: Text) {
         old_name_wins={edit @old_name_wins}
       />
     }
-    if @outlook is some(outlook) { <Reach outlook={outlook}/> }
+    if @forecast is some(forecast) { <Reach forecast={forecast}/> }
   </Modal>
 }
 
@@ -95,16 +96,16 @@ pub view MatchDialog(label: Text, start: Text) {
 
   live known = matching.known_values(workspace.shop, key_of(label))
   live wanted = Match { label, from: @from, to: @to }
-  live outlook = if @from.is_blank() or @to.is_blank() {
+  live forecast = if @from.is_blank() or @to.is_blank() {
     none
   } else {
-    some(rewording.outlook(workspace.shop, :match_value(@wanted)))
+    some(rewording.forecast(workspace.shop, :match_value(@wanted)))
   }
 
   <Modal
     title="Match a value of {label}"
     accept="Match"
-    is_ready={@outlook is some(:allowed(_))}
+    is_ready={@forecast is some(:allowed(_))}
     on.accept={dialogs.finish(:match_value(@wanted), "Matched {@from.trim()} to {@to.trim()}.")}
   >
     <div class="match">
@@ -112,7 +113,7 @@ pub view MatchDialog(label: Text, start: Text) {
       <Spelling label="Means" text={edit @to} known={@known} is_first={not start.is_empty()}/>
     </div>
     <small>"It's replaced in every list and product. What it means may be a new spelling."</small>
-    if @outlook is some(outlook) { <Reach outlook={outlook}/> }
+    if @forecast is some(forecast) { <Reach forecast={forecast}/> }
   </Modal>
 }
 
@@ -136,14 +137,14 @@ view Spelling(label: Str, edit text: Text, known: [Text], is_first: Bool) {
   </label>
 }
 
-view Reach(outlook: Outlook) {
-  match outlook {
-    :refused(reason) => <Verdict forecast={:refused(reason)}/>
+view Reach(forecast: Forecast<Rewording>) {
+  match forecast {
+    :refused(reason) => <Objection reason={reason}/>
     :allowed(plan) => {
       <p class="reach">
         "This touches {plan.products.with_noun("product", "products")} and {plan.categories.with_noun("category", "categories")}."
       </p>
-      <Verdict forecast={:allowed(plan.effect)} names_complete={true}/>
+      <Consequences effect={plan.effect} names_complete={true}/>
     }
   }
 }
