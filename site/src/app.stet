@@ -32,8 +32,8 @@ view Page() {
 
   fn press(event: KeyEvent) {
     match @listener.press(event, commands) else return {
-      :undo => workspace.step_back()
-      :redo => workspace.step_forward()
+      :undo => workspace.step(:back)
+      :redo => workspace.step(:forward)
     }
   }
 

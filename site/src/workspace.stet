@@ -5,16 +5,17 @@ import extra/undo
 import widgets/toasts
 import ./rules/audit
 import ./rules/catalog { Catalog }
-import ./rules/change { Change, changed }
+import ./rules/change { Change }
 import ./rules/sample
 import ./rules/taxonomy { CategoryId, root }
-
-const catalog_key = "catalog"
+import ./saved_catalog
 
 // Each step is a whole catalog.
 const max_undo_steps = 100
 
 pub type CrowdLimit = Int where it >= 1, "Enter 1 or more."
+
+pub type Direction = back | forward
 
 data Preferences { crowd_limit: CrowdLimit = 12 }
 Preferences is Json
@@ -22,14 +23,11 @@ Preferences is Json
 var history = undo.History<Catalog>.new(max_steps: max_undo_steps)
 var chosen: CategoryId = root
 
-live saved = storage.slot(catalog_key, sample.shop(), on.outside_change: follow_other_tab())
-
-// What was stored when this tab last saved or loaded the catalog.
-var own_save = stored_text()
-
+// An Undo from before another tab's change would erase that change.
+live saved = saved_catalog.guarded_slot(on.outside_change: @history.clear())
 live preferences = storage.slot("preferences", Preferences {})
 
-pub live shop = @saved.value
+pub live shop = @saved.shop
 live sample_shop = sample.shop()
 pub live is_sample = @shop == @sample_shop
 pub live is_unreadable = @saved.is_unreadable
@@ -56,12 +54,11 @@ pub fn go_to(id: CategoryId) { @chosen = id }
 // Makes a change as one step, and says so in `news`. If it's refused, it says why and returns
 // false.
 pub fn apply(change: Change, news: Str) -> ignorable Bool {
-  before = @saved.change(it => replace(edit it, changed(it, change))) catch refusal {
+  before = @saved.make(change) catch refusal {
     toasts.show(refusal.message(), kind: :error)
     return false
   }
 
-  note_save()
   if before != @shop {
     @history.record(before)
     announce(news)
@@ -74,48 +71,23 @@ pub fn apply(change: Change, news: Str) -> ignorable Bool {
 action announce(news: Text) {
   restart if running
 
-  if await toasts.show_with_button(news, "Undo", duration: 6s) { step_back() }
+  if await toasts.show_with_button(news, "Undo", duration: 6s) { step(:back) }
 }
 
-pub fn step_back() {
-  announce.stop()
-  if not @can_undo or not may_restore() { return }
+// Undoes or redoes one change.
+pub fn step(direction: Direction) {
+  is_back = direction == :back
+  if is_back { announce.stop() }
+  if not (if is_back { @can_undo } else { @can_redo }) { return }
+  if @saved.is_overtaken() {
+    toasts.show(
+      "Another tab has saved since, so Undo and Redo would erase its work. To keep what's here, export a backup before you reload.",
+      kind: :error,
+    )
+    return
+  }
+
   var restored = copy @shop
-  @history.undo(edit restored)
-  restore(restored)
+  if is_back { @history.undo(edit restored) } else { @history.redo(edit restored) }
+  @saved.restore(restored)
 }
-
-pub fn step_forward() {
-  if not @can_redo or not may_restore() { return }
-  var restored = copy @shop
-  @history.redo(edit restored)
-  restore(restored)
-}
-
-// Restoring a step replaces whatever is stored. The slot doesn't tell of another tab's save if this
-// one has unsaved work or was frozen, so this looks for itself, and says why if it can't go on.
-fn may_restore() -> Bool {
-  if stored_text() == @own_save { return true }
-  toasts.show(
-    "Another tab has saved since, so Undo and Redo would erase its work. To keep what's here, export a backup before you reload.",
-    kind: :error,
-  )
-  false
-}
-
-fn restore(step: Catalog) {
-  @saved.set(step)
-  note_save()
-}
-
-fn note_save() {
-  if not @saved.has_failed { @own_save = stored_text() }
-}
-
-// An Undo from before another tab's change would erase that change.
-fn follow_other_tab() {
-  @history.clear()
-  @own_save = stored_text()
-}
-
-fn stored_text() -> Text? { Storage.get(:local, catalog_key) }

@@ -15,7 +15,7 @@ pub view TopBar() {
       aria-label="Undo last change"
       data-tip="Undo"
       disabled={not workspace.can_undo}
-      on.click={workspace.step_back()}
+      on.click={workspace.step(:back)}
     >
       <Icon name={icons.undo_2}/>
     </button>
@@ -24,7 +24,7 @@ pub view TopBar() {
       aria-label="Redo"
       data-tip="Redo"
       disabled={not workspace.can_redo}
-      on.click={workspace.step_forward()}
+      on.click={workspace.step(:forward)}
     >
       <Icon name={icons.redo_2}/>
     </button>
