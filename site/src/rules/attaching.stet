@@ -10,19 +10,21 @@ import ./units
 pub fn carry_out(edit shop: Catalog, id: CategoryId, own: Field) {
   claim if succeeds { is_measuring_of(shop, old shop, id, own) }
 
-  key = key_of(own.name)
-  sets_unit = shop.tree.would_set_unit(id, key, own.unit())
+  sets_unit = shop.tree.would_set_unit(id, key_of(own.name), own.unit())
   shop.attach(id, own)
-  if not sets_unit { return }
+  if sets_unit { measure_values(edit shop, id, own) }
+}
 
-  spec attached = shop.tree
-  skus = shop.skus_within(id)
+fn measure_values(edit shop: Catalog, id: CategoryId, own: Field) {
+  claim identical(shop.tree, old shop.tree) and is_measuring_of(shop, old shop, id, own)
+
+  (key, skus) = (key_of(own.name), shop.skus_within(id))
   for at, sku in skus {
     invariant every later in at..skus.size {
       identical(shop.products.get(skus[later]), (old shop).products.get(skus[later]))
     }
 
-    invariant identical(shop.tree, attached) and is_measuring_of(shop, old shop, id, own)
+    invariant identical(shop.tree, old shop.tree) and is_measuring_of(shop, old shop, id, own)
 
     var listed = shop.products[sku]
     value = listed.values.get(key) else continue
