@@ -1,18 +1,11 @@
 import ./builders { choice, number }
 import ./change { changed }
+import ./helpers { pasted, shown }
 import ./impact
 import ./sample
-import ./sheet
 import ./small_shop { garden, indoor, lamps, lanterns, stock }
-import ./taxonomy { root }
 
 fn allowed(shop: Catalog, sku: Sku, key: Key) -> Catalog { changed(shop, :allow_value(sku, key)) }
-
-fn pasted(text: Str) -> Catalog { changed(sample.shop(), :paste(sheet.read(text), root)) }
-
-fn shown(shop: Catalog, sku: Sku, key: Key) -> Text? {
-  shop.products[sku].shown(key, shop.tree.fields(shop.products[sku].category))
-}
 
 // Each list that differs, by what it has gained at its end.
 fn additions(after: Catalog, before: Catalog, key: Key) -> List<Text> {
@@ -23,7 +16,7 @@ fn additions(after: Catalog, before: Catalog, key: Key) -> List<Text> {
 }
 
 test "a value goes in the list that's inherited, as the product spells it" {
-  before = pasted("SKU,Material\nSE-101,BAMBOO\nTA-201,Bamboo\nPA-701,Bamboo")
+  before = pasted(sample.shop(), "SKU,Material\nSE-101,BAMBOO\nTA-201,Bamboo\nPA-701,Bamboo")
   after = allowed(before, "SE-101", "material")
   expect additions(after, before, "material") == ["Furniture, BAMBOO"]
   expect ["SE-101", "SE-118", "TA-201", "PA-701"].map(sku => shown(after, sku, "material") else "")
@@ -37,7 +30,7 @@ test "each list above that lacks it gets it too, and no other" {
     ("Teak", "Tables, Teak | Desks, Teak"),
     ("Cork", "Furniture, Cork | Tables, Cork | Desks, Cork"),
   )
-  before = pasted("SKU,Material\nDE-301,{value}")
+  before = pasted(sample.shop(), "SKU,Material\nDE-301,{value}")
   after = allowed(before, "DE-301", "material")
   expect additions(after, before, "material").join(" | ") == due
   expect shown(after, "DE-301", "material") == value

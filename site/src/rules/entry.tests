@@ -1,10 +1,7 @@
 import ./change { changed }
+import ./helpers { values }
 import ./small_shop
 import ./value { Value }
-
-fn values(shop: Catalog, sku: Sku) -> Text {
-  shop.products[sku].values.map((_, it) => it.text).join(", ")
-}
 
 test "an edit renames, replaces and clears, and leaves what's set aside" {
   edits = [
@@ -13,7 +10,8 @@ test "an edit renames, replaces and clears, and leaves what's set aside" {
     Value { label: "Rating", text: "" },
   ]
   shop = changed(small_shop.new(), :edit_product("arc", " Arch ", edits))
-  expect shop.products["arc"].name == "Arch" and values(shop, "arc") == "31 cm, E27, IP44"
+  expect shop.products["arc"].name == "Arch"
+    and values(shop, "arc") == "WIDTH: 31 cm; Bulb: E27; Rating: IP44"
   expect changed(shop, :edit_product("arc", " ", [])) fails Refusal.blank_name
 }
 

@@ -1,7 +1,7 @@
 import json
 import ./builders { number }
 import ./change { Change, changed }
-import ./renaming { Renaming }
+import ./helpers { pasted, renamed }
 import ./sample
 import ./small_shop { garden, lamps }
 import ./taxonomy { root }
@@ -65,9 +65,9 @@ test "digits reach the revised catalog as they were entered, however that was" (
     :edit_product("S1", "Clog", [Value { label: "UPC", text: code }]),
   )
 
-  var shop = changed(Catalog(), :paste(sheet.read("SKU,Name,UPC\nS1,Clog,{earlier}"), root))
+  var shop = pasted(Catalog(), "SKU,Name,UPC\nS1,Clog,{earlier}")
   for step in each([attaching, entering], [entering, attaching]) { shop = changed(shop, step) }
-  shop = changed(shop, :rename_field(Renaming { from: "UPC", to: "Barcode" }))
+  shop = renamed(shop, "UPC", "Barcode")
   shop = json.decode<Catalog>(json.encode(shop))
   expect cells(catalog_csv(shop))[1] == "S1|Clog|All products|{code}|"
   expect changed(shop, :paste(sheet.read(catalog_csv(shop)), root)) == shop

@@ -7,7 +7,6 @@ import ./product { Product, Sku }
 import ./refusal { Refusal }
 import ./synonyms { Synonyms }
 import ./taxonomy { Taxonomy }
-import ./units { Quantity }
 
 // In the field called `label`, `from` means `to`.
 pub data Match { label: Text, from: Text, to: Text }

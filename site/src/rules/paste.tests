@@ -1,20 +1,18 @@
 import json
 import ./change { changed }
+import ./helpers { values }
 import ./small_shop { garden, lamps, lanterns }
 import ./taxonomy { root }
 
-fn pasted(text: Str) -> (Catalog, Report) {
+// The small shop once these rows are added, with Garden as their home, and the report on them.
+fn added_to_garden(text: Str) -> (Catalog, Report) {
   var shop = small_shop.new()
   report = add_rows(edit shop, sheet.read(text), garden)
   (shop, report)
 }
 
-fn values(shop: Catalog, sku: Sku) -> List<Text> {
-  shop.products[sku].values.map((_, it) => it.text)
-}
-
 test "rows are filed under their paths, which are made as needed" {
-  (shop, report) = pasted(
+  (shop, report) = added_to_garden(
     "Title\tCategory\nJute mat\tindoor > Rugs>Small\nRake\t\nSpot\tLamps\nCard\tAll products"
   )
   expect report.added.map(sku => shop.tree.path(shop.products[sku].category))
@@ -22,30 +20,31 @@ test "rows are filed under their paths, which are made as needed" {
 }
 
 test "a unit comes from the cell, or else the heading, or else the field" {
-  (shop, _) = pasted("SKU,Name,Width (in)\na,A,2 cm\nb,B,2\nc,C,18\"")
-  expect ["a", "b", "c"].flat_map(sku => values(shop, sku)) == ["2 cm", "2 in", "18\""]
-  expect values(pasted("SKU;Name;Width\na;A;2,5").0, "a") == ["2.5 mm"]
+  (shop, _) = added_to_garden("SKU,Name,Width (in)\na,A,2 cm\nb,B,2\nc,C,18\"")
+  expect ["a", "b", "c"].map(sku => values(shop, sku))
+    == ["Width: 2 cm", "Width: 2 in", "Width: 18\""]
+  expect values(added_to_garden("SKU;Name;Width\na;A;2,5").0, "a") == "Width: 2.5 mm"
 }
 
 test "a known product is updated, and its blank cells change nothing" {
-  (shop, report) = pasted("SKU,Name,Category,Width,Room\nBUD,,,,Hall")
+  (shop, report) = added_to_garden("SKU,Name,Category,Width,Room\nBUD,,,,Hall")
   expect report == Report { updated: ["bud"] }
   expect shop.products["bud"].category == lamps
-    and values(shop, "bud") == ["12.5 cm", "Hall", "E14"]
+    and values(shop, "bud") == "Width: 12.5 cm; Room: Hall; Bulb: E14"
 }
 
 test "a product that's listed under two categories stays in the first" {
-  (shop, report) = pasted("Name,Category\nGlow,Lanterns\nglow,Lamps")
+  (shop, report) = added_to_garden("Name,Category\nGlow,Lanterns\nglow,Lamps")
   expect report == Report { added: ["P-0001"], skipped: ["Row 3 is the same product as row 2."] }
   expect shop.products["P-0001"].category == lanterns
 }
 
 test "a made-up SKU never takes one from a later row" {
-  expect pasted("SKU,Name\n,First\np-0001,Second").1.added == ["P-0002", "p-0001"]
+  expect added_to_garden("SKU,Name\n,First\np-0001,Second").1.added == ["P-0002", "p-0001"]
 }
 
 test "rows that can't be trusted are skipped, with a reason" {
-  expect pasted("SKU,Name\nx,\ny,Chair, oak\n,\nv,Twin\nw,Twin\n,Twin").1.skipped == [
+  expect added_to_garden("SKU,Name\nx,\ny,Chair, oak\n,\nv,Twin\nw,Twin\n,Twin").1.skipped == [
     "Row 2 has no name.",
     "Row 3 has a cell with no heading above it.",
     "Row 7 needs a SKU, since several products have its name.",
@@ -58,7 +57,7 @@ test "a sheet needs headings that make sense" {
 }
 
 test "no text makes a paste panic" (text: Text) {
-  _ = pasted("Name,Category,Width\n{text}") catch _ { return }
+  _ = added_to_garden("Name,Category,Width\n{text}") catch _ { return }
 }
 
 test "an old sheet undoes neither a move nor the units that its numbers were in" {
@@ -70,13 +69,13 @@ test "an old sheet undoes neither a move nor the units that its numbers were in"
 }
 
 test "a made-up SKU never takes that of a product from an earlier paste" {
-  var shop = pasted("SKU,Name\np-0001,First").0
+  var shop = added_to_garden("SKU,Name\np-0001,First").0
   expect add_rows(edit shop, sheet.read("Name\nSecond"), garden) == Report { added: ["P-0002"] }
 }
 
 test "pasting a sheet twice leaves a product in place, though its category now has a namesake" {
   text = "SKU,Name,Category\narc,arc,Lamps\nspike,Spike,Garden > Lamps"
-  var shop = pasted(text).0
+  var shop = added_to_garden(text).0
   _ = add_rows(edit shop, sheet.read(text), garden)
   expect shop.tree.path(shop.products["arc"].category) == "Indoor > Lamps"
 }
@@ -141,7 +140,7 @@ test "a made-up SKU is one that the catalog has never had" (steps: List<SkuStep>
 }
 
 test "an older save goes on from its highest P- number, even if that's deleted first" {
-  saved = json.encode(pasted("SKU,Name\np-0012,Mat\nP-0007,Rug\nP-99x,Pot\nQ-0500,Pan").0)
+  saved = json.encode(added_to_garden("SKU,Name\np-0012,Mat\nP-0007,Rug\nP-99x,Pot\nQ-0500,Pan").0)
   (older, some(_)) = saved.cut_text(`,"highest_deleted"`) else panic("it's the last member")
   var shop = json.decode<Catalog>(older + "}")
   if each(false, true) { shop.remove_products(["p-0012"]) }
@@ -170,6 +169,6 @@ test "a path is too deep just if it needs a new category below level 100, wherev
 }
 
 test "a row that's too deep doesn't stop a later one about its product" {
-  report = pasted("Name,Category\nRug,{"x>".repeat(101)}\nRug,Rugs").1
+  report = added_to_garden("Name,Category\nRug,{"x>".repeat(101)}\nRug,Rugs").1
   expect report.added == ["P-0001"] and report.skipped.size == 1
 }

@@ -1,11 +1,10 @@
 import ./builders { choice, number }
 import ./field { Field }
 import ./field_form { FieldForm }
+import ./helpers { pasted, planned }
 import ./small_shop
 import ./taxonomy { root }
 import ./units { Quantity, Unit }
-
-fn pasted(shop: Catalog, text: Str) -> Catalog { changed(shop, plan(shop, text, root).change) }
 
 test "a column called Title fills a field of that name, and renames nothing" {
   shop = changed(small_shop.new(), :attach(root, Field { name: "Title" }))
@@ -32,7 +31,7 @@ test "wherever a quote joins rows, the plan says where, and how many lines it to
   (first, last) = each((`"Oslo`, `72"`), (`"`, `"`))
   rows[1][opens] = first
   rows[lines][closes] = last
-  made = plan(Catalog(), rows.map(row => row.join(separator)).join(ending), root)
+  made = planned(Catalog(), rows.map(row => row.join(separator)).join(ending))
 
   column = if opens == 5 { "column 6" } else { headings[opens] }
   news = "{column} has {lines} lines. A quote may be unclosed."
@@ -45,10 +44,10 @@ test "wherever a quote joins rows, the plan says where, and how many lines it to
 }
 
 test "a quote in the headings is warned of too, and so is each of a row's cells" {
-  expect plan(Catalog(), "\nSKU,Name,\"Width\nA1,Sofa,72\"\nA2,Den,60", root).warnings
+  expect planned(Catalog(), "\nSKU,Name,\"Width\nA1,Sofa,72\"\nA2,Den,60").warnings
     == ["Row 2's column 3 has 2 lines. A quote may be unclosed."]
 
-  made = plan(Catalog(), "SKU,Name,Care\n\"A\n1\",\"B\n\nig\",\"C\nare\"", root)
+  made = planned(Catalog(), "SKU,Name,Care\n\"A\n1\",\"B\n\nig\",\"C\nare\"")
   expect made.report.skipped == [
     "Row 2 is skipped, since its SKU has 2 lines and its Name has 3 lines. A quote may be unclosed.",
   ]
@@ -61,7 +60,7 @@ test "under a number field, a pasted number takes effect or gets a warning, and 
   shop = changed(shop, :attach(shop.products["D2"].category, number("Width", unit)))
 
   // The field and the name that count are the ones that the row gives it.
-  made = plan(shop, "SKU,Name,Category,WIDTH\nD1,Table,Desks,{amount}", root)
+  made = planned(shop, "SKU,Name,Category,WIDTH\nD1,Table,Desks,{amount}")
   stored = changed(shop, made.change).products["D1"].values["width"].text
   if Quantity.read(stored) == Quantity.read("{amount} {unit.symbol}") {
     expect made.warnings.is_empty()
@@ -78,7 +77,7 @@ test "under a number field, a pasted number takes effect or gets a warning, and 
 test "an optional field has no gap, so its warning points to the product" {
   var shop = pasted(Catalog(), "SKU,Name,Width\nD1,Desk,120 cm")
   shop = changed(shop, :attach(root, number("Width", :plain, is_required: false)))
-  expect plan(shop, "SKU,Width\nD1,120", root).warnings
+  expect planned(shop, "SKU,Width\nD1,120").warnings
     == ["Row 2: Desk's Width stays 120 cm. Typing 120 in the product's own dialog replaces it."]
 }
 
@@ -89,8 +88,8 @@ test "a number that's in use bare, though it has had a unit, is only warned of i
   }
 
   expect shop.products["S1"].values["size"].text == "40 in"
-  expect plan(shop, "SKU,Size\nS1,40", root).warnings.is_empty()
-  expect plan(shop, "SKU,Size\nS1,040", root).warnings
+  expect planned(shop, "SKU,Size\nS1,40").warnings.is_empty()
+  expect planned(shop, "SKU,Size\nS1,040").warnings
     == ["Row 2: Clog's Size stays 40. Typing 040 in the product's own dialog replaces it."]
 }
 
@@ -127,7 +126,7 @@ test "a cell gives a product what it gives a new one, or else the dialog names w
   fields = shop.tree.fields(shoes)
 
   for cell in lookalikes() {
-    made = plan(shop, "SKU,Name,Category,Size\nS1,,Shoes,{cell}\nS2,Mule,Shoes,{cell}", root)
+    made = planned(shop, "SKU,Name,Category,Size\nS1,,Shoes,{cell}\nS2,Mule,Shoes,{cell}")
     after = changed(shop, made.change)
     (clog, mule) = (after.products["S1"], after.products["S2"])
     if made.warnings is [warning] {

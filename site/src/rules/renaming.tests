@@ -1,32 +1,20 @@
 import ./builders { choice, number }
 import ./change { changed }
-import ./sheet
+import ./helpers { pasted, renamed, shown, values }
 import ./small_shop { garden, indoor, lamps }
-import ./taxonomy { CategoryId, root }
+import ./taxonomy { CategoryId }
 import ./units
 import ./value { is_same }
 
 const desks = 1
 const rugs = 2
 
-fn renamed(shop: Catalog, from: Text, to: Text, old_name_wins: Bool = false) -> Catalog {
-  changed(shop, :rename_field(Renaming { from, to, old_name_wins }))
-}
-
 // A desk with these two values, and a category of rugs.
 fn desk_shop(width: Str, breadth: Str, rules: [(CategoryId, Field)] = []) -> Catalog {
   text = "SKU;Name;Category;Width;Breadth\nD1;Desk;Desks;{width};{breadth}\nR1;Mat;Rugs"
-  var shop = changed(Catalog(), :paste(sheet.read(text), root))
+  var shop = pasted(Catalog(), text)
   for (id, own) in rules { shop = changed(shop, :attach(id, own)) }
   shop
-}
-
-fn values(shop: Catalog, sku: Str = "D1") -> Text {
-  shop.products[sku].values.map((_, it) => "{it.label}: {it.text}").join("; ")
-}
-
-fn shown_width(shop: Catalog) -> Text? {
-  shop.products["D1"].shown("width", shop.tree.fields(shop.products["D1"].category))
 }
 
 test "a rename reaches every rule and every value, and each keeps its place" {
@@ -82,7 +70,8 @@ test "equal values become one" {
     ("0.0000001 m", "0.0001 mm"),
   )
   expect values(
-    renamed(desk_shop(width, breadth), "Breadth", "Width", old_name_wins: each(true, false))
+    renamed(desk_shop(width, breadth), "Breadth", "Width", old_name_wins: each(true, false)),
+    "D1",
   ) == "Width: {width}"
 }
 
@@ -97,8 +86,8 @@ test "of two that differ, the loser stays under the old name" {
     ("007", "7"),
   )
   shop = desk_shop(width, breadth)
-  expect values(renamed(shop, "Breadth", "Width")) == "Width: {width}; Breadth: {breadth}"
-  expect values(renamed(shop, "Breadth", "Width", old_name_wins: true))
+  expect values(renamed(shop, "Breadth", "Width"), "D1") == "Width: {width}; Breadth: {breadth}"
+  expect values(renamed(shop, "Breadth", "Width", old_name_wins: true), "D1")
     == "Width: {breadth}; Breadth: {width}"
 }
 
@@ -110,12 +99,13 @@ test "any two quantities can be compared" (one: Text, other: Text) {
 
 test "a bare number gets the unit if it had no field, under whichever name" {
   rules = [(desks, number("Width", :centimeter))]
-  expect values(renamed(desk_shop("", "60", rules), "Breadth", "Width")) == "Width: 60 cm"
-  expect values(renamed(desk_shop("", "60", rules), "Width", "Breadth")) == "Breadth: 60 cm"
-  expect values(renamed(desk_shop("0.6 m", "60", rules), "Breadth", "Width")) == "Width: 0.6 m"
+  expect values(renamed(desk_shop("", "60", rules), "Breadth", "Width"), "D1") == "Width: 60 cm"
+  expect values(renamed(desk_shop("", "60", rules), "Width", "Breadth"), "D1") == "Breadth: 60 cm"
+  expect values(renamed(desk_shop("0.6 m", "60", rules), "Breadth", "Width"), "D1")
+    == "Width: 0.6 m"
 
   had_field = desk_shop("", "60", rules + [(desks, Field { name: "Breadth" })])
-  expect values(renamed(had_field, "Breadth", "Width")) == "Width: 60"
+  expect values(renamed(had_field, "Breadth", "Width"), "D1") == "Width: 60"
 }
 
 test "a number that a move set aside returns bare, though a join gave it a unit" {
@@ -124,15 +114,15 @@ test "a number that a move set aside returns bare, though a join gave it a unit"
     (rugs, number("Width", :inch)),
   ])
   shop = renamed(changed(shop, :move_products(["D1"], rugs)), "Breadth", "Width")
-  expect shown_width(shop) == "40 in" and values(shop) == "Width: 40 in"
-  expect shown_width(changed(shop, :move_products(["D1"], desks))) == "40"
+  expect shown(shop, "D1", "width") == "40 in" and values(shop, "D1") == "Width: 40 in"
+  expect shown(changed(shop, :move_products(["D1"], desks)), "D1", "width") == "40"
 }
 
 test "of two equal values, the spelling that a list needs is the one that's kept" {
   rules = [(desks, choice("Breadth", ["1.2 m"]))]
   away = changed(desk_shop("120 cm", "1.2 m", rules), :move_products(["D1"], rugs))
-  expect values(renamed(away, "Breadth", "Width")) == "Width: 1.2 m"
+  expect values(renamed(away, "Breadth", "Width"), "D1") == "Width: 1.2 m"
 
   needs_both = changed(away, :attach(rugs, choice("Width", ["120 cm"])))
-  expect values(renamed(needs_both, "Breadth", "Width")) == "Width: 120 cm; Breadth: 1.2 m"
+  expect values(renamed(needs_both, "Breadth", "Width"), "D1") == "Width: 120 cm; Breadth: 1.2 m"
 }

@@ -1,6 +1,7 @@
 import json
 import ./builders { choice, number }
 import ./field { Field }
+import ./helpers { pasted, shown }
 import ./sample
 import ./sheet
 import ./small_shop { stock }
@@ -22,9 +23,7 @@ fn sports_shop(owner: CategoryId, size: Field) -> Catalog {
   shop
 }
 
-fn boot_size(shop: Catalog) -> Text? {
-  shop.products["boot"].shown("size", shop.tree.fields(shoes))
-}
+fn boot_size(shop: Catalog) -> Text? { shown(shop, "boot", "size") }
 
 test "changing only a field's limit gives no unit to a number that a move brought under it" {
   start =
@@ -49,14 +48,14 @@ test "so does one whose sheet is pasted again while it's away" {
   var shop = sports_shop(footwear, number("Size", :plain))
   shop.attach(boards, number("Size", :inch))
   shop = changed(shop, :move(shoes, boards))
-  shop = changed(shop, :paste(sheet.read("SKU,Size\nboot,40"), root))
+  shop = pasted(shop, "SKU,Size\nboot,40")
   expect boot_size(shop) == "40 in"
   expect boot_size(changed(shop, :move(shoes, footwear))) == "40"
 }
 
 test "so does one whose sheet is pasted again while it has no field" {
   var shop = changed(sports_shop(footwear, number("Size", :plain)), :move(shoes, boards))
-  shop = changed(shop, :paste(sheet.read("SKU,Size\nboot,40"), root))
+  shop = pasted(shop, "SKU,Size\nboot,40")
   shop = changed(shop, :attach(boards, number("Size", :inch)))
   expect boot_size(changed(shop, :move(shoes, footwear))) == "40"
 }
