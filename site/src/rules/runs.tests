@@ -137,6 +137,18 @@ fn draw_allowing_step(edit rng: random.Rng, model: PlainShop) -> Step {
   }
 }
 
+// With one field and one number, runs often meet the same value again.
+fn draw_bare_number_step(edit rng: random.Rng, model: PlainShop) -> Step {
+  Step { ..draw_step(edit rng, model), label: :size, mark: :number(:middle, :bare) }
+}
+
+// Every value is entered as a number, and matched to a word.
+fn draw_number_matching_step(edit rng: random.Rng, model: PlainShop) -> Step {
+  step = draw_rewording_step(edit rng, model)
+  mark = pick(edit rng, [Mark.number(:middle, :bare), :number(:middle, :inch)])
+  Step { ..step, mark, other_mark: :screw }
+}
+
 fn Step.taken_on(self, before: PlainShop) -> PlainShop {
   var model = before
   match @action {
@@ -245,6 +257,35 @@ fn expect_same_shop(shop: Catalog, model: PlainShop) {
   }
 }
 
+data Shops { shop: Catalog, model: PlainShop }
+
+// Takes drawn steps on both shops, which have to refuse the same ones. `check` gets each step, with
+// the shops before it and, unless it was refused, after it. Returns the catalog that it ends on.
+fn run(
+  seed: u32,
+  length: Int,
+  draw: fn(edit random.Rng, PlainShop) -> Step,
+  check: fn(Step, Shops, Shops?),
+) -> Catalog {
+  var rng = random.new(seed), now = Shops { shop: Catalog(), model: PlainShop() }
+  for _ in 0..length {
+    step = draw(edit rng, now.model)
+    wanted = step.change(now.shop)
+    model = step.taken_on(now.model) catch _ {
+      expect change.objection(now.shop, wanted) is not none
+      check(step, now, none)
+      continue
+    }
+
+    after = some(Shops { shop: changed(now.shop, wanted), model })
+    check(step, now, after)
+    now = after else continue
+  }
+
+  expect json.try_decode<Catalog>(json.encode(now.shop)) == now.shop
+  now.shop
+}
+
 fn plain_fate(item: Item, label: Label, before: PlainShop, after: PlainShop) -> Fate? {
   match (before.in_use(item, label), after.in_use(item, label)) {
     (some(_), none) => :set_aside
@@ -287,10 +328,8 @@ fn expect_true_offer(shop: Catalog, id: CategoryId, heir: CategoryId) {
 
 test "the catalog agrees with the plain shop, and refuses just what that does" (seed: u32) {
   set_time_limit(120s)
-  var rng = random.new(seed), shop = Catalog(), model = PlainShop()
-  for _ in 0..120 {
-    step = draw_step(edit rng, model)
-    wanted = step.change(shop)
+  final = run(seed, 120, draw_step, (step, before, outcome) => {
+    shop = before.shop
     if step.action is :move | :merge | :shelve {
       here = id_of(step.here, shop)
       for what in [Relocation.category(here), :merge(here), :products([step.item.name])] {
@@ -298,35 +337,25 @@ test "the catalog agrees with the plain shop, and refuses just what that does" (
       }
     }
 
-    next = step.taken_on(model) catch _ {
-      expect change.objection(shop, wanted) is not none
-      continue
-    }
-
+    after = outcome else return
+    expect_same_shop(after.shop, after.model)
+    wanted = step.change(shop)
     :allowed(effect) = impact.forecast(shop, wanted) else panic("the plain shop accepts it")
-    expect_true_preview(effect, model, next)
+    expect_true_preview(effect, before.model, after.model)
     if wanted is :merge(id, heir, _) { expect_true_offer(shop, id, heir) }
-    shop = changed(shop, wanted)
-    model = next
-    expect_same_shop(shop, model)
-  }
+  })
 
-  expect json.try_decode<Catalog>(json.encode(shop)) == shop
-  expect changed(shop, :paste(sheet.read(exports.catalog_csv(shop), shop.labels()), root)) == shop
+  rows = sheet.read(exports.catalog_csv(final), final.labels())
+  expect changed(final, :paste(rows, root)) == final
 }
 
 test "a bare number agrees with the plain shop, whatever puts it in use or gives it a unit" (
   seed: u32,
 ) {
   set_time_limit(120s)
-  var rng = random.new(seed), shop = Catalog(), model = PlainShop()
-  for _ in 0..120 {
-    // With one field and one number, runs often meet the same value again.
-    step = Step { ..draw_step(edit rng, model), label: :size, mark: :number(:middle, :bare) }
-    model = step.taken_on(model) catch _ { continue }
-    shop = changed(shop, step.change(shop))
-    expect_same_shop(shop, model)
-  }
+  _ = run(seed, 120, draw_bare_number_step, (_, _, outcome) => {
+    if outcome is some(after) { expect_same_shop(after.shop, after.model) }
+  })
 }
 
 // Each value is still with its product, as itself, an equal or its match, in its field's unit.
@@ -371,32 +400,22 @@ fn expect_return(shop: Catalog, step: Step, key: Text) {
 
 test "renames, joins and matches agree with the plain shop, and lose nothing" (seed: u32) {
   set_time_limit(120s)
-  var rng = random.new(seed), shop = Catalog(), model = PlainShop()
-  for _ in 0..150 {
-    step = draw_rewording_step(edit rng, model)
-    wanted = step.change(shop)
-    next = step.taken_on(model) catch _ {
-      expect change.objection(shop, wanted) is not none
-      continue
-    }
+  _ = run(seed, 150, draw_rewording_step, (step, before, outcome) => {
+    after = outcome else return
+    expect_same_shop(after.shop, after.model)
+    if step.action is not :relabel | :match_mark { return }
 
-    after = changed(shop, wanted)
-    if step.action is :relabel | :match_mark {
-      :allowed(plan) = rewording.forecast(shop, wanted) else panic("the plain shop accepts it")
-      expect_true_preview(plan.effect, model, next)
-      key = if step.action == :relabel { step.other_label.name } else { step.label.name }
-      losers = next.wares.keys()
-        .filter(it => key != step.label.name and next.wares[it].values.has(step.label))
-      expect plan.clashes.map(it => it.sku).sorted() == losers.map(it => Text(it.name)).sorted()
-      expect_nothing_lost(shop, after, key)
-      expect_return(shop, step, key)
-    }
-
-    (shop, model) = (after, next)
-    expect_same_shop(shop, model)
-  }
-
-  expect json.try_decode<Catalog>(json.encode(shop)) == shop
+    shop = before.shop
+    :allowed(plan) =
+      rewording.forecast(shop, step.change(shop)) else panic("the plain shop accepts it")
+    expect_true_preview(plan.effect, before.model, after.model)
+    key = if step.action == :relabel { step.other_label.name } else { step.label.name }
+    losers = after.model.wares.keys()
+      .filter(it => key != step.label.name and after.model.wares[it].values.has(step.label))
+    expect plan.clashes.map(it => it.sku).sorted() == losers.map(it => Text(it.name)).sorted()
+    expect_nothing_lost(shop, after.shop, key)
+    expect_return(shop, step, key)
+  })
 }
 
 // The keys of a product's values that are numbers.
@@ -408,17 +427,13 @@ test "whatever is accepted, a remembered match never replaces a number where the
   seed: u32,
 ) {
   set_time_limit(120s)
-  var rng = random.new(seed), shop = Catalog(), model = PlainShop()
-  for _ in 0..150 {
-    // Every value is entered as a number, and matched to a word.
-    drawn = draw_rewording_step(edit rng, model)
-    mark = pick(edit rng, [Mark.number(:middle, :bare), :number(:middle, :inch)])
-    step = Step { ..drawn, mark, other_mark: :screw }
-    after = changed(shop, step.change(shop)) catch _ { continue }
+  _ = run(seed, 150, draw_number_matching_step, (step, before, outcome) => {
+    shop = before.shop
+    after = (outcome else return).shop
     for _, fields in after.schema() {
       for key, applied in fields {
         if applied.allowed is :numbers(_) {
-          expect after.vocabulary.current_value(key, mark.text()) == mark.text()
+          expect after.vocabulary.current_value(key, step.mark.text()) == step.mark.text()
         }
       }
     }
@@ -433,9 +448,7 @@ test "whatever is accepted, a remembered match never replaces a number where the
         }
       }
     }
-
-    (shop, model) = (after, step.taken_on(model))
-  }
+  })
 }
 
 // Whether some category's list shares no value with its parent's.
@@ -450,24 +463,16 @@ fn has_clash(shop: Catalog, key: Text) -> Bool {
 
 test "allowing agrees with the plain shop, and only a clash lets it set a value aside" (seed: u32) {
   set_time_limit(120s)
-  var rng = random.new(seed), shop = Catalog(), model = PlainShop()
-  for _ in 0..120 {
-    step = draw_allowing_step(edit rng, model)
+  _ = run(seed, 120, draw_allowing_step, (step, before, outcome) => {
+    after = outcome else return
+    expect_same_shop(after.shop, after.model)
+
+    shop = before.shop
     wanted = step.change(shop)
-    next = step.taken_on(model) catch _ {
-      expect change.objection(shop, wanted) is not none
-      continue
-    }
-
-    after = changed(shop, wanted)
-    if wanted is :allow_value(sku, key) {
-      :allowed(effect) = impact.forecast(shop, wanted) else panic("the plain shop accepts it")
-      expect_true_preview(effect, model, next)
-      expect effect.outcomes.any(it => it.sku == sku and it.fate == :returned)
-      expect has_clash(shop, key) or effect.outcomes.all(it => it.fate != :set_aside)
-    }
-
-    (shop, model) = (after, next)
-    expect_same_shop(shop, model)
-  }
+    :allow_value(sku, key) = wanted else return
+    :allowed(effect) = impact.forecast(shop, wanted) else panic("the plain shop accepts it")
+    expect_true_preview(effect, before.model, after.model)
+    expect effect.outcomes.any(it => it.sku == sku and it.fate == :returned)
+    expect has_clash(shop, key) or effect.outcomes.all(it => it.fate != :set_aside)
+  })
 }
