@@ -50,7 +50,7 @@ test "a gap's value is allowed after a preview, as one Undo" {
   expect tab.is_visible("Allow Step stool's Material")
 }
 
-test "it comes into use in any case, but only where that list applies" {
+test "an allowed value comes into use in any case, but only where its list applies" {
   set_time_limit(120s)
   tab = open_tab("/")
   add_products(tab, "SKU,Material\nSE-101,BAMBOO\nTA-201,Bamboo\nPA-701,Bamboo")
@@ -67,7 +67,7 @@ test "it comes into use in any case, but only where that list applies" {
   expect progress(tab) == "46 of 55 products complete"
 }
 
-test "a category's own list gets it, and no other" {
+test "Allow adds a value to the category's own list, and no other, if those above have it" {
   set_time_limit(120s)
   tab = open_tab("/")
   add_products(tab, "SKU,Material\nDE-301,Glass")
@@ -83,7 +83,7 @@ test "a category's own list gets it, and no other" {
   expect progress(tab) == "47 of 55 products complete"
 }
 
-test "the lists above get it too if they lack it, and the dialog names each" {
+test "Allow adds a value to the lists above that lack it, and the dialog names each" {
   set_time_limit(120s)
   tab = open_tab("/")
   add_products(tab, "SKU,Material\nDE-301,Bamboo")
@@ -154,7 +154,7 @@ test "a list may allow a number, and a category where the field is a number keep
   expect exported(tab)[1..] == ["T1,Tee,Shirts,40,", "T2,Vest,Shirts,M,", "S1,Clog,Shoes,{size},"]
 }
 
-test "the dialog closes if an Undo or another tab takes its gap away" {
+test "the Allow dialog closes if an Undo or another tab takes its gap away" {
   set_time_limit(120s)
   tab = open_tab("/")
   add_products(tab, "SKU,Material\nDE-301,Glass")
@@ -190,7 +190,7 @@ test "on a phone, the Undo toast stays clear of a tall dialog's buttons" {
   expect progress(tab) == "47 of 55 products complete"
 }
 
-test "so does a long toast, of a short dialog's" {
+test "on a phone, a long toast stays clear of a short dialog's buttons" {
   set_time_limit(120s)
   tab = open_tab("/")
   add_products(tab, "SKU,Material\nSE-118,{"Bamboo and ".repeat(30)}cork")

@@ -127,7 +127,7 @@ test "under a list, a pasted number replaces a value that looks like it with a u
   expect progress(tab) == "2 of 2 products complete"
 }
 
-test "so it does under any text" {
+test "under any text, a pasted number replaces a value that looks like it with a unit" {
   set_time_limit(120s)
   tab = open_empty()
   add_products(tab, "SKU,Name,Category,Model\nM1,Tank,Misc,500L\nM2,Rod,Misc,120 cm")

@@ -68,7 +68,7 @@ test "values with no field are joined to one, and the new name's win" {
   expect exported(tab)[3] == "D3,Stool,Desks,40 cm,"
 }
 
-test "the old name's values win if that's chosen" {
+test "in a join, the old name's values win if that's chosen" {
   set_time_limit(120s)
   tab = preview_breadth_as_width()
   tab.click("Breadth's values win")

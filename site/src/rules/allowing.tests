@@ -15,7 +15,7 @@ fn additions(after: Catalog, before: Catalog, key: Key) -> List<Text> {
   })
 }
 
-test "a value goes in the list that's inherited, as the product spells it" {
+test "an allowed value goes in the list that's inherited, as the product spells it" {
   before = pasted(sample.shop(), "SKU,Material\nSE-101,BAMBOO\nTA-201,Bamboo\nPA-701,Bamboo")
   after = allowed(before, "SE-101", "material")
   expect additions(after, before, "material") == ["Furniture, BAMBOO"]
@@ -24,7 +24,7 @@ test "a value goes in the list that's inherited, as the product spells it" {
   expect after.products == before.products
 }
 
-test "each list above that lacks it gets it too, and no other" {
+test "an allowed value goes in each list above that lacks it, and in no other" {
   (value, due) = each(
     ("Glass", "Desks, Glass"),
     ("Teak", "Tables, Teak | Desks, Teak"),
@@ -36,7 +36,7 @@ test "each list above that lacks it gets it too, and no other" {
   expect shown(after, "DE-301", "material") == value
 }
 
-test "a list that has the value, and is held back, stays as it is" {
+test "Allow leaves a list as it is, if that has the value and is held back" {
   before = changed(small_shop.new(), :move(lamps, garden))
   after = allowed(before, "bud", "bulb")
   expect additions(after, before, "bulb") == ["Garden, E14"]
@@ -52,7 +52,7 @@ fn clashing(own: Field, value: Str) -> Catalog {
   shop
 }
 
-test "a rule that's wholly held back gets nothing, so its other products keep their values" {
+test "Allow adds nothing to a rule that's wholly held back, so its other products keep their values" {
   before = clashing(each(choice("Bulb", ["E14"]), number("Bulb", :plain)), "B22")
   after = allowed(before, "bud", "bulb")
   expect additions(after, before, "bulb") == ["Garden, B22"]
@@ -75,7 +75,7 @@ test "a number that got a unit while it was away is allowed as its gap shows it"
   expect shown(allowed(shop, "eve", "size"), "eve", "size") == "40 in"
 }
 
-test "an old value is refused until it's forgotten" {
+test "Allow refuses an old value until it's forgotten" {
   var shop = small_shop.new()
   shop.attach(lamps, choice("Size", ["Large"]))
   shop.attach(lanterns, number("Size", :inch))

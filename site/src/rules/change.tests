@@ -14,7 +14,7 @@ test "a value is set aside by a move, and returns when that's reversed" {
   expect changed(moved, :move(lamps, indoor)) == small_shop.new()
 }
 
-test "so is one whose product moves alone" {
+test "a value is set aside when its product moves alone, and returns when that moves back" {
   moved = changed(small_shop.new(), :move_products(["dusk"], indoor))
   expect set_aside(moved, "dusk") == ["bulb", "rating"]
   expect changed(moved, :move_products(["dusk"], lanterns)) == small_shop.new()

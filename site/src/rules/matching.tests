@@ -19,7 +19,7 @@ test "a match reaches every list and product, and no list gets a duplicate" {
   expect texts(shop, "bulb") == ["GU10", "E14", "GU10", "GU10"]
 }
 
-test "it replaces only whole values, of that field alone, even where they're set aside" {
+test "a match replaces only whole values, of that field alone, even where they're set aside" {
   var shop = small_shop.new()
   shop.attach(root, Field { name: "Note", is_required: false })
   stock(edit shop, "eve", indoor, [("Bulb", "e27"), ("Note", "E27")])
@@ -34,7 +34,7 @@ test "a match may change just the case" {
   expect lists(shop, "bulb") == ["e27, E14", "e27, GU10"] and texts(shop, "bulb")[0] == "e27"
 }
 
-test "it needs two values, and a field that's text or a list" {
+test "a match needs two values, and a field that's text or a list" {
   (label, from, to) =
     each(("Bulb", " ", "E27"), ("Bulb", "E27", ""), ("Width", "1", "2"), ("Hue", "a", "b"))
   expect matched(small_shop.new(), label, from, to) fails Refusal

@@ -58,7 +58,7 @@ test "an older save opens and can be changed, but no other field may join the on
   expect renamed(shop, "Width", "Size") fails Refusal.would_replace_number(:remembered(_))
 }
 
-test "a refusal names each match from a number, and forgetting those is enough" {
+test "refusing a rule or a join names each match from a number, and forgetting those is enough" {
   var shop = small_shop.new()
   for (label, from, to) in [
     ("Bulb", "5 W", "E14"), ("Bulb", "ES", "E27"), ("Room", "5 w", "Hall"),

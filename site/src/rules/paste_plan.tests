@@ -43,7 +43,7 @@ test "wherever a quote joins rows, the plan says where, and how many lines it to
   }
 }
 
-test "a quote in the headings is warned of too, and so is each of a row's cells" {
+test "an unclosed quote is warned of in the headings, and in each of a row's cells" {
   expect planned(Catalog(), "\nSKU,Name,\"Width\nA1,Sofa,72\"\nA2,Den,60").warnings
     == ["Row 2's column 3 has 2 lines. A quote may be unclosed."]
 
@@ -74,7 +74,7 @@ test "under a number field, a pasted number takes effect or gets a warning, and 
   }
 }
 
-test "an optional field has no gap, so its warning points to the product" {
+test "a paste's warning about an optional field points to the product, since it has no gap" {
   var shop = pasted(Catalog(), "SKU,Name,Width\nD1,Desk,120 cm")
   shop = changed(shop, :attach(root, number("Width", :plain, is_required: false)))
   expect planned(shop, "SKU,Width\nD1,120").warnings

@@ -31,14 +31,14 @@ test "a rename follows a new field's naming rules" {
   expect renamed(small_shop.new(), "Width", name) fails Refusal.unfit_field_name(_)
 }
 
-test "it's a join just if another field or value has the name" {
+test "a rename is a join just if another field or value has the name" {
   shop = desk_shop("1", "2", [(rugs, Field { name: "Pile" })])
   joins =
     ["breadth", "Pile", "WIDTH", "Span"].map(to => Renaming { from: "Width", to }.is_join_in(shop))
   expect joins == [true, true, false, false]
 }
 
-test "where both are attached, lists are pooled, and otherwise the new name's rule stays" {
+test "where a category has both fields of a join, lists are pooled, and otherwise the new name's rule stays" {
   (is_new_required, is_old_required) = (each(true, false), each(true, false))
   (resident, arriving, due) = each(
     (choice("Width", ["S", "M"]), choice("Breadth", ["L", "s"]), choice("Width", ["S", "M", "L"])),
@@ -54,13 +54,13 @@ test "where both are attached, lists are pooled, and otherwise the new name's ru
     == [Field { ..due, is_required: is_new_required or is_old_required }]
 }
 
-test "a child's rule is held back by the parent's that it meets, and is kept" {
+test "a child's rule is held back by the parent's that it's joined to, and is kept" {
   shop = renamed(small_shop.new(), "Bulb", "Room")
   expect shop.tree.fields(lamps)["room"] == shop.tree.fields(indoor)["room"]
   expect shop.tree.categories[lamps].fields["room"] == choice("Room", ["E27", "E14"])
 }
 
-test "equal values become one" {
+test "in a join, a product's equal values become one" {
   (width, breadth) = each(
     ("Wide", "WIDE"),
     ("120 cm", "1.2 m"),
@@ -75,7 +75,7 @@ test "equal values become one" {
   ) == "Width: {width}"
 }
 
-test "of two that differ, the loser stays under the old name" {
+test "if a product's two values differ in a join, the loser stays under the old name" {
   (width, breadth) = each(
     ("Wide", "Narrow"),
     ("120 cm", "120"),
@@ -97,7 +97,7 @@ test "any two quantities can be compared" (one: Text, other: Text) {
   expect is_same("{figure} m", "{figure}m") == (units.Quantity.read(figure) is not none)
 }
 
-test "a bare number gets the unit if it had no field, under whichever name" {
+test "a join gives a bare number the unit if it had no field, under whichever name" {
   rules = [(desks, number("Width", :centimeter))]
   expect values(renamed(desk_shop("", "60", rules), "Breadth", "Width"), "D1") == "Width: 60 cm"
   expect values(renamed(desk_shop("", "60", rules), "Width", "Breadth"), "D1") == "Breadth: 60 cm"
@@ -118,7 +118,7 @@ test "a number that a move set aside returns bare, though a join gave it a unit"
   expect shown(changed(shop, :move_products(["D1"], desks)), "D1", "width") == "40"
 }
 
-test "of two equal values, the spelling that a list needs is the one that's kept" {
+test "of two equal values, a join keeps the spelling that a list needs" {
   rules = [(desks, choice("Breadth", ["1.2 m"]))]
   away = changed(desk_shop("120 cm", "1.2 m", rules), :move_products(["D1"], rugs))
   expect values(renamed(away, "Breadth", "Width"), "D1") == "Width: 1.2 m"

@@ -44,7 +44,7 @@ test "a number that's given a unit while it's away returns as it left" {
   expect boot_size(changed(shop, :move(shoes, footwear))) == "40"
 }
 
-test "so does one whose sheet is pasted again while it's away" {
+test "a number returns bare, though its sheet is pasted again while it's under a unit" {
   var shop = sports_shop(footwear, number("Size", :plain))
   shop.attach(boards, number("Size", :inch))
   shop = changed(shop, :move(shoes, boards))
@@ -53,14 +53,14 @@ test "so does one whose sheet is pasted again while it's away" {
   expect boot_size(changed(shop, :move(shoes, footwear))) == "40"
 }
 
-test "so does one whose sheet is pasted again while it has no field" {
+test "a number returns bare, though its sheet is pasted again while it has no field" {
   var shop = changed(sports_shop(footwear, number("Size", :plain)), :move(shoes, boards))
   shop = pasted(shop, "SKU,Size\nboot,40")
   shop = changed(shop, :attach(boards, number("Size", :inch)))
   expect boot_size(changed(shop, :move(shoes, footwear))) == "40"
 }
 
-test "so does one that only a move had put in use" {
+test "a number returns bare, though only a move had put it in use" {
   var shop = sports_shop(boards, number("Size", :plain))
   shop = changed(changed(shop, :move(shoes, boards)), :move(shoes, footwear))
   shop = changed(shop, :attach(footwear, number("Size", :inch)))

@@ -28,7 +28,7 @@ test "conversions are exact where they can be" {
   expect convert("18 months", :year) == "1.5 yr"
 }
 
-test "other conversions are rounded" {
+test "a conversion that can't be exact is rounded" {
   expect convert("100 cm", :inch) == "39.37 in"
   expect convert("1 kg", :pound) == "2.2 lb"
   expect convert("1 g", :pound) == "0.002205 lb"

@@ -82,7 +82,7 @@ test "of a row's columns for one field, the current name's wins, or else the lef
   expect values["reach"].text == due and values.size == 4
 }
 
-test "two columns of one old name are still refused" {
+test "a sheet with two columns of one old name is refused" {
   shop = renamed(small_shop.new(), "Width", "Span")
   expect paste_plan.forecast(shop, "SKU,Width,width\narc,1,2", root) is :refused(_)
 }
@@ -163,7 +163,7 @@ test "after a join both fields' matches apply, and the new name's win a conflict
   expect shop.products.all((_, it) => it.is_complete(shop.tree.fields(root)))
 }
 
-test "a product's two values are compared once the matches have been applied" {
+test "a join compares a product's two values once the matches have been applied" {
   var shop = pasted(Catalog(), "SKU,Name,Color,Colour\n1,One,Gray,Grey")
   shop.attach(root, Field { name: "Colour" })
   shop = renamed(matched(shop, "Colour", "Gray", "Grey"), "Color", "Colour")

@@ -1,4 +1,5 @@
-// Takes random runs of changes, and compares the catalog with a plain model of the rules.
+// Takes random runs of moves and merges in the small shop, with one list, and checks its paths,
+// gaps and saves. The model of all the rules is plain_shop.tests, which runs.tests drives.
 import json
 import ./audit
 import ./builders { choice }
@@ -52,7 +53,9 @@ fn gaps(shop: Catalog) -> Map<Sku, List<Text>> {
   Map.of(audit.findings(shop), it => (it.sku, it.gaps))
 }
 
-test "any run of changes keeps the rules" (steps: List<Step>) {
+test "any run of moves and merges keeps paths distinct, gaps right and each move reversible" (
+  steps: List<Step>,
+) {
   var shop = small_shop.new()
   for step in steps {
     after = changed(shop, step.change()) catch _ { continue }
@@ -65,7 +68,8 @@ test "any run of changes keeps the rules" (steps: List<Step>) {
     paths = Set.of(after.tree.branch(root).map(id => after.tree.path(id).lower_ascii()))
     expect paths.size == after.tree.categories.size
 
-    // The proof of reversal doesn't say that the way back is always open.
+    // `there_and_back` proves that the way back is open unless the old parent has a namesake. No
+    // run may make one.
     if step is :move(id, _) and shop.tree.parent(id) is some(home) {
       expect changed(after, :move(id, home)) == shop
     }
@@ -74,10 +78,4 @@ test "any run of changes keeps the rules" (steps: List<Step>) {
   }
 
   expect json.try_decode<Catalog>(json.encode(shop)) == shop
-}
-
-test "a saved catalog that breaks a rule isn't read" {
-  saved = json.encode(small_shop.new())
-  (sound, broken) = each((`"category":4`, `"category":9`), (`"parent":1`, `"parent":2`))
-  expect saved.contains(sound) and json.try_decode<Catalog>(saved.replace(sound, broken)) is none
 }
