@@ -1,8 +1,8 @@
 import test_tabs { BrowserTab, css, open_tab }
 import ./app
 import ./steps {
-  add_products, exported, go_to, move, open_size_shop, outlook, pick, preview_match, progress, seen,
-  show,
+  add_products, exported, go_to, move, open_size_shop, outlook, preview_match, preview_move,
+  progress, seen, show,
 }
 
 with test_tabs
@@ -182,9 +182,7 @@ test "on a phone, the Undo toast stays clear of a tall dialog's buttons" {
   tab.resize(390, 700)
   preview_allow(tab, "Seating", "Step stool's Material")
   tab.click("Allow")
-  go_to(tab, "Lamps")
-  tab.click("Move…")
-  pick(tab, "Outdoor")
+  preview_move(tab, "Lamps", "Outdoor")
   expect tab.is_visible("Allowed Bamboo in Material.") and is_clear_of_toasts(tab)
   tab.click("Undo")
   expect progress(tab) == "47 of 55 products complete"

@@ -1,7 +1,7 @@
 import json
 import test_tabs { css, open_tab }
 import ./rules/sample
-import ./steps { add_products, go_to, open_at, open_empty, pick, seen, show }
+import ./steps { add_products, go_to, open_at, open_empty, preview_move, seen, show }
 
 with test_tabs
 
@@ -92,8 +92,6 @@ test "every section and the move dialog are drawn, even for hundreds of levels" 
   expect tab.count(css(".box .square"))
       + tab.count(css(".box small", text: "1 more product inside"))
     == 56
-  tab.click("Open Rugs")
-  tab.click("Move…")
-  pick(tab, "Outdoor")
+  preview_move(tab, "Rugs", "Outdoor")
   expect seen(tab, ".verdict h3") == "3 products would become incomplete"
 }

@@ -1,6 +1,9 @@
-import test_tabs { BrowserTab, css, open_blank_tab, open_tab }
+import test_tabs { open_blank_tab, open_tab }
 import ./app
-import ./steps { add_products, exported, open_empty, preview_paste, progress, seen, show }
+import ./steps {
+  add_products, backup, delete_every_product, download, exported, open_backup, open_empty,
+  preview_paste, progress, seen, show,
+}
 
 with test_tabs
 
@@ -16,34 +19,25 @@ test "a pasted sheet becomes a revised catalog and a list of gaps" {
   show(tab, "Fields")
   tab.click("Make a field for Weight")
   tab.click("Save field")
-  for item in ["Revised catalog (CSV)", "Gaps to fill (CSV)"] {
-    tab.click("Export")
-    tab.click(item)
-  }
-
-  files = tab.downloads().map(file => Text(file.text()))
-  expect files[0].lines() == [
+  expect exported(tab) == [
     "SKU,Name,Category,Weight,Set aside",
     "P-0003,Mocha,Coffee,453.59237 g,",
     "P-0004,Java,Coffee,,",
     "P-0001,Sencha,Tea,100 g,",
     "P-0002,Assam,Tea,250 g,",
   ]
-  expect files[1].lines()[1..] == ["P-0004,Java,Coffee,Weight,grams,No value"]
+  expect download(tab, "Gaps to fill (CSV)").lines()[1..]
+    == ["P-0004,Java,Coffee,Weight,grams,No value"]
 }
 
 test "a backup is restored once that's confirmed, and another file changes nothing" {
   tab = open_tab("/")
-  tab.click("Export")
-  tab.click("Backup, with fields (JSON)")
-  tab.add_file("good.json", "application/json", tab.downloads()[0].body)
-  tab.add_file("other.json", "application/json", `{}`.bytes)
+  good = backup(tab)
   tab.click("Start with my products")
   tab.click("Try the example")
   tab.click("Add to catalog")
-  for name in ["other.json", "good.json"] {
-    tab.click("Open")
-    tab.type(css("input[type=file]"), name)
+  for text in [`{}`, good] {
+    open_backup(tab, text)
     expect progress(tab) == "3 of 3 products complete"
   }
 
@@ -88,21 +82,13 @@ test "an earlier version's save opens, and nothing in it is lost" {
   open_blank_tab().store(:local, "catalog", earlier_save)
   tab = open_tab("/")
   expect exported(tab)[1..] == ["S1,Clog,Shoes,Grey,40 in,Pack: 6"]
-  tab.click("Export")
-  tab.click("Backup, with fields (JSON)")
-  expect tab.downloads()[1].text() == earlier_save
+  expect backup(tab) == earlier_save
 }
 
 test "a saved catalog that can't be read is reported" {
   tab = open_tab("/")
   tab.store(:local, "catalog", "damaged")
   expect seen(tab, "main .alert").contains("can't be read")
-}
-
-fn delete_every_product(tab: BrowserTab) {
-  show(tab, "Products")
-  tab.click(css("thead [type=checkbox]"))
-  tab.click("Delete selected")
 }
 
 test "an old export brings a deleted product back, and replaces no other" {
@@ -124,13 +110,8 @@ test "a backup remembers a deleted product's SKU" {
   tab = open_empty()
   add_products(tab, "SKU,Name\np-0001,Chair")
   delete_every_product(tab)
-  tab.click("Export")
-  tab.click("Backup, with fields (JSON)")
-
   other = open_tab("/", browser: "laptop")
-  other.add_file("backup.json", "application/json", tab.downloads()[0].body)
-  other.click("Open")
-  other.type(css("input[type=file]"), "backup.json")
+  open_backup(other, backup(tab))
 
   // A catalog with nothing in it opens on the paste dialog.
   other.paste("Rows", "Name\nLamp")

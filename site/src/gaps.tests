@@ -1,6 +1,6 @@
-import test_tabs { css }
+import test_tabs { css, open_tab }
 import ./app
-import ./steps { go_to, open_at, pick, progress, seen, show }
+import ./steps { go_to, move, open_at, progress, seen, show }
 
 with test_tabs
 
@@ -33,10 +33,8 @@ test "a gap is filled only by a value that's allowed" {
 }
 
 test "gaps in one field are filled together" {
-  tab = open_at("Floor lamps")
-  tab.click("Move…")
-  pick(tab, "Outdoor")
-  tab.click("Move")
+  tab = open_tab("/")
+  move(tab, "Floor lamps", "Outdoor")
   go_to(tab, "Outdoor")
 
   // The Tripod lamp has two gaps, so here they outnumber the incomplete products.

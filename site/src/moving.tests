@@ -1,6 +1,8 @@
 import test_tabs { css, open_tab }
 import ./app
-import ./steps { go_to, open_at, pick, progress, seen, show }
+import ./steps {
+  add_products, go_to, move, open_at, pick, preview_merge, preview_move, progress, seen, show,
+}
 
 with test_tabs
 
@@ -29,14 +31,10 @@ test "a move is previewed value by value, and does what the preview said" {
 }
 
 test "moving back after a reload returns what was set aside" {
-  tab = open_at("Floor lamps")
-  tab.click("Move…")
-  pick(tab, "Outdoor")
-  tab.click("Move")
+  tab = open_tab("/")
+  move(tab, "Floor lamps", "Outdoor")
   tab.reload()
-  go_to(tab, "Floor lamps")
-  tab.click("Move…")
-  pick(tab, "Lamps")
+  preview_move(tab, "Floor lamps", "Lamps")
   expect seen(tab, ".fates .fate-returned dd") == "5"
   expect seen(tab, ".mended") == "3 products would become complete."
   tab.click("Move")
@@ -66,9 +64,8 @@ test "a drag only opens the preview, which Escape leaves" {
 }
 
 test "a merge can keep its fields, and can be undone and redone" {
-  tab = open_at("Garden lights")
-  tab.click("Merge…")
-  pick(tab, "Patio")
+  tab = open_tab("/")
+  preview_merge(tab, "Garden lights", "Patio")
   expect seen(tab, ".fates .fate-set_aside dd") == "8"
   tab.click("Give Patio these as optional fields: Bulb type, Power")
   expect seen(tab, ".fates .fate-set_aside dd") == "0"
@@ -82,14 +79,11 @@ test "a merge can keep its fields, and can be undone and redone" {
 
 test "another tab's merge closes a dialog about that category, and can't be undone from here" {
   set_time_limit(120s)
-  first = open_at("Rugs")
+  first = open_tab("/")
+  move(first, "Rugs", "Outdoor")
   first.click("Move…")
-  pick(first, "Outdoor")
-  first.click("Move")
-  first.click("Move…")
-  second = open_at("Rugs")
-  second.click("Merge…")
-  pick(second, "Patio")
+  second = open_tab("/")
+  preview_merge(second, "Rugs", "Patio")
   second.click("Merge")
   expect first.count(css("dialog")) == 0 and seen(first, "h1") == "All products"
   expect first.is_disabled("Undo last change")
@@ -97,9 +91,7 @@ test "another tab's merge closes a dialog about that category, and can't be undo
 
 test "a merge names the fields that a subcategory would keep" {
   tab = open_tab("/")
-  tab.click("Paste products")
-  tab.paste("Rows", "Name,Category\nFestoon,Outdoor > Sale > Patio")
-  tab.click("Add to catalog")
+  add_products(tab, "Name,Category\nFestoon,Outdoor > Sale > Patio")
   go_to(tab, "Sale")
   tab.click("Open Patio")
   show(tab, "Fields")

@@ -1,6 +1,8 @@
 import test_tabs { BrowserTab }
 import ./app
-import ./steps { add_field, add_products, exported, go_to, open_empty, pick, progress, seen, show }
+import ./steps {
+  add_field, add_products, exported, go_to, move, open_empty, preview_merge, progress, seen, show,
+}
 
 with test_tabs
 
@@ -12,9 +14,7 @@ fn preview_merge_into_misc(unit: Str?) -> BrowserTab {
   )
   add_field(tab, "Desks", "Width", unit: "centimeters")
   add_field(tab, "Misc", "Width", unit: unit)
-  go_to(tab, "Desks")
-  tab.click("Merge…")
-  pick(tab, "Misc")
+  preview_merge(tab, "Desks", "Misc")
   tab
 }
 
@@ -40,10 +40,7 @@ test "a shoe size that got a unit while it was away returns bare, even after a r
   add_products(tab, "Name,Category,Size\nClog,Shoes,40\nLongboard,Boards,40")
   add_field(tab, "Shoes", "Size", unit: "no unit")
   add_field(tab, "Boards", "Size", unit: "inches")
-  go_to(tab, "Shoes")
-  tab.click("Move…")
-  pick(tab, "Boards")
-  tab.click("Move")
+  move(tab, "Shoes", "Boards")
   go_to(tab, "Boards")
   show(tab, "Fields")
   tab.click("Edit Size")
@@ -53,10 +50,7 @@ test "a shoe size that got a unit while it was away returns bare, even after a r
     == ["P-0002,Longboard,Boards,101.6 cm,", "P-0001,Clog,Boards > Shoes,40 cm,"]
 
   tab.reload()
-  go_to(tab, "Shoes")
-  tab.click("Move…")
-  pick(tab, "All products")
-  tab.click("Move")
+  move(tab, "Shoes", "All products")
   expect exported(tab)[1..] == ["P-0002,Longboard,Boards,101.6 cm,", "P-0001,Clog,Shoes,40,"]
   expect progress(tab) == "2 of 2 products complete"
 }

@@ -1,8 +1,8 @@
-import test_tabs { css, open_tab }
+import test_tabs { open_tab }
 import ./app
 import ./steps {
-  add_products, exported, go_to, open_matched_sofa_shop, preview_match, preview_paste,
-  preview_rename, progress, seen, show,
+  add_products, backup, exported, go_to, open_backup, open_matched_sofa_shop, preview_match,
+  preview_paste, preview_rename, progress, seen, show,
 }
 
 with test_tabs
@@ -12,13 +12,9 @@ test "old words go with a backup, and are read as the new ones until they're for
   first = open_matched_sofa_shop()
   preview_rename(first, "Sofas", "Colour", "Shade")
   first.click("Rename")
-  first.click("Export")
-  first.click("Backup, with fields (JSON)")
 
   tab = open_tab("/", browser: "laptop")
-  tab.add_file("backup.json", "application/json", first.downloads()[0].body)
-  tab.click("Open")
-  tab.type(css("input[type=file]"), "backup.json")
+  open_backup(tab, backup(first))
   preview_paste(tab, "SKU,Name,Category,Color\nB3,Nook,Sofas,GRAY")
   expect seen(tab, ".old-columns") == "Color is read as Shade."
   tab.click("Add to catalog")

@@ -47,9 +47,8 @@ test "rows with no headings are refused, and a dropped file goes in the open cat
 test "a category cell that's full of > doesn't break the page" {
   set_time_limit(120s)
   tab = open_tab("/")
-  tab.click("Paste products")
-  tab.paste(
-    "Rows",
+  preview_paste(
+    tab,
     "Name,Category\nBench,{"<p>Oak</p>".repeat(150)}\nStool,{"<p>Oak</p>".repeat(50)}",
   )
   expect seen(tab, ".stats dd") == "1 | 0 | 100 | 1"

@@ -2,8 +2,8 @@ import csv
 import test_tabs { BrowserTab, css, open_tab }
 import ./app
 import ./steps {
-  add_field, add_products, exported, open_empty, open_merged_sofa_shop, outlook, preview_rename,
-  progress, seen, show,
+  add_field, add_products, delete_every_product, exported, open_empty, open_merged_sofa_shop,
+  outlook, preview_rename, progress, seen, show,
 }
 
 with test_tabs
@@ -88,9 +88,7 @@ test "an old name is shown with values that have no field, and after those have 
   tab.click("Rename")
   expect seen(tab, ".suggestions .old-word") == "Cost" and seen(tab, ".leftovers") == ""
 
-  show(tab, "Products")
-  tab.click(css("thead [type=checkbox]"))
-  tab.click("Delete selected")
+  delete_every_product(tab)
   show(tab, "Fields")
   expect seen(tab, ".leftovers :is(strong, .old-word)") == "Price | Cost"
   tab.click("Forget the name Cost")

@@ -53,12 +53,32 @@ pub fn add_field(tab: BrowserTab, category: Str, name: Str, unit: Str? = none, m
   tab.click("Save field")
 }
 
+pub fn delete_every_product(tab: BrowserTab) {
+  show(tab, "Products")
+  tab.click(css("thead [type=checkbox]"))
+  tab.click("Delete selected")
+}
+
+// The text of the file that this item of the Export menu gives.
+pub fn download(tab: BrowserTab, item: Str) -> Text {
+  tab.click("Export")
+  tab.click(item)
+  files = tab.downloads()
+  files[files.size - 1].text()
+}
+
 // The lines of the revised catalog.
 pub fn exported(tab: BrowserTab) -> List<Text> {
-  tab.click("Export")
-  tab.click("Revised catalog (CSV)")
-  files = tab.downloads()
-  files[files.size - 1].text().lines().map(line => Text(line))
+  download(tab, "Revised catalog (CSV)").lines().map(line => Text(line))
+}
+
+pub fn backup(tab: BrowserTab) -> Text { download(tab, "Backup, with fields (JSON)") }
+
+// The page may then ask whether to replace its catalog.
+pub fn open_backup(tab: BrowserTab, text: Str) {
+  tab.add_file("backup.json", "application/json", text.bytes)
+  tab.click("Open")
+  tab.type(css("input[type=file]"), "backup.json")
 }
 
 pub fn add_list(tab: BrowserTab, category: Str, name: Str, choices: Str, is_required: Bool = true) {
@@ -72,11 +92,23 @@ pub fn add_list(tab: BrowserTab, category: Str, name: Str, choices: Str, is_requ
   tab.click("Save field")
 }
 
-pub fn move(tab: BrowserTab, category: Str, destination: Str) {
+// Leaves the dialog open.
+pub fn preview_move(tab: BrowserTab, category: Str, destination: Str) {
   go_to(tab, category)
   tab.click("Move…")
   pick(tab, destination)
+}
+
+pub fn move(tab: BrowserTab, category: Str, destination: Str) {
+  preview_move(tab, category, destination)
   tab.click("Move")
+}
+
+// Leaves the dialog open.
+pub fn preview_merge(tab: BrowserTab, category: Str, heir: Str) {
+  go_to(tab, category)
+  tab.click("Merge…")
+  pick(tab, heir)
 }
 
 // Leaves the dialog open.
@@ -104,8 +136,7 @@ pub fn open_sofa_shop() -> BrowserTab {
 // Sofas has both Colour and an optional Color.
 pub fn open_merged_sofa_shop() -> BrowserTab {
   tab = open_sofa_shop()
-  tab.click("Merge…")
-  pick(tab, "Sofas")
+  preview_merge(tab, "Couches", "Sofas")
   tab.click("Give Sofas these as optional fields: Color")
   tab.click("Merge")
   tab
