@@ -1,5 +1,5 @@
 import csv
-import test_tabs { BrowserTab, css, open_tab }
+import test_tabs { BrowserTab, open_tab }
 import ./app
 import ./steps {
   add_field, add_products, delete_every_product, exported, open_empty, open_merged_sofa_shop,

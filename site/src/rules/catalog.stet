@@ -1,5 +1,5 @@
 import json { Json }
-import ./field { Field, Fields, Key, key_of }
+import ./field { Field, Fields, Key }
 import ./merger { Merger, merged }
 import ./number_guard
 import ./numbering
