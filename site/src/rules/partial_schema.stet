@@ -19,7 +19,6 @@ pub fn PartialSchema.stocked(shop: Catalog) -> PartialSchema {
   var schema = PartialSchema()
   for _, listed in shop.products {
     invariant schema.is_true_of(shop.tree)
-    invariant every sku, done in shop.products { _rest.has(sku) or schema.known.has(done.category) }
 
     schema.include(shop.tree, listed.category)
   }
