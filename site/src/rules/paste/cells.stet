@@ -1,7 +1,7 @@
 // Decides whether each of a row's cells replaces the value that its product has.
 import ../field { Fields, Key, key_of }
 import ../paste { has_cell_for }
-import ../product { Product }
+import ../product { Product, shown_in }
 import ../sheet { Row }
 import ../units { Quantity }
 import ../value { Value }
@@ -43,15 +43,11 @@ fn verdict(listed: Product, cell: Value, fields: Fields) -> Verdict {
     some(:any_text | :choices(_)) => :replaces
     _ if not kept.is_repeated_bare_by(cell.text) => :replaces
     none => :leaves(:no_field)
-    some(:numbers(range)) if range.unit != :plain => if Quantity.read(kept.text)?.unit
-        == range.unit {
-      :agrees
-    } else {
-      :leaves(:other_unit)
-    }
+    some(:numbers(range)) if Quantity.read(kept.text)?.unit == range.unit => :agrees
+    some(:numbers(range)) if range.unit != :plain => :leaves(:other_unit)
 
     // A number that's in use here is in use bare, and may be just as it was pasted.
-    some(:numbers(_)) if listed.shown(key, fields) == product.shown_in(cell.text, :plain) => :agrees
+    some(:numbers(_)) if listed.shown(key, fields) == shown_in(cell.text, :plain) => :agrees
     some(:numbers(_)) => :leaves(:unwanted_unit)
   }
 }
